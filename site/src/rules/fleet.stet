@@ -1,0 +1,129 @@
+// Where every parcel is, and the stops that each van has left. Only this file can change either.
+import ./lemmas { Served }
+import ./orders { Minute, Order, Parcel, Stop, may_move }
+import ./routes { carried, crates_aboard, has_room, is_in_order, is_possible, never_overloads }
+import ./town { Junction }
+import ./vans { Van }
+
+pub type Unworkable = out_of_order | overloaded | taken
+
+// A parcel's `place` is the only record of where it is. A van's cargo is worked out from that.
+pub type Fleet { pub readonly parcels: List<Parcel>, routes: [List<Stop>; 8] }
+  claim every id, parcel in @parcels { parcel.order.id == id }
+  claim every van: Van { is_in_order(@parcels, van, @routes[Int(van)]) }
+  claim every van: Van { never_overloads(@parcels, van, @routes[Int(van)]) }
+  // Two vans are never sent for the same parcel.
+  claim every van: Van {
+    every other: Van {
+      van == other or are_apart(@routes[Int(van)], @routes[Int(other)])
+    }
+  }
+  claim every method { is_honest_change(old @parcels, @parcels) }
+
+// No parcel is lost, no promise is rewritten, and nothing is delivered without being picked up.
+spec fn is_honest_change(before: [Parcel], after: [Parcel]) -> Bool {
+  before.size <= after.size and every id, parcel in before {
+    after[id].order == parcel.order and may_move(parcel.place, after[id].place)
+  }
+}
+
+fn are_apart(stops: [Stop], others: [Stop]) -> Bool {
+  stops.all(stop => others.all(other => stop.order.id != other.order.id))
+}
+
+pub fn Fleet.new() -> Fleet { Fleet { parcels: [], routes: [List<Stop>(); 8] } }
+
+pub fn Fleet.stops(self, van: Van) -> [Stop] { @routes[Int(van)] }
+
+pub fn Fleet.load(self, van: Van) -> Int {
+  claim 0 <= result <= van.capacity
+
+  crates_aboard(@parcels, van)
+}
+
+// The van that still has a stop to make for this order.
+pub fn Fleet.van_for(self, id: Int) -> Van? {
+  Van.all.first_where(van => @stops(van).any(stop => stop.order.id == id))
+}
+
+// Orders have to come in the order of their ids.
+pub fn Fleet.receive(edit self, order: Order) {
+  require order.id == @parcels.size
+
+  @parcels.push(Parcel { order, place: :shop })
+}
+
+// Gives the van a new route, or refuses it. Planning never moves a parcel.
+pub fn Fleet.replan(edit self, van: Van, stops: [Stop]) {
+  claim @parcels == old @parcels
+  claim every other: Van { other == van or @stops(other) == (old self).stops(other) }
+  claim @stops(van) == if fails { (old self).stops(van) } else { stops }
+
+  if not is_in_order(@parcels, van, stops) { fail Unworkable.out_of_order }
+  if not has_room(@parcels, van, stops) { fail Unworkable.overloaded }
+  if not every other in 0..8 { other == Int(van) or are_apart(stops, @routes[other]) } {
+    fail Unworkable.taken
+  }
+
+  @routes[Int(van)] = stops
+}
+
+// The van makes its next stop.
+pub fn Fleet.serve(edit self, van: Van, now: Minute) {
+  require not @stops(van).is_empty()
+
+  stop = @routes[Int(van)].remove(0)
+  @parcels[stop.order.id].place = match stop.errand {
+    :pickup => :aboard(van)
+    :drop_off => :delivered(van, now)
+  }
+
+  spec served = Served { before: old @parcels, after: @parcels, van, stop }
+  prove is_possible(old @parcels, van, old @routes[Int(van)], 0)
+  prove every other: Van {
+    carried(@parcels, other)
+      == carried(old @parcels, other) + if other == van { stop.load_change() } else { 0 }
+  }
+
+  proof lemmas.rest_stays_in_order(served, old @routes[Int(van)], @routes[Int(van)])
+  proof lemmas.rest_has_room(served, old @routes[Int(van)], @routes[Int(van)])
+  prove every other: Van {
+    if other != van { is_in_order(@parcels, other, @routes[Int(other)]) }
+  } by {
+    lemmas.others_stay_in_order(served, other, @routes[Int(other)])
+  }
+}
+
+// The van puts all that it carries at the roadside, and gives up its route.
+pub fn Fleet.unload(edit self, van: Van, junction: Junction) {
+  claim @stops(van).is_empty()
+  claim every id, parcel in old @parcels {
+    @parcels[id].place
+      == if parcel.place == :aboard(van) { :roadside(junction) } else { parcel.place }
+  }
+
+  @routes[Int(van)].clear()
+  @parcels = @parcels.map(parcel => {
+    if parcel.place == :aboard(van) {
+      Parcel { ..parcel, place: :roadside(junction) }
+    } else {
+      parcel
+    }
+  })
+}
+
+// These say, without the definitions above, that the harm a customer fears can't happen.
+pub proof fn no_parcel_goes_astray(fleet: Fleet, van: Van) {
+  // A van never drives off with a parcel and no plan to deliver it.
+  claim every parcel in fleet.parcels {
+    if parcel.place == :aboard(van) { fleet.stops(van).has(parcel.drop_off()) }
+  }
+
+  // A van never comes to the wrong door, or to the right one without the parcel.
+  claim if fleet.stops(van).first() is some(next) and next.errand == :drop_off {
+    fleet.parcels[next.order.id].place == :aboard(van)
+      and next.junction == fleet.parcels[next.order.id].order.to
+  }
+
+  prove fleet.stops(van).is_empty() or is_possible(fleet.parcels, van, fleet.stops(van), 0)
+}
