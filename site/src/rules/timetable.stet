@@ -1,0 +1,60 @@
+// When a van will make each of its stops, and which promises a change to that would break.
+import ./orders { Minute, Stop }
+import ./roads { Roads }
+import ./town { Distance, Junction }
+
+// How long a van stands at each stop.
+pub const handling_minutes = 3
+
+// Where and when a van is next free to set off.
+pub data Start { junction: Junction, minute: Minute }
+
+// A van that `arrives` before the window opens waits, and hands over the parcel `at` that time.
+// `distance` is that of the leg which leads here.
+pub data Visit { stop: Stop, arrives: Minute, at: Minute, distance: Distance }
+
+// Only a drop-off has a promise to break.
+pub fn Visit.is_late(self) -> Bool { @stop.errand == :drop_off and @at > @stop.order.due }
+
+pub fn Visit.minutes_late(self) -> Int {
+  if @is_late() { @at - @stop.order.due } else { 0 }
+}
+
+pub fn forecast(roads: Roads, start: Start, stops: [Stop]) -> List<Visit> {
+  claim result.map(visit => visit.stop) == stops
+  claim every visit in result {
+    visit.stop.errand == :pickup or visit.at >= visit.stop.order.opens
+  }
+
+  var visits = List<Visit>(), junction = start.junction, minute = start.minute
+  for stop in stops {
+    way = roads.way(junction, stop.junction)
+    arrives = minute + way.minutes
+    at = if stop.errand == :drop_off { max(arrives, stop.order.opens) } else { arrives }
+    visits.push(Visit { stop, arrives, at, distance: way.distance })
+    (junction, minute) = (stop.junction, at + handling_minutes)
+  }
+
+  visits
+}
+
+// The visits in `after` that are late, though `before` had them on time.
+pub fn newly_late(before: [Visit], after: [Visit]) -> List<Visit> {
+  claim every visit in after { result.has(visit) == breaks_promise(before, visit) }
+  claim every visit in result { after.has(visit) }
+
+  after.filter(
+    visit => visit.is_late() and before.any(it => it.stop == visit.stop and not it.is_late())
+  )
+}
+
+pub spec fn breaks_promise(before: [Visit], visit: Visit) -> Bool {
+  visit.stop.errand == :drop_off and any earlier in before {
+    earlier.stop == visit.stop and earlier.at <= visit.stop.order.due < visit.at
+  }
+}
+
+// How many minutes later the visit is than it was `before`, or none if its stop is new.
+pub fn shift(before: [Visit], visit: Visit) -> Int? {
+  visit.at - (try before.first_where(it => it.stop == visit.stop)).at
+}
