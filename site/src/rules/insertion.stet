@@ -1,0 +1,104 @@
+// Finds where a waiting parcel fits into a route that's under way, and what that would cost.
+import ./orders { Minute, Parcel, Stop }
+import ./roads { Roads }
+import ./timetable { Start, Visit, breaks_promise, forecast, newly_late }
+import ./town { Distance }
+import ./vans { Van }
+
+// What a van has left to do, and how many crates it has aboard.
+pub data Run { van: Van, start: Start, load: Int, stops: List<Stop> }
+
+// How many of the route's present stops come before each of the two new ones.
+pub data Slots { pickup: Int, drop_off: Int }
+
+// With `promises`, the cheapest insertion has the fewest late stops, then the fewest minutes late,
+// and then the fewest miles. With `miles`, the miles come first.
+pub type Goal = promises | miles
+
+// What an insertion adds to its route. `late_stops` includes the new drop-off.
+pub data Cost { late_stops: Int, minutes_late: Int, distance: Distance, delivered: Minute }
+
+pub fn Cost.rank(self, goal: Goal) -> (Int, Int, Int, Int) {
+  match goal {
+    :promises => (@late_stops, @minutes_late, @distance, @delivered)
+    :miles => (@distance, @late_stops, @minutes_late, @delivered)
+  }
+}
+
+// One way for a van to take an order, with its timetable before and after.
+pub type Offer {
+  pub readonly van: Van,
+  pub readonly parcel: Parcel,
+  pub readonly slots: Slots,
+  pub readonly before: List<Visit>,
+  pub readonly after: List<Visit>,
+  pub readonly at_risk: List<Visit>,
+  pub readonly cost: Cost,
+}
+  // It names every stop that it turns from on time to late, and no others.
+  claim every visit in @after { @at_risk.has(visit) == breaks_promise(@before, visit) }
+  claim every visit in @at_risk { @after.has(visit) }
+
+// Whether it keeps the new promise, and makes nothing late or any later than it already is.
+pub fn Offer.is_safe(self) -> Bool { @at_risk.is_empty() and @cost.minutes_late == 0 }
+
+// Returns none if the parcel isn't waiting, or the route has no such slots.
+pub fn offer_at(roads: Roads, run: Run, parcel: Parcel, slots: Slots) -> Offer? {
+  pickup = try parcel.pickup()
+  if not 0 <= slots.pickup <= slots.drop_off <= run.stops.size { return none }
+  before = forecast(roads, run.start, run.stops)
+  after = forecast(roads, run.start, inserted(run.stops, pickup, parcel.drop_off(), slots))
+  at_risk = newly_late(before, after)
+  cost = cost_of(before, after, slots)
+  Offer { van: run.van, parcel, slots, before, after, at_risk, cost }
+}
+
+// Returns none if the parcel isn't waiting, or is too large for the van.
+pub fn cheapest(roads: Roads, run: Run, parcel: Parcel, goal: Goal) -> Offer? {
+  pickup = try parcel.pickup()
+  before = forecast(roads, run.start, run.stops)
+  choices = slots_with_room(run, parcel.order.crates)
+  best = try choices.min_by(slots => {
+    after = forecast(roads, run.start, inserted(run.stops, pickup, parcel.drop_off(), slots))
+    cost_of(before, after, slots).rank(goal)
+  })
+
+  offer_at(roads, run, parcel, best)
+}
+
+fn slots_with_room(run: Run, crates: Int) -> List<Slots> {
+  loads = run.loads()
+  var found = List<Slots>()
+  for pickup in 0..loads.size {
+    for drop_off in pickup..loads.size {
+      if loads[drop_off] + crates > run.van.capacity { break }
+      found.push(Slots { pickup, drop_off })
+    }
+  }
+
+  found
+}
+
+// The crates aboard now, and then after each stop.
+pub fn Run.loads(self) -> List<Int> {
+  var loads: List<Int> = [@load]
+  for i, stop in @stops { loads.push(loads[i] + stop.load_change()) }
+  loads
+}
+
+fn inserted(stops: [Stop], pickup: Stop, drop_off: Stop, slots: Slots) -> List<Stop> {
+  var route: List<Stop> = stops
+  route.insert(slots.drop_off, drop_off)
+  route.insert(slots.pickup, pickup)
+  route
+}
+
+fn cost_of(before: [Visit], after: [Visit], slots: Slots) -> Cost {
+  Cost {
+    late_stops: after.count(visit => visit.is_late()) - before.count(visit => visit.is_late()),
+    minutes_late: after.sum(visit => visit.minutes_late())
+      - before.sum(visit => visit.minutes_late()),
+    distance: after.sum(visit => visit.distance) - before.sum(visit => visit.distance),
+    delivered: after[slots.drop_off + 1].at,
+  }
+}

@@ -1,0 +1,81 @@
+import ./fleet { Fleet }
+import ./orders { Order }
+import ./samples { drop_off, order, pickup }
+import ./town
+
+const open_roads = Roads()
+
+// Bo's van holds four crates. It's on High Street, where each block takes two minutes.
+fn bo_with(stops: [Stop], load: Int) -> Run {
+  Run { van: :bo, start: Start { junction: town.junction_at((1, 2)), minute: 100 }, load, stops }
+}
+
+fn best(run: Run, order: Order, goal: Goal = :promises) -> Offer {
+  cheapest(open_roads, run, Parcel { order, place: :shop }, goal) else panic("it should fit")
+}
+
+test "an order that's on the way adds no miles, and two stops' time" {
+  offer = best(bo_with([drop_off(order(0, to: (6, 2)))], 1), order(1))
+  expect offer.slots == Slots { pickup: 0, drop_off: 0 } and offer.is_safe()
+  expect offer.cost == Cost { late_stops: 0, minutes_late: 0, distance: 0, delivered: 109 }
+  expect (offer.before[0].at, offer.after[2].at) == (110, 116)
+}
+
+test "it drives further to keep a promise, and the shorter way names the one that it breaks" {
+  urgent = drop_off(order(0, to: (6, 2), due: 115))
+  careful = best(bo_with([urgent], 1), order(1))
+  expect careful.slots == Slots { pickup: 0, drop_off: 1 }
+  expect careful.is_safe() and careful.cost.distance > 0
+  short = best(bo_with([urgent], 1), order(1), goal: :miles)
+  expect short.at_risk.map(visit => (visit.stop, visit.minutes_late())) == [(urgent, 1)]
+  expect not short.is_safe()
+}
+
+test "an offer isn't safe if its own order would be late" {
+  offer = best(bo_with([], 0), order(0, due: 108))
+  expect offer.at_risk.is_empty() and not offer.is_safe()
+}
+
+test "a full van makes room first, and a small one can't take a large order at all" {
+  run = bo_with([drop_off(order(0, to: (6, 2), crates: 4))], 4)
+  expect best(run, order(1)).slots == Slots { pickup: 1, drop_off: 1 }
+  large = Parcel { order: order(1, crates: 5), place: :shop }
+  expect cheapest(open_roads, run, large, :promises) is none
+}
+
+data Sketch { from: u8, to: u8, crates: u8, opens: u8 }
+
+fn Sketch.order(self, id: Int) -> Order {
+  (from, to) = (Int(@from) * 7 % town.junctions.size, Int(@to) * 13 % town.junctions.size)
+  opens = 100 + Int(@opens)
+  Order { id, from, to, crates: 1 + Int(@crates) % 4, placed: 0, opens, due: opens + 30 }
+}
+
+test "no insertion that the fleet allows is cheaper" (sketches: [Sketch; 5], goal: Goal) {
+  var fleet = Fleet()
+  for id, sketch in sketches {
+    new = sketch.order(id)
+    fleet.receive(new)
+    run = bo_with(fleet.stops(:bo), 0)
+    offer = best(run, new, goal: goal)
+    for last in 0..=run.stops.size {
+      for first in 0..=last {
+        route = run.stops[..first]
+          + [pickup(new)]
+          + run.stops[first..last]
+          + [drop_off(new)]
+          + run.stops[last..]
+        fleet.replan(:bo, route) catch :overloaded { continue }
+        expect score(offer.after, goal) <= score(forecast(open_roads, run.start, route), goal)
+      }
+    }
+
+    fleet.replan(:bo, offer.after.map(visit => visit.stop))
+  }
+}
+
+fn score(visits: [Visit], goal: Goal) -> (Int, Int, Int) {
+  late = visits.filter(it => it.stop.errand == :drop_off and it.at > it.stop.order.due)
+  (minutes, miles) = (late.sum(it => it.at - it.stop.order.due), visits.sum(it => it.distance))
+  if goal == :miles { (miles, late.size, minutes) } else { (late.size, minutes, miles) }
+}
