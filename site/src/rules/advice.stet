@@ -1,0 +1,11 @@
+// What the page suggests for a waiting order.
+import ./day { Day }
+import ./insertion { Goal, Offer }
+import ./orders { Parcel }
+import ./vans { Van }
+
+// The cheapest insertion in each van that can take the parcel, with the cheapest of all first.
+pub fn offers(day: Day, parcel: Parcel, goal: Goal = :promises) -> List<Offer> {
+  found = Van.all.filter_map(van => insertion.cheapest(day.roads, day.run(van), parcel, goal))
+  found.sorted_by(offer => offer.cost.rank(goal))
+}

@@ -1,0 +1,51 @@
+import ./advice
+import ./samples { order }
+
+fn offer(day: Day, id: Int, van: Van) -> Offer {
+  offers = advice.offers(day, day.fleet.parcels[id])
+  offers.first_where(it => it.van == van) else panic("that van has no offer")
+}
+
+fn run_until(edit day: Day, minute: Minute) {
+  for _ in day.now..minute { day.tick() }
+}
+
+// Ada's stand is one block of High Street from the shop, and three from the door.
+test "a van drives to the shop, loads, and delivers" {
+  var day = Day(100, [order(0)])
+  day.accept(offer(day, 0, :ada))
+  day.tick()
+  (stand, shop) = (town.junctions[town.junction_at((1, 2))], town.junctions[order(0).from])
+  expect day.driver(:ada).position(day.now).distance_to(stand.toward(shop, 0.5)) < 0.001
+  run_until(edit day, 109)
+  expect day.fleet.parcels[0].place == :aboard(:ada) and not day.is_over()
+  day.tick()
+  expect day.fleet.parcels[0].place == :delivered(:ada, 109) and day.is_over()
+  high_street = town.blocks.filter(block => block.street == "High Street")
+  expect day.driver(:ada).driven == high_street[1..4].sum(block => block.length)
+}
+
+test "an order arrives when it's placed, and one that's ignored keeps the day open until closing" {
+  var day = Day(100, [Order { ..order(0), placed: 102 }])
+  day.tick()
+  expect day.waiting().is_empty() and not day.is_over()
+  day.tick()
+  expect day.waiting().size == 1
+  run_until(edit day, 2000)
+  expect day.is_over() and day.now == closing_time
+}
+
+test "an offer can't be taken twice, or once its times have slipped" {
+  var day = Day(100, [order(0), order(1)])
+  (first, second) = (offer(day, 0, :ada), offer(day, 1, :bo))
+  day.accept(first)
+  expect day.accept(first) fails Refusal.out_of_date
+  day.tick()
+  expect day.accept(second) fails Refusal.out_of_date
+}
+
+test "the nearest van has the cheapest offer" {
+  day = Day(100, [order(0, from: (10, 5), to: (11, 5), crates: 5)])
+  vans = advice.offers(day, day.fleet.parcels[0]).map(it => it.van)
+  expect vans[0] == :hana and vans.size == 6 and not vans.has(:bo) and not vans.has(:gus)
+}
