@@ -2,15 +2,16 @@
 import ./driver { Driver }
 import ./fleet { Fleet }
 import ./insertion { Offer, Run }
-import ./orders { Minute, Order, Parcel }
+import ./orders { Minute, Order, Parcel, Stop }
 import ./roads { Roads }
 import ./timetable { Start, Visit, breaks_promise, forecast, handling_minutes }
 import ./town
 import ./vans { Van }
 
 pub const closing_time: Minute = 17 * 60
+pub const repair_minutes = 90
 
-pub type Refusal = out_of_date
+pub type Refusal = out_of_date | broken_down | cuts_off_town
 
 // `orders` has the whole day's, in the order that they're placed. The fleet has those so far.
 pub type Day {
@@ -20,6 +21,7 @@ pub type Day {
   drivers: List<Driver>,
   orders: List<Order>,
 }
+  claim @drivers.size == Van.all.size
 
 pub fn Day.new(now: Minute, take orders: List<Order>) -> Day {
   drivers = Van.all.map(van => Driver { junction: town.junction_at(van.stand) })
@@ -29,6 +31,8 @@ pub fn Day.new(now: Minute, take orders: List<Order>) -> Day {
 }
 
 pub fn Day.driver(self, van: Van) -> Driver { @drivers[Int(van)] }
+
+pub fn Day.is_broken_down(self, van: Van) -> Bool { @driver(van).activity == :broken_down }
 
 pub fn Day.start(self, van: Van) -> Start {
   Start { junction: @driver(van).junction, minute: max(@now, @driver(van).free_at) }
@@ -70,10 +74,46 @@ pub fn Day.accept(edit self, offer: Offer) {
     if fails or van != offer.van { @visits(van) == (old self).visits(van) }
   }
 
+  if @is_broken_down(offer.van) { fail Refusal.broken_down }
   stops = offer.after.map(visit => visit.stop)
   after = forecast(@roads, @start(offer.van), stops)
   if offer.before != @visits(offer.van) or offer.after != after { fail Refusal.out_of_date }
   @fleet.replan(offer.van, stops)
+}
+
+// The fleet refuses this once the parcel is aboard.
+pub fn Day.take_back(edit self, order: Int) {
+  van = @fleet.van_for(order) else fail Refusal.out_of_date
+  @fleet.replan(van, @fleet.stops(van).filter(stop => stop.order.id != order))
+}
+
+pub fn Day.move_stop(edit self, van: Van, from: Int, to: Int) {
+  var stops: List<Stop> = copy @fleet.stops(van)
+  if not (0 <= from < stops.size and 0 <= to < stops.size) { fail Refusal.out_of_date }
+  moved = stops.remove(from)
+  stops.insert(to, moved)
+  @fleet.replan(van, stops)
+}
+
+// A van that's already in the block drives on to its end.
+pub fn Day.close(edit self, block: Int) {
+  if town.blocks.get(block) is none or @roads.closed.has(block) { fail Refusal.out_of_date }
+  @roads = Roads.without(@roads.closed + [block]) else fail Refusal.cuts_off_town
+}
+
+pub fn Day.reopen(edit self, block: Int) {
+  if not @roads.closed.has(block) { fail Refusal.out_of_date }
+  still_closed = @roads.closed.filter(other => other != block)
+  @roads = Roads.without(still_closed) else panic("opening a block can't cut anything off")
+}
+
+// The van coasts to the next corner, and its parcels wait there to be collected.
+pub fn Day.break_down(edit self, van: Van) {
+  if @is_broken_down(van) { fail Refusal.broken_down }
+  edit driver = @drivers[Int(van)]
+  driver.finish()
+  driver.begin(:broken_down, @now + repair_minutes)
+  @fleet.unload(van, driver.junction)
 }
 
 pub fn Day.tick(edit self) {

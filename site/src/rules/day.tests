@@ -1,5 +1,6 @@
 import ./advice
-import ./samples { order }
+import ./fleet { Unworkable }
+import ./samples { block, order }
 
 fn offer(day: Day, id: Int, van: Van) -> Offer {
   offers = advice.offers(day, day.fleet.parcels[id])
@@ -48,4 +49,52 @@ test "the nearest van has the cheapest offer" {
   day = Day(100, [order(0, from: (10, 5), to: (11, 5), crates: 5)])
   vans = advice.offers(day, day.fleet.parcels[0]).map(it => it.van)
   expect vans[0] == :hana and vans.size == 6 and not vans.has(:bo) and not vans.has(:gus)
+}
+
+test "a broken van's parcel is collected from the roadside by another" {
+  var day = Day(100, [order(0, to: (6, 2)), order(1, from: (7, 2), to: (8, 2))])
+  for id in 0..2 { day.accept(offer(day, id, :ada)) }
+  run_until(edit day, 106)
+  day.break_down(:ada)
+  corner = town.junction_at((3, 2))
+  expect day.waiting().map(parcel => parcel.place) == [:roadside(corner), :shop]
+  expect day.break_down(:ada) fails Refusal.broken_down
+  expect advice.offers(day, day.waiting()[0]).all(it => it.van != :ada)
+  day.accept(offer(day, 0, :cleo))
+  expect day.fleet.stops(:cleo)[0].junction == corner
+  run_until(edit day, 195)
+  expect day.fleet.parcels[0].place == :delivered(:cleo, 106 + 8 + 3 + 6)
+  expect day.is_broken_down(:ada)
+  day.tick()
+  expect not day.is_broken_down(:ada)
+}
+
+test "a van finishes the block that's closed under it, and goes round one that's ahead" {
+  var day = Day(100, [order(0)])
+  day.accept(offer(day, 0, :ada))
+  day.tick()
+  day.close(block("High Street", along: 1))
+  expect day.visits(:ada).map(visit => visit.at) == [102, 109]
+  day.close(block("High Street", along: 3))
+  expect day.visits(:ada)[1].at > 115
+  day.reopen(block("High Street", along: 3))
+  expect day.visits(:ada)[1].at == 109
+}
+
+test "closing the last bridge is refused, and changes nothing" {
+  var day = Day(100, [order(0)])
+  for bridge in ["Abbey Bridge", "Town Bridge"] { day.close(block(bridge)) }
+  expect day.close(block("Swing Bridge")) fails Refusal.cuts_off_town
+  expect day.roads.closed.size == 2
+}
+
+test "an order can be taken back until it has been picked up" {
+  var day = Day(100, [order(0)])
+  day.accept(offer(day, 0, :bo))
+  day.take_back(0)
+  expect day.waiting().size == 1 and day.visits(:bo).is_empty()
+  day.accept(offer(day, 0, :ada))
+  expect day.move_stop(:ada, 1, 0) fails Unworkable.out_of_order
+  run_until(edit day, 103)
+  expect day.take_back(0) fails Unworkable.out_of_order
 }

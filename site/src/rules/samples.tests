@@ -26,3 +26,8 @@ pub fn order(
 pub fn pickup(order: Order) -> Stop { Stop { order, errand: :pickup, junction: order.from } }
 
 pub fn drop_off(order: Order) -> Stop { Stop { order, errand: :drop_off, junction: order.to } }
+
+// The id of a street's block, counting from its west or north end.
+pub fn block(street: Str, along: Int = 0) -> Int {
+  town.blocks.filter(it => it.street == street)[along].id
+}

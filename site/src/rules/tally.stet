@@ -1,0 +1,33 @@
+// The figures that a day is judged by.
+import ./day { Day }
+import ./orders { Minute, Parcel }
+import ./timetable { Visit }
+import ./town { Distance }
+import ./vans { Van }
+
+pub type Outcome = open | kept | missed
+
+// A promise is missed as soon as its window has closed, whether or not the parcel ever arrives.
+pub fn outcome(parcel: Parcel, now: Minute) -> Outcome {
+  if parcel.place is :delivered(_, at) {
+    return if at <= parcel.order.due { :kept } else { :missed }
+  }
+
+  if now <= parcel.order.due { :open } else { :missed }
+}
+
+pub data Tally { distance: Distance, kept: Int, missed: Int }
+
+pub fn Tally.new(day: Day) -> Tally {
+  Tally {
+    distance: Van.all.sum(van => day.driver(van).driven),
+    kept: day.fleet.parcels.count(parcel => outcome(parcel, day.now) == :kept),
+    missed: day.fleet.parcels.count(parcel => outcome(parcel, day.now) == :missed),
+  }
+}
+
+// The drop-offs that are planned to be late, though their windows haven't closed yet.
+pub fn at_risk(day: Day) -> List<Visit> {
+  visits = Van.all.flat_map(van => day.visits(van))
+  visits.filter(visit => visit.is_late() and day.now <= visit.stop.order.due)
+}
