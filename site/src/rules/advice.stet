@@ -10,3 +10,20 @@ pub fn offers(day: Day, parcel: Parcel, goal: Goal = :promises) -> List<Offer> {
   found = working.filter_map(van => insertion.cheapest(day.roads, day.run(van), parcel, goal))
   found.sorted_by(offer => offer.cost.rank(goal))
 }
+
+// It's none if no working van is large enough.
+pub fn suggestion(day: Day, parcel: Parcel) -> Offer? { offers(day, parcel).first() }
+
+// Accepts each suggestion that breaks no promise, and leaves the rest to the dispatcher.
+pub fn accept_safe(edit day: Day) { accept_where(edit day, offer => offer.is_safe()) }
+
+pub fn accept_all(edit day: Day) { accept_where(edit day, _ => true) }
+
+fn accept_where(edit day: Day, is_wanted: fn(Offer) -> Bool) {
+  for parcel in day.waiting().sorted_by(it => it.order.due) {
+    offer = suggestion(day, parcel) else continue
+    if is_wanted(offer) {
+      day.accept(offer) catch _ { panic("a fresh offer is never refused") }
+    }
+  }
+}

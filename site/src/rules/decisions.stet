@@ -1,0 +1,44 @@
+// Everything that the dispatcher can decide, as a value that can be tried out first.
+import ./advice
+import ./day { Day, Refusal }
+import ./insertion { Slots }
+import ./timetable { Visit }
+import ./vans { Van }
+
+pub type Decision =
+  | assign(order: Int, van: Van, slots: Slots)
+  | accept_safe
+  | take_back(order: Int)
+  | move_stop(van: Van, from: Int, to: Int)
+  | close(block: Int)
+  | reopen(block: Int)
+  | break_down(van: Van)
+
+pub fn apply(edit day: Day, decision: Decision) {
+  match decision {
+    :assign(order, van, slots) => {
+      parcel = day.fleet.parcels.get(order) else fail Refusal.out_of_date
+      offer =
+        insertion.offer_at(day.roads, day.run(van), parcel, slots) else fail Refusal.out_of_date
+      day.accept(offer)
+    }
+    :accept_safe => advice.accept_safe(edit day)
+    :take_back(order) => day.take_back(order)
+    :move_stop(van, from, to) => day.move_stop(van, from, to)
+    :close(block) => day.close(block)
+    :reopen(block) => day.reopen(block)
+    :break_down(van) => day.break_down(van)
+  }
+}
+
+// The day as the decision would leave it, or none if that would be refused.
+pub fn try_out(day: Day, decision: Decision) -> Day? {
+  var after = copy day
+  apply(edit after, decision) catch _ { return none }
+  after
+}
+
+// The stops in any van that were on time, and are now late.
+pub fn newly_late(before: Day, after: Day) -> List<Visit> {
+  Van.all.flat_map(van => timetable.newly_late(before.visits(van), after.visits(van)))
+}

@@ -1,0 +1,89 @@
+// These tests drive the vans, and compare what really happens with what the page had forecast.
+import ./orders { Minute }
+import ./shift
+import ./tally { Tally }
+import ./town
+
+const morning = shift.morning(1)
+
+type Step = wait(u8) | give(Van, insertion.Goal) | close(u8) | reopen | break_down(Van) | swap(Van)
+
+// The day once every van has finished its route, with nothing more decided.
+fn driven_out(day: Day) -> Day {
+  var later = copy day
+  while not later.is_over()
+      and Van.all.any(
+        van => not later.fleet.stops(van).is_empty() or later.driver(van).activity is :driving(_)
+      ) {
+    later.tick()
+  }
+
+  later
+}
+
+fn delivery_time(day: Day, order: Int) -> Minute? {
+  if day.fleet.parcels[order].place is :delivered(_, at) { at } else { none }
+}
+
+fn give_and_check(edit day: Day, van: Van, goal: insertion.Goal) {
+  parcel = copy (day.waiting().first() else return)
+  offers = advice.offers(day, parcel, goal: goal)
+  offer = offers.first_where(it => it.van == van) else return
+  without = driven_out(day)
+  day.accept(offer)
+  with_it = driven_out(day)
+  for id, other in day.fleet.parcels {
+    was_kept = delivery_time(without, id) is some(at) and at <= other.order.due
+    is_kept = delivery_time(with_it, id) is some(at) and at <= other.order.due
+    expect (was_kept and not is_kept) == offer.at_risk.any(visit => visit.stop.order.id == id)
+  }
+}
+
+fn take_step(edit day: Day, step: Step) {
+  decision: Decision = match step {
+    :wait(minutes) => {
+      for _ in 0..=minutes % 16 { day.tick() }
+      return
+    }
+    :give(van, goal) => return give_and_check(edit day, van, goal)
+    :close(n) => :close(Int(n) * 29 % town.blocks.size)
+    :reopen => :reopen(day.roads.closed.first() else 0)
+    :break_down(van) => :break_down(van)
+    :swap(van) => :move_stop(van, 0, 1)
+  }
+
+  day = try_out(day, decision) else return
+}
+
+test "after any decisions, the vans do just what was forecast" (steps: [Step; 10]) {
+  set_time_limit(120s)
+  var day = copy morning
+  for step in steps { take_step(edit day, step) }
+  ended = driven_out(day)
+  for van in Van.all {
+    visits = day.visits(van)
+    for visit in visits.filter(it => it.stop.errand == :drop_off) {
+      expect delivery_time(ended, visit.stop.order.id) == visit.at
+    }
+
+    under_way = if day.driver(van).activity is :driving(block) {
+      town.blocks[block].length
+    } else {
+      0
+    }
+
+    expect ended.driver(van).driven - day.driver(van).driven
+      == under_way + visits.sum(it => it.distance)
+  }
+}
+
+test "accepting the safe suggestions never makes a stop late, all day" {
+  var day = shift.morning(each(1, 2))
+  while day.has_more_orders() {
+    apply(edit day, :accept_safe)
+    expect Van.all.all(van => not day.visits(van).any(visit => visit.is_late()))
+    day.tick()
+  }
+
+  expect Tally(day).kept > 40
+}
