@@ -35,11 +35,15 @@ pub fn Block.other_end(self, junction: Junction) -> Junction {
   if @from == junction { @to } else { @from }
 }
 
+pub fn Block.middle(self) -> Point { junctions[@from].toward(junctions[@to], 0.5) }
+
 // The street that gives a junction's houses their address.
 pub fn street_at(junction: Junction) -> Text {
   block = blocks.first_where(block => block.touches(junction)) else panic("not a junction")
   block.street
 }
+
+pub fn junctions_along(street: Street) -> List<Junction> { cells_along(street).map(junction_at) }
 
 fn cells_along(street: Street) -> List<Cell> {
   (across, down) = (street.to.0 - street.from.0, street.to.1 - street.from.1)
@@ -62,7 +66,7 @@ fn list_cells() -> List<Cell> {
 fn list_blocks() -> List<Block> {
   var found = List<Block>()
   for street in survey.streets {
-    ends = cells_along(street).map(junction_at)
+    ends = junctions_along(street)
     for i in 1..ends.size {
       found.push(measure_block(found.size, street, ends[i - 1], ends[i]))
     }
