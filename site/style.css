@@ -3,5 +3,36 @@
 @palette { color: #1f5f6b; gray: warm }
 
 :root {
+  --font-size: 14px;
   --land: light-dark(#f1ebdd, #1a2027);
+  --panel: light-dark(#fbf9f4, #14181d);
+  --tile: light-dark(#fff, #1e242b);
+  --rule: light-dark(#e2dbcc, #2d353e);
+  --highlight: #ffc53d;
+  --late: light-dark(#c4231a, #ff8a80);
+  --safe: light-dark(#1c7340, #74d39a);
+}
+
+/* Red is kept for lateness, so no van has it. */
+.van-ada { --van: #2b6be6; }
+.van-bo { --van: #c9600a; }
+.van-cleo { --van: #8c4de0; }
+.van-dev { --van: #2a8a35; }
+.van-esme { --van: #d1369a; }
+.van-finn { --van: #07869c; }
+.van-gus { --van: #8c7500; }
+.van-hana { --van: #5b6b85; }
+
+body { margin: 0; font-variant-numeric: tabular-nums; }
+
+.desk {
+  display: grid;
+  grid-template:
+    "bar      bar      bar" auto
+    "orders   plan     details" minmax(0, 1fr)
+    "timeline timeline details" auto
+    / clamp(16rem, 20vw, 20rem) minmax(0, 1fr) clamp(18.5rem, 23vw, 23rem);
+  height: 100dvh;
+  min-height: 38rem;
+  background: var(--panel);
 }

@@ -1,5 +1,9 @@
-import ./map/scenery { Scenery }
+import ./map/plan { Plan }
+import ./panels/top_bar { TopBar }
 
 view Page() {
-  <main><Scenery/></main>
+  <main class="desk">
+    <TopBar/>
+    <Plan/>
+  </main>
 }

@@ -1,8 +1,22 @@
-import test_tabs { css, open_tab }
+import test_tabs { css, open_tab, role, wait }
 
 with test_tabs
 
 test "the plan names its streets and shops" {
   tab = open_tab("/")
   expect tab.count(css(".street-name")) == 40 and tab.count(css(".shop")) == 12
+}
+
+test "the clock runs only while it's playing, at the chosen speed" {
+  tab = open_tab("/")
+  wait(3s)
+  expect tab.texts(role(:timer)) == ["9:00"]
+  tab.click("Play")
+  wait(3100ms)
+  expect tab.texts(role(:timer)) == ["9:03"]
+  tab.click("4×")
+  wait(2100ms)
+  tab.click("Pause")
+  wait(3s)
+  expect tab.texts(role(:timer)) == ["9:11"]
 }

@@ -57,7 +57,7 @@ fn Plots.add(edit self, edit rng: Rng, column: F64, row: F64) {
   point = locate(column, row)
   if (row - river_row).abs() < 0.5 or is_on_street(point) { return }
   is_in_park = parks.any(park => park.covers(column, row))
-  crowding = 1.3 - point.distance_to(locate(5.5, river_row)) / 480.0
+  crowding = 1.65 - 1.3 * ((column - 5.5) / 6.0).hypot((row - river_row) / 3.6)
   if not is_in_park and rng.chance(crowding) {
     @houses.add(house(column, row, 0.06 + 0.035 * rng.float(), 0.06 + 0.035 * rng.float()))
   } else if rng.chance(0.22 + 0.25 * crowding) {

@@ -1,4 +1,4 @@
-.scenery { display: block; width: 100%; background: var(--land); }
+.scenery { display: block; width: 100%; overflow: visible; }
 
 path { fill: none; stroke-linecap: round; stroke-linejoin: round; }
 text { text-anchor: middle; }

@@ -1,0 +1,26 @@
+// The street plan. The scenery is a layer of its own, so it isn't painted again as the vans move.
+import extra/zoomable { Zoomable }
+import ../clock
+import ../rules/survey
+import ../rules/vans { Van }
+import ./scenery { Scenery }
+import ./traffic
+
+pub view Plan() {
+  <section class="plan" aria-label="Street plan" style.--beat="{clock.speed.beat.ms()}ms">
+    <Zoomable label="Ottermouth" fills most={4.0}>
+      <div class="layers">
+        <Scenery/>
+        <svg
+          class="live"
+          viewBox="0 0 {survey.width} {survey.height}"
+          role="img"
+          aria-label="The vans and their routes"
+        >
+          <traffic.Routes/>
+          for van in Van.all { <traffic.VanMarker van={van}/> }
+        </svg>
+      </div>
+    </Zoomable>
+  </section>
+}

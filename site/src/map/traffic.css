@@ -1,0 +1,21 @@
+.route {
+  fill: none;
+  stroke: var(--van);
+  stroke-width: 3;
+  stroke-linecap: round;
+  stroke-linejoin: round;
+  opacity: 0.7;
+  pointer-events: none;
+}
+
+/* The day moves a minute at a time, and this fills in the driving between. */
+.van { transition: transform var(--beat) linear; }
+.body { fill: var(--van); stroke: #fff; stroke-width: 2; }
+.window { fill: #fffc; }
+.wheel { fill: #23272e; stroke: #fff; stroke-width: 1.5; }
+.crate { fill: #d9a55f; stroke: #6e4a1c; }
+.van text { fill: #fff; font-size: 17px; font-weight: 700; text-anchor: middle; }
+
+@media (prefers-reduced-motion: reduce) {
+  .van { transition: none; }
+}

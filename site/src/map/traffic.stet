@@ -1,0 +1,73 @@
+// The vans on the plan, and the routes ahead of them.
+import ../desk
+import ../rules/day { Day }
+import ../rules/survey { Point }
+import ../rules/town
+import ../rules/vans { Van }
+import ./shapes
+
+// Each van keeps to a lane of its own, so that routes which share a street can all be seen.
+fn lane(van: Van) -> F64 { (F64(Int(van)) - 3.5) * 1.4 }
+
+pub fn course(day: Day, van: Van) -> Text {
+  if day.fleet.stops(van).is_empty() { return "" }
+  var at = day.driver(van).junction
+  var points: List<Point> = [day.driver(van).position(day.now), town.junctions[at]]
+  for stop in day.fleet.stops(van) {
+    points.append(day.roads.path(at, stop.junction).map(junction => town.junctions[junction]))
+    at = stop.junction
+  }
+
+  shapes.line(points)
+}
+
+pub view Routes() {
+  for van in Van.all {
+    <path
+      class="route van-{van.name}"
+      transform="translate({lane(van)} {lane(van)})"
+      d={course(desk.day, van)}
+    />
+  }
+}
+
+// Vans that are at the same spot fan out.
+fn spot(day: Day, van: Van) -> Point {
+  point = day.driver(van).position(day.now)
+  ahead =
+    Van.all[..Int(van)].count(other => day.driver(other).position(day.now).distance_to(point) < 1.0)
+  Point { x: point.x + 16.0 * F64(ahead), y: point.y + 12.0 * F64(ahead) }
+}
+
+fn faces_west(day: Day, van: Van) -> Bool {
+  driver = day.driver(van)
+  next_stop = day.fleet.stops(van).first()?.junction else driver.junction
+  next_corner = day.roads.path(driver.junction, next_stop).first() else driver.junction
+  heading_for = if driver.activity is :driving(_) { driver.junction } else { next_corner }
+  town.junctions[heading_for].x < driver.position(day.now).x
+}
+
+pub view VanMarker(van: Van) {
+  live at = spot(desk.day, van)
+
+  <g class="van van-{van.name}" style.transform="translate({@at.x}px, {@at.y}px)">
+    <g transform="scale({if faces_west(desk.day, van) { -1 } else { 1 }} 1)">
+      <path class="body" d="M-21 -10q0-4 4-4h24q3 0 5 3l4 7q5 1 5 5v6q0 3-3 3h-36q-3 0-3-3z"/>
+      <path class="window" d="M6 -10h2.5l4 6.5h-6.5z"/>
+      <circle class="wheel" cx="-12" cy="11" r="4.5"/>
+      <circle class="wheel" cx="12" cy="11" r="4.5"/>
+      for crate in 0..desk.day.fleet.load(van) {
+        <rect
+          class="crate"
+          x={-19 + crate % 4 * 7}
+          y={-21 - crate / 4 * 6}
+          width="6.5"
+          height="5.5"
+        />
+      }
+    </g>
+    <text x={if faces_west(desk.day, van) { 6 } else { -6 }} y="4">
+      {van.driver.first_bytes(1)}
+    </text>
+  </g>
+}

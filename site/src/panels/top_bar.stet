@@ -1,0 +1,48 @@
+// The clock, its controls, and the day's figures so far.
+import icons { Icon }
+import ../clock { Speed }
+import ../desk
+import ../rules/tally
+import ../words
+
+pub view TopBar() {
+  <header class="top-bar dark">
+    <hgroup>
+      <h1><Icon name={icons.truck}/>"Van Dispatch"</h1>
+      <p>"Ottermouth, day {desk.day_number}"</p>
+    </hgroup>
+    <ClockControls/>
+    <Figures/>
+  </header>
+}
+
+view ClockControls() {
+  <div class="clock">
+    <span role="timer" aria-label="Time of day">{words.time(desk.day.now)}</span>
+    <button class="play" disabled={desk.day.is_over()} on.click={clock.play_or_pause()}>
+      if clock.is_playing {
+        <Icon name={icons.pause}/>"Pause"
+      } else {
+        <Icon name={icons.play}/>"Play"
+      }
+    </button>
+    <div class="segmented" role="group" aria-label="Speed">
+      for speed in Speed.all {
+        <button aria-pressed={speed == clock.speed} on.click={clock.set_speed(speed)}>
+          {speed.label}
+        </button>
+      }
+    </div>
+  </div>
+}
+
+view Figures() {
+  live at_risk = tally.at_risk(desk.day).size
+
+  <dl class="figures">
+    <div><dt>"Miles"</dt><dd>{words.miles(desk.totals.distance)}</dd></div>
+    <div><dt>"Kept"</dt><dd>{desk.totals.kept}</dd></div>
+    <div class.at-risk={@at_risk > 0}><dt>"At risk"</dt><dd>{@at_risk}</dd></div>
+    <div class.missed={desk.totals.missed > 0}><dt>"Missed"</dt><dd>{desk.totals.missed}</dd></div>
+  </dl>
+}
