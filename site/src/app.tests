@@ -20,3 +20,20 @@ test "the clock runs only while it's playing, at the chosen speed" {
   wait(3s)
   expect tab.texts(role(:timer)) == ["9:11"]
 }
+
+test "a reload comes back to the same minute, paused" {
+  tab = open_tab("/")
+  tab.click("Play")
+  wait(5100ms)
+  figures = tab.texts(css(".figures dd"))
+  tab.reload()
+  wait(3s)
+  expect tab.texts(role(:timer)) == ["9:05"] and tab.texts(css(".figures dd")) == figures
+}
+
+test "a save that can't be read gives a fresh day" {
+  tab = open_tab("/")
+  tab.store(:local, "logbook", "[1, 2")
+  tab.reload()
+  expect tab.texts(role(:timer)) == ["9:00"]
+}

@@ -1,9 +1,22 @@
 // The day that's being dispatched. Every change to it goes through this file.
-import ./rules/shift
+import storage
+import ./rules/shift { Logbook, Shift }
 import ./rules/tally { Tally }
 
-pub var day_number = 1
-pub var day = shift.morning(1)
+live saved = storage.slot<Logbook?>("logbook", none)
+var current = resume(@saved.value)
+
+pub live day = @current.day
+pub live day_number = @current.logbook.day_number
 pub live totals = Tally(@day)
 
-pub fn tick() { @day.tick() }
+fn resume(logbook: Logbook?) -> Shift {
+  if logbook is some(found) and Shift.replay(found) is some(resumed) { resumed } else { Shift(1) }
+}
+
+fn save() { @saved.set(@current.logbook) }
+
+pub fn tick() {
+  @current.tick()
+  save()
+}

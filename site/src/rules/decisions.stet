@@ -1,7 +1,8 @@
 // Everything that the dispatcher can decide, as a value that can be tried out first.
+import json { Json }
 import ./advice
 import ./day { Day, Refusal }
-import ./insertion { Slots }
+import ./insertion { Offer, Slots }
 import ./timetable { Visit }
 import ./vans { Van }
 
@@ -13,6 +14,12 @@ pub type Decision =
   | close(block: Int)
   | reopen(block: Int)
   | break_down(van: Van)
+
+pub Decision is Json
+
+pub fn accepting(offer: Offer) -> Decision {
+  :assign(offer.parcel.order.id, offer.van, offer.slots)
+}
 
 pub fn apply(edit day: Day, decision: Decision) {
   match decision {

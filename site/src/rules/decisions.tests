@@ -1,10 +1,10 @@
 // These tests drive the vans, and compare what really happens with what the page had forecast.
 import ./orders { Minute }
-import ./shift
+import ./shift { Shift }
 import ./tally { Tally }
 import ./town
 
-const morning = shift.morning(1)
+const morning = Shift(1).day
 
 type Step = wait(u8) | give(Van, insertion.Goal) | close(u8) | reopen | break_down(Van) | swap(Van)
 
@@ -78,7 +78,7 @@ test "after any decisions, the vans do just what was forecast" (steps: [Step; 10
 }
 
 test "accepting the safe suggestions never makes a stop late, all day" {
-  var day = shift.morning(each(1, 2))
+  var day = Shift(each(1, 2)).day
   while day.has_more_orders() {
     apply(edit day, :accept_safe)
     expect Van.all.all(van => not day.visits(van).any(visit => visit.is_late()))

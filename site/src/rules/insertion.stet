@@ -1,4 +1,5 @@
 // Finds where a waiting parcel fits into a route that's under way, and what that would cost.
+import json { Json }
 import ./orders { Minute, Parcel, Stop }
 import ./roads { Roads }
 import ./timetable { Start, Visit, breaks_promise, forecast, newly_late }
@@ -9,7 +10,7 @@ import ./vans { Van }
 pub data Run { van: Van, start: Start, load: Int, stops: List<Stop> }
 
 // How many of the route's present stops come before each of the two new ones.
-pub data Slots { pickup: Int, drop_off: Int }
+pub data Slots is Json { pickup: Int, drop_off: Int }
 
 // With `promises`, the cheapest insertion has the fewest late stops, then the fewest minutes late,
 // and then the fewest miles. With `miles`, the miles come first.

@@ -1,4 +1,5 @@
 // Orders, their parcels, and the stops that a van makes for them.
+import json { Json }
 import ./town { Junction }
 import ./vans { Van }
 
@@ -7,7 +8,7 @@ pub type Minute = Int
 pub type Crates = Int where it >= 1
 
 // The promise is to drop the parcel off from `opens` to `due`, including both.
-pub data Order {
+pub data Order is Json {
   key id: Int,
   from: Junction,
   to: Junction,

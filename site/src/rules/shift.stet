@@ -1,22 +1,96 @@
-// The dispatcher's shift, which begins with the morning's routes already under way.
+// The dispatcher's shift: a day, and a logbook from which that day can be played again.
+import json { Json }
 import ./advice
-import ./day { Day }
+import ./day { Day, closing_time }
+import ./decisions { Decision }
 import ./demand
-import ./orders { Minute }
+import ./insertion { Offer }
+import ./orders { Minute, Order }
 import ./tally { Tally }
+import ./town
+import ./vans { Van }
 
-pub const start_time: Minute = 9 * 60
+const start_time: Minute = 9 * 60
 
-pub fn morning(day_number: Int) -> Day {
-  var day = Day(demand.first_orders, demand.orders_for(day_number))
-  advice.accept_safe(edit day)
-  while day.now < start_time { day.tick() }
-  day
+pub data Entry is Json { at: Minute, decision: Decision }
+
+// This is what's saved. Reading it back goes through the same rules as the decisions first did, so
+// no saved text can break them.
+pub data Logbook is Json {
+  day_number: Int,
+  opened: Minute,
+  now: Minute,
+  orders: List<Order>,
+  entries: List<Entry>,
+}
+
+pub type Shift { pub readonly day: Day, pub readonly logbook: Logbook }
+
+// The shift begins with the morning's routes already under way.
+pub fn Shift.new(day_number: Int) -> Shift {
+  opened = demand.first_orders
+  entries: List<Entry> = [Entry { at: opened, decision: :accept_safe }]
+  logbook = Logbook {
+    day_number,
+    opened,
+    now: start_time,
+    orders: demand.orders_for(day_number),
+    entries,
+  }
+
+  Shift.replay(logbook) else panic("a new logbook is sound")
+}
+
+// Returns none if the logbook tells of something that couldn't have happened.
+pub fn Shift.replay(logbook: Logbook) -> Shift? {
+  if not logbook.is_plausible() { return none }
+  var day = Day(logbook.opened, logbook.orders)
+  for entry in logbook.entries {
+    if not run_until(edit day, entry.at) { return none }
+    decisions.apply(edit day, entry.decision) catch _ { return none }
+  }
+
+  if run_until(edit day, logbook.now) { Shift { day, logbook } } else { none }
+}
+
+fn run_until(edit day: Day, minute: Minute) -> Bool {
+  while day.now < minute and not day.is_over() { day.tick() }
+  day.now == minute
+}
+
+fn Logbook.is_plausible(self) -> Bool {
+  @day_number >= 1
+    and is_in_the_day(@opened)
+    and every id in 0..@orders.size { @orders[id].id == id and is_plausible_order(@orders[id]) }
+}
+
+fn is_plausible_order(order: Order) -> Bool {
+  [order.from, order.to].all(junction => 0 <= junction < town.junctions.size)
+    and [order.placed, order.opens, order.due].all(is_in_the_day)
+    and Van.all.any(van => order.crates <= van.capacity)
+}
+
+fn is_in_the_day(minute: Minute) -> Bool { 0 <= minute < closing_time }
+
+pub fn Shift.tick(edit self) {
+  @day.tick()
+  @logbook.now = @day.now
+}
+
+// This takes the offer that she was shown, so that it's refused if it has gone out of date.
+pub fn Shift.accept(edit self, offer: Offer) {
+  @day.accept(offer)
+  @logbook.entries.push(Entry { at: @day.now, decision: decisions.accepting(offer) })
+}
+
+pub fn Shift.decide(edit self, decision: Decision) {
+  decisions.apply(edit @day, decision)
+  @logbook.entries.push(Entry { at: @day.now, decision })
 }
 
 // How the day goes if every suggestion is accepted at once, and nothing goes wrong.
 pub fn par(day_number: Int) -> Tally {
-  var day = morning(day_number)
+  var day = Shift(day_number).day
   while not day.is_over() {
     advice.accept_all(edit day)
     day.tick()

@@ -1,4 +1,5 @@
 // The eight vans. Each goes by its driver's name, and starts the day at its own stand.
+import json { Json }
 import ./survey { Cell }
 
 pub table Van | driver: Str | capacity: Int | stand: Cell {
@@ -11,3 +12,5 @@ pub table Van | driver: Str | capacity: Int | stand: Cell {
   gus         | "Gus"       | 4             | (5, 7)
   hana        | "Hana"      | 6             | (9, 5)
 }
+
+pub Van is Json
