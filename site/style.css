@@ -36,3 +36,34 @@ body { margin: 0; font-variant-numeric: tabular-nums; }
   min-height: 38rem;
   background: var(--panel);
 }
+
+.side-panel {
+  display: flex;
+  flex-direction: column;
+  gap: 0.6rem;
+  padding: 0.8rem;
+  overflow-y: auto;
+}
+
+.side-panel :is(h2, h3, p) { margin: 0; }
+.side-panel h2 { display: flex; align-items: center; gap: 0.45rem; font-size: 1rem; }
+.tiles { display: grid; gap: 0.4rem; margin: 0; padding: 0; list-style: none; }
+.hint { color: var(--muted-foreground); font-size: 0.8rem; line-height: 1.35; }
+.late { color: var(--late); }
+.safe { color: var(--safe); }
+
+.van-badge {
+  display: inline-grid;
+  flex: none;
+  place-items: center;
+  width: 1.3rem;
+  height: 1.3rem;
+  border-radius: 0.35rem;
+  background: var(--van);
+  color: #fff;
+  font-size: 0.78rem;
+  font-weight: 700;
+  line-height: 1;
+}
+
+.van-badge::before { content: attr(data-initial); }

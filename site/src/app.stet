@@ -1,9 +1,13 @@
+import widgets/toasts
 import ./map/plan { Plan }
+import ./panels/inbox { Inbox }
 import ./panels/top_bar { TopBar }
 
 view Page() {
   <main class="desk">
     <TopBar/>
+    <Inbox/>
     <Plan/>
+    <toasts.ToastList/>
   </main>
 }

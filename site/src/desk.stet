@@ -1,7 +1,12 @@
 // The day that's being dispatched. Every change to it goes through this file.
 import storage
+import widgets/toasts
+import ./rules/day { Refusal }
+import ./rules/fleet { Unworkable }
+import ./rules/insertion { Offer }
 import ./rules/shift { Logbook, Shift }
 import ./rules/tally { Tally }
+import ./words
 
 live saved = storage.slot<Logbook?>("logbook", none)
 var current = resume(@saved.value)
@@ -19,4 +24,30 @@ fn save() { @saved.set(@current.logbook) }
 pub fn tick() {
   @current.tick()
   save()
+}
+
+// Returns false, and tells her why, if the rules refuse the change.
+fn change(make: fn(edit Shift) fails Refusal | Unworkable) -> Bool {
+  make(edit @current) catch e {
+    reason = match e {
+      Refusal(why) => words.refusal(why)
+      Unworkable(why) => words.unworkable(why)
+    }
+
+    toasts.show(reason, kind: :error)
+    return false
+  }
+
+  save()
+  true
+}
+
+pub fn accept(offer: Offer) {
+  if not change((edit it) => it.accept(offer)) { return }
+  news = "{offer.van.driver} takes {words.number(offer.parcel.order)}."
+  if offer.is_safe() {
+    toasts.show(news, kind: :success, duration: 2s)
+  } else {
+    toasts.show("{news} {words.verdict(offer)}.", kind: :warning)
+  }
 }

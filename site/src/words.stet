@@ -1,6 +1,10 @@
-// How the page writes times, distances and places.
-import ./rules/orders { Minute }
-import ./rules/town { Distance }
+// How the page writes times, distances, places and news.
+import ./rules/day { Refusal }
+import ./rules/fleet { Unworkable }
+import ./rules/insertion { Offer }
+import ./rules/orders { Minute, Order, Parcel, Stop }
+import ./rules/timetable { Visit }
+import ./rules/town { Distance, Junction }
 
 pub fn time(minute: Minute) -> Text { "{minute / 60}:{(minute % 60).zero_pad(2)}" }
 
@@ -8,6 +12,60 @@ pub fn time(minute: Minute) -> Text { "{minute / 60}:{(minute % 60).zero_pad(2)}
 pub fn miles(distance: Distance) -> Text {
   tenths = (distance.abs() + 5) / 10
   "{if distance < 0 and tenths > 0 { "−" } else { "" }}{tenths / 10}.{tenths % 10}"
+}
+
+pub fn added_miles(distance: Distance) -> Text {
+  "{if distance > -5 { "+" } else { "" }}{miles(distance)} mi"
+}
+
+pub fn number(order: Order) -> Text { "#{order.id + 1}" }
+
+pub fn window(order: Order) -> Text { "{time(order.opens)}–{time(order.due)}" }
+
+pub fn crates(count: Int) -> Text { count.with_noun("crate", "crates") }
+
+// The house number is only for show.
+pub fn address(order: Order) -> Text { "{order.to * 7 % 97 + 1} {town.street_at(order.to)}" }
+
+pub fn origin(parcel: Parcel) -> Text {
+  if parcel.place is :roadside(junction) { roadside(junction) } else { shop(parcel.order.from) }
+}
+
+pub fn place(stop: Stop) -> Text {
+  if stop.errand == :drop_off { return address(stop.order) }
+  if stop.junction == stop.order.from { shop(stop.junction) } else { roadside(stop.junction) }
+}
+
+fn shop(junction: Junction) -> Text { town.shops.get(junction) else town.street_at(junction) }
+
+fn roadside(junction: Junction) -> Text { "Roadside, {town.street_at(junction)}" }
+
+pub fn lateness(visit: Visit) -> Text {
+  "{number(visit.stop.order)} late by {visit.minutes_late()} min"
+}
+
+// What the offer does to promises: those that it breaks, its own, and those that were already late.
+pub fn verdict(offer: Offer) -> Text {
+  if offer.is_safe() { return "Breaks no promise" }
+  var harms = offer.at_risk.map(visit => "Makes {lateness(visit)}")
+  if offer.drop_off().is_late() {
+    harms.push("Arrives {offer.drop_off().minutes_late()} min late")
+  }
+
+  harms.append(offer.later_still().map(visit => "Makes {number(visit.stop.order)} later still"))
+  harms.join(" · ")
+}
+
+pub table refusal(reason: Refusal) -> Str {
+  :out_of_date   => "The vans have moved on since then. Take another look."
+  :broken_down   => "That van has broken down."
+  :cuts_off_town => "That would cut part of the town off."
+}
+
+pub table unworkable(reason: Unworkable) -> Str {
+  :out_of_order => "A parcel has to be picked up before it's delivered."
+  :overloaded   => "That would overload the van."
+  :taken        => "Another van has that order."
 }
 
 expect time(545) == "9:05" and time(780) == "13:00"

@@ -67,7 +67,7 @@ pub view VanMarker(van: Van) {
       }
     </g>
     <text x={if faces_west(desk.day, van) { 6 } else { -6 }} y="4">
-      {van.driver.first_bytes(1)}
+      {van.initial()}
     </text>
   </g>
 }

@@ -43,6 +43,14 @@ pub type Offer {
 // Whether it keeps the new promise, and makes nothing late or any later than it already is.
 pub fn Offer.is_safe(self) -> Bool { @at_risk.is_empty() and @cost.minutes_late == 0 }
 
+pub fn Offer.drop_off(self) -> Visit { @after[@slots.drop_off + 1] }
+
+// The stops that were late already, and that this delays.
+pub fn Offer.later_still(self) -> List<Visit> {
+  were_late = @before.filter(visit => visit.is_late())
+  @after.filter(visit => timetable.shift(were_late, visit) is some(minutes) and minutes > 0)
+}
+
 // Returns none if the parcel isn't waiting, or the route has no such slots.
 pub fn offer_at(roads: Roads, run: Run, parcel: Parcel, slots: Slots) -> Offer? {
   pickup = try parcel.pickup()

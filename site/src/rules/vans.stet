@@ -14,3 +14,5 @@ pub table Van | driver: Str | capacity: Int | stand: Cell {
 }
 
 pub Van is Json
+
+pub fn Van.initial(self) -> Text { @driver.first_bytes(1) }

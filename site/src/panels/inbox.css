@@ -1,0 +1,18 @@
+.inbox { grid-area: orders; border-right: 1px solid var(--rule); outline: none; }
+.empty { padding: 2rem 1rem; }
+
+.order { border: 1px solid var(--rule); border-radius: 0.6rem; background: var(--tile); }
+.summary { display: grid; gap: 0.15rem; width: 100%; padding: 0.45rem 0.6rem; }
+.heading { display: flex; align-items: center; gap: 0.45rem; }
+.heading b { font-size: 1rem; }
+.window { margin-left: auto; font-weight: 600; }
+
+.suggestion {
+  display: flex;
+  align-items: center;
+  gap: 0.45rem;
+  padding: 0.4rem 0.6rem;
+  border-top: 1px dashed var(--rule);
+}
+
+.terms { flex: 1; line-height: 1.25; }

@@ -1,0 +1,68 @@
+// The orders that are waiting for a van, each with the page's suggestion.
+import ../desk
+import ../rules/advice
+import ../rules/orders { Parcel }
+import ../words
+import ./parts { Journey, VanBadge, Verdict }
+
+pub view Inbox() {
+  live waiting = desk.day.waiting()
+
+  <section class="inbox side-panel" aria-label="Waiting orders" tabindex="-1">
+    <h2>"Waiting for a van" <span class="badge">{@waiting.size}</span></h2>
+    if @waiting.is_empty() {
+      <p class="empty">
+        if desk.day.has_more_orders() {
+          "Every order has a van. More will come as the clock runs."
+        } else {
+          "That's the last of today's orders."
+        }
+      </p>
+    }
+    <ul class="tiles">
+      for parcel in @waiting key parcel.order.id { <OrderCard parcel={parcel}/> }
+    </ul>
+  </section>
+}
+
+view OrderCard(parcel: Parcel) {
+  <li class="order">
+    <div class="summary">
+      <span class="heading">
+        <b>{words.number(parcel.order)}</b>
+        <span class="muted">{words.crates(parcel.order.crates)}</span>
+        <span class="window" class.late={desk.day.now > parcel.order.due}>
+          {words.window(parcel.order)}
+        </span>
+      </span>
+      <Journey parcel={parcel}/>
+    </div>
+    <Suggestion parcel={parcel}/>
+  </li>
+}
+
+// The suggestion can change just as she clicks, so only one that's safe can be accepted from here.
+view Suggestion(parcel: Parcel) {
+  live suggested = advice.suggestion(desk.day, parcel)
+
+  <div class="suggestion">
+    if @suggested is some(offer) {
+      <VanBadge van={offer.van}/>
+      <div class="terms">
+        <b>{offer.van.driver}</b>" {words.added_miles(offer.cost.distance)}"
+        <Verdict offer={offer}/>
+      </div>
+      if offer.is_safe() {
+        <button
+          class="small primary"
+          aria-label="Accept {words.number(parcel.order)}"
+          on.click={desk.accept(offer)}
+        >
+          "Accept"
+        </button>
+      }
+    } else {
+      <span class="late">"No working van is large enough."</span>
+    }
+  </div>
+}

@@ -1,0 +1,45 @@
+// Small days for page tests, whose answers can be worked out by hand. They're all on High Street,
+// where a block takes two minutes. A stop takes three. Its corners are numbered from 0, and its
+// blocks are 0.55, 0.52, 0.50, 0.52, 0.54, 0.56, 0.58, 0.60, 0.63, 0.63 and 0.62 miles long.
+import json
+import test_tabs { BrowserTab, open_blank_tab, wait }
+import ./rules/decisions { Decision }
+import ./rules/insertion { Slots }
+import ./rules/orders { Order }
+import ./rules/samples { order }
+import ./rules/shift { Entry, Logbook }
+
+pub const nine = 540
+
+pub fn open_day(orders: [Order], decided: [Decision]) -> BrowserTab {
+  entries = decided.map(decision => Entry { at: nine, decision })
+  tab = open_blank_tab()
+  tab.store(:local, "logbook", json.encode(Logbook {
+    day_number: 1,
+    opened: nine,
+    now: nine,
+    orders,
+    entries,
+  }))
+
+  tab.visit("/")
+  tab
+}
+
+// Ada starts at corner 1, and has #1 to take from corner 2 at 9:02 to corner 6 at 9:13. It's due by
+// 9:18. #2 is waiting, and goes from corner 3 to corner 5, which is on her way. Cleo is idle at
+// corner 7, where #3 is waiting to go to corner 9.
+pub fn open_high_street() -> BrowserTab {
+  orders = [
+    order(0, from: (2, 2), to: (6, 2), crates: 1, opens: nine, due: nine + 18),
+    order(1, from: (3, 2), to: (5, 2), crates: 5, opens: nine, due: nine + 14),
+    order(2, from: (7, 2), to: (9, 2), crates: 5, opens: nine + 20, due: nine + 60),
+  ]
+  open_day(orders, [:assign(0, :ada, Slots { pickup: 0, drop_off: 0 })])
+}
+
+pub fn play(tab: BrowserTab, minutes: Int) {
+  tab.click("Play")
+  wait(1s * minutes + 100ms)
+  tab.click("Pause")
+}
