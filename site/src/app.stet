@@ -1,5 +1,6 @@
 import widgets/toasts
 import ./map/plan { Plan }
+import ./panels/details { Details }
 import ./panels/inbox { Inbox }
 import ./panels/top_bar { TopBar }
 
@@ -8,6 +9,7 @@ view Page() {
     <TopBar/>
     <Inbox/>
     <Plan/>
+    <Details/>
     <toasts.ToastList/>
   </main>
 }

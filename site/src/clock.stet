@@ -1,4 +1,5 @@
 // Runs the day's clock.
+import ./attention
 import ./desk
 
 // `beat` is how long one of the day's minutes lasts.
@@ -10,7 +11,9 @@ pub table Speed | label: Str | beat: Duration {
 
 pub var is_playing = false
 pub var speed = Speed.steady
-pub live is_running = @is_playing and not desk.day.is_over()
+
+// The clock waits while she weighs a decision, so that what she reads is still true when she acts.
+pub live is_running = @is_playing and attention.preview is none and not desk.day.is_over()
 
 pub fn play_or_pause() { @is_playing = not @is_playing }
 

@@ -18,6 +18,10 @@ pub fn added_miles(distance: Distance) -> Text {
   "{if distance > -5 { "+" } else { "" }}{miles(distance)} mi"
 }
 
+pub fn signed(minutes: Int) -> Text {
+  if minutes < 0 { "−{-minutes}" } else { "+{minutes}" }
+}
+
 pub fn number(order: Order) -> Text { "#{order.id + 1}" }
 
 pub fn window(order: Order) -> Text { "{time(order.opens)}–{time(order.due)}" }
@@ -29,6 +33,10 @@ pub fn address(order: Order) -> Text { "{order.to * 7 % 97 + 1} {town.street_at(
 
 pub fn origin(parcel: Parcel) -> Text {
   if parcel.place is :roadside(junction) { roadside(junction) } else { shop(parcel.order.from) }
+}
+
+pub fn errand(stop: Stop) -> Text {
+  "{if stop.errand == :pickup { "Collect" } else { "Deliver" }} {number(stop.order)}"
 }
 
 pub fn place(stop: Stop) -> Text {

@@ -1,4 +1,5 @@
 // The orders that are waiting for a van, each with the page's suggestion.
+import ../attention
 import ../desk
 import ../rules/advice
 import ../rules/orders { Parcel }
@@ -26,8 +27,8 @@ pub view Inbox() {
 }
 
 view OrderCard(parcel: Parcel) {
-  <li class="order">
-    <div class="summary">
+  <li class="order" class.selected={attention.subject == :order(parcel.order.id)}>
+    <button class="summary plain" on.click={attention.look_at(:order(parcel.order.id))}>
       <span class="heading">
         <b>{words.number(parcel.order)}</b>
         <span class="muted">{words.crates(parcel.order.crates)}</span>
@@ -36,7 +37,7 @@ view OrderCard(parcel: Parcel) {
         </span>
       </span>
       <Journey parcel={parcel}/>
-    </div>
+    </button>
     <Suggestion parcel={parcel}/>
   </li>
 }
@@ -56,9 +57,17 @@ view Suggestion(parcel: Parcel) {
         <button
           class="small primary"
           aria-label="Accept {words.number(parcel.order)}"
-          on.click={desk.accept(offer)}
+          on.click={attention.accept(offer)}
         >
           "Accept"
+        </button>
+      } else {
+        <button
+          class="small"
+          aria-label="Review {words.number(parcel.order)}"
+          on.click={attention.look_at(:order(parcel.order.id))}
+        >
+          "Review"
         </button>
       }
     } else {

@@ -1,6 +1,9 @@
 // Small pieces that several panels share.
+import icons { Icon }
+import ../attention
 import ../rules/insertion { Offer }
 import ../rules/orders { Parcel }
+import ../rules/timetable { Visit }
 import ../rules/vans { Van }
 import ../words
 
@@ -18,5 +21,37 @@ pub view Journey(parcel: Parcel) {
   <span class="journey">
     <span class="from" class.late={parcel.place is :roadside(_)}>{words.origin(parcel)}</span>
     <span class="to">{words.address(parcel.order)}</span>
+  </span>
+}
+
+pub view Heading(children: view()) {
+  <header>
+    <h2>children()</h2>
+    <button class="ghost icon small" aria-label="Close details" on.click={attention.look_away()}>
+      <Icon name={icons.x}/>
+    </button>
+  </header>
+}
+
+// A stop in a list, with how far it has moved since `before`.
+pub view VisitLine(visit: Visit, before: [Visit]) {
+  live shift = timetable.shift(before, visit)
+
+  <span class="visit">
+    <time class.late={visit.is_late()}>{words.time(visit.at)}</time>
+    <span class="errand">
+      <span class={if visit.stop.errand == :pickup { "from" } else { "to" }}>
+        {words.errand(visit.stop)}
+      </span>
+      if visit.is_late() {
+        <b class="late">", {visit.minutes_late()} min late"</b>
+      } else if visit.stop.errand == :drop_off {
+        <span class="muted">", due by {words.time(visit.stop.order.due)}"</span>
+      }
+      <small>{words.place(visit.stop)}</small>
+    </span>
+    if @shift != 0 {
+      <span class="shift" class.new={@shift is none}>{@shift.map(words.signed) else "new"}</span>
+    }
   </span>
 }

@@ -11,6 +11,14 @@ pub fn offers(day: Day, parcel: Parcel, goal: Goal = :promises) -> List<Offer> {
   found.sorted_by(offer => offer.cost.rank(goal))
 }
 
+// Each van's cheapest offer, and also the one with the fewest miles if that breaks more promises.
+pub fn choices(day: Day, parcel: Parcel) -> List<Offer> {
+  var found = offers(day, parcel)
+  shortest = offers(day, parcel, goal: :miles).first() else return found
+  if found.all(offer => shortest.cost.distance < offer.cost.distance) { found.insert(1, shortest) }
+  found
+}
+
 // It's none if no working van is large enough.
 pub fn suggestion(day: Day, parcel: Parcel) -> Offer? { offers(day, parcel).first() }
 

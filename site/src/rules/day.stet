@@ -46,12 +46,12 @@ pub fn Day.visits(self, van: Van) -> List<Visit> {
   forecast(@roads, @start(van), @fleet.stops(van))
 }
 
-// The parcels that no van has been sent for.
-pub fn Day.waiting(self) -> List<Parcel> {
-  @fleet.parcels.filter(
-    parcel => parcel.pickup() is not none and @fleet.van_for(parcel.order.id) is none
-  )
+// Whether the parcel has yet to be collected, and no van has been sent for it.
+pub fn Day.is_waiting(self, parcel: Parcel) -> Bool {
+  parcel.pickup() is not none and @fleet.van_for(parcel.order.id) is none
 }
+
+pub fn Day.waiting(self) -> List<Parcel> { @fleet.parcels.filter(parcel => @is_waiting(parcel)) }
 
 pub fn Day.has_more_orders(self) -> Bool { @fleet.parcels.size < @orders.size }
 

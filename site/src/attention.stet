@@ -1,0 +1,53 @@
+// What the dispatcher is looking at, and the decision that she's weighing. None of it is saved.
+import ./desk
+import ./rules/advice
+import ./rules/day { Day }
+import ./rules/decisions { Decision }
+import ./rules/insertion { Offer }
+import ./rules/orders { Parcel }
+
+pub type Subject = nothing | order(Int)
+
+pub var subject = Subject.nothing
+
+// These are positions in `choices`. Pointing at one previews it without choosing it.
+pub var chosen = 0
+var pointed_at: Int? = none
+
+pub live parcel: Parcel? = if @subject is :order(id) {
+  desk.day.fleet.parcels.get(id)
+} else {
+  none
+}
+
+pub live choices: List<Offer> = if @parcel is some(it) and desk.day.is_waiting(it) {
+  advice.choices(desk.day, it)
+} else {
+  []
+}
+
+pub live offer: Offer? = @choices.get(@pointed_at else @chosen)
+
+live weighed: Decision? = @offer.map(decisions.accepting)
+
+// The day as that decision would leave it. The plan and the timeline draw `shown`.
+pub live preview: Day? = if @weighed is some(decision) {
+  decisions.try_out(desk.day, decision)
+} else {
+  none
+}
+
+pub live shown: Day = @preview else desk.day
+
+pub fn look_at(next: Subject) { (@subject, @chosen, @pointed_at) = (next, 0, none) }
+
+pub fn look_away() { look_at(:nothing) }
+
+pub fn choose(choice: Int) { @chosen = choice }
+
+pub fn point_at(choice: Int?) { @pointed_at = choice }
+
+pub fn accept(accepted: Offer) {
+  desk.accept(accepted)
+  if @subject == :order(accepted.parcel.order.id) { look_away() }
+}

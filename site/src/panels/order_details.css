@@ -1,0 +1,14 @@
+.choice { border: 1px solid var(--rule); border-radius: 0.6rem; background: var(--tile); }
+.choice:hover { border-color: var(--van); }
+.choice.chosen { border-color: var(--van); box-shadow: 0 0 0 1px var(--van); }
+
+.choice > button {
+  display: flex;
+  align-items: center;
+  gap: 0.5rem;
+  width: 100%;
+  padding: 0.35rem 0.55rem;
+}
+
+.terms { flex: 1; line-height: 1.3; }
+.proposal { display: grid; gap: 0.6rem; padding: 0.55rem; border-top: 1px dashed var(--rule); }

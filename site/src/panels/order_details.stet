@@ -1,0 +1,68 @@
+// One order: where its parcel is, or else each van's offer for it.
+import ../attention
+import ../desk
+import ../rules/insertion { Offer }
+import ../rules/orders { Parcel }
+import ../words
+import ./parts { Heading, Journey, VanBadge, Verdict, VisitLine }
+
+pub view OrderDetails(parcel: Parcel) {
+  <Heading>"Order {words.number(parcel.order)}"</Heading>
+  <div>
+    <Journey parcel={parcel}/>
+    <p class="muted">
+      "{words.crates(parcel.order.crates)}, promised for {words.window(parcel.order)}"
+    </p>
+  </div>
+  if not desk.day.is_waiting(parcel) { return }
+  if attention.choices.is_empty() {
+    <p class="late">"No working van is large enough. It has to wait for a repair."</p>
+  }
+  <ol class="tiles" aria-label="Choices" on.pointerleave={attention.point_at(none)}>
+    for position, offer in attention.choices key position {
+      <Choice position={position} offer={offer}/>
+    }
+  </ol>
+}
+
+view Choice(position: Int, offer: Offer) {
+  live is_chosen = position == attention.chosen
+  live is_shortest = attention.choices.min_by(it => it.cost.distance) == offer
+
+  <li
+    class="choice van-{offer.van.name}"
+    class.chosen={@is_chosen}
+    on.pointerenter={attention.point_at(position)}
+  >
+    <button class="plain" aria-expanded={@is_chosen} on.click={attention.choose(position)}>
+      <VanBadge van={offer.van}/>
+      <span class="terms">
+        <b>{offer.van.driver}</b>
+        " {words.added_miles(offer.cost.distance)}, there at {words.time(offer.cost.delivered)}"
+        <Verdict offer={offer}/>
+      </span>
+      if position == 0 {
+        <span class="badge primary">"Best"</span>
+      } else if @is_shortest {
+        <span class="badge">"Shortest"</span>
+      }
+    </button>
+    if @is_chosen { <Proposal offer={offer}/> }
+  </li>
+}
+
+view Proposal(offer: Offer) {
+  <div class="proposal">
+    <ol class="tiles" aria-label="{offer.van.driver}'s stops with this order">
+      for visit in offer.after key visit.stop {
+        <li><VisitLine visit={visit} before={offer.before}/></li>
+      }
+    </ol>
+    <button
+      class={if offer.is_safe() { "primary" } else { "danger" }}
+      on.click={attention.accept(offer)}
+    >
+      "Give {words.number(offer.parcel.order)} to {offer.van.driver}"
+    </button>
+  </div>
+}

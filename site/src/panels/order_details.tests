@@ -1,0 +1,41 @@
+import test_tabs { css, role, wait }
+import ../scenes { open_high_street }
+
+with test_tabs
+
+test "a choice shows the later stops shifting, and accepting it puts the named promise at risk" {
+  tab = open_high_street()
+  tab.click("Review #2")
+  expect tab.texts(css(".choice > button"))[..2] == [
+    "Ada +0.0 mi, there at 9:14 Makes #1 late by 1 min Best",
+    "Cleo +3.3 mi, there at 9:15 Arrives 1 min late",
+  ]
+
+  // Bo's and Gus's vans are too small.
+  expect tab.count(css(".choice")) == 6
+  expect tab.texts(css(".proposal time")) == ["9:02", "9:07", "9:14", "9:19"]
+  expect tab.texts(css(".proposal .shift")) == ["new", "new", "+6"]
+  tab.click("Give #2 to Ada")
+  expect tab.is_visible("Ada takes #2. Makes #1 late by 1 min.")
+  expect tab.texts(css(".figures dd")) == ["0.0", "0", "1", "0"] and tab.count(css(".choice")) == 0
+}
+
+test "she can choose another van than the one that's suggested" {
+  tab = open_high_street()
+  tab.click("Review #2")
+  tab.click(css(".choice.van-cleo > button"))
+  expect tab.texts(css(".proposal time")) == ["9:08", "9:15"]
+  tab.click("Give #2 to Cleo")
+  expect tab.is_visible("Cleo takes #2. Arrives 1 min late.")
+}
+
+test "the clock waits while she weighs the choices" {
+  tab = open_high_street()
+  tab.click("Play")
+  tab.click("Review #2")
+  wait(5s)
+  expect tab.texts(role(:timer)) == ["9:00"]
+  tab.click("Close details")
+  wait(2100ms)
+  expect tab.texts(role(:timer)) == ["9:02"]
+}
