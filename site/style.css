@@ -9,6 +9,7 @@
   --tile: light-dark(#fff, #1e242b);
   --rule: light-dark(#e2dbcc, #2d353e);
   --highlight: #ffc53d;
+  --alarm: #d9261c;
   --late: light-dark(#c4231a, #ff8a80);
   --safe: light-dark(#1c7340, #74d39a);
 }

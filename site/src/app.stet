@@ -1,7 +1,9 @@
 import widgets/toasts
+import widgets/tooltips
 import ./map/plan { Plan }
 import ./panels/details { Details }
 import ./panels/inbox { Inbox }
+import ./panels/timeline { Timeline }
 import ./panels/top_bar { TopBar }
 
 view Page() {
@@ -10,6 +12,8 @@ view Page() {
     <Inbox/>
     <Plan/>
     <Details/>
+    <Timeline/>
+    <tooltips.Tooltips/>
     <toasts.ToastList/>
   </main>
 }

@@ -5,6 +5,7 @@ import ./rules/day { Day }
 import ./rules/decisions { Decision }
 import ./rules/insertion { Offer }
 import ./rules/orders { Parcel }
+import ./rules/vans { Van }
 
 pub type Subject = nothing | order(Int)
 
@@ -27,6 +28,12 @@ pub live choices: List<Offer> = if @parcel is some(it) and desk.day.is_waiting(i
 }
 
 pub live offer: Offer? = @choices.get(@pointed_at else @chosen)
+
+// The van whose route stands out.
+pub live van: Van? = match @subject {
+  :order(id) => if @offer is some(offer) { offer.van } else { desk.day.fleet.van_for(id) }
+  :nothing => none
+}
 
 live weighed: Decision? = @offer.map(decisions.accepting)
 

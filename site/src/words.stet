@@ -1,10 +1,11 @@
 // How the page writes times, distances, places and news.
-import ./rules/day { Refusal }
+import ./rules/day { Day, Refusal }
 import ./rules/fleet { Unworkable }
 import ./rules/insertion { Offer }
 import ./rules/orders { Minute, Order, Parcel, Stop }
 import ./rules/timetable { Visit }
 import ./rules/town { Distance, Junction }
+import ./rules/vans { Van }
 
 pub fn time(minute: Minute) -> Text { "{minute / 60}:{(minute % 60).zero_pad(2)}" }
 
@@ -50,6 +51,23 @@ fn roadside(junction: Junction) -> Text { "Roadside, {town.street_at(junction)}"
 
 pub fn lateness(visit: Visit) -> Text {
   "{number(visit.stop.order)} late by {visit.minutes_late()} min"
+}
+
+pub fn visit(it: Visit) -> Text {
+  promise = if it.stop.errand == :drop_off { ", promised for {window(it.stop.order)}" } else { "" }
+  "{time(it.at)} {errand(it.stop)} at {place(it.stop)}{promise}"
+}
+
+pub fn activity(day: Day, van: Van) -> Text {
+  driver = day.driver(van)
+  match driver.activity {
+    :driving(block) => "Driving along {town.blocks[block].street}"
+    :handling(stop) if stop.errand == :pickup => "Loading {number(stop.order)}"
+    :handling(stop) => "Delivering {number(stop.order)}"
+    :broken_down => "Broken down until {time(driver.free_at)}"
+    :standing if day.fleet.stops(van).is_empty() => "Free, on {town.street_at(driver.junction)}"
+    :standing => "On {town.street_at(driver.junction)}"
+  }
 }
 
 // What the offer does to promises: those that it breaks, its own, and those that were already late.

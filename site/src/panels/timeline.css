@@ -1,0 +1,64 @@
+.timeline {
+  grid-area: timeline;
+  padding-bottom: 0.3rem;
+  border-top: 1px solid var(--rule);
+  overflow-x: auto;
+}
+
+.lane { display: flex; min-width: 48rem; height: clamp(1.6rem, 3.4vh, 2.3rem); }
+.lane:not(.axis) { border-top: 1px solid color-mix(in srgb, var(--rule) 55%, transparent); }
+.lane.featured { background: color-mix(in srgb, var(--van) 13%, transparent); }
+.axis { height: 1.4rem; color: var(--muted-foreground); font-size: 0.72rem; }
+
+.label { display: flex; flex: none; align-items: center; gap: 0.4rem; width: 9.6rem; padding: 0 0.8rem; }
+.label b { width: 2.4rem; font-size: 0.85rem; }
+.hold { display: flex; gap: 1px; }
+.hold i { width: 6px; height: 11px; border-radius: 1px; background: var(--rule); }
+.hold .full { background: var(--van); }
+
+.track { position: relative; flex: 1; border-left: 2px solid var(--foreground); overflow-x: clip; }
+.track > * { position: absolute; top: 50%; translate: 0 -50%; transition: left 0.2s, width 0.2s; }
+.mark { padding-left: 0.25rem; border-left: 1px solid var(--muted-foreground); line-height: 1; }
+.idle { left: 0.6rem; color: var(--muted-foreground); font-size: 0.78rem; }
+
+/* A leg is thicker the more crates it carries. */
+.leg { height: calc(2px + var(--load) * 1.25px); background: var(--van); opacity: 0.6; }
+.wait { border-top: 2px dotted var(--van); }
+
+.promise { top: calc(100% - 3px); height: 4px; border: 1px solid var(--van); border-top: 0; opacity: 0; }
+.lane:is(:hover, .featured) .promise { opacity: 1; }
+
+.stop, .ghost-stop { height: 1.1rem; border-radius: 3px; }
+.ghost-stop { border: 1px dashed var(--muted-foreground); }
+
+.stop {
+  z-index: 1;
+  display: grid;
+  place-content: center;
+  border: 1.5px solid var(--van);
+  background: var(--tile);
+  font-size: 0.7rem;
+  font-weight: 700;
+  cursor: pointer;
+}
+
+.stop.drop_off { border-radius: 1rem; background: var(--van); color: #fff; }
+.stop.overdue { border-color: var(--alarm); background: var(--alarm); }
+.stop.featured { box-shadow: 0 0 0 2.5px var(--highlight); }
+
+.stop sup {
+  position: absolute;
+  top: -0.8rem;
+  left: 50%;
+  translate: -50%;
+  padding: 1px 3px;
+  border-radius: 3px;
+  background: var(--foreground);
+  color: var(--background);
+  font-size: 0.65rem;
+  line-height: 1;
+}
+
+@media (prefers-reduced-motion: reduce) {
+  .track > * { transition: none; }
+}

@@ -1,0 +1,36 @@
+import test_tabs { BrowserTab, css }
+import ../scenes { open_high_street, play }
+
+with test_tabs
+
+// How many minutes along the 90-minute axis each match begins.
+fn minutes_along(tab: BrowserTab, target: Str) -> List<Int> {
+  track = tab.bounding_box(css(".axis .track"))
+  tab.bounding_boxes(target)
+    .map(box => ((box.x - track.x) * 90.0 / track.width).round().to_int_clamped(0, 90))
+}
+
+test "each stop is drawn at its time, and a preview slides it" {
+  tab = open_high_street()
+  tab.set_reduced_motion(true)
+  stops = css(".lane.van-ada .stop")
+  expect minutes_along(tab, stops) == [2, 13] and tab.count(css(".stop.overdue")) == 0
+  tab.click("Review #2")
+  expect minutes_along(tab, stops) == [2, 7, 14, 19]
+  expect minutes_along(tab, css(".ghost-stop")) == [13]
+  expect tab.texts(css(".stop.overdue sup")) == ["+6"]
+  tab.hover(css(".choice.van-cleo"))
+  expect minutes_along(tab, stops) == [2, 13]
+  expect minutes_along(tab, css(".lane.van-cleo .stop")) == [8, 15]
+}
+
+test "a van's hold fills at a pickup and empties at a drop-off" {
+  tab = open_high_street()
+  tab.click("Accept #3")
+  play(tab, 1)
+  expect tab.name_of(css(".van-cleo .hold")) == "5 of 8 crates"
+  expect tab.count(css(".van-cleo .full")) == 5 and tab.count(css(".van-cleo .crate")) == 5
+  play(tab, 20)
+  expect tab.count(css(".van-cleo .full")) == 0
+  expect tab.texts(css(".van-cleo .idle")) == ["Delivering #3"]
+}
