@@ -46,6 +46,8 @@ pub live preview: Day? = if @weighed is some(decision) {
 
 pub live shown: Day = @preview else desk.day
 
+pub fn is_in_background(other: Van) -> Bool { @van is some(featured) and featured != other }
+
 pub fn look_at(next: Subject) { (@subject, @chosen, @pointed_at) = (next, 0, none) }
 
 pub fn look_away() { look_at(:nothing) }

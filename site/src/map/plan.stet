@@ -3,6 +3,7 @@ import extra/zoomable { Zoomable }
 import ../clock
 import ../rules/survey
 import ../rules/vans { Van }
+import ./pins { Pins }
 import ./scenery { Scenery }
 import ./traffic
 
@@ -17,7 +18,8 @@ pub view Plan() {
           role="img"
           aria-label="The vans and their routes"
         >
-          <traffic.Routes/>
+          for van in Van.all { <traffic.Route van={van}/> }
+          <Pins/>
           for van in Van.all { <traffic.VanMarker van={van}/> }
         </svg>
       </div>

@@ -1,4 +1,4 @@
-.route {
+.route, .given-up {
   fill: none;
   stroke: var(--van);
   stroke-width: 3;
@@ -7,6 +7,10 @@
   opacity: 0.7;
   pointer-events: none;
 }
+
+.route.featured { stroke-width: 7; opacity: 0.95; }
+.given-up { stroke-width: 5; stroke-dasharray: 0 9; }
+.faded { opacity: 0.25; }
 
 /* The day moves a minute at a time, and this fills in the driving between. */
 .van { transition: transform var(--beat) linear; }

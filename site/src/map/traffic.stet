@@ -1,4 +1,5 @@
 // The vans on the plan, and the routes ahead of them.
+import ../attention
 import ../desk
 import ../rules/day { Day }
 import ../rules/survey { Point }
@@ -9,7 +10,7 @@ import ./shapes
 // Each van keeps to a lane of its own, so that routes which share a street can all be seen.
 fn lane(van: Van) -> F64 { (F64(Int(van)) - 3.5) * 1.4 }
 
-pub fn course(day: Day, van: Van) -> Text {
+fn course(day: Day, van: Van) -> Text {
   if day.fleet.stops(van).is_empty() { return "" }
   var at = day.driver(van).junction
   var points: List<Point> = [day.driver(van).position(day.now), town.junctions[at]]
@@ -21,14 +22,19 @@ pub fn course(day: Day, van: Van) -> Text {
   shapes.line(points)
 }
 
-pub view Routes() {
-  for van in Van.all {
+// In a preview, the route that would be given up is left as a dotted line.
+pub view Route(van: Van) {
+  live planned = course(desk.day, van)
+  live shown = course(attention.shown, van)
+
+  <g transform="translate({lane(van)} {lane(van)})" class.faded={attention.is_in_background(van)}>
+    if @shown != @planned { <path class="given-up van-{van.name}" d={@planned}/> }
     <path
       class="route van-{van.name}"
-      transform="translate({lane(van)} {lane(van)})"
-      d={course(desk.day, van)}
+      class.featured={attention.van == van or @shown != @planned}
+      d={@shown}
     />
-  }
+  </g>
 }
 
 // Vans that are at the same spot fan out.

@@ -38,7 +38,7 @@ view Choice(position: Int, offer: Offer) {
       <VanBadge van={offer.van}/>
       <span class="terms">
         <b>{offer.van.driver}</b>
-        " {words.added_miles(offer.cost.distance)}, there at {words.time(offer.cost.delivered)}"
+        " {words.added_miles(offer.cost.distance)}, at {words.time(offer.cost.delivered)}"
         <Verdict offer={offer}/>
       </span>
       if position == 0 {

@@ -7,8 +7,8 @@ test "a choice shows the later stops shifting, and accepting it puts the named p
   tab = open_high_street()
   tab.click("Review #2")
   expect tab.texts(css(".choice > button"))[..2] == [
-    "Ada +0.0 mi, there at 9:14 Makes #1 late by 1 min Best",
-    "Cleo +3.3 mi, there at 9:15 Arrives 1 min late",
+    "Ada +0.0 mi, at 9:14 Makes #1 late by 1 min Best",
+    "Cleo +3.3 mi, at 9:15 Arrives 1 min late",
   ]
 
   // Bo's and Gus's vans are too small.

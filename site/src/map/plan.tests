@@ -1,0 +1,37 @@
+import test_tabs { BrowserTab, css }
+import ../rules/town
+import ../scenes { open_high_street, play }
+import ./shapes
+
+with test_tabs
+
+fn corner(number: Int) -> survey.Point { town.junctions[town.junction_at((number, 2))] }
+
+// Whether the middle of the target is drawn near that corner of High Street.
+fn is_at(tab: BrowserTab, target: Str, number: Int) -> Bool {
+  (plan, box) = (tab.bounding_box(css(".layers")), tab.bounding_box(css(target)))
+  scale = survey.width / plan.width
+  (x, y) = (box.x + box.width / 2.0 - plan.x, box.y + box.height / 2.0 - plan.y)
+  corner(number).distance_to(survey.Point { x: x * scale, y: y * scale }) < 5.0
+}
+
+test "a van is drawn where it has got to, and its drop-off at the door" {
+  tab = open_high_street()
+  tab.set_reduced_motion(true)
+  expect is_at(tab, ".van-ada .body", 1) and is_at(tab, ".pin .drop_off", 6)
+  play(tab, 9)
+  expect is_at(tab, ".van-ada .body", 4)
+}
+
+test "a choice draws the route that it would make, until she looks away" {
+  tab = open_high_street()
+  expect tab.texts(css(".pin.van-none")) == ["2", "3"]
+  tab.click(css(".pin", text: "2"))
+  expect tab.texts(css(".pin.overdue")) == ["1"]
+  tab.hover(css(".choice.van-cleo"))
+  expect tab.texts(css(".pin.overdue")) == ["2"]
+  expect tab.attribute(css(".route.van-cleo"), "d")
+    == shapes.line([7, 7, 6, 5, 4, 3, 4, 5].map(corner))
+  tab.click("Close details")
+  expect tab.attribute(css(".route.van-cleo"), "d") == ""
+}
