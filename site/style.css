@@ -38,6 +38,8 @@ body { margin: 0; font-variant-numeric: tabular-nums; }
   background: var(--panel);
 }
 
+.desk.dragging, .desk.dragging * { cursor: grabbing !important; user-select: none; }
+
 .side-panel {
   display: flex;
   flex-direction: column;

@@ -1,18 +1,25 @@
 import widgets/toasts
 import widgets/tooltips
 import ./map/plan { Plan }
+import ./order_drag { DraggedOrder }
 import ./panels/details { Details }
 import ./panels/inbox { Inbox }
 import ./panels/timeline { Timeline }
 import ./panels/top_bar { TopBar }
 
 view Page() {
-  <main class="desk">
+  <main
+    class="desk"
+    class.dragging={order_drag.is_lifted}
+    on.keydown.escape={order_drag.cancel()}
+    on.touchmove={if order_drag.is_lifted { event.prevent_default() }}
+  >
     <TopBar/>
     <Inbox/>
     <Plan/>
     <Details/>
     <Timeline/>
+    <DraggedOrder/>
     <tooltips.Tooltips/>
     <toasts.ToastList/>
   </main>

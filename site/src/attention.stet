@@ -21,7 +21,9 @@ pub live parcel: Parcel? = if @subject is :order(id) {
   none
 }
 
-pub live choices: List<Offer> = if @parcel is some(it) and desk.day.is_waiting(it) {
+pub live is_assigning = @parcel is some(it) and desk.day.is_waiting(it)
+
+pub live choices: List<Offer> = if @is_assigning and @parcel is some(it) {
   advice.choices(desk.day, it)
 } else {
   []
@@ -47,6 +49,12 @@ pub live preview: Day? = if @weighed is some(decision) {
 pub live shown: Day = @preview else desk.day
 
 pub fn is_in_background(other: Van) -> Bool { @van is some(featured) and featured != other }
+
+// The position of the van's cheapest offer, if it can take the order.
+pub fn choice_for(wanted: Van) -> Int? {
+  its_own = @choices.filter(it => it.van == wanted)
+  @choices.find(try its_own.min_by(it => it.cost.rank(:promises)))
+}
 
 pub fn look_at(next: Subject) { (@subject, @chosen, @pointed_at) = (next, 0, none) }
 

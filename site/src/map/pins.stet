@@ -1,5 +1,7 @@
 // A numbered pin for each parcel that's waiting, and for each stop that's planned.
 import ../attention
+import ../desk
+import ../order_drag
 import ../rules/orders { Stop }
 import ../rules/survey { Point }
 import ../rules/town
@@ -38,6 +40,14 @@ fn spot(position: Int) -> Point {
   }
 }
 
+fn grab(order: Int, event: PointerEvent) {
+  if not desk.day.is_waiting(desk.day.fleet.parcels[order]) { return }
+
+  // The plan would otherwise pan.
+  event.stop_propagation()
+  order_drag.press(order, event)
+}
+
 pub view Pins() {
   for position, pin in @pins { <Marker pin={pin} at={spot(position)}/> }
 }
@@ -52,6 +62,7 @@ view Marker(pin: Pin, at: Point) {
     class.faded={pin.van is some(van) and attention.is_in_background(van)}
     transform="translate({at.x} {at.y})"
     data-tip={pin.tip}
+    on.pointerdown={grab(@id, event)}
     on.click={attention.look_at(:order(@id))}
   >
     <rect

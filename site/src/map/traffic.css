@@ -14,6 +14,8 @@
 
 /* The day moves a minute at a time, and this fills in the driving between. */
 .van { transition: transform var(--beat) linear; }
+.halo { color: var(--safe); fill: currentColor; fill-opacity: 0.2; stroke: currentColor; stroke-width: 2.5; }
+.halo.risky { color: var(--late); fill-opacity: 0.07; stroke-width: 1.5; stroke-dasharray: 4 4; }
 .body { fill: var(--van); stroke: #fff; stroke-width: 2; }
 .window { fill: #fffc; }
 .wheel { fill: #23272e; stroke: #fff; stroke-width: 1.5; }

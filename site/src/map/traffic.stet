@@ -1,6 +1,7 @@
 // The vans on the plan, and the routes ahead of them.
 import ../attention
 import ../desk
+import ../order_drag
 import ../rules/day { Day }
 import ../rules/survey { Point }
 import ../rules/town
@@ -57,6 +58,14 @@ pub view VanMarker(van: Van) {
   live at = spot(desk.day, van)
 
   <g class="van van-{van.name}" style.transform="translate({@at.x}px, {@at.y}px)">
+    if attention.choice_for(van) is some(choice) {
+      <circle
+        class="halo"
+        class.risky={not attention.choices[choice].is_safe()}
+        cy="-2"
+        r={if order_drag.target == van { 42 } else { 31 }}
+      />
+    }
     <g transform="scale({if faces_west(desk.day, van) { -1 } else { 1 }} 1)">
       <path class="body" d="M-21 -10q0-4 4-4h24q3 0 5 3l4 7q5 1 5 5v6q0 3-3 3h-36q-3 0-3-3z"/>
       <path class="window" d="M6 -10h2.5l4 6.5h-6.5z"/>

@@ -3,7 +3,17 @@
 
 .order { border: 1px solid var(--rule); border-radius: 0.6rem; background: var(--tile); }
 .order.selected { border-color: var(--highlight); box-shadow: 0 0 0 2px var(--highlight); }
-.summary { display: grid; grid-template-columns: 1fr; gap: 0.15rem; width: 100%; padding: 0.45rem 0.6rem; }
+
+.summary {
+  display: grid;
+  grid-template-columns: 1fr;
+  gap: 0.15rem;
+  width: 100%;
+  padding: 0.45rem 0.6rem;
+  cursor: grab;
+  user-select: none;
+}
+
 .heading { display: flex; align-items: center; gap: 0.45rem; }
 .heading b { font-size: 1rem; }
 .window { margin-left: auto; font-weight: 600; }

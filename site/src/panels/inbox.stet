@@ -1,6 +1,7 @@
 // The orders that are waiting for a van, each with the page's suggestion.
 import ../attention
 import ../desk
+import ../order_drag
 import ../rules/advice
 import ../rules/orders { Parcel }
 import ../words
@@ -28,7 +29,11 @@ pub view Inbox() {
 
 view OrderCard(parcel: Parcel) {
   <li class="order" class.selected={attention.subject == :order(parcel.order.id)}>
-    <button class="summary plain" on.click={attention.look_at(:order(parcel.order.id))}>
+    <button
+      class="summary plain"
+      on.pointerdown={order_drag.press(parcel.order.id, event)}
+      on.click={attention.look_at(:order(parcel.order.id))}
+    >
       <span class="heading">
         <b>{words.number(parcel.order)}</b>
         <span class="muted">{words.crates(parcel.order.crates)}</span>

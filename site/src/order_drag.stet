@@ -1,0 +1,98 @@
+// Dragging a waiting order onto a van, either on the plan or in the timeline.
+import page { Rect }
+import extra/sortable/dragging { Point }
+import widgets/toasts
+import ./attention
+import ./desk
+import ./panels/parts { VanBadge, Verdict }
+import ./rules/vans { Van }
+import ./words
+
+// How near to a van's middle, in pixels, counts as on it.
+const reach = 34.0
+
+live drag =
+  dragging.drag<Int>(on.lift: lift(value), on.follow: aim(), on.drop: drop(), on.cancel: put_back())
+
+pub live is_lifted = @drag.is_lifted
+pub var target: Van? = none
+
+pub fn press(order: Int, event: PointerEvent) { @drag.begin(order, event.handle) }
+
+fn lift(order: Int) {
+  attention.look_at(:order(order))
+  aim()
+}
+
+fn aim() {
+  @target = van_under(@drag.pointer)
+  attention.point_at(if @target is some(van) { attention.choice_for(van) } else { none })
+}
+
+fn drop() {
+  if @target is some(van) and attention.is_assigning {
+    if attention.offer is some(offer) and offer.van == van {
+      desk.accept(offer)
+    } else {
+      toasts.show(why_not(van), kind: :error)
+    }
+  }
+
+  put_back()
+}
+
+pub fn cancel() {
+  @drag.stop()
+  put_back()
+}
+
+fn put_back() {
+  @target = none
+  attention.look_away()
+}
+
+fn why_not(van: Van) -> Text {
+  if desk.day.is_broken_down(van) { return "{van.driver}'s van has broken down." }
+  "{van.driver}'s van holds only {words.crates(van.capacity)}."
+}
+
+fn van_under(pointer: Point) -> Van? {
+  if not is_inside(pointer, ".plan") {
+    return Van.all.first_where(van => is_inside(pointer, ".lane.van-{van.name}"))
+  }
+
+  var nearest: Van? = none, least = reach
+  for van in Van.all {
+    box = page.rect(".van.van-{van.name} .body") else continue
+    distance = (box.x + box.width / 2.0 - pointer.x).hypot(box.y + box.height / 2.0 - pointer.y)
+    if distance < least { (nearest, least) = (van, distance) }
+  }
+
+  nearest
+}
+
+fn is_inside(pointer: Point, selector: Str) -> Bool {
+  page.rect(selector) is some(box)
+    and box.overlaps(Rect { x: pointer.x, y: pointer.y, width: 1.0, height: 1.0 })
+}
+
+// This follows the pointer, and says what a drop would do.
+pub view DraggedOrder() {
+  if not @is_lifted or not attention.is_assigning { return }
+
+  parcel = attention.parcel else return
+
+  <div class="dragged" style.--x="{@drag.pointer.x}px" style.--y="{@drag.pointer.y}px">
+    <b class="tag">{words.number(parcel.order)}</b>
+    match (@target, attention.offer) {
+      (none, _) => <span>"Drop it on a van"</span>
+      (some(van), some(offer)) if offer.van == van => {
+        <VanBadge van={van}/>
+        <span>
+          <b>{van.driver}</b>" {words.added_miles(offer.cost.distance)}"<Verdict offer={offer}/>
+        </span>
+      }
+      (some(van), _) => <span class="late">{why_not(van)}</span>
+    }
+  </div>
+}
