@@ -50,6 +50,20 @@ body { margin: 0; font-variant-numeric: tabular-nums; }
 
 .side-panel :is(h2, h3, p) { margin: 0; }
 .side-panel h2 { display: flex; align-items: center; gap: 0.45rem; font-size: 1rem; }
+.side-panel > * { flex: none; }
+
+.side-panel h3 {
+  margin-top: 0.6rem;
+  color: var(--muted-foreground);
+  font-size: 0.72rem;
+  letter-spacing: 0.07em;
+  text-transform: uppercase;
+}
+
+.facts { display: grid; grid-template-columns: 4rem 1fr; gap: 0.15rem; margin: 0; }
+.facts dt { color: var(--muted-foreground); }
+.facts dd { margin: 0; }
+
 .tiles { display: grid; gap: 0.4rem; margin: 0; padding: 0; list-style: none; }
 .hint { color: var(--muted-foreground); font-size: 0.8rem; line-height: 1.35; }
 .late { color: var(--late); }

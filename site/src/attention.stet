@@ -7,13 +7,16 @@ import ./rules/insertion { Offer }
 import ./rules/orders { Parcel }
 import ./rules/vans { Van }
 
-pub type Subject = nothing | order(Int)
+pub type Subject = nothing | order(Int) | van(Van)
 
 pub var subject = Subject.nothing
 
 // These are positions in `choices`. Pointing at one previews it without choosing it.
 pub var chosen = 0
 var pointed_at: Int? = none
+
+// The move of a stop that she has lifted and not yet put down.
+var trial: Decision? = none
 
 pub live parcel: Parcel? = if @subject is :order(id) {
   desk.day.fleet.parcels.get(id)
@@ -34,13 +37,18 @@ pub live offer: Offer? = @choices.get(@pointed_at else @chosen)
 // The van whose route stands out.
 pub live van: Van? = match @subject {
   :order(id) => if @offer is some(offer) { offer.van } else { desk.day.fleet.van_for(id) }
+  :van(it) => it
   :nothing => none
 }
 
-live weighed: Decision? = @offer.map(decisions.accepting)
+pub live weighed: Decision? = match @subject {
+  :order(_) => @offer.map(decisions.accepting)
+  :van(_) => @trial
+  :nothing => none
+}
 
 // The day as that decision would leave it. The plan and the timeline draw `shown`.
-pub live preview: Day? = if @weighed is some(decision) {
+live preview: Day? = if @weighed is some(decision) {
   decisions.try_out(desk.day, decision)
 } else {
   none
@@ -56,13 +64,17 @@ pub fn choice_for(wanted: Van) -> Int? {
   @choices.find(try its_own.min_by(it => it.cost.rank(:promises)))
 }
 
-pub fn look_at(next: Subject) { (@subject, @chosen, @pointed_at) = (next, 0, none) }
+pub fn look_at(next: Subject) {
+  (@subject, @chosen, @pointed_at, @trial) = (next, 0, none, none)
+}
 
 pub fn look_away() { look_at(:nothing) }
 
 pub fn choose(choice: Int) { @chosen = choice }
 
 pub fn point_at(choice: Int?) { @pointed_at = choice }
+
+pub fn try_out(decision: Decision?) { @trial = decision }
 
 pub fn accept(accepted: Offer) {
   desk.accept(accepted)

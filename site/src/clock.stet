@@ -13,7 +13,7 @@ pub var is_playing = false
 pub var speed = Speed.steady
 
 // The clock waits while she weighs a decision, so that what she reads is still true when she acts.
-pub live is_running = @is_playing and attention.preview is none and not desk.day.is_over()
+pub live is_running = @is_playing and attention.weighed is none and not desk.day.is_over()
 
 pub fn play_or_pause() { @is_playing = not @is_playing }
 

@@ -2,6 +2,7 @@
 import storage
 import widgets/toasts
 import ./rules/day { Refusal }
+import ./rules/decisions { Decision }
 import ./rules/fleet { Unworkable }
 import ./rules/insertion { Offer }
 import ./rules/shift { Logbook, Shift }
@@ -44,10 +45,21 @@ fn change(make: fn(edit Shift) fails Refusal | Unworkable) -> Bool {
 
 pub fn accept(offer: Offer) {
   if not change((edit it) => it.accept(offer)) { return }
-  news = "{offer.van.driver} takes {words.number(offer.parcel.order)}."
+  news = words.news(decisions.accepting(offer))
   if offer.is_safe() {
     toasts.show(news, kind: :success, duration: 2s)
   } else {
     toasts.show("{news} {words.verdict(offer)}.", kind: :warning)
+  }
+}
+
+pub fn decide(decision: Decision) {
+  before = copy @day
+  if not change((edit it) => it.decide(decision)) { return }
+  late = decisions.newly_late(before, @day)
+  if late.is_empty() {
+    toasts.show(words.news(decision), duration: 3s)
+  } else {
+    toasts.show("{words.news(decision)} {words.makes_late(late)}.", kind: :warning)
   }
 }

@@ -1,5 +1,6 @@
 // How the page writes times, distances, places and news.
 import ./rules/day { Day, Refusal }
+import ./rules/decisions { Decision }
 import ./rules/fleet { Unworkable }
 import ./rules/insertion { Offer }
 import ./rules/orders { Minute, Order, Parcel, Stop }
@@ -25,6 +26,8 @@ pub fn signed(minutes: Int) -> Text {
 
 pub fn number(order: Order) -> Text { "#{order.id + 1}" }
 
+pub fn numbers(several: [Order]) -> Text { several.map(number).join(", ") }
+
 pub fn window(order: Order) -> Text { "{time(order.opens)}–{time(order.due)}" }
 
 pub fn crates(count: Int) -> Text { count.with_noun("crate", "crates") }
@@ -49,8 +52,20 @@ fn shop(junction: Junction) -> Text { town.shops.get(junction) else town.street_
 
 fn roadside(junction: Junction) -> Text { "Roadside, {town.street_at(junction)}" }
 
-pub fn lateness(visit: Visit) -> Text {
-  "{number(visit.stop.order)} late by {visit.minutes_late()} min"
+pub fn makes_late(visits: [Visit]) -> Text {
+  "Makes " + visits.map(it => "{number(it.stop.order)} late by {it.minutes_late()} min").join(", ")
+}
+
+pub fn whereabouts(parcel: Parcel) -> Text {
+  match parcel.place {
+    :shop => "At the shop"
+    :roadside(_) => "At the roadside"
+    :aboard(van) => "In {van.driver}'s van"
+    :delivered(van, at) => {
+      outcome = if at <= parcel.order.due { "on time" } else { "{at - parcel.order.due} min late" }
+      "Delivered by {van.driver} at {time(at)}, {outcome}"
+    }
+  }
 }
 
 pub fn visit(it: Visit) -> Text {
@@ -73,13 +88,27 @@ pub fn activity(day: Day, van: Van) -> Text {
 // What the offer does to promises: those that it breaks, its own, and those that were already late.
 pub fn verdict(offer: Offer) -> Text {
   if offer.is_safe() { return "Breaks no promise" }
-  var harms = offer.at_risk.map(visit => "Makes {lateness(visit)}")
+  var harms = List<Text>()
+  if not offer.at_risk.is_empty() { harms.push(makes_late(offer.at_risk)) }
   if offer.drop_off().is_late() {
     harms.push("Arrives {offer.drop_off().minutes_late()} min late")
   }
 
-  harms.append(offer.later_still().map(visit => "Makes {number(visit.stop.order)} later still"))
-  harms.join(" · ")
+  later_still = offer.later_still().map(it => it.stop.order)
+  if not later_still.is_empty() { harms.push("Makes {numbers(later_still)} later still") }
+  harms.join(". ")
+}
+
+pub fn news(decision: Decision) -> Text {
+  match decision {
+    :assign(order, van, _) => "{van.driver} takes #{order + 1}."
+    :accept_safe => "The safe suggestions are accepted."
+    :take_back(order) => "#{order + 1} is waiting for a van again."
+    :move_stop(van, _, _) => "{van.driver} has the new route."
+    :close(block) => "{town.blocks[block].street} is closed."
+    :reopen(block) => "{town.blocks[block].street} is open again."
+    :break_down(van) => "{van.driver}'s van has broken down."
+  }
 }
 
 pub table refusal(reason: Refusal) -> Str {

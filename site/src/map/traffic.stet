@@ -57,7 +57,13 @@ fn faces_west(day: Day, van: Van) -> Bool {
 pub view VanMarker(van: Van) {
   live at = spot(desk.day, van)
 
-  <g class="van van-{van.name}" style.transform="translate({@at.x}px, {@at.y}px)">
+  <g
+    class="van van-{van.name}"
+    class.broken={desk.day.is_broken_down(van)}
+    data-tip="{van.driver}'s van"
+    on.click={attention.look_at(:van(van))}
+    style.transform="translate({@at.x}px, {@at.y}px)"
+  >
     if attention.choice_for(van) is some(choice) {
       <circle
         class="halo"
@@ -81,6 +87,7 @@ pub view VanMarker(van: Van) {
         />
       }
     </g>
+    if desk.day.is_broken_down(van) { <path class="hazard" d="M0 -39l12 21h-24z"/> }
     <text x={if faces_west(desk.day, van) { 6 } else { -6 }} y="4">
       {van.initial()}
     </text>

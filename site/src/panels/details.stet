@@ -1,6 +1,7 @@
 // The panel about whatever she's looking at.
 import ../attention
 import ./order_details { OrderDetails }
+import ./van_details { VanDetails }
 
 pub view Details() {
   <aside
@@ -10,6 +11,10 @@ pub view Details() {
     tabindex="-1"
     key={attention.subject}
   >
-    if attention.parcel is some(parcel) { <OrderDetails parcel={parcel}/> }
+    match attention.subject {
+      :order(_) => if attention.parcel is some(parcel) { <OrderDetails parcel={parcel}/> }
+      :van(van) => <VanDetails van={van}/>
+      :nothing => {}
+    }
   </aside>
 }

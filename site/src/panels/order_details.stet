@@ -14,7 +14,31 @@ pub view OrderDetails(parcel: Parcel) {
       "{words.crates(parcel.order.crates)}, promised for {words.window(parcel.order)}"
     </p>
   </div>
-  if not desk.day.is_waiting(parcel) { return }
+  if attention.is_assigning { <Choices/> } else { <Progress parcel={parcel}/> }
+}
+
+view Progress(parcel: Parcel) {
+  live carrier = desk.day.fleet.van_for(parcel.order.id)
+
+  <dl class="facts">
+    <dt>"Now"</dt><dd>{words.whereabouts(parcel)}</dd>
+    if @carrier is some(van) {
+      <dt>"Van"</dt>
+      <dd><button class="link" on.click={attention.look_at(:van(van))}>{van.driver}</button></dd>
+    }
+  </dl>
+
+  visits = desk.day.visits(@carrier else return)
+
+  for visit in visits.filter(it => it.stop.order == parcel.order) key visit.stop {
+    <VisitLine visit={visit} before={visits}/>
+  }
+  if parcel.pickup() is not none and not desk.day.is_over() {
+    <button on.click={desk.decide(:take_back(parcel.order.id))}>"Take it back"</button>
+  }
+}
+
+view Choices() {
   if attention.choices.is_empty() {
     <p class="late">"No working van is large enough. It has to wait for a repair."</p>
   }

@@ -10,7 +10,17 @@
 .lane.featured { background: color-mix(in srgb, var(--van) 13%, transparent); }
 .axis { height: 1.4rem; color: var(--muted-foreground); font-size: 0.72rem; }
 
-.label { display: flex; flex: none; align-items: center; gap: 0.4rem; width: 9.6rem; padding: 0 0.8rem; }
+.label {
+  display: flex;
+  flex: none;
+  align-items: center;
+  justify-content: start;
+  gap: 0.4rem;
+  width: 9.6rem;
+  min-height: 0;
+  padding: 0 0.8rem;
+}
+
 .label b { width: 2.4rem; font-size: 0.85rem; }
 .hold { display: flex; gap: 1px; }
 .hold i { width: 6px; height: 11px; border-radius: 1px; background: var(--rule); }
@@ -20,6 +30,7 @@
 .track > * { position: absolute; top: 50%; translate: 0 -50%; transition: left 0.2s, width 0.2s; }
 .mark { padding-left: 0.25rem; border-left: 1px solid var(--muted-foreground); line-height: 1; }
 .idle { left: 0.6rem; color: var(--muted-foreground); font-size: 0.78rem; }
+.idle.broken { color: var(--late); font-weight: 600; }
 
 /* A leg is thicker the more crates it carries. */
 .leg { height: calc(2px + var(--load) * 1.25px); background: var(--van); opacity: 0.6; }

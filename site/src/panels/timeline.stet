@@ -44,7 +44,11 @@ view Lane(van: Van) {
   <div class="lane van-{van.name}" class.featured={attention.van == van}>
     <Label van={van}/>
     <div class="track">
-      if @visits.is_empty() { <span class="idle">{words.activity(desk.day, van)}</span> }
+      if @visits.is_empty() {
+        <span class="idle" class.broken={desk.day.is_broken_down(van)}>
+          {words.activity(desk.day, van)}
+        </span>
+      }
       for i, visit in @visits key visit.stop {
         sets_off = if i == 0 { desk.day.now } else { @visits[i - 1].at + handling_minutes }
         <Stretch class="leg" from={sets_off} to={visit.arrives} style.--load="{@loads[i]}"/>
@@ -58,13 +62,13 @@ view Lane(van: Van) {
 view Label(van: Van) {
   live load = desk.day.fleet.load(van)
 
-  <span class="label">
+  <button class="label plain" on.click={attention.look_at(:van(van))}>
     <VanBadge van={van}/>
     <b>{van.driver}</b>
     <span class="hold" role="img" aria-label="{@load} of {van.capacity} crates">
       for slot in 0..van.capacity { <i class.full={slot < @load}></i> }
     </span>
-  </span>
+  </button>
 }
 
 view Call(visit: Visit, shift: Int?) {
