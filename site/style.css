@@ -65,6 +65,7 @@ body { margin: 0; font-variant-numeric: tabular-nums; }
 .facts dd { margin: 0; }
 
 .tiles { display: grid; gap: 0.4rem; margin: 0; padding: 0; list-style: none; }
+.van-stop { display: flex; align-items: center; gap: 0.4rem; }
 .hint { color: var(--muted-foreground); font-size: 0.8rem; line-height: 1.35; }
 .late { color: var(--late); }
 .safe { color: var(--safe); }

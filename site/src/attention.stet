@@ -7,7 +7,7 @@ import ./rules/insertion { Offer }
 import ./rules/orders { Parcel }
 import ./rules/vans { Van }
 
-pub type Subject = nothing | order(Int) | van(Van)
+pub type Subject = nothing | order(Int) | van(Van) | block(Int)
 
 pub var subject = Subject.nothing
 
@@ -38,17 +38,18 @@ pub live offer: Offer? = @choices.get(@pointed_at else @chosen)
 pub live van: Van? = match @subject {
   :order(id) => if @offer is some(offer) { offer.van } else { desk.day.fleet.van_for(id) }
   :van(it) => it
-  :nothing => none
+  :block(_) | :nothing => none
 }
 
 pub live weighed: Decision? = match @subject {
   :order(_) => @offer.map(decisions.accepting)
   :van(_) => @trial
+  :block(id) => if desk.day.roads.closed.has(id) { :reopen(id) } else { :close(id) }
   :nothing => none
 }
 
 // The day as that decision would leave it. The plan and the timeline draw `shown`.
-live preview: Day? = if @weighed is some(decision) {
+pub live preview: Day? = if @weighed is some(decision) {
   decisions.try_out(desk.day, decision)
 } else {
   none
@@ -79,4 +80,9 @@ pub fn try_out(decision: Decision?) { @trial = decision }
 pub fn accept(accepted: Offer) {
   desk.accept(accepted)
   if @subject == :order(accepted.parcel.order.id) { look_away() }
+}
+
+pub fn go_ahead() {
+  desk.decide(@weighed else return)
+  look_away()
 }

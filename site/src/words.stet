@@ -5,7 +5,7 @@ import ./rules/fleet { Unworkable }
 import ./rules/insertion { Offer }
 import ./rules/orders { Minute, Order, Parcel, Stop }
 import ./rules/timetable { Visit }
-import ./rules/town { Distance, Junction }
+import ./rules/town { Block, Distance, Junction }
 import ./rules/vans { Van }
 
 pub fn time(minute: Minute) -> Text { "{minute / 60}:{(minute % 60).zero_pad(2)}" }
@@ -51,6 +51,20 @@ pub fn place(stop: Stop) -> Text {
 fn shop(junction: Junction) -> Text { town.shops.get(junction) else town.street_at(junction) }
 
 fn roadside(junction: Junction) -> Text { "Roadside, {town.street_at(junction)}" }
+
+// Tells a block from the others of its street, by the streets that it runs between.
+pub fn stretch(block: Block) -> Text {
+  match (cross_street(block, block.from), cross_street(block, block.to)) {
+    (some(from), some(to)) => "{from} to {to}"
+    (some(from), none) => "After {from}"
+    (none, some(to)) => "Before {to}"
+    (none, none) => "Between corners"
+  }
+}
+
+fn cross_street(block: Block, junction: Junction) -> Text? {
+  town.blocks.first_where(other => other.street != block.street and other.touches(junction))?.street
+}
 
 pub fn makes_late(visits: [Visit]) -> Text {
   "Makes " + visits.map(it => "{number(it.stop.order)} late by {it.minutes_late()} min").join(", ")
@@ -125,3 +139,4 @@ pub table unworkable(reason: Unworkable) -> Str {
 
 expect time(545) == "9:05" and time(780) == "13:00"
 expect [4, 5, 1296, -4, -26].map(miles) == ["0.0", "0.1", "13.0", "0.0", "−0.3"]
+expect Set.of(town.blocks.map(it => "{it.street} {stretch(it)}")).size == town.blocks.size

@@ -3,6 +3,7 @@ import extra/zoomable { Zoomable }
 import ../clock
 import ../rules/survey
 import ../rules/vans { Van }
+import ./closures { Closures }
 import ./pins { Pins }
 import ./scenery { Scenery }
 import ./traffic
@@ -18,6 +19,7 @@ pub view Plan() {
           role="img"
           aria-label="The vans and their routes"
         >
+          <Closures/>
           for van in Van.all { <traffic.Route van={van}/> }
           <Pins/>
           for van in Van.all { <traffic.VanMarker van={van}/> }

@@ -1,6 +1,9 @@
 // The panel about whatever she's looking at.
 import ../attention
+import ../rules/town
+import ./block_details { BlockDetails }
 import ./order_details { OrderDetails }
+import ./overview { Overview }
 import ./van_details { VanDetails }
 
 pub view Details() {
@@ -14,7 +17,8 @@ pub view Details() {
     match attention.subject {
       :order(_) => if attention.parcel is some(parcel) { <OrderDetails parcel={parcel}/> }
       :van(van) => <VanDetails van={van}/>
-      :nothing => {}
+      :block(id) => <BlockDetails block={town.blocks[id]}/>
+      :nothing => <Overview/>
     }
   </aside>
 }

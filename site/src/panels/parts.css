@@ -15,10 +15,27 @@
 
 header { display: flex; align-items: center; justify-content: space-between; }
 
-.visit { display: flex; flex: 1; align-items: baseline; gap: 0.5rem; line-height: 1.2; }
-.visit time { min-width: 4.6ch; font-weight: 700; text-align: right; }
-.errand { flex: 1; font-size: 0.82rem; }
+.visit {
+  display: grid;
+  flex: 1;
+  grid-template: "time errand" auto "shift errand" 0.9rem / 2.5rem 1fr;
+  column-gap: 0.5rem;
+  line-height: 1.2;
+}
+
+.visit time { grid-area: time; font-weight: 700; text-align: right; }
+.errand { grid-area: errand; font-size: 0.82rem; }
 .errand small { display: block; margin-left: 1rem; color: var(--muted-foreground); font-size: 0.72rem; }
 
-.shift { padding: 0.1rem 0.35rem; border-radius: 1rem; background: var(--rule); font-size: 0.72rem; font-weight: 700; }
+.shift {
+  grid-area: shift;
+  justify-self: end;
+  padding: 0 0.25rem;
+  border-radius: 3px;
+  background: var(--foreground);
+  color: var(--background);
+  font-size: 0.7rem;
+  font-weight: 700;
+}
+
 .shift.new { background: var(--highlight); color: #241a00; }

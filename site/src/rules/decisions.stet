@@ -4,6 +4,7 @@ import ./advice
 import ./day { Day, Refusal }
 import ./insertion { Offer, Slots }
 import ./timetable { Visit }
+import ./town { Distance }
 import ./vans { Van }
 
 pub type Decision =
@@ -48,4 +49,12 @@ pub fn try_out(day: Day, decision: Decision) -> Day? {
 // The stops in any van that were on time, and are now late.
 pub fn newly_late(before: Day, after: Day) -> List<Visit> {
   Van.all.flat_map(van => timetable.newly_late(before.visits(van), after.visits(van)))
+}
+
+pub fn added_distance(before: Day, after: Day) -> Distance {
+  distance_ahead(after) - distance_ahead(before)
+}
+
+fn distance_ahead(day: Day) -> Distance {
+  Van.all.sum(van => day.visits(van).sum(visit => visit.distance))
 }

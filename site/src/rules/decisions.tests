@@ -2,7 +2,6 @@
 import ./orders { Minute }
 import ./shift { Shift }
 import ./tally { Tally }
-import ./town
 
 const morning = Shift(1).day
 
