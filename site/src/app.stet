@@ -1,5 +1,6 @@
 import widgets/toasts
 import widgets/tooltips
+import ./commands
 import ./map/plan { Plan }
 import ./order_drag { DraggedOrder }
 import ./panels/details { Details }
@@ -11,7 +12,7 @@ view Page() {
   <main
     class="desk"
     class.dragging={order_drag.is_lifted}
-    on.keydown.escape={order_drag.cancel()}
+    on.keydown={commands.press(event)}
     on.touchmove={if order_drag.is_lifted { event.prevent_default() }}
   >
     <TopBar/>
@@ -20,6 +21,7 @@ view Page() {
     <Details/>
     <Timeline/>
     <DraggedOrder/>
+    <commands.Help/>
     <tooltips.Tooltips/>
     <toasts.ToastList/>
   </main>

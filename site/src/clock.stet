@@ -1,6 +1,8 @@
-// Runs the day's clock.
+// Runs the day's clock, and the assistant who works as it runs.
+import widgets/toasts
 import ./attention
 import ./desk
+import ./words
 
 // `beat` is how long one of the day's minutes lasts.
 pub table Speed | label: Str | beat: Duration {
@@ -11,11 +13,22 @@ pub table Speed | label: Str | beat: Duration {
 
 pub var is_playing = false
 pub var speed = Speed.steady
+pub var has_assistant = false
 
 // The clock waits while she weighs a decision, so that what she reads is still true when she acts.
 pub live is_running = @is_playing and attention.weighed is none and not desk.day.is_over()
 
 pub fn play_or_pause() { @is_playing = not @is_playing }
+
+pub fn pause() { @is_playing = false }
+
+pub fn set_assistant(is_wanted: Bool) {
+  @has_assistant = is_wanted
+  if is_wanted {
+    attention.look_away()
+    desk.assist()
+  }
+}
 
 pub fn set_speed(chosen: Speed) { @speed = chosen }
 
@@ -26,5 +39,15 @@ task keep_time {
   loop {
     await sleep(@speed.beat)
     desk.tick()
+    if @has_assistant and not desk.day.is_over() { assist() }
   }
+}
+
+fn assist() {
+  desk.assist()
+  hard =
+    desk.day.waiting().map(parcel => parcel.order).filter(order => order.placed == desk.day.now)
+  if hard.is_empty() { return }
+  toasts.show("Paused. No van can take {words.numbers(hard)} without a late stop.", kind: :warning)
+  pause()
 }

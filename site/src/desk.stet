@@ -1,6 +1,8 @@
 // The day that's being dispatched. Every change to it goes through this file.
 import storage
+import extra/undo { History }
 import widgets/toasts
+import ./rules/advice
 import ./rules/day { Refusal }
 import ./rules/decisions { Decision }
 import ./rules/fleet { Unworkable }
@@ -11,10 +13,12 @@ import ./words
 
 live saved = storage.slot<Logbook?>("logbook", none)
 var current = resume(@saved.value)
+var history = History<Shift>.new(max_steps: 100)
 
 pub live day = @current.day
 pub live day_number = @current.logbook.day_number
 pub live totals = Tally(@day)
+pub live can_undo = @history.can_undo()
 
 fn resume(logbook: Logbook?) -> Shift {
   if logbook is some(found) and Shift.replay(found) is some(resumed) { resumed } else { Shift(1) }
@@ -29,6 +33,7 @@ pub fn tick() {
 
 // Returns false, and tells her why, if the rules refuse the change.
 fn change(make: fn(edit Shift) fails Refusal | Unworkable) -> Bool {
+  before = copy @current
   make(edit @current) catch e {
     reason = match e {
       Refusal(why) => words.refusal(why)
@@ -39,6 +44,7 @@ fn change(make: fn(edit Shift) fails Refusal | Unworkable) -> Bool {
     return false
   }
 
+  @history.record(before)
   save()
   true
 }
@@ -62,4 +68,19 @@ pub fn decide(decision: Decision) {
   } else {
     toasts.show("{words.news(decision)} {words.makes_late(late)}.", kind: :warning)
   }
+}
+
+// This isn't one of her decisions, so it's not a step for Undo.
+pub fn assist() {
+  if not @day.waiting().any(parcel => advice.suggestion(@day, parcel)?.is_safe() else false) {
+    return
+  }
+
+  @current.decide(:accept_safe) catch _ { panic("a fresh offer is never refused") }
+  save()
+}
+
+pub fn go_back() {
+  @history.undo(edit @current)
+  save()
 }

@@ -12,3 +12,17 @@
 /* The whole town fits the frame, whichever way that's tighter. */
 .layers { position: relative; width: min(100cqw, 100cqh / 0.7); }
 .live { position: absolute; inset: 0; width: 100%; overflow: visible; will-change: opacity; }
+
+.notice {
+  position: absolute;
+  bottom: 0;
+  left: 0;
+  margin: 0;
+  padding: 0.1rem 0.6rem;
+  border-top-right-radius: 0.5rem;
+  background: var(--highlight);
+  color: #241a00;
+  font-size: 0.75rem;
+  font-weight: 600;
+  pointer-events: none;
+}

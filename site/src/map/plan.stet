@@ -1,5 +1,6 @@
 // The street plan. The scenery is a layer of its own, so it isn't painted again as the vans move.
 import extra/zoomable { Zoomable }
+import ../attention
 import ../clock
 import ../rules/survey
 import ../rules/vans { Van }
@@ -26,5 +27,8 @@ pub view Plan() {
         </svg>
       </div>
     </Zoomable>
+    if attention.weighed is not none {
+      <p class="notice">"Preview. The clock waits while you decide."</p>
+    }
   </section>
 }

@@ -1,4 +1,5 @@
 .inbox { grid-area: orders; border-right: 1px solid var(--rule); outline: none; }
+.assistant { font-size: 0.85rem; }
 .empty { padding: 2rem 1rem; }
 
 .order { border: 1px solid var(--rule); border-radius: 0.6rem; background: var(--tile); }

@@ -1,5 +1,6 @@
 // The orders that are waiting for a van, each with the page's suggestion.
 import ../attention
+import ../clock
 import ../desk
 import ../order_drag
 import ../rules/advice
@@ -12,6 +13,19 @@ pub view Inbox() {
 
   <section class="inbox side-panel" aria-label="Waiting orders" tabindex="-1">
     <h2>"Waiting for a van" <span class="badge">{@waiting.size}</span></h2>
+    <label
+      class="assistant"
+      data-tip="Accepts each suggestion that breaks no promise, and pauses for a new order that has none."
+    >
+      <input
+        type="checkbox"
+        role="switch"
+        checked={clock.has_assistant}
+        disabled={desk.day.is_over()}
+        on.change={clock.set_assistant(checked)}
+      />
+      "Accept the safe ones for me"
+    </label>
     if @waiting.is_empty() {
       <p class="empty">
         if desk.day.has_more_orders() {

@@ -1,5 +1,7 @@
-import test_tabs { css }
-import ../scenes { open_high_street, play }
+import test_tabs { css, role, wait }
+import ../rules/orders { Order }
+import ../rules/samples { order }
+import ../scenes { nine, open_day, open_high_street, play }
 
 with test_tabs
 
@@ -19,4 +21,16 @@ test "an accepted order leaves the list, and the figures follow the day" {
   expect tab.texts(css(".figures dd")) == ["3.9", "1", "0", "0"]
   play(tab, 7)
   expect tab.texts(css(".figures dd")) == ["3.9", "2", "0", "1"]
+}
+
+test "the assistant accepts safe suggestions, and pauses for a new order that has none" {
+  easy = Order { ..order(0, due: nine + 60), placed: nine + 2 }
+  hard = Order { ..order(1, due: nine + 6), placed: nine + 4 }
+  tab = open_day([easy, hard], [])
+  tab.click("Accept the safe ones for me")
+  tab.click("Play")
+  wait(6s)
+  expect tab.texts(role(:timer)) == ["9:04"]
+  expect tab.is_visible("Paused. No van can take #2 without a late stop.")
+  expect tab.texts(css(".lane.van-ada .stop")) == ["1", "1"] and tab.is_visible("Review #2")
 }

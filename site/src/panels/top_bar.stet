@@ -1,6 +1,7 @@
 // The clock, its controls, and the day's figures so far.
 import icons { Icon }
 import ../clock { Speed }
+import ../commands
 import ../desk
 import ../rules/tally
 import ../words
@@ -13,6 +14,24 @@ pub view TopBar() {
     </hgroup>
     <ClockControls/>
     <Figures/>
+    <div class="row tools">
+      <button
+        class="ghost"
+        disabled={not desk.can_undo}
+        data-tip="Go back to before your last decision"
+        on.click={commands.run(:undo)}
+      >
+        <Icon name={icons.undo_2}/>"Undo"
+      </button>
+      <button
+        class="ghost icon wide-only"
+        aria-label="Keys"
+        data-tip="Keys"
+        on.click={commands.run(:help)}
+      >
+        <Icon name={icons.keyboard}/>
+      </button>
+    </div>
   </header>
 }
 

@@ -1,0 +1,63 @@
+// What the keys do. The top bar's buttons run some of the same commands.
+import widgets/dialog { Dialog }
+import widgets/shortcuts
+import ./attention
+import ./clock { Speed }
+import ./desk
+import ./order_drag
+
+pub type Command = play | speed(Speed) | next_order | undo | dismiss | help
+
+const keys: List<shortcuts.Command<Command>> = [
+  shortcuts.Command { id: :play, label: "Play or pause", keys: "p" },
+  shortcuts.Command { id: :speed(:steady), label: "A minute a second", keys: "1" },
+  shortcuts.Command { id: :speed(:brisk), label: "Faster", keys: "2" },
+  shortcuts.Command { id: :speed(:racing), label: "Fastest", keys: "3" },
+  shortcuts.Command { id: :next_order, label: "Look at the next waiting order", keys: "n" },
+  shortcuts.Command { id: :undo, label: "Go back to before your last decision", keys: "mod+z" },
+  shortcuts.Command { id: :dismiss, label: "Close the details, or cancel a drag", keys: "escape" },
+  shortcuts.Command { id: :help, label: "Show these keys", keys: "?" },
+]
+
+var listener = shortcuts.Listener()
+var shows_help = false
+
+pub fn press(event: KeyEvent) {
+  if @listener.press(event, keys) is some(command) { run(command) }
+}
+
+pub fn run(command: Command) {
+  match command {
+    :play => clock.play_or_pause()
+    :speed(speed) => clock.set_speed(speed)
+    :next_order => look_at_next_order()
+    :undo => undo()
+    :dismiss => order_drag.cancel()
+    :help => @shows_help = true
+  }
+}
+
+fn undo() {
+  if not desk.can_undo { return }
+  order_drag.cancel()
+  clock.pause()
+  desk.go_back()
+}
+
+fn look_at_next_order() {
+  waiting = desk.day.waiting().map(parcel => parcel.order.id)
+  if waiting.is_empty() or order_drag.is_lifted { return }
+  current = waiting.find_where(id => attention.subject == :order(id))
+  next = if current is some(position) { (position + 1) % waiting.size } else { 0 }
+  attention.look_at(:order(waiting[next]))
+  Window.focus("details")
+}
+
+pub view Help() {
+  if not @shows_help { return }
+  <Dialog aria-label="Keys" on.close={@shows_help = false}>
+    <h2>"Keys"</h2>
+    <shortcuts.Sheet commands={keys}/>
+    <footer><button on.click={@shows_help = false}>"Close"</button></footer>
+  </Dialog>
+}

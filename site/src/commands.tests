@@ -1,0 +1,32 @@
+import test_tabs { css, role, wait }
+import ./scenes { open_high_street, play }
+
+with test_tabs
+
+test "Undo goes back to the minute of the last decision, and that's what is saved" {
+  tab = open_high_street()
+  expect tab.is_disabled("Undo")
+  play(tab, 2)
+  tab.click("Accept #3")
+  tab.press("p")
+  wait(5100ms)
+  expect tab.texts(role(:timer)) == ["9:07"]
+  tab.press("ctrl+z")
+  wait(3s)
+  expect tab.texts(role(:timer)) == ["9:02"] and tab.is_disabled("Undo")
+  tab.reload()
+  expect tab.texts(role(:timer)) == ["9:02"] and tab.is_visible("Accept #3")
+}
+
+test "N goes round the waiting orders, and Escape closes the details" {
+  tab = open_high_street()
+  for heading in ["Order #2", "Order #3", "Order #2"] {
+    tab.press("n")
+    expect tab.texts(css(".details h2")) == [heading]
+  }
+
+  tab.press("escape")
+  expect tab.texts(css(".details h2")) == ["Promises at risk"]
+  tab.press("?")
+  expect tab.is_visible("Play or pause")
+}
