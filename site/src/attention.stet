@@ -24,7 +24,7 @@ pub live parcel: Parcel? = if @subject is :order(id) {
   none
 }
 
-pub live is_assigning = @parcel is some(it) and desk.day.is_waiting(it)
+pub live is_assigning = @parcel is some(it) and desk.day.is_waiting(it) and not desk.day.is_over()
 
 pub live choices: List<Offer> = if @is_assigning and @parcel is some(it) {
   advice.choices(desk.day, it)

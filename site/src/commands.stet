@@ -1,4 +1,4 @@
-// What the keys do. The top bar's buttons run some of the same commands.
+// The commands that the keys, the top bar and the report share.
 import widgets/dialog { Dialog }
 import widgets/shortcuts
 import ./attention
@@ -6,7 +6,15 @@ import ./clock { Speed }
 import ./desk
 import ./order_drag
 
-pub type Command = play | speed(Speed) | next_order | undo | dismiss | help
+pub type Command =
+  | play
+  | speed(Speed)
+  | next_order
+  | undo
+  | dismiss
+  | help
+  | skip_to_end
+  | start_day(Int)
 
 const keys: List<shortcuts.Command<Command>> = [
   shortcuts.Command { id: :play, label: "Play or pause", keys: "p" },
@@ -31,17 +39,19 @@ pub fn run(command: Command) {
     :play => clock.play_or_pause()
     :speed(speed) => clock.set_speed(speed)
     :next_order => look_at_next_order()
-    :undo => undo()
+    :undo => if desk.can_undo { jump_in_time(() => desk.go_back()) }
+    :skip_to_end => jump_in_time(() => desk.play_out())
+    :start_day(number) => jump_in_time(() => desk.start_day(number))
     :dismiss => order_drag.cancel()
     :help => @shows_help = true
   }
 }
 
-fn undo() {
-  if not desk.can_undo { return }
+// Whatever she was looking at or holding may not exist at the other time.
+fn jump_in_time(jump: fn()) {
   order_drag.cancel()
   clock.pause()
-  desk.go_back()
+  jump()
 }
 
 fn look_at_next_order() {

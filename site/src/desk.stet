@@ -84,3 +84,7 @@ pub fn go_back() {
   @history.undo(edit @current)
   save()
 }
+
+pub fn play_out() { _ = change((edit it) => it.play_out()) }
+
+pub fn start_day(number: Int) { _ = change((edit it) => it = Shift(number)) }

@@ -117,6 +117,7 @@ pub fn news(decision: Decision) -> Text {
   match decision {
     :assign(order, van, _) => "{van.driver} takes #{order + 1}."
     :accept_safe => "The safe suggestions are accepted."
+    :accept_all => "Every suggestion is accepted."
     :take_back(order) => "#{order + 1} is waiting for a van again."
     :move_stop(van, _, _) => "{van.driver} has the new route."
     :close(block) => "{town.blocks[block].street} is closed."

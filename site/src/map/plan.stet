@@ -8,6 +8,7 @@ import ./closures { Closures }
 import ./pins { Pins }
 import ./scenery { Scenery }
 import ./traffic
+import ../desk
 
 pub view Plan() {
   <section class="plan" aria-label="Street plan" style.--beat="{clock.speed.beat.ms()}ms">
@@ -27,7 +28,7 @@ pub view Plan() {
         </svg>
       </div>
     </Zoomable>
-    if attention.weighed is not none {
+    if attention.weighed is not none and not desk.day.is_over() {
       <p class="notice">"Preview. The clock waits while you decide."</p>
     }
   </section>

@@ -7,38 +7,51 @@ import ../rules/advice
 import ../rules/orders { Parcel }
 import ../words
 import ./parts { Journey, VanBadge, Verdict }
+import ./report { Report }
 
 pub view Inbox() {
+  <section class="inbox side-panel" aria-label="Waiting orders" tabindex="-1">
+    if desk.day.is_over() { <DayOver/> } else { <WaitingOrders/> }
+  </section>
+}
+
+view DayOver() {
+  var shows_report = true
+
+  <h2>"The day is over"</h2>
+  <button class="primary" on.click={@shows_report = true}>"See the report"</button>
+  if @shows_report { <Report on.close={@shows_report = false}/> }
+}
+
+view WaitingOrders() {
   live waiting = desk.day.waiting()
 
-  <section class="inbox side-panel" aria-label="Waiting orders" tabindex="-1">
-    <h2>"Waiting for a van" <span class="badge">{@waiting.size}</span></h2>
-    <label
-      class="assistant"
-      data-tip="Accepts each suggestion that breaks no promise, and pauses for a new order that has none."
-    >
-      <input
-        type="checkbox"
-        role="switch"
-        checked={clock.has_assistant}
-        disabled={desk.day.is_over()}
-        on.change={clock.set_assistant(checked)}
-      />
-      "Accept the safe ones for me"
-    </label>
-    if @waiting.is_empty() {
-      <p class="empty">
-        if desk.day.has_more_orders() {
-          "Every order has a van. More will come as the clock runs."
-        } else {
-          "That's the last of today's orders."
-        }
-      </p>
-    }
-    <ul class="tiles">
-      for parcel in @waiting key parcel.order.id { <OrderCard parcel={parcel}/> }
-    </ul>
-  </section>
+  <h2>"Waiting for a van" <span class="badge">{@waiting.size}</span></h2>
+  <label
+    class="assistant"
+    data-tip="Accepts each suggestion that breaks no promise, and pauses for a new order that has none."
+  >
+    <input
+      type="checkbox"
+      role="switch"
+      checked={clock.has_assistant}
+      disabled={desk.day.is_over()}
+      on.change={clock.set_assistant(checked)}
+    />
+    "Accept the safe ones for me"
+  </label>
+  if @waiting.is_empty() {
+    <p class="empty">
+      if desk.day.has_more_orders() {
+        "Every order has a van. More will come as the clock runs."
+      } else {
+        "That's the last of today's orders."
+      }
+    </p>
+  }
+  <ul class="tiles">
+    for parcel in @waiting key parcel.order.id { <OrderCard parcel={parcel}/> }
+  </ul>
 }
 
 view OrderCard(parcel: Parcel) {

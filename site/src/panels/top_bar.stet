@@ -1,5 +1,6 @@
 // The clock, its controls, and the day's figures so far.
 import icons { Icon }
+import widgets/menus { Menu, MenuItem }
 import ../clock { Speed }
 import ../commands
 import ../desk
@@ -15,6 +16,7 @@ pub view TopBar() {
     <ClockControls/>
     <Figures/>
     <div class="row tools">
+      <DayMenu/>
       <button
         class="ghost"
         disabled={not desk.can_undo}
@@ -33,6 +35,19 @@ pub view TopBar() {
       </button>
     </div>
   </header>
+}
+
+view DayMenu() {
+  <Menu class="ghost">
+    view label() { "Day"<Icon name={icons.chevron_down}/> }
+    <MenuItem disabled={desk.day.is_over()} on.click={commands.run(:skip_to_end)}>
+      "Skip to the end, accepting every suggestion"
+    </MenuItem>
+    <MenuItem on.click={commands.run(:start_day(desk.day_number))}>"Start this day again"</MenuItem>
+    <MenuItem on.click={commands.run(:start_day(desk.day_number + 1))}>
+      "Go on to the next day"
+    </MenuItem>
+  </Menu>
 }
 
 view ClockControls() {

@@ -10,6 +10,7 @@ import ./vans { Van }
 pub type Decision =
   | assign(order: Int, van: Van, slots: Slots)
   | accept_safe
+  | accept_all
   | take_back(order: Int)
   | move_stop(van: Van, from: Int, to: Int)
   | close(block: Int)
@@ -31,6 +32,7 @@ pub fn apply(edit day: Day, decision: Decision) {
       day.accept(offer)
     }
     :accept_safe => advice.accept_safe(edit day)
+    :accept_all => advice.accept_all(edit day)
     :take_back(order) => day.take_back(order)
     :move_stop(van, from, to) => day.move_stop(van, from, to)
     :close(block) => day.close(block)

@@ -88,13 +88,20 @@ pub fn Shift.decide(edit self, decision: Decision) {
   @logbook.entries.push(Entry { at: @day.now, decision })
 }
 
-// How the day goes if every suggestion is accepted at once, and nothing goes wrong.
-pub fn par(day_number: Int) -> Tally {
-  var day = Shift(day_number).day
-  while not day.is_over() {
-    advice.accept_all(edit day)
-    day.tick()
-  }
+// Runs the rest of the day, and accepts every suggestion as soon as it's made.
+pub fn Shift.play_out(edit self) {
+  while not @day.is_over() {
+    if not @day.waiting().is_empty() {
+      @decide(:accept_all) catch _ { panic("a fresh offer is never refused") }
+    }
 
-  Tally(day)
+    @tick()
+  }
+}
+
+// The score to beat.
+pub fn par(day_number: Int) -> Tally {
+  var shift = Shift(day_number)
+  shift.play_out()
+  Tally(shift.day)
 }

@@ -26,6 +26,13 @@ pub fn Tally.new(day: Day) -> Tally {
   }
 }
 
+// This counts only the parcels that the van delivered.
+pub fn Tally.of_van(day: Day, van: Van) -> Tally {
+  delivered = day.fleet.parcels.filter(it => it.place is :delivered(carrier, _) and carrier == van)
+  kept = delivered.count(parcel => outcome(parcel, day.now) == :kept)
+  Tally { distance: day.driver(van).driven, kept, missed: delivered.size - kept }
+}
+
 // The drop-offs that are planned to be late, though their windows haven't closed yet.
 pub fn at_risk(day: Day) -> List<Visit> {
   visits = Van.all.flat_map(van => day.visits(van))

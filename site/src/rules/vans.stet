@@ -1,4 +1,5 @@
 // The eight vans. Each goes by its driver's name, and starts the day at its own stand.
+import fields { Fields }
 import json { Json }
 import ./survey { Cell }
 
@@ -14,5 +15,6 @@ pub table Van | driver: Str | capacity: Int | stand: Cell {
 }
 
 pub Van is Json
+pub Van is Fields
 
 pub fn Van.initial(self) -> Text { @driver.first_bytes(1) }

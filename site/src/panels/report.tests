@@ -1,0 +1,51 @@
+import test_tabs { BrowserTab, css, open_tab, role, wait }
+import ../scenes { open_high_street }
+
+with test_tabs
+
+fn from_menu(tab: BrowserTab, item: Str) {
+  tab.click("Day")
+  tab.click(item)
+}
+
+test "the report has the miles and the promises, for the day and for each van" {
+  tab = open_high_street()
+  from_menu(tab, "Skip to the end, accepting every suggestion")
+  expect tab.is_visible("Day 1 ended at 9:21") and tab.texts(css(".totals dd")) == ["3.9", "2", "1"]
+  expect tab.texts(css("tbody tr"))[..3] == ["Ada 2.6 1 1", "Bo 0.0 0 0", "Cleo 1.2 1 0"]
+  expect tab.texts(css(".misses small")) == ["Delivered by Ada at 9:19, 1 min late"]
+  tab.click("Back to the plan")
+  tab.click("See the report")
+  tab.click("Start day 2")
+  expect tab.is_visible("Ottermouth, day 2") and tab.texts(role(:timer)) == ["9:00"]
+}
+
+test "orders that are ignored until closing time are missed, and can't then be assigned" {
+  tab = open_high_street()
+  tab.click("20×")
+  tab.click("Play")
+  wait(30s)
+  expect tab.is_visible("Day 1 ended at 17:00")
+    and tab.texts(css(".totals dd")) == ["2.6", "1", "2"]
+  expect tab.texts(css(".misses small")) == ["Never delivered. At the shop"; 2]
+  tab.click("Back to the plan")
+  tab.press("n")
+  expect tab.is_visible("Order #2") and tab.count(css(".choice, .order")) == 0
+}
+
+test "accepting every suggestion matches par, and starting again can be undone" {
+  tab = open_tab("/")
+  from_menu(tab, "Skip to the end, accepting every suggestion")
+  expect tab.is_visible("You matched par.")
+  totals = tab.texts(css(".totals dd"))
+  tab.click("Try this day again")
+  expect tab.texts(role(:timer)) == ["9:00"]
+  tab.click("Undo")
+  tab.reload()
+  expect tab.texts(css(".totals dd")) == totals
+}
+
+const usual = Tally { distance: 100, kept: 8, missed: 2 }
+
+expect judgment(Tally { distance: 900, kept: 9, missed: 1 }, usual) == "You beat par."
+expect judgment(Tally { ..usual, distance: 101 }, usual) == "Par is still to beat."
