@@ -85,3 +85,5 @@ body { margin: 0; font-variant-numeric: tabular-nums; }
 }
 
 .van-badge::before { content: attr(data-initial); }
+
+.order-tag { padding: 0.1rem 0.35rem; border-radius: 0.3rem; background: var(--highlight); color: #241a00; }

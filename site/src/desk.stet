@@ -18,6 +18,8 @@ var history = History<Shift>.new(max_steps: 100)
 pub live day = @current.day
 pub live day_number = @current.logbook.day_number
 pub live totals = Tally(@day)
+pub live running_late = tally.running_late(@day)
+pub live stranded = tally.stranded(@day)
 pub live can_undo = @history.can_undo()
 
 fn resume(logbook: Logbook?) -> Shift {

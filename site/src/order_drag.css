@@ -14,5 +14,3 @@
   line-height: 1.25;
   pointer-events: none;
 }
-
-.tag { padding: 0.2rem 0.35rem; border-radius: 0.3rem; background: var(--highlight); color: #241a00; }

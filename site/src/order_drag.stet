@@ -83,7 +83,7 @@ pub view DraggedOrder() {
   parcel = attention.parcel else return
 
   <div class="dragged" style.--x="{@drag.pointer.x}px" style.--y="{@drag.pointer.y}px">
-    <b class="tag">{words.number(parcel.order)}</b>
+    <b class="order-tag">{words.number(parcel.order)}</b>
     match (@target, attention.offer) {
       (none, _) => <span>"Drop it on a van"</span>
       (some(van), some(offer)) if offer.van == van => {

@@ -18,7 +18,7 @@ test "an accepted order leaves the list, and the figures follow the day" {
   tab.click("Accept #3")
   expect tab.is_visible("Cleo takes #3.") and tab.texts(css(".order .heading b")) == ["#2"]
   play(tab, 14)
-  expect tab.texts(css(".figures dd")) == ["3.9", "1", "0", "0"]
+  expect tab.texts(css(".figures dd")) == ["3.9", "1", "1", "0"]
   play(tab, 7)
   expect tab.texts(css(".figures dd")) == ["3.9", "2", "0", "1"]
 }

@@ -1,4 +1,5 @@
 .closure { flex-wrap: wrap; justify-content: start; height: auto; row-gap: 0; }
+.stranded { display: flex; align-items: center; justify-content: start; gap: 0.5rem; }
 .steps { display: grid; gap: 0.5rem; margin: 0; padding-left: 1.2rem; line-height: 1.35; }
 
 .legend { display: grid; grid-template-columns: auto auto; gap: 0.3rem; margin: 0.4rem 0 0; padding: 0; }

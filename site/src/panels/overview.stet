@@ -1,7 +1,6 @@
 // What the side panel shows while nothing is selected.
 import ../attention
 import ../desk
-import ../rules/tally
 import ../rules/town
 import ../words
 import ./block_details { StreetFinder }
@@ -35,15 +34,19 @@ pub view Overview() {
 }
 
 view AtRisk() {
-  live visits = tally.at_risk(desk.day)
-
-  if @visits.is_empty() {
-    <p class="hint">"None just now. A drop-off shows here if it's heading past its window."</p>
+  if desk.running_late.is_empty() and desk.stranded.is_empty() {
+    <p class="hint">"None just now. An order shows here if it's heading past its window."</p>
   }
-  for visit in @visits key visit.stop {
+  for visit in desk.running_late key visit.stop {
     van = desk.day.fleet.van_for(visit.stop.order.id) else continue
     <button class="van-stop plain" on.click={attention.look_at(:order(visit.stop.order.id))}>
-      <VanBadge van={van}/><VisitLine visit={visit} before={@visits}/>
+      <VanBadge van={van}/><VisitLine visit={visit} before={desk.running_late}/>
+    </button>
+  }
+  for parcel in desk.stranded key parcel.order.id {
+    <button class="stranded plain" on.click={attention.look_at(:order(parcel.order.id))}>
+      <b class="order-tag">{words.number(parcel.order)}</b>
+      <span>"has no van, and is due by {words.time(parcel.order.due)}"</span>
     </button>
   }
 }

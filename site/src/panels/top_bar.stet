@@ -4,7 +4,6 @@ import widgets/menus { Menu, MenuItem }
 import ../clock { Speed }
 import ../commands
 import ../desk
-import ../rules/tally
 import ../words
 
 pub view TopBar() {
@@ -71,7 +70,7 @@ view ClockControls() {
 }
 
 view Figures() {
-  live at_risk = tally.at_risk(desk.day).size
+  live at_risk = desk.running_late.size + desk.stranded.size
 
   <dl class="figures">
     <div><dt>"Miles"</dt><dd>{words.miles(desk.totals.distance)}</dd></div>

@@ -44,6 +44,8 @@ test "after a breakdown, another van collects a parcel from the roadside" {
   expect tab.texts(css(".facts dd"))
     == ["Broken down until 10:41", "0 of 6 crates", "Nothing", "1.5 miles"]
   expect tab.count(css(".order .from", text: "Roadside, High Street")) == 2
+  tab.press("escape")
+  expect tab.texts(css(".stranded b")) == ["#1", "#2"] and tab.texts(css(".at-risk dd")) == ["2"]
   tab.click("Review #2")
   tab.click("Give #2 to Cleo")
   tab.click(css(".lane.van-cleo .stop.drop_off"))
@@ -59,4 +61,17 @@ test "an order that hasn't been collected can be taken back" {
   tab.click(css(".stop.pickup", text: "2"))
   tab.click("Take it back")
   expect tab.count(css(".order")) == 2 and tab.is_visible("Give #2 to Ada")
+}
+
+test "with every van broken down, orders wait for a repair" {
+  tab = open_high_street()
+  for van in Van.all {
+    tab.click(css(".van-{van.name} .label"))
+    tab.click("Break down")
+  }
+
+  expect tab.texts(css(".suggestion")) == ["No working van is large enough."; 3]
+  expect tab.texts(css(".at-risk dd")) == ["3"]
+  play(tab, 90)
+  expect tab.is_visible("Review #1") and tab.texts(css(".figures dd")) == ["0.0", "0", "0", "3"]
 }

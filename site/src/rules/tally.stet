@@ -1,4 +1,5 @@
 // The figures that a day is judged by.
+import ./advice
 import ./day { Day }
 import ./orders { Minute, Parcel }
 import ./timetable { Visit }
@@ -34,7 +35,14 @@ pub fn Tally.of_van(day: Day, van: Van) -> Tally {
 }
 
 // The drop-offs that are planned to be late, though their windows haven't closed yet.
-pub fn at_risk(day: Day) -> List<Visit> {
+pub fn running_late(day: Day) -> List<Visit> {
   visits = Van.all.flat_map(van => day.visits(van))
   visits.filter(visit => visit.is_late() and day.now <= visit.stop.order.due)
+}
+
+// The waiting parcels that even the suggestion would deliver late, or that no van can take, though
+// their windows haven't closed yet.
+pub fn stranded(day: Day) -> List<Parcel> {
+  still_open = day.waiting().filter(parcel => outcome(parcel, day.now) == :open)
+  still_open.filter(parcel => advice.suggestion(day, parcel)?.drop_off().is_late() else true)
 }
