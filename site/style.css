@@ -4,6 +4,7 @@
 
 :root {
   --font-size: 14px;
+  --details-width: clamp(18.5rem, 23vw, 23rem);
   --land: light-dark(#f1ebdd, #1a2027);
   --panel: light-dark(#fbf9f4, #14181d);
   --tile: light-dark(#fff, #1e242b);
@@ -32,13 +33,21 @@ body { margin: 0; font-variant-numeric: tabular-nums; }
     "bar      bar      bar" auto
     "orders   plan     details" minmax(0, 1fr)
     "timeline timeline details" auto
-    / clamp(16rem, 20vw, 20rem) minmax(0, 1fr) clamp(18.5rem, 23vw, 23rem);
+    / clamp(16rem, 20vw, 20rem) minmax(0, 1fr) var(--details-width);
   height: 100dvh;
   min-height: 38rem;
   background: var(--panel);
 }
 
-.desk.dragging, .desk.dragging * { cursor: grabbing !important; user-select: none; }
+/* During a drag, nothing that the pointer passes over lights up or shows a tooltip. */
+.desk.dragging { cursor: grabbing; user-select: none; }
+.desk.dragging * { pointer-events: none; }
+
+.toasts { --toasts-inset: auto calc(var(--details-width) + 0.5rem) 0.5rem auto; }
+
+/* A toast mustn't get in the way of the vans behind it. */
+.toasts, .toast { pointer-events: none; }
+.toast button { pointer-events: auto; }
 
 .side-panel {
   display: flex;

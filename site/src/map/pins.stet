@@ -36,7 +36,7 @@ fn spot(position: Int) -> Point {
   point = town.junctions[stop.junction]
   Point {
     x: point.x + 25.0 * F64(earlier),
-    y: point.y + if stop.errand == :pickup { 24.0 } else { 0.0 },
+    y: point.y + if stop.errand == :pickup { 27.0 } else { 0.0 },
   }
 }
 

@@ -8,6 +8,7 @@
 }
 
 .plan :global(.zoomable-frame) { background: none; border: 0; border-radius: 0; }
+.plan :global(.zoomable-buttons) { flex-direction: column; inset: auto 0.3rem 0.3rem auto; }
 
 /* The whole town fits the frame, whichever way that's tighter. */
 .layers { position: relative; width: min(100cqw, 100cqh / 0.7); }

@@ -20,7 +20,9 @@ test "a van is drawn where it has got to, and its drop-off at the door" {
   tab.set_reduced_motion(true)
   expect is_at(tab, ".van-ada .body", 1) and is_at(tab, ".pin .drop_off", 6)
   play(tab, 9)
-  expect is_at(tab, ".van-ada .body", 4)
+  expect is_at(tab, ".van-ada .body", 4) and tab.count(css(".stamp")) == 0
+  play(tab, 5)
+  expect tab.count(css(".van-ada .stamp.kept")) == 1
 }
 
 test "a choice draws the route that it would make, until she looks away" {

@@ -33,6 +33,10 @@
 .crate { fill: #d9a55f; stroke: #6e4a1c; }
 .van text { fill: #fff; font-size: 17px; font-weight: 700; text-anchor: middle; }
 
+.stamp circle { fill: var(--alarm); stroke: #fff; stroke-width: 2; }
+.stamp.kept circle { fill: #1c8a4a; }
+.stamp path { fill: none; stroke: #fff; stroke-width: 2.5; stroke-linecap: round; }
+
 @media (prefers-reduced-motion: reduce) {
   .van { transition: none; }
 }

@@ -4,6 +4,7 @@ import ../desk
 import ../order_drag
 import ../rules/day { Day }
 import ../rules/survey { Point }
+import ../rules/tally
 import ../rules/town
 import ../rules/vans { Van }
 import ./shapes
@@ -72,24 +73,34 @@ pub view VanMarker(van: Van) {
         r={if order_drag.target == van { 42 } else { 31 }}
       />
     }
-    <g transform="scale({if faces_west(desk.day, van) { -1 } else { 1 }} 1)">
-      <path class="body" d="M-21 -10q0-4 4-4h24q3 0 5 3l4 7q5 1 5 5v6q0 3-3 3h-36q-3 0-3-3z"/>
-      <path class="window" d="M6 -10h2.5l4 6.5h-6.5z"/>
-      <circle class="wheel" cx="-12" cy="11" r="4.5"/>
-      <circle class="wheel" cx="12" cy="11" r="4.5"/>
-      for crate in 0..desk.day.fleet.load(van) {
-        <rect
-          class="crate"
-          x={-19 + crate % 4 * 7}
-          y={-21 - crate / 4 * 6}
-          width="6.5"
-          height="5.5"
-        />
-      }
-    </g>
+    <Bodywork van={van}/>
     if desk.day.is_broken_down(van) { <path class="hazard" d="M0 -39l12 21h-24z"/> }
-    <text x={if faces_west(desk.day, van) { 6 } else { -6 }} y="4">
-      {van.initial()}
-    </text>
+    if desk.day.driver(van).activity is :handling(stop) and stop.errand == :drop_off {
+      <Stamp is_kept={tally.outcome(desk.day.fleet.parcels[stop.order.id], desk.day.now) == :kept}/>
+    }
+  </g>
+}
+
+// The crates that it carries are stacked on its roof.
+view Bodywork(van: Van) {
+  live facing = if faces_west(desk.day, van) { -1 } else { 1 }
+
+  <g transform="scale({@facing} 1)">
+    <path class="body" d="M-21 -10q0-4 4-4h24q3 0 5 3l4 7q5 1 5 5v6q0 3-3 3h-36q-3 0-3-3z"/>
+    <path class="window" d="M6 -10h2.5l4 6.5h-6.5z"/>
+    <circle class="wheel" cx="-12" cy="11" r="4.5"/>
+    <circle class="wheel" cx="12" cy="11" r="4.5"/>
+    for crate in 0..desk.day.fleet.load(van) {
+      <rect class="crate" x={-19 + crate % 4 * 7} y={-21 - crate / 4 * 6} width="6.5" height="5.5"/>
+    }
+  </g>
+  <text x={-6 * @facing} y="4">{van.initial()}</text>
+}
+
+// A tick or a cross, which shows while a parcel is handed over.
+view Stamp(is_kept: Bool) {
+  <g class="stamp" class.kept={is_kept} transform="translate(22 -22)">
+    <circle r="11"/>
+    <path d={if is_kept { "M-5 0l4 4l6-8" } else { "M-4 -4l8 8m0-8l-8 8" }}/>
   </g>
 }

@@ -2,7 +2,13 @@
 .assistant { font-size: 0.85rem; }
 .empty { padding: 2rem 1rem; }
 
-.order { border: 1px solid var(--rule); border-radius: 0.6rem; background: var(--tile); }
+.order {
+  border: 1px solid var(--rule);
+  border-radius: 0.6rem;
+  background: var(--tile);
+  animation: arrive 1.2s ease-out;
+}
+
 .order.selected { border-color: var(--highlight); box-shadow: 0 0 0 2px var(--highlight); }
 
 .summary {
@@ -28,3 +34,7 @@
 }
 
 .terms { flex: 1; line-height: 1.25; }
+
+@keyframes arrive {
+  from { background: color-mix(in srgb, var(--highlight) 45%, var(--tile)); }
+}

@@ -36,8 +36,9 @@
 .leg { height: calc(2px + var(--load) * 1.25px); background: var(--van); opacity: 0.6; }
 .wait { border-top: 2px dotted var(--van); }
 
-.promise { top: calc(100% - 3px); height: 4px; border: 1px solid var(--van); border-top: 0; opacity: 0; }
-.lane:is(:hover, .featured) .promise { opacity: 1; }
+/* A drop-off's window shows while it's selected, or under the pointer. */
+.promise { height: 100%; background: var(--highlight); opacity: 0; pointer-events: none; }
+.stop:is(:hover, .featured) + .promise { opacity: 0.3; }
 
 .stop, .ghost-stop { height: 1.1rem; border-radius: 3px; }
 .ghost-stop { border: 1px dashed var(--muted-foreground); }

@@ -74,9 +74,6 @@ view Label(van: Van) {
 view Call(visit: Visit, shift: Int?) {
   live order = visit.stop.order
 
-  if visit.stop.errand == :drop_off and @order.due >= desk.day.now {
-    <Stretch class="promise" from={@order.opens} to={@order.due}/>
-  }
   if shift is some(minutes) and minutes != 0 {
     <Stretch
       class="ghost-stop"
@@ -96,6 +93,9 @@ view Call(visit: Visit, shift: Int?) {
     "{@order.id + 1}"
     if shift is some(minutes) and minutes != 0 { <sup>{words.signed(minutes)}</sup> }
   </Stretch>
+  if visit.stop.errand == :drop_off and @order.due >= desk.day.now {
+    <Stretch class="promise" from={@order.opens} to={@order.due}/>
+  }
 }
 
 view Stretch(from: Minute, to: Minute, children: view(), ...span) {

@@ -18,6 +18,7 @@ test "each stop is drawn at its time, and a preview slides it" {
   tab.click("Review #2")
   expect minutes_along(tab, stops) == [2, 7, 14, 19]
   expect minutes_along(tab, css(".ghost-stop")) == [13]
+  expect minutes_along(tab, css(".featured + .promise")) == [0]
   expect tab.texts(css(".stop.overdue sup")) == ["+6"]
   tab.hover(css(".choice.van-cleo"))
   expect minutes_along(tab, stops) == [2, 13]
