@@ -96,3 +96,19 @@ body { margin: 0; font-variant-numeric: tabular-nums; }
 .van-badge::before { content: attr(data-initial); }
 
 .order-tag { padding: 0.1rem 0.35rem; border-radius: 0.3rem; background: var(--highlight); color: #241a00; }
+
+@media (width < 62rem) {
+  .desk {
+    grid-template:
+      "bar" auto
+      "plan" min(80vw, 55dvh)
+      "orders" auto
+      "timeline" auto
+      "details" 1fr
+      / minmax(0, 1fr);
+    height: auto;
+    min-height: 100dvh;
+  }
+
+  .toasts { --toasts-inset: auto 0.5rem 0.5rem auto; }
+}

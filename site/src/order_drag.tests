@@ -1,4 +1,4 @@
-import test_tabs { BrowserTab, css }
+import test_tabs { BrowserTab, css, wait }
 import ./scenes { open_high_street }
 
 with test_tabs
@@ -41,4 +41,18 @@ test "a drag that's abandoned changes nothing" {
   tab.pointer_up()
   expect tab.texts(css(".lane.van-ada .stop")) == ["1", "1"]
   expect tab.count(css(".dragged")) == 0 and tab.count(css(".order")) == 2
+}
+
+test "on a phone, a finger rests on an order to lift it, and an interruption puts it back" {
+  tab = open_high_street()
+  tab.resize(390, 800)
+  expect not tab.overflows_horizontally(css("html"))
+  tab.finger_down(css(card), 40.0, 20.0)
+  wait(1s)
+  (whole, van) = (tab.bounding_box(css(".desk")), tab.bounding_box(css(".van.van-cleo")))
+  tab.finger_move(css(".desk"), van.x - whole.x + 5.0, van.y - whole.y + 5.0)
+  expect tab.texts(css(".dragged")) == ["#2 Cleo +3.3 mi Arrives 1 min late"]
+  is_interrupted = each(false, true)
+  if is_interrupted { tab.cancel_touch() } else { tab.finger_up() }
+  expect tab.count(css(".lane.van-cleo .stop")) == if is_interrupted { 0 } else { 2 }
 }

@@ -8,7 +8,11 @@
 }
 
 .plan :global(.zoomable-frame) { background: none; border: 0; border-radius: 0; }
-.plan :global(.zoomable-buttons) { flex-direction: column; inset: auto 0.3rem 0.3rem auto; }
+.plan :global(.zoomable-buttons) { inset: auto 0.3rem 0.3rem auto; }
+
+@container (aspect-ratio > 1.35) {
+  .plan :global(.zoomable-buttons) { flex-direction: column; }
+}
 
 /* The whole town fits the frame, whichever way that's tighter. */
 .layers { position: relative; width: min(100cqw, 100cqh / 0.7); }

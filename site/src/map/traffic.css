@@ -37,6 +37,10 @@
 .stamp.kept circle { fill: #1c8a4a; }
 .stamp path { fill: none; stroke: #fff; stroke-width: 2.5; stroke-linecap: round; }
 
+@container (width < 32rem) {
+  .van > * { scale: 1.5; }
+}
+
 @media (prefers-reduced-motion: reduce) {
   .van { transition: none; }
 }

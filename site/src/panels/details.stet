@@ -1,5 +1,6 @@
 // The panel about whatever she's looking at.
 import ../attention
+import ../order_drag
 import ../rules/town
 import ./block_details { BlockDetails }
 import ./order_details { OrderDetails }
@@ -9,6 +10,7 @@ import ./van_details { VanDetails }
 pub view Details() {
   <aside
     class="details side-panel"
+    class.raised={attention.subject != :nothing and not order_drag.is_lifted}
     id="details"
     aria-label="Details"
     tabindex="-1"

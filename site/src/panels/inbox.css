@@ -38,3 +38,9 @@
 @keyframes arrive {
   from { background: color-mix(in srgb, var(--highlight) 45%, var(--tile)); }
 }
+
+/* On a phone the orders go in a row, so that they and the vans are in view together. */
+@media (width < 62rem) {
+  .tiles { grid-auto-columns: 16rem; grid-auto-flow: column; padding: 2px; overflow-x: auto; }
+  .empty { padding: 0.5rem; }
+}

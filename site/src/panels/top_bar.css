@@ -22,3 +22,12 @@ h1 { display: flex; align-items: center; gap: 0.4rem; margin: 0; font-size: 1.05
 dd { margin: 0; font-size: 1.2rem; font-weight: 700; line-height: 1.2; }
 .at-risk dd { color: var(--highlight); }
 .missed dd { color: #ff9087; }
+
+@media (width < 62rem) {
+  .top-bar { justify-content: space-between; gap: 0.3rem 0.8rem; padding-inline: 0.8rem; }
+  .clock, .figures { order: 1; }
+  .clock { flex: 1 1 20rem; }
+  [role="timer"] { margin-right: auto; text-align: left; }
+  .figures { flex: 1 1 100%; justify-content: space-between; gap: 0.5rem; }
+  .figures div { display: flex; align-items: baseline; gap: 0.3rem; }
+}
