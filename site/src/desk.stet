@@ -18,8 +18,9 @@ var history = History<Shift>.new(max_steps: 100)
 pub live day = @current.day
 pub live day_number = @current.logbook.day_number
 pub live totals = Tally(@day)
+pub live waiting = advice.for_waiting(@day)
 pub live running_late = tally.running_late(@day)
-pub live stranded = tally.stranded(@day)
+pub live stranded = tally.stranded(@waiting, @day.now)
 pub live can_undo = @history.can_undo()
 
 fn resume(logbook: Logbook?) -> Shift {
@@ -74,10 +75,7 @@ pub fn decide(decision: Decision) {
 
 // This isn't one of her decisions, so it's not a step for Undo.
 pub fn assist() {
-  if not @day.waiting().any(parcel => advice.suggestion(@day, parcel)?.is_safe() else false) {
-    return
-  }
-
+  if not @waiting.any(it => it.suggestion is some(offer) and offer.is_safe()) { return }
   @current.decide(:accept_safe) catch _ { panic("a fresh offer is never refused") }
   save()
 }

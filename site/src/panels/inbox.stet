@@ -3,7 +3,7 @@ import ../attention
 import ../clock
 import ../desk
 import ../order_drag
-import ../rules/advice
+import ../rules/insertion { Offer }
 import ../rules/orders { Parcel }
 import ../words
 import ./parts { Journey, VanBadge, Verdict }
@@ -24,9 +24,7 @@ view DayOver() {
 }
 
 view WaitingOrders() {
-  live waiting = desk.day.waiting()
-
-  <h2>"Waiting for a van" <span class="badge">{@waiting.size}</span></h2>
+  <h2>"Waiting for a van" <span class="badge">{desk.waiting.size}</span></h2>
   <label
     class="assistant"
     data-tip="Accepts each suggestion that breaks no promise, and pauses for a new order that has none."
@@ -35,12 +33,11 @@ view WaitingOrders() {
       type="checkbox"
       role="switch"
       checked={clock.has_assistant}
-      disabled={desk.day.is_over()}
       on.change={clock.set_assistant(checked)}
     />
     "Accept the safe ones for me"
   </label>
-  if @waiting.is_empty() {
+  if desk.waiting.is_empty() {
     <p class="empty">
       if desk.day.has_more_orders() {
         "Every order has a van. More will come as the clock runs."
@@ -50,11 +47,13 @@ view WaitingOrders() {
     </p>
   }
   <ul class="tiles">
-    for parcel in @waiting key parcel.order.id { <OrderCard parcel={parcel}/> }
+    for it in desk.waiting key it.parcel.order.id {
+      <OrderCard parcel={it.parcel} suggested={it.suggestion}/>
+    }
   </ul>
 }
 
-view OrderCard(parcel: Parcel) {
+view OrderCard(parcel: Parcel, suggested: Offer?) {
   <li class="order" class.selected={attention.subject == :order(parcel.order.id)}>
     <button
       class="summary plain"
@@ -70,16 +69,14 @@ view OrderCard(parcel: Parcel) {
       </span>
       <Journey parcel={parcel}/>
     </button>
-    <Suggestion parcel={parcel}/>
+    <Suggestion parcel={parcel} suggested={suggested}/>
   </li>
 }
 
 // The suggestion can change just as she clicks, so only one that's safe can be accepted from here.
-view Suggestion(parcel: Parcel) {
-  live suggested = advice.suggestion(desk.day, parcel)
-
+view Suggestion(parcel: Parcel, suggested: Offer?) {
   <div class="suggestion">
-    if @suggested is some(offer) {
+    if suggested is some(offer) {
       <VanBadge van={offer.van}/>
       <div class="terms">
         <b>{offer.van.driver}</b>" {words.added_miles(offer.cost.distance)}"

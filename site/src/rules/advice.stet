@@ -22,6 +22,12 @@ pub fn choices(day: Day, parcel: Parcel) -> List<Offer> {
 // It's none if no working van is large enough.
 pub fn suggestion(day: Day, parcel: Parcel) -> Offer? { offers(day, parcel).first() }
 
+pub data Advice { parcel: Parcel, suggestion: Offer? }
+
+pub fn for_waiting(day: Day) -> List<Advice> {
+  day.waiting().map(parcel => Advice { parcel, suggestion: suggestion(day, parcel) })
+}
+
 // Accepts each suggestion that breaks no promise, and leaves the rest to the dispatcher.
 pub fn accept_safe(edit day: Day) { accept_where(edit day, offer => offer.is_safe()) }
 

@@ -1,5 +1,5 @@
 // The figures that a day is judged by.
-import ./advice
+import ./advice { Advice }
 import ./day { Day }
 import ./orders { Minute, Parcel }
 import ./timetable { Visit }
@@ -42,7 +42,7 @@ pub fn running_late(day: Day) -> List<Visit> {
 
 // The waiting parcels that even the suggestion would deliver late, or that no van can take, though
 // their windows haven't closed yet.
-pub fn stranded(day: Day) -> List<Parcel> {
-  still_open = day.waiting().filter(parcel => outcome(parcel, day.now) == :open)
-  still_open.filter(parcel => advice.suggestion(day, parcel)?.drop_off().is_late() else true)
+pub fn stranded(waiting: [Advice], now: Minute) -> List<Parcel> {
+  hopeless = waiting.filter(it => it.suggestion?.drop_off().is_late() else true)
+  hopeless.map(it => it.parcel).filter(parcel => outcome(parcel, now) == :open)
 }

@@ -1,9 +1,8 @@
-import ./advice
 import ./samples { order }
 
 test "a promise is at risk until its window closes, and is then missed just once" {
   var day = Day(100, [order(0, due: 105), order(1)])
-  expect stranded(day).map(parcel => parcel.order.id) == [0]
+  expect stranded(advice.for_waiting(day), day.now).map(parcel => parcel.order.id) == [0]
   day.accept(advice.offers(day, day.waiting()[0])[0])
   for _ in 100..105 { day.tick() }
   expect running_late(day).size == 1 and Tally(day).missed == 0
