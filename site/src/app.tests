@@ -37,3 +37,8 @@ test "a save that can't be read gives a fresh day" {
   tab.reload()
   expect tab.texts(role(:timer)) == ["9:00"]
 }
+
+test "clicking about at random never breaks the page" {
+  set_time_limit(120s)
+  open_tab("/").run_random_steps(80)
+}

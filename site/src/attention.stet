@@ -79,6 +79,9 @@ pub fn try_out(decision: Decision?) { @trial = decision }
 
 pub fn accept(accepted: Offer) {
   desk.accept(accepted)
+
+  // The choices for any other order have changed, so a position in them no longer means the same.
+  @chosen = 0
   if @subject == :order(accepted.parcel.order.id) { look_away() }
 }
 

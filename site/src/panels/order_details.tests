@@ -1,5 +1,7 @@
 import test_tabs { css, role, wait }
-import ../scenes { open_high_street }
+import ../rules/insertion { Slots }
+import ../rules/samples { order }
+import ../scenes { nine, open_day, open_high_street }
 
 with test_tabs
 
@@ -38,4 +40,35 @@ test "the clock waits while she weighs the choices" {
   tab.click("Close details")
   wait(2100ms)
   expect tab.texts(role(:timer)) == ["9:02"]
+}
+
+test "accepting another order meanwhile starts the comparison again, from the new best" {
+  tab = open_high_street()
+  tab.click("Review #2")
+  tab.click(css(".choice.van-cleo > button"))
+  tab.click("Accept #3")
+  expect tab.texts(css(".proposal > button")) == ["Give #2 to Ada"]
+}
+
+// As in the usual scene, #2 is on Ada's way, but here she has time to come back with it.
+test "the shortest insertion is offered beside the best, with the promise that it breaks" {
+  orders = [
+    order(0, to: (6, 2), due: nine + 18),
+    order(1, from: (3, 2), to: (5, 2), due: nine + 60),
+  ]
+  tab = open_day(orders, [:assign(0, :ada, Slots { pickup: 0, drop_off: 0 })])
+  tab.click(css(".summary"))
+  expect tab.texts(css(".choice > button"))[..2] == [
+    "Ada +0.6 mi, at 9:21 Breaks no promise Best",
+    "Ada +0.0 mi, at 9:14 Makes #1 late by 1 min Shortest",
+  ]
+}
+
+test "a choice owns up to delaying a stop that's late already" {
+  orders = [
+    order(0, to: (6, 2), due: nine + 5),
+    order(1, from: (3, 2), to: (5, 2), crates: 5, due: nine + 14),
+  ]
+  tab = open_day(orders, [:assign(0, :ada, Slots { pickup: 0, drop_off: 0 })])
+  expect tab.texts(css(".suggestion")) == ["Ada +0.0 mi Makes #1 later still Review"]
 }
