@@ -71,6 +71,9 @@ pub fn Fleet.replan(edit self, van: Van, stops: [Stop]) {
 // The van makes its next stop.
 pub fn Fleet.serve(edit self, van: Van, now: Minute) {
   require not @stops(van).is_empty()
+  spec next = (old self).stops(van)[0]
+  claim @stops(van) == (old self).stops(van)[1..]
+  claim every id, parcel in old @parcels { (@parcels[id] != parcel) == (id == next.order.id) }
 
   stop = @routes[Int(van)].remove(0)
   @parcels[stop.order.id].place = match stop.errand {
@@ -117,6 +120,13 @@ pub proof fn no_parcel_goes_astray(fleet: Fleet, van: Van) {
   // A van never drives off with a parcel and no plan to deliver it.
   claim every parcel in fleet.parcels {
     if parcel.place == :aboard(van) { fleet.stops(van).has(parcel.drop_off()) }
+  }
+
+  // A van never comes for a parcel that's somewhere else.
+  claim if fleet.stops(van).first() is some(next) and next.errand == :pickup {
+    parcel = fleet.parcels[next.order.id]
+    parcel.place == :roadside(next.junction)
+      or (parcel.place == :shop and parcel.order.from == next.junction)
   }
 
   // A van never comes to the wrong door, or to the right one without the parcel.

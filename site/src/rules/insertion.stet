@@ -39,9 +39,23 @@ pub type Offer {
   // It names every stop that it turns from on time to late, and no others.
   claim every visit in @after { @at_risk.has(visit) == breaks_promise(@before, visit) }
   claim every visit in @at_risk { @after.has(visit) }
+  // It can't avoid naming a stop by leaving it out of the route.
+  claim @after.size == @before.size + 2
+  claim every i, visit in @before { @after[moved(i, @slots)].stop == visit.stop }
+
+// Where a stop of the present route is, once the two new ones have gone in.
+spec fn moved(position: Int, slots: Slots) -> Int {
+  position + if position < slots.pickup { 0 } else if position < slots.drop_off { 1 } else { 2 }
+}
 
 // Whether it keeps the new promise, and makes nothing late or any later than it already is.
-pub fn Offer.is_safe(self) -> Bool { @at_risk.is_empty() and @cost.minutes_late == 0 }
+pub fn Offer.is_safe(self) -> Bool {
+  claim if result {
+    every visit in @after { not breaks_promise(@before, visit) }
+  }
+
+  @at_risk.is_empty() and @cost.minutes_late == 0
+}
 
 pub fn Offer.drop_off(self) -> Visit { @after[@slots.drop_off + 1] }
 
