@@ -13,6 +13,7 @@ view Stretch(block: Block) {
 
   <g
     class="block"
+    role="presentation"
     data-block="{block.id}"
     class.closed={@is_closed}
     class.selected={attention.subject == :block(block.id)}

@@ -57,6 +57,7 @@ view Marker(pin: Pin, at: Point) {
 
   <g
     class="pin van-{pin.van?.name else "none"}"
+    role="presentation"
     class.overdue={pin.is_late}
     class.featured={attention.subject == :order(@id)}
     class.faded={pin.van is some(van) and attention.is_in_background(van)}

@@ -1,4 +1,5 @@
 // The street plan. The scenery is a layer of its own, so it isn't painted again as the vans move.
+// To a screen reader it's one picture. Whatever can be clicked in it also has a control in a panel.
 import extra/zoomable { Zoomable }
 import ../attention
 import ../clock

@@ -60,6 +60,7 @@ pub view VanMarker(van: Van) {
 
   <g
     class="van van-{van.name}"
+    role="presentation"
     class.broken={desk.day.is_broken_down(van)}
     data-tip="{van.driver}'s van"
     on.click={attention.look_at(:van(van))}

@@ -87,7 +87,12 @@ view Call(visit: Visit, shift: Int?) {
     class.featured={attention.subject == :order(@order.id)}
     from={visit.at}
     to={visit.at + handling_minutes}
+    role="button"
+    tabindex="0"
+    aria-label={words.errand(visit.stop)}
     data-tip={words.visit(visit)}
+    on.keydown.enter={attention.look_at(:order(@order.id))}
+    on.keydown.space.prevent={attention.look_at(:order(@order.id))}
     on.click={attention.look_at(:order(@order.id))}
   >
     "{@order.id + 1}"

@@ -58,7 +58,12 @@ test "after a breakdown, another van collects a parcel from the roadside" {
 
 test "an order that hasn't been collected can be taken back" {
   tab = open_busy_ada()
-  tab.click(css(".stop.pickup", text: "2"))
+  if each(true, false) {
+    tab.click(css(".stop.pickup", text: "2"))
+  } else {
+    tab.press_in(css(".stop.pickup", text: "2"), "enter")
+  }
+
   tab.click("Take it back")
   expect tab.count(css(".order")) == 2 and tab.is_visible("Give #2 to Ada")
 }

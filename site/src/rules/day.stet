@@ -98,7 +98,8 @@ pub fn Day.move_stop(edit self, van: Van, from: Int, to: Int) {
 // A van that's already in the block drives on to its end.
 pub fn Day.close(edit self, block: Int) {
   if town.blocks.get(block) is none or @roads.closed.has(block) { fail Refusal.out_of_date }
-  @roads = Roads.without(@roads.closed + [block]) else fail Refusal.cuts_off_town
+  closed = @roads.closed + [block]
+  @roads = Roads.without(closed) else fail Refusal.cuts_off_town
 }
 
 pub fn Day.reopen(edit self, block: Int) {
