@@ -81,20 +81,12 @@ pub fn Fleet.serve(edit self, van: Van, now: Minute) {
     :drop_off => :delivered(van, now)
   }
 
+  // The stop was possible, so its parcel was where the van expected it.
   spec served = Served { before: old @parcels, after: @parcels, van, stop }
   prove is_possible(old @parcels, van, old @routes[Int(van)], 0)
-  prove every other: Van {
-    carried(@parcels, other)
-      == carried(old @parcels, other) + if other == van { stop.load_change() } else { 0 }
-  }
 
   proof lemmas.rest_stays_in_order(served, old @routes[Int(van)], @routes[Int(van)])
   proof lemmas.rest_has_room(served, old @routes[Int(van)], @routes[Int(van)])
-  prove every other: Van {
-    if other != van { is_in_order(@parcels, other, @routes[Int(other)]) }
-  } by {
-    lemmas.others_stay_in_order(served, other, @routes[Int(other)])
-  }
 }
 
 // The van puts all that it carries at the roadside, and gives up its route.

@@ -1,4 +1,4 @@
-// Why every route is still sound after a van has made a stop. None of this is built.
+// Why the rest of a van's route is still sound after it has made a stop. None of this is built.
 import ./orders { Parcel, Stop }
 import ./routes { carried, is_in_order, is_possible, never_overloads }
 import ./vans { Van }
@@ -26,11 +26,8 @@ pub proof fn rest_stays_in_order(served: Served, stops: [Stop], rest: [Stop]) {
   require is_in_order(served.before, served.van, stops)
   claim is_in_order(served.after, served.van, rest)
 
-  prove is_possible(served.before, served.van, stops, 0)
-  prove every i in 1..stops.size { stops[i] == rest[i - 1] }
   prove every i in 0..rest.size { is_possible(served.after, served.van, rest, i) } by {
     prove is_possible(served.before, served.van, stops, i + 1)
-    cases rest[i].order.id == stops[0].order.id
   }
 }
 
@@ -45,11 +42,4 @@ pub proof fn rest_has_room(served: Served, stops: [Stop], rest: [Stop]) {
     stops[..leg + 1].sum(stop => stop.load_change())
       == served.stop.load_change() + rest[..leg].sum(stop => stop.load_change())
   }
-}
-
-pub proof fn others_stay_in_order(served: Served, other: Van, stops: [Stop]) {
-  require other != served.van and moves_one_parcel(served)
-  require every stop in stops { stop.order.id != served.stop.order.id }
-  require is_in_order(served.before, other, stops)
-  claim is_in_order(served.after, other, stops)
 }

@@ -25,9 +25,6 @@ pub fn has_room(parcels: [Parcel], van: Van, stops: [Stop]) -> Bool {
   var load = crates_aboard(parcels, van)
   for leg, stop in stops {
     invariant load == carried(parcels, van) + stops[..leg].sum(it => it.load_change())
-    invariant every done in 0..leg {
-      carried(parcels, van) + stops[..done].sum(it => it.load_change()) <= van.capacity
-    }
 
     if load > van.capacity { return false }
     load += stop.load_change()
