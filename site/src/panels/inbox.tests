@@ -34,3 +34,9 @@ test "the assistant accepts safe suggestions, and pauses for a new order that ha
   expect tab.is_visible("Paused. No van can take #2 without a late stop.")
   expect tab.texts(css(".lane.van-ada .stop")) == ["1", "1"] and tab.is_visible("Review #2")
 }
+
+test "an order's card has its shop and its address" {
+  tab = open_day([order(0, from: (6, 2), to: (8, 7), due: nine + 60)], [])
+  expect tab.texts(css(".order .from")) == ["Corn Market"]
+  expect tab.texts(css(".order .to"))[0].ends_with(" Marsh Road")
+}

@@ -62,6 +62,11 @@ test "the shortest insertion is offered beside the best, with the promise that i
     "Ada +0.6 mi, at 9:21 Breaks no promise Best",
     "Ada +0.0 mi, at 9:14 Makes #1 late by 1 min Shortest",
   ]
+  expect tab.texts(css(".proposal .errand .muted")) == [", due by 9:18", ", due by 10:00"]
+
+  // A drop on the van takes the best, and not the shortest.
+  tab.drag(css(".summary"), css(".van.van-ada"))
+  expect tab.texts(css(".lane.van-ada .stop")) == ["1", "2", "1", "2"]
 }
 
 test "a choice owns up to delaying a stop that's late already" {

@@ -38,6 +38,7 @@ test "accepting every suggestion matches par, and starting again can be undone" 
   from_menu(tab, "Skip to the end, accepting every suggestion")
   expect tab.is_visible("You matched par.")
   totals = tab.texts(css(".totals dd"))
+  expect tab.has_text(css(".par"), "misses {totals[2]} and drives {totals[0]} miles")
   tab.click("Try this day again")
   expect tab.texts(role(:timer)) == ["9:00"]
   tab.click("Undo")

@@ -35,3 +35,21 @@ test "a van's hold fills at a pickup and empties at a drop-off" {
   expect tab.count(css(".van-cleo .full")) == 0
   expect tab.texts(css(".van-cleo .idle")) == ["Delivering #3"]
 }
+
+test "the axis, a leg's load, a wait and a window are drawn from the right figures" {
+  tab = open_high_street()
+  tab.set_reduced_motion(true)
+  expect tab.texts(css(".mark"))[..2] == ["9:15", "9:30"]
+  expect minutes_along(tab, css(".mark"))[..2] == [15, 30]
+  tab.click("Accept #3")
+
+  // A leg is 2 pixels thick, and 1.25 more for each crate.
+  expect tab.bounding_box(css(".van-cleo .leg ~ .leg")).height == 8.25
+  expect minutes_along(tab, css(".van-cleo .wait ~ .wait")) == [7]
+  (promise, quarter_hour) =
+    (tab.bounding_box(css(".van-cleo .promise")), tab.bounding_boxes(css(".mark"))[0])
+  expect minutes_along(tab, css(".van-cleo .promise")) == [20]
+  expect (promise.width * 15.0 / quarter_hour.width).round() == 40.0
+  expect tab.attribute(css(".van-cleo .stop.drop_off"), "data-tip")
+    == "9:20 Deliver #3 at 17 High Street, promised for 9:20–10:00"
+}
