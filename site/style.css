@@ -10,6 +10,7 @@
   --tile: light-dark(#fff, #1e242b);
   --rule: light-dark(#e2dbcc, #2d353e);
   --highlight: #ffc53d;
+  --on-highlight: #241a00;
   --alarm: #d9261c;
   --late: light-dark(#c4231a, #ff8a80);
   --safe: light-dark(#1c7340, #74d39a);
@@ -95,7 +96,12 @@ body { margin: 0; font-variant-numeric: tabular-nums; }
 
 .van-badge::before { content: attr(data-initial); }
 
-.order-tag { padding: 0.1rem 0.35rem; border-radius: 0.3rem; background: var(--highlight); color: #241a00; }
+.order-tag {
+  padding: 0.1rem 0.35rem;
+  border-radius: 0.3rem;
+  background: var(--highlight);
+  color: var(--on-highlight);
+}
 
 @media (width < 62rem) {
   .desk {

@@ -26,7 +26,7 @@
   padding: 0.1rem 0.6rem;
   border-top-right-radius: 0.5rem;
   background: var(--highlight);
-  color: #241a00;
+  color: var(--on-highlight);
   font-size: 0.75rem;
   font-weight: 600;
   pointer-events: none;

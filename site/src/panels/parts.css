@@ -25,7 +25,13 @@ header { display: flex; align-items: center; justify-content: space-between; }
 
 .visit time { grid-area: time; font-weight: 700; text-align: right; }
 .errand { grid-area: errand; font-size: 0.82rem; }
-.errand small { display: block; margin-left: 1rem; color: var(--muted-foreground); font-size: 0.72rem; }
+
+.errand small {
+  display: block;
+  margin-left: 1rem;
+  color: var(--muted-foreground);
+  font-size: 0.72rem;
+}
 
 .shift {
   grid-area: shift;
@@ -38,4 +44,4 @@ header { display: flex; align-items: center; justify-content: space-between; }
   font-weight: 700;
 }
 
-.shift.new { background: var(--highlight); color: #241a00; }
+.shift.new { background: var(--highlight); color: var(--on-highlight); }

@@ -5,9 +5,20 @@ h2 { margin-bottom: 0.9rem; font-size: 1.35rem; outline: none; }
 
 .totals { display: grid; grid-template-columns: repeat(3, 1fr); gap: 0.6rem; }
 .totals div { padding: 0.6rem 0.8rem; border-radius: 0.6rem; background: var(--land); }
-.totals dd { margin: 0; font-size: clamp(1.4rem, 5vw, 2.2rem); font-weight: 700; line-height: 1.15; }
 
-.halves { display: grid; grid-template-columns: repeat(auto-fit, minmax(min(19rem, 100%), 1fr)); gap: 1.2rem; }
+.totals dd {
+  margin: 0;
+  font-size: clamp(1.4rem, 5vw, 2.2rem);
+  font-weight: 700;
+  line-height: 1.15;
+}
+
+.halves {
+  display: grid;
+  grid-template-columns: repeat(auto-fit, minmax(min(19rem, 100%), 1fr));
+  gap: 1.2rem;
+}
+
 .halves :global(td) { height: auto; padding-block: 0.3rem; }
 
 .misses { max-height: 19rem; margin: 0; padding: 0; overflow-y: auto; list-style: none; }

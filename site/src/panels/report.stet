@@ -27,7 +27,8 @@ pub view Report(on.close) {
     </dl>
     <p class="par">
       <b>{judgment(desk.totals, @par)}</b>
-      " Accepting every suggestion at once, with no closures or breakdowns, misses {@par.missed} and drives {words.miles(@par.distance)} miles."
+      " Accepting every suggestion at once, with no closures or breakdowns, "
+      "misses {@par.missed} and drives {words.miles(@par.distance)} miles."
     </p>
     <div class="halves">
       <VanTable/>

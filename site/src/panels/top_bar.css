@@ -15,7 +15,13 @@ h1 { display: flex; align-items: center; gap: 0.4rem; margin: 0; font-size: 1.05
 
 .clock { display: flex; align-items: center; gap: 0.6rem; }
 [role="timer"] { min-width: 5ch; font-size: 1.7rem; font-weight: 700; text-align: right; }
-.play { min-width: 5.75rem; border-color: transparent; background: var(--highlight); color: #241a00; }
+
+.play {
+  min-width: 5.75rem;
+  border-color: transparent;
+  background: var(--highlight);
+  color: var(--on-highlight);
+}
 
 .figures { display: flex; gap: 1.25rem; margin: 0 auto; }
 .figures div { min-width: 3rem; }

@@ -32,7 +32,8 @@ pub view VanDetails(van: Van) {
   <Stops van={van}/>
   <h3>"Trouble"</h3>
   <p class="hint">
-    "A breakdown leaves its parcels at the next corner, for another van to collect. The repair takes {day.repair_minutes} minutes."
+    "A breakdown leaves its parcels at the next corner, for another van to collect. "
+    "The repair takes {day.repair_minutes} minutes."
   </p>
   <button on.click={desk.decide(:break_down(van))}><Icon name={icons.wrench}/>"Break down"</button>
 }
@@ -52,6 +53,8 @@ view Stops(van: Van) {
   <p class="hint">
     if @stops.is_empty() {
       "It has none. Drag an order onto it."
+    } else if attention.weighed is not none and attention.preview is none {
+      <span class="late">"The van can't make its stops in that order."</span>
     } else {
       "Drag a stop to change the order."
     }

@@ -30,6 +30,7 @@ test "moving a stop shows the new times first, and names the promise that it bre
 test "a drop-off can't be moved ahead of its pickup" {
   tab = open_busy_ada()
   lift_and_move_down(tab, 2)
+  expect tab.is_visible("The van can't make its stops in that order.")
   tab.press("space")
   expect tab.is_visible("A parcel has to be picked up before it's delivered.")
   expect tab.texts(css(".stops time")) == ["9:02", "9:07", "9:14", "9:19"]
