@@ -1,6 +1,6 @@
 .report { width: 46rem; max-width: calc(100vw - 1.5rem); }
-h2 { margin-bottom: 0.9rem; font-size: 1.35rem; outline: none; }
-.par { margin-block: 0.9rem; }
+.report > h2 { margin-bottom: 0.9rem; font-size: 1.35rem; outline: none; }
+.report > .par { margin-block: 0.9rem; }
 .misses b { margin-right: 0.3rem; }
 
 .totals { display: grid; grid-template-columns: repeat(3, 1fr); gap: 0.6rem; }

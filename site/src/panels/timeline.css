@@ -28,6 +28,7 @@
 
 .track { position: relative; flex: 1; border-left: 2px solid var(--foreground); overflow-x: clip; }
 .track > * { position: absolute; top: 50%; translate: 0 -50%; transition: left 0.2s, width 0.2s; }
+.axis .track { mask-image: linear-gradient(to left, transparent 1rem, #000 4rem); }
 .mark { padding-left: 0.25rem; border-left: 1px solid var(--muted-foreground); line-height: 1; }
 .idle { left: 0.6rem; color: var(--muted-foreground); font-size: 0.78rem; }
 .idle.broken { color: var(--late); font-weight: 600; }
