@@ -38,7 +38,7 @@ These are only tested.
 
 ## What the brief left open
 
-- *Cheapest* means fewest late stops, then fewest minutes late, then fewest miles. If breaking a promise would save miles, that insertion is offered too, as "Shortest".
+- *Cheapest* means fewest late stops, then fewest minutes late, then fewest miles. The insertion with the fewest miles of all is offered too, as "Shortest", whatever it breaks.
 - The window is for the drop-off, and its last minute is on time. A pickup is never late. An early van waits, and each stop takes three minutes.
 - A promise is *missed* once its window has closed. Until then it's *at risk* if its van is forecast to be late, or if it has no van and the suggestion wouldn't be on time.
 - Streets close a block at a time. A van that's in the block drives on to its end. A closure that would cut off part of the town is refused.
