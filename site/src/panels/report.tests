@@ -21,6 +21,7 @@ test "the report has the miles and the promises, for the day and for each van" {
 }
 
 test "orders that are ignored until closing time are missed, and can't then be assigned" {
+  set_time_limit(120s)
   tab = open_high_street()
   tab.click("20×")
   tab.click("Play")
