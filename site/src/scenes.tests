@@ -43,3 +43,17 @@ pub fn play(tab: BrowserTab, minutes: Int) {
   wait(1s * minutes + 100ms)
   tab.click("Pause")
 }
+
+// Cleo collects #1 and #2 where she stands, and delivers them at corners 10 and 11, at 9:12 and 9:17.
+// #3 is waiting. It's on her way, but would take her six minutes.
+pub fn open_tight_round() -> BrowserTab {
+  orders = [
+    order(0, from: (7, 2), to: (10, 2), due: nine + 12),
+    order(1, from: (7, 2), to: (11, 2), due: nine + 21),
+    order(2, from: (8, 2), to: (9, 2), due: nine + 13),
+  ]
+  open_day(orders, [
+    :assign(0, :cleo, Slots { pickup: 0, drop_off: 0 }),
+    :assign(1, :cleo, Slots { pickup: 1, drop_off: 2 }),
+  ])
+}

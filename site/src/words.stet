@@ -4,7 +4,7 @@ import ./rules/decisions { Decision }
 import ./rules/fleet { Unworkable }
 import ./rules/insertion { Offer }
 import ./rules/orders { Minute, Order, Parcel, Stop }
-import ./rules/timetable { Visit }
+import ./rules/timetable { Visit, breaks_promise }
 import ./rules/town { Block, Distance, Junction }
 import ./rules/vans { Van }
 
@@ -67,7 +67,16 @@ fn cross_street(block: Block, junction: Junction) -> Text? {
 }
 
 pub fn makes_late(visits: [Visit]) -> Text {
+  claim every it in visits {
+    if it.is_late() { names(result, it) }
+  }
+
   "Makes " + visits.map(it => "{number(it.stop.order)} late by {it.minutes_late()} min").join(", ")
+}
+
+// Whether the text gives the stop's order, and how late it will be.
+spec fn names(text: [u8], it: Visit) -> Bool {
+  text.contains("#{it.stop.order.id + 1} late by {it.at - it.stop.order.due} min")
 }
 
 pub fn whereabouts(parcel: Parcel) -> Text {
@@ -101,6 +110,11 @@ pub fn activity(day: Day, van: Van) -> Text {
 
 // What the offer does to promises: those that it breaks, its own, and those that were already late.
 pub fn verdict(offer: Offer) -> Text {
+  // The brief's rule, in the very words that she reads.
+  claim every it in offer.after {
+    if breaks_promise(offer.before, it) { names(result, it) }
+  }
+
   if offer.is_safe() { return "Breaks no promise" }
   var harms = List<Text>()
   if not offer.at_risk.is_empty() { harms.push(makes_late(offer.at_risk)) }

@@ -1,7 +1,7 @@
 import test_tabs { css, role, wait }
 import ../rules/insertion { Slots }
 import ../rules/samples { order }
-import ../scenes { nine, open_day, open_high_street }
+import ../scenes { nine, open_day, open_high_street, open_tight_round }
 
 with test_tabs
 
@@ -76,4 +76,17 @@ test "a choice owns up to delaying a stop that's late already" {
   ]
   tab = open_day(orders, [:assign(0, :ada, Slots { pickup: 0, drop_off: 0 })])
   expect tab.texts(css(".suggestion")) == ["Ada +0.0 mi Makes #1 later still Review"]
+}
+
+test "a choice that breaks two promises names both, before and after it's accepted" {
+  tab = open_tight_round()
+  tab.click(css(".summary"))
+  shortest = css(".choice:nth-child(2) > button")
+  expect tab.texts(shortest)
+    == ["Cleo +0.0 mi, at 9:13 Makes #1 late by 6 min, #2 late by 2 min Shortest"]
+  tab.click(shortest)
+  expect tab.texts(css(".proposal time.late")) == ["9:18", "9:23"]
+  expect tab.texts(css(".proposal b.late")) == [", 6 min late", ", 2 min late"]
+  tab.click("Give #3 to Cleo")
+  expect tab.is_visible("Cleo takes #3. Makes #1 late by 6 min, #2 late by 2 min.")
 }
