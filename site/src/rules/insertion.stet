@@ -42,10 +42,23 @@ pub type Offer {
   // It can't avoid naming a stop by leaving it out of the route.
   claim @after.size == @before.size + 2
   claim every i, visit in @before { @after[moved(i, @slots)].stop == visit.stop }
+  // The two new stops are its own parcel's pickup, and then that parcel's drop-off.
+  claim 0 <= @slots.pickup <= @slots.drop_off <= @before.size
+  claim @parcel.pickup() == @after[@slots.pickup].stop
+  claim @parcel.drop_off() == @after[@slots.drop_off + 1].stop
+  claim @cost.delivered == @after[@slots.drop_off + 1].at
 
 // Where a stop of the present route is, once the two new ones have gone in.
 spec fn moved(position: Int, slots: Slots) -> Int {
   position + if position < slots.pickup { 0 } else if position < slots.drop_off { 1 } else { 2 }
+}
+
+// Whether it fits this parcel into this van's route, by the times that these roads give.
+pub spec fn Offer.is_for(self, roads: Roads, run: Run, parcel: Parcel) -> Bool {
+  @van == run.van
+    and @parcel == parcel
+    and @before == forecast(roads, run.start, run.stops)
+    and @after == forecast(roads, run.start, @after.map(visit => visit.stop))
 }
 
 // Whether it keeps the new promise, and makes nothing late or any later than it already is.
@@ -57,7 +70,11 @@ pub fn Offer.is_safe(self) -> Bool {
   @at_risk.is_empty() and @cost.minutes_late == 0
 }
 
-pub fn Offer.drop_off(self) -> Visit { @after[@slots.drop_off + 1] }
+pub fn Offer.drop_off(self) -> Visit {
+  claim result.stop == @parcel.drop_off() and @after.has(result)
+
+  @after[@slots.drop_off + 1]
+}
 
 // The stops that were late already, and that this delays.
 pub fn Offer.later_still(self) -> List<Visit> {
@@ -67,6 +84,10 @@ pub fn Offer.later_still(self) -> List<Visit> {
 
 // Returns none if the parcel isn't waiting, or the route has no such slots.
 pub fn offer_at(roads: Roads, run: Run, parcel: Parcel, slots: Slots) -> Offer? {
+  claim (result is not none)
+    == (parcel.pickup() is not none and 0 <= slots.pickup <= slots.drop_off <= run.stops.size)
+  claim if result is some(offer) { offer.is_for(roads, run, parcel) and offer.slots == slots }
+
   pickup = try parcel.pickup()
   if not 0 <= slots.pickup <= slots.drop_off <= run.stops.size { return none }
   before = forecast(roads, run.start, run.stops)
@@ -78,6 +99,8 @@ pub fn offer_at(roads: Roads, run: Run, parcel: Parcel, slots: Slots) -> Offer? 
 
 // Returns none if the parcel isn't waiting, or is too large for the van.
 pub fn cheapest(roads: Roads, run: Run, parcel: Parcel, goal: Goal) -> Offer? {
+  claim if result is some(offer) { offer.is_for(roads, run, parcel) }
+
   pickup = try parcel.pickup()
   before = forecast(roads, run.start, run.stops)
   choices = slots_with_room(run, parcel.order.crates)
