@@ -44,7 +44,8 @@ pub fn play(tab: BrowserTab, minutes: Int) {
   tab.click("Pause")
 }
 
-// Cleo collects #1 and #2 where she stands, and delivers them at corners 10 and 11, at 9:12 and 9:17.
+// Cleo collects #1 and #2 where she stands, and delivers them at corners 10 and 11, at 9:12 and
+// 9:17.
 // #3 is waiting. It's on her way, but would take her six minutes.
 pub fn open_tight_round() -> BrowserTab {
   orders = [

@@ -4,7 +4,7 @@ import ./rules/decisions { Decision }
 import ./rules/fleet { Unworkable }
 import ./rules/insertion { Offer }
 import ./rules/orders { Minute, Order, Parcel, Stop }
-import ./rules/timetable { Visit, breaks_promise }
+import ./rules/timetable { Visit, breaks_promise, is_later_still }
 import ./rules/town { Block, Distance, Junction }
 import ./rules/vans { Van }
 
@@ -113,6 +113,15 @@ pub fn verdict(offer: Offer) -> Text {
   // The brief's rule, in the very words that she reads.
   claim every it in offer.after {
     if breaks_promise(offer.before, it) { names(result, it) }
+  }
+
+  claim (result == "Breaks no promise") == offer.is_safe()
+  claim if offer.drop_off().is_late() {
+    result.contains("Arrives {offer.drop_off().at - offer.parcel.order.due} min late")
+  }
+
+  claim every it in offer.after {
+    if is_later_still(offer.before, it) { result.contains("#{it.stop.order.id + 1}") }
   }
 
   if offer.is_safe() { return "Breaks no promise" }

@@ -2,7 +2,7 @@
 import json { Json }
 import ./orders { Minute, Parcel, Stop }
 import ./roads { Roads }
-import ./timetable { Start, Visit, breaks_promise, forecast, newly_late }
+import ./timetable { Start, Visit, breaks_promise, forecast, is_later_still, newly_late }
 import ./town { Distance }
 import ./vans { Van }
 
@@ -67,7 +67,20 @@ pub fn Offer.is_safe(self) -> Bool {
     every visit in @after { not breaks_promise(@before, visit) }
   }
 
-  @at_risk.is_empty() and @cost.minutes_late == 0
+  claim result
+    == (not @drop_off().is_late() and every visit in @after {
+      not breaks_promise(@before, visit) and not is_later_still(@before, visit)
+    })
+
+  // From the customer's side: each parcel comes on time, or else no later than it would have.
+  claim if result { @after[@slots.drop_off + 1].at <= @parcel.order.due }
+  claim every i, visit in @before {
+    if result and visit.stop.errand == :drop_off {
+      @after[moved(i, @slots)].at <= max(visit.stop.order.due, visit.at)
+    }
+  }
+
+  @at_risk.is_empty() and not @drop_off().is_late() and @later_still().is_empty()
 }
 
 pub fn Offer.drop_off(self) -> Visit {
@@ -78,8 +91,11 @@ pub fn Offer.drop_off(self) -> Visit {
 
 // The stops that were late already, and that this delays.
 pub fn Offer.later_still(self) -> List<Visit> {
+  claim every visit in @after { result.has(visit) == is_later_still(@before, visit) }
+  claim every visit in result { @after.has(visit) }
+
   were_late = @before.filter(visit => visit.is_late())
-  @after.filter(visit => timetable.shift(were_late, visit) is some(minutes) and minutes > 0)
+  @after.filter(visit => were_late.any(it => it.stop == visit.stop and it.at < visit.at))
 }
 
 // Returns none if the parcel isn't waiting, or the route has no such slots.

@@ -36,6 +36,14 @@ test "an offer isn't safe if its own order would be late" {
   expect offer.at_risk.is_empty() and not offer.is_safe()
 }
 
+test "an offer is safe beside a late stop only if it doesn't delay that" {
+  run = bo_with([drop_off(order(0, to: (6, 2), due: 105))], 1)
+  parcel = Parcel { order: order(1), place: :shop }
+  (slot, is_safe) = each((0, false), (1, true))
+  offer = offer_at(open_roads, run, parcel, Slots { pickup: slot, drop_off: 1 })
+  expect offer?.is_safe() == is_safe
+}
+
 test "a full van makes room first, and a small one can't take a large order at all" {
   run = bo_with([drop_off(order(0, to: (6, 2), crates: 4))], 4)
   expect best(run, order(1)).slots == Slots { pickup: 1, drop_off: 1 }
