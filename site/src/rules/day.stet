@@ -97,12 +97,25 @@ pub fn Day.move_stop(edit self, van: Van, from: Int, to: Int) {
 
 // A van that's already in the block drives on to its end.
 pub fn Day.close(edit self, block: Int) {
+  claim identical(self, Day { ..old self, roads: if fails { old @roads } else { @roads } })
+  claim every other: Int {
+    if succeeds {
+      @roads.closed.has(other) == (other == block or (old @roads).closed.has(other))
+    }
+  }
+
   if town.blocks.get(block) is none or @roads.closed.has(block) { fail Refusal.out_of_date }
   closed = @roads.closed + [block]
   @roads = Roads.without(closed) else fail Refusal.cuts_off_town
 }
 
 pub fn Day.reopen(edit self, block: Int) {
+  claim succeeds == (old @roads).closed.has(block)
+  claim identical(self, Day { ..old self, roads: if fails { old @roads } else { @roads } })
+  claim every other: Int {
+    @roads.closed.has(other) == (other != block and (old @roads).closed.has(other))
+  }
+
   if not @roads.closed.has(block) { fail Refusal.out_of_date }
   still_closed = @roads.closed.filter(other => other != block)
   @roads = Roads.without(still_closed) else panic("opening a block can't cut anything off")

@@ -88,6 +88,23 @@ test "closing the last bridge is refused, and changes nothing" {
   expect day.roads.closed.size == 2
 }
 
+test "reopening a block leaves the others closed, and the van still goes round those" {
+  var day = Day(100, [order(0, to: (9, 2))])
+  day.accept(offer(day, 0, :ada))
+  closed = [0, 4, 7].map(along => block("High Street", along: along))
+  reopened = closed[each(0..3)]
+  var never_closed = copy day
+  for id in closed {
+    day.close(id)
+    if id != reopened { never_closed.close(id) }
+  }
+
+  expect day.close(reopened) fails Refusal.out_of_date
+  day.reopen(reopened)
+  expect day.roads.closed.size == 2 and day == never_closed
+  expect day.reopen(reopened) fails Refusal.out_of_date
+}
+
 test "an order can be taken back until it has been picked up" {
   var day = Day(100, [order(0)])
   day.accept(offer(day, 0, :bo))

@@ -25,6 +25,13 @@ pub const junctions: List<Point> = cells.map(cell => survey.locate(F64(cell.0), 
 pub const blocks: List<Block> = list_blocks()
 pub const shops: Map<Junction, Text> = Map.of(survey.shops, shop => (junction_at(shop.1), shop.0))
 
+const ids_are_positions: Bool = every id in 0..blocks.size { blocks[id].id == id }
+
+pub proof fn blocks_are_numbered() {
+  claim ids_are_positions
+  claim every id, block in blocks { block.id == id }
+}
+
 pub fn junction_at(cell: Cell) -> Junction {
   cells.find(cell) else panic("no street passes through that cell")
 }
