@@ -1,6 +1,7 @@
 import test_tabs { BrowserTab, css }
-import ../rules/samples { block }
-import ../scenes { open_high_street }
+import ../rules/insertion { Slots }
+import ../rules/samples { block, order }
+import ../scenes { nine, open_day, open_high_street }
 
 with test_tabs
 
@@ -22,6 +23,23 @@ test "closing a block first names the promise that it risks, and reopening it sa
   expect tab.texts(css(".van-stop .shift")) == ["−6"]
   tab.click("Reopen this block")
   expect tab.count(css(".barrier")) == 0 and tab.count(css(".van-stop")) == 0
+}
+
+// Ada goes east through the same block, and Cleo west. They would deliver at 9:13 and 9:11.
+test "a closure names the late stops of several vans, which are then all at risk" {
+  orders = [
+    order(0, to: (6, 2), due: nine + 14),
+    order(1, from: (7, 2), to: (3, 2), due: nine + 13),
+  ]
+  first = Slots { pickup: 0, drop_off: 0 }
+  tab = open_day(orders, [:assign(0, :ada, first), :assign(1, :cleo, first)])
+  tab.click(css("[data-block='{block("High Street", along: 4)}']"))
+  expect tab.texts(css(".effect .late")) == ["Makes #1 late by 5 min, #2 late by 4 min."]
+  expect tab.texts(css(".van-stop .shift")) == ["+6", "+6"]
+  tab.click("Close this block")
+  expect tab.is_visible("High Street is closed. Makes #1 late by 5 min, #2 late by 4 min.")
+  expect tab.texts(css(".van-stop time")) == ["9:19", "9:17"]
+  expect tab.texts(css(".at-risk dd")) == ["2"]
 }
 
 test "the last bridge has to stay open" {

@@ -3,7 +3,7 @@ import json { Json }
 import ./advice
 import ./day { Day, Refusal }
 import ./insertion { Offer, Slots }
-import ./timetable { Visit }
+import ./timetable { Visit, breaks_promise }
 import ./town { Distance }
 import ./vans { Van }
 
@@ -50,6 +50,18 @@ pub fn try_out(day: Day, decision: Decision) -> Day? {
 
 // The stops in any van that were on time, and are now late.
 pub fn newly_late(before: Day, after: Day) -> List<Visit> {
+  claim every van: Van {
+    every visit in after.visits(van) {
+      if breaks_promise(before.visits(van), visit) { result.has(visit) }
+    }
+  }
+
+  claim every visit in result {
+    any van: Van {
+      after.visits(van).has(visit) and breaks_promise(before.visits(van), visit)
+    }
+  }
+
   Van.all.flat_map(van => timetable.newly_late(before.visits(van), after.visits(van)))
 }
 

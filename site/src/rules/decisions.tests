@@ -1,5 +1,6 @@
 // These tests drive the vans, and compare what really happens with what the page had forecast.
 import ./orders { Minute }
+import ./samples
 import ./shift { Shift }
 import ./tally { Tally }
 
@@ -85,4 +86,14 @@ test "accepting the safe suggestions never makes a stop late, all day" {
   }
 
   expect Tally(day).kept > 40
+}
+
+test "a closure names the promises that it breaks in all eight vans, and the miles that it adds" {
+  before = samples.all_crossing_the_river(0)
+  after = try_out(before, :close(samples.block("Town Bridge"))) else panic("two bridges are left")
+  expect newly_late(before, after).map(visit => visit.stop.order.id) == [0, 1, 2, 3, 4, 5, 6, 7]
+  expect newly_late(after, before).is_empty() and newly_late(after, after).is_empty()
+  (direct, round) = (Tally(driven_out(before)), Tally(driven_out(after)))
+  expect (direct.kept, round.missed) == (8, 8)
+  expect added_distance(before, after) == round.distance - direct.distance
 }

@@ -20,6 +20,12 @@ pub fn outcome(parcel: Parcel, now: Minute) -> Outcome {
 pub data Tally { distance: Distance, kept: Int, missed: Int }
 
 pub fn Tally.new(day: Day) -> Tally {
+  claim result.kept
+    == day.fleet.parcels.count(it => it.place is :delivered(_, at) and at <= it.order.due)
+  claim result.missed == day.fleet.parcels.count(it => {
+    it.order.due < if it.place is :delivered(_, at) { at } else { day.now }
+  })
+
   Tally {
     distance: Van.all.sum(van => day.driver(van).driven),
     kept: day.fleet.parcels.count(parcel => outcome(parcel, day.now) == :kept),
@@ -36,13 +42,39 @@ pub fn Tally.of_van(day: Day, van: Van) -> Tally {
 
 // The drop-offs that are planned to be late, though their windows haven't closed yet.
 pub fn running_late(day: Day) -> List<Visit> {
+  claim every van: Van {
+    every visit in day.visits(van) { result.has(visit) == is_heading_late(visit, day.now) }
+  }
+
+  claim every visit in result {
+    any van: Van { day.visits(van).has(visit) }
+  }
+
   visits = Van.all.flat_map(van => day.visits(van))
   visits.filter(visit => visit.is_late() and day.now <= visit.stop.order.due)
+}
+
+spec fn is_heading_late(visit: Visit, now: Minute) -> Bool {
+  visit.stop.errand == :drop_off and now <= visit.stop.order.due < visit.at
 }
 
 // The waiting parcels that even the suggestion would deliver late, or that no van can take, though
 // their windows haven't closed yet.
 pub fn stranded(waiting: [Advice], now: Minute) -> List<Parcel> {
+  claim every it in waiting {
+    if is_hopeless(it, now) { result.has(it.parcel) }
+  }
+
+  claim every parcel in result {
+    any it in waiting { it.parcel == parcel and is_hopeless(it, now) }
+  }
+
   hopeless = waiting.filter(it => it.suggestion?.drop_off().is_late() else true)
   hopeless.map(it => it.parcel).filter(parcel => outcome(parcel, now) == :open)
+}
+
+spec fn is_hopeless(it: Advice, now: Minute) -> Bool {
+  it.parcel.place is not :delivered(_, _)
+    and now <= it.parcel.order.due
+    and not (it.suggestion is some(offer) and offer.cost.delivered <= offer.parcel.order.due)
 }

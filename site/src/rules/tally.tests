@@ -12,5 +12,24 @@ test "a promise is at risk until its window closes, and is then missed just once
   expect Tally(day).kept == 0 and Tally(day).missed == 1
 }
 
+test "every van's late drop-off is at risk, and ends up in its own row and in the totals" {
+  (spare, late) = each((0, 0), (-1, 1))
+  var day = samples.all_crossing_the_river(spare)
+  at_risk = running_late(day).map(visit => visit.stop.order.id)
+  expect at_risk == List.filled_by(8 * late, id => Int(id))
+  legs = Van.all.map(van => day.visits(van)[1].distance)
+  while not day.is_over() { day.tick() }
+  for i, van in Van.all {
+    expect Tally.of_van(day, van) == Tally { distance: legs[i], kept: 1 - late, missed: late }
+  }
+
+  expect Tally(day) == Tally { distance: legs.sum(), kept: 8 - 8 * late, missed: 8 * late }
+}
+
+test "a waiting order is at risk only while its window is open and no van could meet it" {
+  day = Day(100, [order(0, due: 99), order(1, due: 100), order(2, due: 108), order(3, due: 109)])
+  expect stranded(advice.for_waiting(day), day.now).map(parcel => parcel.order.id) == [1, 2]
+}
+
 expect outcome(Parcel { order: order(0, due: 105), place: :delivered(:ada, 105) }, 200) == :kept
 expect outcome(Parcel { order: order(0, due: 105), place: :shop }, 106) == :missed
