@@ -2,6 +2,9 @@
 import ./driver { Driver }
 import ./fleet { Fleet }
 import ./insertion { Offer, Run }
+import ./laws {
+  hands_over_on_the_spot, is_untouched, is_work_of, keeps_to_open_streets, waits_for_repair,
+}
 import ./orders { Minute, Order, Parcel, Stop }
 import ./roads { Roads }
 import ./timetable { Start, Visit, breaks_promise, forecast, handling_minutes }
@@ -22,9 +25,27 @@ pub type Day {
   orders: List<Order>,
 }
   claim @drivers.size == Van.all.size
+  claim every driver in @drivers { (driver.activity == :standing) == (driver.free_at <= @now) }
+  // A broken van has no stops and no parcels.
+  claim every van: Van {
+    if @drivers[Int(van)].activity == :broken_down {
+      @fleet.stops(van).is_empty()
+        and every parcel in @fleet.parcels { parcel.place != :aboard(van) }
+    }
+  }
+  claim every method {
+    if fails { identical(self, old self) }
+  }
+  claim every method { hands_over_on_the_spot(old self, self) }
+  claim every method {
+    every van: Van { keeps_to_open_streets(old self, self, van) }
+  }
+  claim every method {
+    every van: Van { waits_for_repair(old self, self, van) }
+  }
 
 pub fn Day.new(now: Minute, take orders: List<Order>) -> Day {
-  drivers = Van.all.map(van => Driver { junction: town.junction_at(van.stand) })
+  drivers = Van.all.map(van => Driver { junction: town.junction_at(van.stand), free_at: now })
   var day = Day { now, fleet: Fleet(), roads: Roads(), drivers, orders }
   day.receive_orders()
   day
@@ -123,6 +144,19 @@ pub fn Day.reopen(edit self, block: Int) {
 
 // The van coasts to the next corner, and its parcels wait there to be collected.
 pub fn Day.break_down(edit self, van: Van) {
+  spec corner = (old self).driver(van).junction
+  claim fails == (old self).is_broken_down(van)
+  claim if succeeds {
+    @is_broken_down(van) and @driver(van).free_at == @now + repair_minutes
+  }
+
+  claim every id, parcel in old @fleet.parcels {
+    @fleet.parcels[id].place
+      == if parcel.place == :aboard(van) { :roadside(corner) } else { parcel.place }
+  }
+
+  claim every other: Van { other == van or is_untouched(old self, self, other) }
+
   if @is_broken_down(van) { fail Refusal.broken_down }
   edit driver = @drivers[Int(van)]
   driver.finish()
@@ -131,11 +165,11 @@ pub fn Day.break_down(edit self, van: Van) {
 }
 
 pub fn Day.tick(edit self) {
-  if @is_over() { return }
-  for van in Van.all {
-    if @driver(van).activity == :standing { @set_to_work(van) }
-  }
+  claim @now == old @now + if (old self).is_over() { 0 } else { 1 }
+  claim identical(@roads, old @roads)
 
+  if @is_over() { return }
+  @set_all_to_work()
   @now += 1
   for edit driver in @drivers {
     if driver.free_at <= @now { driver.finish() }
@@ -144,10 +178,28 @@ pub fn Day.tick(edit self) {
   @receive_orders()
 }
 
+fn Day.set_all_to_work(edit self) {
+  claim is_work_of(old self, self, 0, Van.all.size)
+
+  for done, van in Van.all {
+    invariant is_work_of(old self, self, 0, done)
+    invariant hands_over_on_the_spot(old self, self)
+    invariant every other: Van { keeps_to_open_streets(old self, self, other) }
+    invariant every other: Van { waits_for_repair(old self, self, other) }
+
+    @set_to_work(van)
+  }
+}
+
 fn Day.set_to_work(edit self, van: Van) {
+  claim is_work_of(old self, self, Int(van), Int(van) + 1)
+
+  if @driver(van).activity != :standing { return }
+  proof fleet.no_parcel_goes_astray(@fleet, van)
   stop = @fleet.stops(van).first() else return
   edit driver = @drivers[Int(van)]
   if @roads.way(driver.junction, stop.junction).first_block is some(block) {
+    proof town.blocks_are_sound()
     driver.enter(town.blocks[block], @now)
   } else if stop.errand == :pickup or @now >= stop.order.opens {
     driver.begin(:handling(stop), @now + handling_minutes)
@@ -156,6 +208,10 @@ fn Day.set_to_work(edit self, van: Van) {
 }
 
 fn Day.receive_orders(edit self) {
+  claim identical(self, Day { ..old self, fleet: @fleet })
+  claim (old @fleet.parcels).is_prefix_of(@fleet.parcels)
+  claim every van: Van { @fleet.stops(van) == (old @fleet).stops(van) }
+
   while @orders.get(@fleet.parcels.size) is some(order) and order.placed <= @now {
     @fleet.receive(order)
   }

@@ -69,6 +69,21 @@ test "a broken van's parcel is collected from the roadside by another" {
   expect not day.is_broken_down(:ada)
 }
 
+test "a broken van takes no order until it's repaired, and can then collect its own parcel" {
+  var day = Day(100, [order(0)])
+  day.accept(offer(day, 0, :ada))
+  run_until(edit day, 103)
+  day.break_down(:ada)
+  run_until(edit day, 192)
+  (parcel, first) = (day.waiting()[0], insertion.Slots { pickup: 0, drop_off: 0 })
+  early = insertion.offer_at(day.roads, day.run(:ada), parcel, first) else panic("it's waiting")
+  expect day.accept(early) fails Refusal.broken_down
+  day.tick()
+  day.accept(offer(day, 0, :ada))
+  run_until(edit day, 300)
+  expect day.fleet.parcels[0].place == :delivered(:ada, 193 + 3 + 4)
+}
+
 test "a van finishes the block that's closed under it, and goes round one that's ahead" {
   var day = Day(100, [order(0)])
   day.accept(offer(day, 0, :ada))

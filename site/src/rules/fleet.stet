@@ -74,6 +74,8 @@ pub fn Fleet.serve(edit self, van: Van, now: Minute) {
   spec next = (old self).stops(van)[0]
   claim @stops(van) == (old self).stops(van)[1..]
   claim every id, parcel in old @parcels { (@parcels[id] != parcel) == (id == next.order.id) }
+  claim @parcels[next.order.id].place
+    == if next.errand == :pickup { :aboard(van) } else { :delivered(van, now) }
 
   stop = @routes[Int(van)].remove(0)
   @parcels[stop.order.id].place = match stop.errand {
@@ -112,6 +114,11 @@ pub proof fn no_parcel_goes_astray(fleet: Fleet, van: Van) {
   // A van never drives off with a parcel and no plan to deliver it.
   claim every parcel in fleet.parcels {
     if parcel.place == :aboard(van) { fleet.stops(van).has(parcel.drop_off()) }
+  }
+
+  // A van never works to another promise than the one that was made.
+  claim if fleet.stops(van).first() is some(next) {
+    fleet.parcels[next.order.id].order == next.order
   }
 
   // A van never comes for a parcel that's somewhere else.

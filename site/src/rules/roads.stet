@@ -26,7 +26,7 @@ pub fn Roads.without(take closed: List<Int>) -> Roads? {
   open = town.blocks.filter(block => not closed.has(block.id))
   exits = List.filled_by(town.junctions.size, at => open.filter(block => block.touches(at)))
   var ways = List<List<Way>>()
-  proof town.blocks_are_numbered()
+  proof town.blocks_are_sound()
   prove every at, blocks in exits {
     every block in blocks {
       block.touches(at) and not closed.has(block.id) and town.blocks.get(block.id) == block

@@ -25,11 +25,14 @@ pub const junctions: List<Point> = cells.map(cell => survey.locate(F64(cell.0), 
 pub const blocks: List<Block> = list_blocks()
 pub const shops: Map<Junction, Text> = Map.of(survey.shops, shop => (junction_at(shop.1), shop.0))
 
-const ids_are_positions: Bool = every id in 0..blocks.size { blocks[id].id == id }
+// The build works this out, since a proof can't follow the survey.
+const are_blocks_sound: Bool = every id in 0..blocks.size {
+  blocks[id].id == id and blocks[id].minutes >= 1
+}
 
-pub proof fn blocks_are_numbered() {
-  claim ids_are_positions
-  claim every id, block in blocks { block.id == id }
+pub proof fn blocks_are_sound() {
+  claim are_blocks_sound
+  claim every id, block in blocks { block.id == id and block.minutes >= 1 }
 }
 
 pub fn junction_at(cell: Cell) -> Junction {

@@ -1,0 +1,77 @@
+// What no change to a day may do, whether it's a decision or a minute going by. Day claims each of
+// these of all its methods. None of this is built.
+import ./day { Day }
+import ./orders { Parcel, Place }
+import ./town { Junction }
+import ./vans { Van }
+
+// No parcel is lost, and one changes hands only where its van is standing.
+pub spec fn hands_over_on_the_spot(before: Day, after: Day) -> Bool {
+  before.fleet.parcels.size <= after.fleet.parcels.size
+    and every id, parcel in after.fleet.parcels {
+      if before.fleet.parcels.get(id) is some(was) {
+        was.order == parcel.order
+          and (was.place == parcel.place or is_handover(before, after, was, parcel.place))
+      } else {
+        parcel.place == :shop
+      }
+    }
+}
+
+spec fn is_handover(before: Day, after: Day, parcel: Parcel, to: Place) -> Bool {
+  match (parcel.place, to) {
+    (:shop, :aboard(van)) => stops_at(before, after, van, parcel.order.from)
+    (:roadside(corner), :aboard(van)) => stops_at(before, after, van, corner)
+    (:aboard(van), :delivered(carrier, at)) => carrier == van
+      and stops_at(before, after, van, parcel.order.to)
+      and at == before.now
+      and at >= parcel.order.opens
+    (:aboard(van), :roadside(corner)) =>
+      after.is_broken_down(van) and after.driver(van).junction == corner
+    else => false
+  }
+}
+
+// The van was standing there, and hasn't left.
+spec fn stops_at(before: Day, after: Day, van: Van, junction: Junction) -> Bool {
+  before.driver(van).activity == :standing
+    and before.driver(van).junction == junction
+    and after.driver(van).junction == junction
+}
+
+// A van only makes for another corner by an open block, from the corner where it was standing.
+pub spec fn keeps_to_open_streets(before: Day, after: Day, van: Van) -> Bool {
+  (was, now) = (before.driver(van), after.driver(van))
+  now.junction == was.junction
+    or (was.activity == :standing and any id, block in town.blocks {
+      not before.roads.closed.has(id)
+        and block.touches(was.junction)
+        and block.touches(now.junction)
+    })
+}
+
+// A broken van stays broken until the minute of its repair, and no longer.
+pub spec fn waits_for_repair(before: Day, after: Day, van: Van) -> Bool {
+  if not before.is_broken_down(van) { return true }
+  if after.now < before.driver(van).free_at {
+    after.driver(van) == before.driver(van)
+  } else {
+    not after.is_broken_down(van)
+  }
+}
+
+pub spec fn is_untouched(before: Day, after: Day, van: Van) -> Bool {
+  after.driver(van) == before.driver(van) and after.fleet.stops(van) == before.fleet.stops(van)
+}
+
+// Nothing has happened but the driving and the stops of the vans whose numbers are in `from..to`.
+pub spec fn is_work_of(before: Day, after: Day, from: Int, to: Int) -> Bool {
+  after.now == before.now
+    and identical(after.roads, before.roads)
+    and (every van: Van { from <= Int(van) < to or is_untouched(before, after, van) })
+    and after.fleet.parcels.size == before.fleet.parcels.size
+    and every id, parcel in after.fleet.parcels {
+      parcel == before.fleet.parcels[id]
+        or (parcel.place is :aboard(van) | :delivered(van, _) and from <= Int(van) < to)
+    }
+}
