@@ -6,13 +6,23 @@ import ./vans { Van }
 
 // The cheapest insertion in each van that can take the parcel, with the cheapest of all first.
 pub fn offers(day: Day, parcel: Parcel, goal: Goal = :promises) -> List<Offer> {
+  claim every offer in result { is_advised(day, parcel, offer) }
+
   working = Van.all.filter(van => not day.is_broken_down(van))
   found = working.filter_map(van => insertion.cheapest(day.roads, day.run(van), parcel, goal))
   found.sorted_by(offer => offer.cost.rank(goal))
 }
 
+// The offer is for this parcel, and if that's waiting, then the day will accept it.
+spec fn is_advised(day: Day, parcel: Parcel, offer: Offer) -> Bool {
+  offer.parcel == parcel
+    and if day.fleet.parcels.has(parcel) and day.is_waiting(parcel) { day.is_fresh(offer) }
+}
+
 // Each van's cheapest offer, and also the one with the fewest miles if that breaks more promises.
 pub fn choices(day: Day, parcel: Parcel) -> List<Offer> {
+  claim every offer in result { is_advised(day, parcel, offer) }
+
   var found = offers(day, parcel)
   shortest = offers(day, parcel, goal: :miles).first() else return found
   if found.all(offer => shortest.cost.distance < offer.cost.distance) { found.insert(1, shortest) }
@@ -20,21 +30,45 @@ pub fn choices(day: Day, parcel: Parcel) -> List<Offer> {
 }
 
 // It's none if no working van is large enough.
-pub fn suggestion(day: Day, parcel: Parcel) -> Offer? { offers(day, parcel).first() }
+pub fn suggestion(day: Day, parcel: Parcel) -> Offer? {
+  claim if result is some(offer) { is_advised(day, parcel, offer) }
+
+  offers(day, parcel).first()
+}
 
 pub data Advice { parcel: Parcel, suggestion: Offer? }
 
 pub fn for_waiting(day: Day) -> List<Advice> {
+  claim result.map(it => it.parcel) == day.waiting()
+  claim every it in result {
+    if it.suggestion is some(offer) { offer.parcel == it.parcel and day.is_fresh(offer) }
+  }
+
   day.waiting().map(parcel => Advice { parcel, suggestion: suggestion(day, parcel) })
 }
 
 // Accepts each suggestion that breaks no promise, and leaves the rest to the dispatcher.
-pub fn accept_safe(edit day: Day) { accept_where(edit day, offer => offer.is_safe()) }
+pub fn accept_safe(edit day: Day) {
+  claim before Day.accept(_, offer) { offer.is_safe() }
+
+  accept_where(edit day, offer => offer.is_safe())
+}
 
 pub fn accept_all(edit day: Day) { accept_where(edit day, _ => true) }
 
 fn accept_where(edit day: Day, is_wanted: fn(Offer) -> Bool) {
-  for parcel in day.waiting().sorted_by(it => it.order.due) {
+  claim Day.accept never failed
+
+  queue = day.waiting().sorted_by(it => it.order.due)
+  prove every i in 0..queue.size {
+    every j in 0..i { queue[i].order.id != queue[j].order.id }
+  }
+
+  for done, parcel in queue {
+    invariant every i in done..queue.size {
+      day.fleet.parcels.has(queue[i]) and day.is_waiting(queue[i])
+    }
+
     offer = suggestion(day, parcel) else continue
     if is_wanted(offer) {
       day.accept(offer) catch _ { panic("a fresh offer is never refused") }

@@ -5,8 +5,10 @@ import ./insertion { Offer, Run }
 import ./laws {
   hands_over_on_the_spot, is_untouched, is_work_of, keeps_to_open_streets, waits_for_repair,
 }
+import ./lemmas
 import ./orders { Minute, Order, Parcel, Stop }
 import ./roads { Roads }
+import ./routes { carried }
 import ./timetable { Start, Visit, breaks_promise, forecast, handling_minutes }
 import ./town
 import ./vans { Van }
@@ -81,9 +83,28 @@ pub fn Day.is_over(self) -> Bool {
   @now >= closing_time or (is_all_delivered and not @has_more_orders())
 }
 
+// Whether the offer was worked out from the day as it is now, for a working van that has room.
+pub spec fn Day.is_fresh(self, offer: Offer) -> Bool {
+  stops = @fleet.stops(offer.van)
+  room = offer.van.capacity - carried(@fleet.parcels, offer.van)
+  @fleet.parcels.has(offer.parcel)
+    and @is_waiting(offer.parcel)
+    and not @is_broken_down(offer.van)
+    and offer.is_for(@roads, @start(offer.van), stops)
+    and insertion.fits(offer.parcel.order.crates, room, stops, offer.slots)
+}
+
 // An offer is refused if its times no longer hold, since it might then break a promise that it
 // doesn't name.
 pub fn Day.accept(edit self, offer: Offer) {
+  claim if (old self).is_fresh(offer) { succeeds }
+  claim @fleet.parcels == old @fleet.parcels
+  claim every parcel in @fleet.parcels {
+    if (old self).is_waiting(parcel) and parcel.order.id != offer.parcel.order.id {
+      @is_waiting(parcel)
+    }
+  }
+
   claim if succeeds { @visits(offer.van) == offer.after }
   claim if succeeds {
     every visit in @visits(offer.van) {
@@ -98,8 +119,23 @@ pub fn Day.accept(edit self, offer: Offer) {
   if @is_broken_down(offer.van) { fail Refusal.broken_down }
   stops = offer.after.map(visit => visit.stop)
   after = forecast(@roads, @start(offer.van), stops)
-  if offer.before != @visits(offer.van) or offer.after != after { fail Refusal.out_of_date }
+  before = @visits(offer.van)
+  prove if @is_fresh(offer) {
+    offer.before == before and offer.after == after and @fleet.allows(offer.van, stops)
+  } by {
+    timetable.has_one_timetable(@roads, @start(offer.van), offer.before, before)
+    timetable.has_one_timetable(@roads, @start(offer.van), offer.after, after)
+    lemmas.fresh_route_is_allowed(self, offer, stops)
+  }
+
+  if offer.before != before or offer.after != after { fail Refusal.out_of_date }
   @fleet.replan(offer.van, stops)
+  proof lemmas.adds_no_other_stop(lemmas.Inserted {
+    before: (old @fleet).stops(offer.van),
+    after: stops,
+    parcel: offer.parcel,
+    slots: offer.slots,
+  })
 }
 
 // The fleet refuses this once the parcel is aboard.
@@ -184,8 +220,6 @@ fn Day.set_all_to_work(edit self) {
   for done, van in Van.all {
     invariant is_work_of(old self, self, 0, done)
     invariant hands_over_on_the_spot(old self, self)
-    invariant every other: Van { keeps_to_open_streets(old self, self, other) }
-    invariant every other: Van { waits_for_repair(old self, self, other) }
 
     @set_to_work(van)
   }

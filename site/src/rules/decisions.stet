@@ -24,6 +24,9 @@ pub fn accepting(offer: Offer) -> Decision {
 }
 
 pub fn apply(edit day: Day, decision: Decision) {
+  claim if decision is :accept_safe | :accept_all { succeeds }
+  claim if fails { identical(day, old day) }
+
   match decision {
     :assign(order, van, slots) => {
       parcel = day.fleet.parcels.get(order) else fail Refusal.out_of_date

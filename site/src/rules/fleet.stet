@@ -36,6 +36,7 @@ pub fn Fleet.new() -> Fleet { Fleet { parcels: [], routes: [List<Stop>(); 8] } }
 pub fn Fleet.stops(self, van: Van) -> [Stop] { @routes[Int(van)] }
 
 pub fn Fleet.load(self, van: Van) -> Int {
+  claim result == carried(@parcels, van)
   claim 0 <= result <= van.capacity
 
   crates_aboard(@parcels, van)
@@ -43,6 +44,10 @@ pub fn Fleet.load(self, van: Van) -> Int {
 
 // The van that still has a stop to make for this order.
 pub fn Fleet.van_for(self, id: Int) -> Van? {
+  claim every van: Van {
+    (result == van) == any stop in @stops(van) { stop.order.id == id }
+  }
+
   Van.all.first_where(van => @stops(van).any(stop => stop.order.id == id))
 }
 
@@ -53,8 +58,16 @@ pub fn Fleet.receive(edit self, order: Order) {
   @parcels.push(Parcel { order, place: :shop })
 }
 
+// Whether the van could drive this route in place of its own.
+pub spec fn Fleet.allows(self, van: Van, stops: [Stop]) -> Bool {
+  is_in_order(@parcels, van, stops)
+    and never_overloads(@parcels, van, stops)
+    and every other: Van { other == van or are_apart(stops, @stops(other)) }
+}
+
 // Gives the van a new route, or refuses it. Planning never moves a parcel.
 pub fn Fleet.replan(edit self, van: Van, stops: [Stop]) {
+  claim succeeds == (old self).allows(van, stops)
   claim @parcels == old @parcels
   claim every other: Van { other == van or @stops(other) == (old self).stops(other) }
   claim @stops(van) == if fails { (old self).stops(van) } else { stops }

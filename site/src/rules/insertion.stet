@@ -2,7 +2,7 @@
 import json { Json }
 import ./orders { Minute, Parcel, Stop }
 import ./roads { Roads }
-import ./timetable { Start, Visit, breaks_promise, forecast, is_later_still, newly_late }
+import ./timetable { Start, Visit, breaks_promise, forecast, is_later_still, is_timed, newly_late }
 import ./town { Distance }
 import ./vans { Van }
 
@@ -49,16 +49,15 @@ pub type Offer {
   claim @cost.delivered == @after[@slots.drop_off + 1].at
 
 // Where a stop of the present route is, once the two new ones have gone in.
-spec fn moved(position: Int, slots: Slots) -> Int {
+pub spec fn moved(position: Int, slots: Slots) -> Int {
   position + if position < slots.pickup { 0 } else if position < slots.drop_off { 1 } else { 2 }
 }
 
-// Whether it fits this parcel into this van's route, by the times that these roads give.
-pub spec fn Offer.is_for(self, roads: Roads, run: Run, parcel: Parcel) -> Bool {
-  @van == run.van
-    and @parcel == parcel
-    and @before == forecast(roads, run.start, run.stops)
-    and @after == forecast(roads, run.start, @after.map(visit => visit.stop))
+// Whether it was worked out for this route, by the times that these roads give.
+pub spec fn Offer.is_for(self, roads: Roads, start: Start, stops: [Stop]) -> Bool {
+  @before.map(visit => visit.stop) == stops
+    and is_timed(roads, start, @before)
+    and is_timed(roads, start, @after)
 }
 
 // Whether it keeps the new promise, and makes nothing late or any later than it already is.
@@ -102,7 +101,12 @@ pub fn Offer.later_still(self) -> List<Visit> {
 pub fn offer_at(roads: Roads, run: Run, parcel: Parcel, slots: Slots) -> Offer? {
   claim (result is not none)
     == (parcel.pickup() is not none and 0 <= slots.pickup <= slots.drop_off <= run.stops.size)
-  claim if result is some(offer) { offer.is_for(roads, run, parcel) and offer.slots == slots }
+  claim if result is some(offer) {
+    offer.van == run.van
+      and offer.parcel == parcel
+      and offer.is_for(roads, run.start, run.stops)
+      and offer.slots == slots
+  }
 
   pickup = try parcel.pickup()
   if not 0 <= slots.pickup <= slots.drop_off <= run.stops.size { return none }
@@ -115,7 +119,12 @@ pub fn offer_at(roads: Roads, run: Run, parcel: Parcel, slots: Slots) -> Offer? 
 
 // Returns none if the parcel isn't waiting, or is too large for the van.
 pub fn cheapest(roads: Roads, run: Run, parcel: Parcel, goal: Goal) -> Offer? {
-  claim if result is some(offer) { offer.is_for(roads, run, parcel) }
+  claim if result is some(offer) {
+    offer.van == run.van
+      and offer.parcel == parcel
+      and offer.is_for(roads, run.start, run.stops)
+      and run.has_room(offer.slots, parcel.order.crates)
+  }
 
   pickup = try parcel.pickup()
   before = forecast(roads, run.start, run.stops)
@@ -128,7 +137,20 @@ pub fn cheapest(roads: Roads, run: Run, parcel: Parcel, goal: Goal) -> Offer? {
   offer_at(roads, run, parcel, best)
 }
 
+// Whether the crates fit on each leg from the pickup to the drop-off, in a van that has `room` now.
+pub spec fn fits(crates: Int, room: Int, stops: [Stop], slots: Slots) -> Bool {
+  0 <= slots.pickup <= slots.drop_off <= stops.size and every leg in slots.pickup..=slots.drop_off {
+    stops[..leg].sum(stop => stop.load_change()) + crates <= room
+  }
+}
+
+spec fn Run.has_room(self, slots: Slots, crates: Int) -> Bool {
+  fits(crates, @van.capacity - @load, @stops, slots)
+}
+
 fn slots_with_room(run: Run, crates: Int) -> List<Slots> {
+  claim every slots in result { run.has_room(slots, crates) }
+
   loads = run.loads()
   var found = List<Slots>()
   for pickup in 0..loads.size {
@@ -143,6 +165,11 @@ fn slots_with_room(run: Run, crates: Int) -> List<Slots> {
 
 // The crates aboard now, and then after each stop.
 pub fn Run.loads(self) -> List<Int> {
+  claim result.size == @stops.size + 1
+  claim every leg, load in result {
+    load == @load + @stops[..leg].sum(stop => stop.load_change())
+  }
+
   var loads: List<Int> = [@load]
   for i, stop in @stops { loads.push(loads[i] + stop.load_change()) }
   loads

@@ -25,6 +25,10 @@ pub data Logbook is Json {
 }
 
 pub type Shift { pub readonly day: Day, pub readonly logbook: Logbook }
+  claim @logbook.now == @day.now
+  claim every method {
+    if fails { identical(self, old self) }
+  }
 
 // The shift begins with the morning's routes already under way.
 pub fn Shift.new(day_number: Int) -> Shift {
@@ -84,12 +88,17 @@ pub fn Shift.accept(edit self, offer: Offer) {
 }
 
 pub fn Shift.decide(edit self, decision: Decision) {
+  claim if decision is :accept_safe | :accept_all { succeeds }
+
   decisions.apply(edit @day, decision)
   @logbook.entries.push(Entry { at: @day.now, decision })
 }
 
 // Runs the rest of the day, and accepts every suggestion as soon as it's made.
 pub fn Shift.play_out(edit self) {
+  claim Shift.decide never failed
+  claim @day.is_over()
+
   while not @day.is_over() {
     if not @day.waiting().is_empty() {
       @decide(:accept_all) catch _ { panic("a fresh offer is never refused") }

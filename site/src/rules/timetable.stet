@@ -22,12 +22,19 @@ pub fn Visit.minutes_late(self) -> Int {
 
 pub fn forecast(roads: Roads, start: Start, stops: [Stop]) -> List<Visit> {
   claim result.map(visit => visit.stop) == stops
+  claim is_timed(roads, start, result)
   claim every visit in result {
     visit.stop.errand == :pickup or visit.at >= visit.stop.order.opens
   }
 
   var visits = List<Visit>(), junction = start.junction, minute = start.minute
   for stop in stops {
+    invariant if visits.last() is some(last) {
+      junction == last.stop.junction and minute == last.at + handling_minutes
+    } else {
+      junction == start.junction and minute == start.minute
+    }
+
     way = roads.way(junction, stop.junction)
     arrives = minute + way.minutes
     at = if stop.errand == :drop_off { max(arrives, stop.order.opens) } else { arrives }
@@ -36,6 +43,32 @@ pub fn forecast(roads: Roads, start: Start, stops: [Stop]) -> List<Visit> {
   }
 
   visits
+}
+
+// Whether each visit follows from the one before it, by the quickest way.
+pub spec fn is_timed(roads: Roads, start: Start, visits: [Visit]) -> Bool {
+  every i, visit in visits {
+    if i == 0 {
+      follows(roads, start.junction, start.minute, visit)
+    } else {
+      follows(roads, visits[i - 1].stop.junction, visits[i - 1].at + handling_minutes, visit)
+    }
+  }
+}
+
+spec fn follows(roads: Roads, from: Junction, sets_off: Minute, visit: Visit) -> Bool {
+  Visit { stop, arrives, at, distance } = visit
+  town.is_junction(from)
+    and town.is_junction(stop.junction)
+    and distance == roads.way(from, stop.junction).distance
+    and arrives == sets_off + roads.way(from, stop.junction).minutes
+    and at == if stop.errand == :drop_off { max(arrives, stop.order.opens) } else { arrives }
+}
+
+pub proof fn has_one_timetable(roads: Roads, start: Start, one: [Visit], other: [Visit]) {
+  require is_timed(roads, start, one) and is_timed(roads, start, other)
+  require one.map(visit => visit.stop) == other.map(visit => visit.stop)
+  claim one == other
 }
 
 // The visits in `after` that are late, though `before` had them on time.

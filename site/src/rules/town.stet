@@ -35,6 +35,8 @@ pub proof fn blocks_are_sound() {
   claim every id, block in blocks { block.id == id and block.minutes >= 1 }
 }
 
+pub spec fn is_junction(junction: Junction) -> Bool { 0 <= junction < junctions.size }
+
 pub fn junction_at(cell: Cell) -> Junction {
   cells.find(cell) else panic("no street passes through that cell")
 }
