@@ -71,6 +71,11 @@ pub fn Day.visits(self, van: Van) -> List<Visit> {
 
 // Whether the parcel has yet to be collected, and no van has been sent for it.
 pub fn Day.is_waiting(self, parcel: Parcel) -> Bool {
+  claim result
+    == (parcel.place is :shop | :roadside(_) and every van: Van {
+      every stop in @fleet.stops(van) { stop.order.id != parcel.order.id }
+    })
+
   parcel.pickup() is not none and @fleet.van_for(parcel.order.id) is none
 }
 

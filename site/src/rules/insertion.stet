@@ -119,6 +119,9 @@ pub fn offer_at(roads: Roads, run: Run, parcel: Parcel, slots: Slots) -> Offer? 
 
 // Returns none if the parcel isn't waiting, or is too large for the van.
 pub fn cheapest(roads: Roads, run: Run, parcel: Parcel, goal: Goal) -> Offer? {
+  claim (result is not none)
+    == (parcel.pickup() is not none
+      and any slots: Slots { run.has_room(slots, parcel.order.crates) })
   claim if result is some(offer) {
     offer.van == run.van
       and offer.parcel == parcel
@@ -150,11 +153,24 @@ spec fn Run.has_room(self, slots: Slots, crates: Int) -> Bool {
 
 fn slots_with_room(run: Run, crates: Int) -> List<Slots> {
   claim every slots in result { run.has_room(slots, crates) }
+  claim every slots: Slots {
+    if run.has_room(slots, crates) { result.has(slots) }
+  }
 
   loads = run.loads()
   var found = List<Slots>()
   for pickup in 0..loads.size {
+    invariant every slots: Slots {
+      if run.has_room(slots, crates) and slots.pickup < pickup { found.has(slots) }
+    }
+
     for drop_off in pickup..loads.size {
+      invariant every slots: Slots {
+        if run.has_room(slots, crates) and (slots.pickup, slots.drop_off) < (pickup, drop_off) {
+          found.has(slots)
+        }
+      }
+
       if loads[drop_off] + crates > run.van.capacity { break }
       found.push(Slots { pickup, drop_off })
     }
