@@ -237,7 +237,9 @@ fn Day.set_to_work(edit self, van: Van) {
   proof fleet.no_parcel_goes_astray(@fleet, van)
   stop = @fleet.stops(van).first() else return
   edit driver = @drivers[Int(van)]
-  if @roads.way(driver.junction, stop.junction).first_block is some(block) {
+  way = @roads.way(driver.junction, stop.junction)
+  proof @roads.lead_on(driver.junction, stop.junction)
+  if way.first_block is some(block) {
     proof town.blocks_are_sound()
     driver.enter(town.blocks[block], @now)
   } else if stop.errand == :pickup or @now >= stop.order.opens {

@@ -160,10 +160,6 @@ fn slots_with_room(run: Run, crates: Int) -> List<Slots> {
   loads = run.loads()
   var found = List<Slots>()
   for pickup in 0..loads.size {
-    invariant every slots: Slots {
-      if run.has_room(slots, crates) and slots.pickup < pickup { found.has(slots) }
-    }
-
     for drop_off in pickup..loads.size {
       invariant every slots: Slots {
         if run.has_room(slots, crates) and (slots.pickup, slots.drop_off) < (pickup, drop_off) {

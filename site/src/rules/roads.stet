@@ -1,4 +1,5 @@
 // The quickest way between every two junctions, given which blocks are closed.
+import ./quickest { has_tried, is_sound_search }
 import ./town { Block, Distance, Junction }
 
 pub data Way { minutes: Int, distance: Distance, first_block: Int? }
@@ -6,15 +7,24 @@ pub data Way { minutes: Int, distance: Distance, first_block: Int? }
 // `ways` has a row for each junction. It's large and seldom changes, so copies share it.
 pub type Roads { pub readonly closed: List<Int>, ways: Frozen<List<List<Way>>> }
   claim @ways.value.size == town.junctions.size
-  claim every from, row in @ways.value {
-    row.size == town.junctions.size
-      and every to, way in row { sets_off_well(way, from, to, @closed) }
+  claim every from, row in @ways.value { quickest.is_row_from(from, row, @closed) }
+
+// A van that follows a way for one block is on an open street, and the rest of the way from the
+// next corner takes just the time that's left.
+pub proof fn Roads.lead_on(self, from: Junction, to: Junction) {
+  require town.is_junction(from) and town.is_junction(to)
+  claim @way(from, to).minutes >= 0
+  claim match @way(from, to).first_block {
+    none => from == to and @way(from, to).minutes == 0
+    some(id) => quickest.is_exit(id, from, @closed)
+      and @way(from, to).minutes
+        == town.blocks[id].minutes + @way(town.blocks[id].other_end(from), to).minutes
   }
 
-// Only a way that's there already has no first block. Any other begins by an open block from here.
-pub spec fn sets_off_well(way: Way, from: Junction, to: Junction, closed: [Int]) -> Bool {
-  id = way.first_block else return from == to
-  from != to and not closed.has(id) and town.blocks.get(id) is some(block) and block.touches(from)
+  quickest.first_block_leads_on(@ways.value, @closed, from, to)
+  if @way(from, to).first_block is some(id) {
+    quickest.no_detour_is_quicker(@ways.value, @closed, from, town.blocks[id].other_end(from), to)
+  }
 }
 
 pub fn Roads.new() -> Roads { Roads.without([]) else panic("the town is in one piece") }
@@ -27,14 +37,8 @@ pub fn Roads.without(take closed: List<Int>) -> Roads? {
   exits = List.filled_by(town.junctions.size, at => open.filter(block => block.touches(at)))
   var ways = List<List<Way>>()
   proof town.blocks_are_sound()
-  prove every at, blocks in exits {
-    every block in blocks {
-      block.touches(at) and not closed.has(block.id) and town.blocks.get(block.id) == block
-    }
-  }
-
-  for start in 0..town.junctions.size { ways.push(try ways_from(start, exits)) }
-
+  prove quickest.are_exits(exits, closed)
+  for start in 0..town.junctions.size { ways.push(try ways_from(start, exits, proof_only(closed))) }
   Roads { closed, ways: Frozen.of(ways) }
 }
 
@@ -52,42 +56,36 @@ pub fn Roads.path(self, from: Junction, to: Junction) -> List<Junction> {
 }
 
 // Dijkstra's algorithm. It returns none unless it reaches every junction.
-fn ways_from(start: Junction, exits: [List<Block>]) -> List<Way>? {
-  proved require 0 <= start < exits.size
-  claim if result is some(ways) {
-    ways.size == exits.size and every to, way in ways { leaves_by(way, start, to, exits[start]) }
-  }
+fn ways_from(start: Junction, exits: [List<Block>], closed: ProofOnly<List<Int>>) -> List<Way>? {
+  proved require town.is_junction(start) and quickest.are_exits(exits, closed)
+  claim if result is some(ways) { quickest.is_row_from(start, ways, closed) }
 
+  proof town.blocks_are_sound()
   var found: List<Way?> = List.filled(exits.size, none)
   var frontier = Heap<(Junction, Way)>()
   frontier.push((start, Way { minutes: 0, distance: 0, first_block: none }), is_quicker)
   while frontier.pop(is_quicker) is some((at, way)) {
-    invariant every to, it in found {
-      if it is some(known) { leaves_by(known, start, to, exits[start]) }
-    }
-
-    invariant every it in frontier.items() { is_candidate(it, start, found[start], exits[start]) }
+    invariant is_heap(frontier.items(), is_quicker)
+    invariant is_sound_search(start, found, frontier.items(), exits)
+    invariant every from in 0..exits.size { has_tried(exits[from], from, found, frontier.items()) }
 
     if found[at] is not none { continue }
     found[at] = way
-    for block in exits[at] {
+    spec earlier = frontier.items()
+    for done, block in exits[at] {
+      invariant is_heap(frontier.items(), is_quicker)
+      invariant every it in earlier { frontier.items().has(it) }
+      invariant is_sound_search(start, found, frontier.items(), exits)
+      invariant has_tried(exits[at][..done], at, found, frontier.items())
+
       frontier.push((block.other_end(at), way.along(block)), is_quicker)
     }
   }
 
   reached = found.filter_map(way => way)
-  if reached.size == exits.size { reached } else { none }
-}
-
-spec fn leaves_by(way: Way, start: Junction, to: Junction, exits: [Block]) -> Bool {
-  id = way.first_block else return start == to
-  start != to and any block in exits { block.id == id }
-}
-
-// The frontier may also hold a way back to the start, but only once that has been found.
-spec fn is_candidate(entry: (Junction, Way), start: Junction, found: Way?, exits: [Block]) -> Bool {
-  id = entry.1.first_block else return entry.0 == start
-  found is not none and any block in exits { block.id == id }
+  if reached.size != exits.size { return none }
+  proof quickest.search_gives_row(start, found, reached, exits, closed)
+  reached
 }
 
 // Ties go to the shorter way. A van asks again at each corner, and this makes sure that it still

@@ -26,16 +26,18 @@ pub const blocks: List<Block> = list_blocks()
 pub const shops: Map<Junction, Text> = Map.of(survey.shops, shop => (junction_at(shop.1), shop.0))
 
 // The build works this out, since a proof can't follow the survey.
-const are_blocks_sound: Bool = every id in 0..blocks.size {
-  blocks[id].id == id and blocks[id].minutes >= 1
+const are_blocks_sound: Bool = every id in 0..blocks.size { is_sound(blocks[id], id) }
+
+fn is_sound(block: Block, id: Int) -> Bool {
+  block.id == id and block.minutes >= 1 and is_junction(block.from) and is_junction(block.to)
 }
 
 pub proof fn blocks_are_sound() {
   claim are_blocks_sound
-  claim every id, block in blocks { block.id == id and block.minutes >= 1 }
+  claim every id, block in blocks { is_sound(block, id) }
 }
 
-pub spec fn is_junction(junction: Junction) -> Bool { 0 <= junction < junctions.size }
+pub fn is_junction(junction: Junction) -> Bool { 0 <= junction < junctions.size }
 
 pub fn junction_at(cell: Cell) -> Junction {
   cells.find(cell) else panic("no street passes through that cell")
