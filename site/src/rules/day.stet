@@ -3,7 +3,8 @@ import ./driver { Driver }
 import ./fleet { Fleet }
 import ./insertion { Offer, Run }
 import ./laws {
-  hands_over_on_the_spot, is_untouched, is_work_of, keeps_to_open_streets, waits_for_repair,
+  hands_over_on_the_spot, is_untouched, is_work_of, keeps_time, keeps_to_open_streets,
+  waits_for_repair,
 }
 import ./lemmas
 import ./orders { Minute, Order, Parcel, Stop }
@@ -208,6 +209,7 @@ pub fn Day.break_down(edit self, van: Van) {
 pub fn Day.tick(edit self) {
   claim @now == old @now + if (old self).is_over() { 0 } else { 1 }
   claim identical(@roads, old @roads)
+  claim every van: Van { keeps_time(old self, self, van) }
 
   if @is_over() { return }
   @set_all_to_work()
@@ -221,10 +223,16 @@ pub fn Day.tick(edit self) {
 
 fn Day.set_all_to_work(edit self) {
   claim is_work_of(old self, self, 0, Van.all.size)
+  claim every van: Van {
+    keeps_time(old self, self, van) and laws.is_occupied(self, van)
+  }
 
   for done, van in Van.all {
     invariant is_work_of(old self, self, 0, done)
     invariant hands_over_on_the_spot(old self, self)
+    invariant every it: Van {
+      Int(it) >= done or (keeps_time(old self, self, it) and laws.is_occupied(self, it))
+    }
 
     @set_to_work(van)
   }
@@ -232,6 +240,7 @@ fn Day.set_all_to_work(edit self) {
 
 fn Day.set_to_work(edit self, van: Van) {
   claim is_work_of(old self, self, Int(van), Int(van) + 1)
+  claim keeps_time(old self, self, van) and laws.is_occupied(self, van)
 
   if @driver(van).activity != :standing { return }
   proof fleet.no_parcel_goes_astray(@fleet, van)

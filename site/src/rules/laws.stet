@@ -1,7 +1,8 @@
-// What no change to a day may do, whether it's a decision or a minute going by. Day claims each of
-// these of all its methods. None of this is built.
+// How a day may change, by a decision or as a minute goes by. Day claims the first three laws of
+// all its methods, and `keeps_time` of `tick`. None of this is built.
 import ./day { Day }
 import ./orders { Parcel, Place }
+import ./timetable { Visit, handling_minutes, is_timed, time_of }
 import ./town { Junction }
 import ./vans { Van }
 
@@ -60,6 +61,43 @@ pub spec fn waits_for_repair(before: Day, after: Day, van: Van) -> Bool {
   }
 }
 
+// The van's next stop is due at the same minute as it was, or else that minute has come, and the
+// van has made the stop.
+pub spec fn keeps_time(before: Day, after: Day, van: Van) -> Bool {
+  stops = before.fleet.stops(van)
+  next = stops.first() else return after.fleet.stops(van).is_empty()
+  expected = time_of(before.roads, before.start(van), next)
+  if after.fleet.stops(van) == stops {
+    return time_of(after.roads, after.start(van), next) == expected
+  }
+
+  expected == before.now
+    and after.fleet.stops(van) == stops[1..]
+    and after.start(van).junction == next.junction
+    and after.start(van).minute == before.now + handling_minutes
+    and after.fleet.parcels.get(next.order.id) is some(parcel)
+    and parcel.place
+      == if next.errand == :pickup { :aboard(van) } else { :delivered(van, before.now) }
+}
+
+// So as time goes by, no stop's forecast changes, and each stop is made at its very minute.
+pub proof fn forecast_comes_true(before: Day, after: Day, van: Van) {
+  require keeps_time(before, after, van) and identical(after.roads, before.roads)
+  claim if before.visits(van) returns was and after.visits(van) returns left {
+    made = was.size - left.size
+    (made == 0 or (made == 1 and was[0].at == before.now)) and every i, visit in left {
+      visit.stop == was[i + made].stop and after.now <= visit.at and visit.at == was[i + made].at
+    }
+  }
+
+  if before.visits(van) returns was and after.visits(van) returns left {
+    made = was.size - left.size
+    prove every i in 0..left.size { left[i].stop == was[i + made].stop }
+    prove every i in 0..left.size { left[i].at == was[i + made].at }
+    prove every i in 0..left.size { left[i].at >= after.now }
+  }
+}
+
 pub spec fn is_untouched(before: Day, after: Day, van: Van) -> Bool {
   after.driver(van) == before.driver(van) and after.fleet.stops(van) == before.fleet.stops(van)
 }
@@ -74,4 +112,13 @@ pub spec fn is_work_of(before: Day, after: Day, from: Int, to: Int) -> Bool {
       parcel == before.fleet.parcels[id]
         or (parcel.place is :aboard(van) | :delivered(van, _) and from <= Int(van) < to)
     }
+}
+
+// The van is under way, or has nothing to do this minute but wait at a door.
+pub spec fn is_occupied(day: Day, van: Van) -> Bool {
+  next = day.fleet.stops(van).first() else return true
+  day.driver(van).activity != :standing
+    or (day.driver(van).junction == next.junction
+      and next.errand == :drop_off
+      and day.now < next.order.opens)
 }

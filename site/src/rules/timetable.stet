@@ -65,6 +65,13 @@ spec fn follows(roads: Roads, from: Junction, sets_off: Minute, visit: Visit) ->
     and at == if stop.errand == :drop_off { max(arrives, stop.order.opens) } else { arrives }
 }
 
+// When the van will make the stop, if that's its next. It's none if either isn't in the town.
+pub spec fn time_of(roads: Roads, start: Start, stop: Stop) -> Int? {
+  if not (town.is_junction(start.junction) and town.is_junction(stop.junction)) { return none }
+  arrives = start.minute + roads.way(start.junction, stop.junction).minutes
+  if stop.errand == :drop_off { max(arrives, stop.order.opens) } else { arrives }
+}
+
 pub proof fn has_one_timetable(roads: Roads, start: Start, one: [Visit], other: [Visit]) {
   require is_timed(roads, start, one) and is_timed(roads, start, other)
   require one.map(visit => visit.stop) == other.map(visit => visit.stop)
