@@ -146,11 +146,25 @@ pub fn Day.accept(edit self, offer: Offer) {
 
 // The fleet refuses this once the parcel is aboard.
 pub fn Day.take_back(edit self, order: Int) {
+  claim identical(self, Day { ..old self, fleet: @fleet }) and @fleet.parcels == old @fleet.parcels
+  claim every van: Van {
+    if succeeds {
+      @fleet.stops(van) == (old @fleet).stops(van).filter(stop => stop.order.id != order)
+    }
+  }
+
   van = @fleet.van_for(order) else fail Refusal.out_of_date
   @fleet.replan(van, @fleet.stops(van).filter(stop => stop.order.id != order))
 }
 
 pub fn Day.move_stop(edit self, van: Van, from: Int, to: Int) {
+  spec was = (old @fleet).stops(van)
+  claim identical(self, Day { ..old self, fleet: @fleet }) and @fleet.parcels == old @fleet.parcels
+  claim every other: Van { other == van or is_untouched(old self, self, other) }
+  claim if succeeds {
+    @fleet.stops(van)[to] == was[from] and @fleet.stops(van).without(to) == was.without(from)
+  }
+
   var stops: List<Stop> = copy @fleet.stops(van)
   if not (0 <= from < stops.size and 0 <= to < stops.size) { fail Refusal.out_of_date }
   moved = stops.remove(from)

@@ -1,4 +1,5 @@
 import ./advice
+import ./decisions
 import ./fleet { Unworkable }
 import ./samples { block, order }
 
@@ -43,6 +44,15 @@ test "an offer can't be taken twice, or once its times have slipped" {
   expect day.accept(first) fails Refusal.out_of_date
   day.tick()
   expect day.accept(second) fails Refusal.out_of_date
+}
+
+test "an offer is refused once a closure has changed its times, and holds again on reopening" {
+  var day = Day(100, [order(0)])
+  (shown, ahead) = (offer(day, 0, :ada), block("High Street", along: 3))
+  day.close(ahead)
+  expect day.accept(shown) fails Refusal.out_of_date
+  day.reopen(ahead)
+  expect day.accept(shown) succeeds
 }
 
 test "the nearest van has the cheapest offer" {
@@ -129,4 +139,21 @@ test "an order can be taken back until it has been picked up" {
   expect day.move_stop(:ada, 1, 0) fails Unworkable.out_of_order
   run_until(edit day, 103)
   expect day.take_back(0) fails Unworkable.out_of_order
+}
+
+test "a stop moves past several others, and taking an order back leaves the rest in order" {
+  var day = Day(100, [order(0), order(1), order(2)])
+  van = Van.all[each(0..8)]
+  for id in 0..3 {
+    last = insertion.Slots { pickup: 2 * id, drop_off: 2 * id }
+    decisions.apply(edit day, :assign(id, van, last))
+  }
+
+  day.move_stop(van, 1, 5)
+  day.move_stop(van, 3, 0)
+  expect day.fleet.stops(van).map(stop => stop.order.id) == [2, 0, 1, 1, 2, 0]
+  day.take_back(0)
+  expect day.fleet.stops(van).map(stop => stop.order.id) == [2, 1, 1, 2]
+  expect day.take_back(0) fails Refusal.out_of_date
+  expect day.move_stop(van, 0, 4) fails Refusal.out_of_date
 }
