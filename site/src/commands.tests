@@ -18,6 +18,13 @@ test "Undo goes back to the minute of the last decision, and that's what is save
   expect tab.texts(role(:timer)) == ["9:02"] and tab.is_visible("Accept #3")
 }
 
+test "a decision is saved at once, though the clock hasn't moved" {
+  tab = open_high_street()
+  tab.click("Accept #3")
+  tab.reload()
+  expect tab.texts(css(".lane.van-cleo .stop")) == ["3", "3"]
+}
+
 test "N goes round the waiting orders, and Escape closes the details" {
   tab = open_high_street()
   for heading in ["Order #2", "Order #3", "Order #2"] {

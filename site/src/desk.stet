@@ -3,7 +3,7 @@ import storage
 import extra/undo { History }
 import widgets/toasts
 import ./rules/advice
-import ./rules/day { Refusal }
+import ./rules/day { Day, Refusal }
 import ./rules/decisions { Decision }
 import ./rules/fleet { Unworkable }
 import ./rules/insertion { Offer }
@@ -75,6 +75,9 @@ pub fn decide(decision: Decision) {
 
 // This isn't one of her decisions, so it's not a step for Undo.
 pub fn assist() {
+  claim before Day.accept(_, offer) { offer.is_safe() }
+  claim Shift.decide never failed
+
   if not @waiting.any(it => it.suggestion is some(offer) and offer.is_safe()) { return }
   @current.decide(:accept_safe) catch _ { panic("a fresh offer is never refused") }
   save()

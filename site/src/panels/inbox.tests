@@ -35,6 +35,21 @@ test "the assistant accepts safe suggestions, and pauses for a new order that ha
   expect tab.texts(css(".lane.van-ada .stop")) == ["1", "1"] and tab.is_visible("Review #2")
 }
 
+test "the assistant leaves an order that would break a promise, and doesn't pause for it again" {
+  tab = open_high_street()
+  tab.click("Accept the safe ones for me")
+  expect tab.texts(css(".order .heading b")) == ["#2"]
+  if each(true, false) {
+    tab.reload()
+  } else {
+    play(tab, 1)
+    expect tab.texts(role(:timer)) == ["9:01"]
+  }
+
+  expect tab.texts(css(".order .heading b")) == ["#2"]
+  expect tab.texts(css(".lane.van-ada .stop")) == ["1", "1"]
+}
+
 test "an order's card has its shop and its address" {
   tab = open_day([order(0, from: (6, 2), to: (8, 7), due: nine + 60)], [])
   expect tab.texts(css(".order .from")) == ["Corn Market"]

@@ -32,6 +32,12 @@ test "a logbook that breaks the rules isn't played back" {
   expect Shift.replay(Logbook { ..sound, now: 99 }) is none
   expect Shift.replay(Logbook { ..sound, orders: [samples.order(1, due: 200)] }) is none
   expect Shift.replay(Logbook { ..sound, orders: [Order { ..sound.orders[0], to: 999 }] }) is none
+  for unsound in [Order { ..sound.orders[0], from: -1 }, Order { ..sound.orders[0], due: 1020 }] {
+    expect Shift.replay(Logbook { ..sound, orders: [unsound] }) is none
+  }
+
+  backward = [103, 102].map(at => Entry { at, decision: :accept_safe })
+  expect Shift.replay(Logbook { ..sound, entries: backward }) is none
 }
 
 test "no saved decision makes the page panic" (decided: [Decision; 3]) {
