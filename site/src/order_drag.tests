@@ -34,6 +34,16 @@ test "a van that's too small refuses the order" {
   expect tab.is_visible("Bo's van holds only 4 crates.") and tab.count(css(".order")) == 2
 }
 
+test "a broken van refuses the order" {
+  tab = open_high_street()
+  tab.click(css(".van-cleo .label"))
+  tab.click("Break down")
+  hold_over(tab, ".lane.van-cleo")
+  expect tab.texts(css(".dragged")) == ["#2 Cleo's van has broken down."]
+  tab.pointer_up()
+  expect tab.count(css(".lane.van-cleo .stop")) == 0 and tab.count(css(".order")) == 2
+}
+
 test "a drag that's abandoned changes nothing" {
   tab = open_high_street()
   hold_over(tab, ".lane.van-ada")

@@ -23,3 +23,6 @@ test verdict_when_due {
   [109, 119, 100, 125, 109] => "Makes #1, #3 later still"
   [116, 112, 122, 123, 104] => "Makes #4 late by 2 min. Arrives 5 min late. Makes #2 later still"
 }
+
+expect whereabouts(Parcel { order: order(0, due: 600), place: :delivered(:bo, 600) })
+  == "Delivered by Bo at 10:00, on time"

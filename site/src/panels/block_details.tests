@@ -46,9 +46,11 @@ test "the last bridge has to stay open" {
   tab = open_high_street()
   for bridge in ["abbey b", " Town"] {
     find(tab, bridge)
+    expect tab.texts(css(".effect")) == ["+0.0 mi. Makes no on-time stop late."]
     tab.click("Close this block")
   }
 
+  expect tab.count(css(".closure")) == 2 and tab.count(css(".barrier")) == 2
   find(tab, "swing")
   expect tab.is_visible("It has to stay open, or part of the town would be cut off.")
   expect not tab.is_visible("Close this block")

@@ -15,6 +15,7 @@ test "a choice shows the later stops shifting, and accepting it puts the named p
 
   // Bo's and Gus's vans are too small.
   expect tab.count(css(".choice")) == 6
+  expect tab.count(css(".choice .verdict.late")) == 6 and tab.count(css(".choice .safe")) == 0
   expect tab.texts(css(".proposal time")) == ["9:02", "9:07", "9:14", "9:19"]
   expect tab.texts(css(".proposal .shift")) == ["new", "new", "+6"]
   tab.click("Give #2 to Ada")
@@ -81,7 +82,7 @@ test "a choice owns up to delaying a stop that's late already" {
 test "a choice that breaks two promises names both, before and after it's accepted" {
   tab = open_tight_round()
   tab.click(css(".summary"))
-  shortest = css(".choice:nth-child(2) > button")
+  shortest = css(".choice > button", showing: "Shortest")
   expect tab.texts(shortest)
     == ["Cleo +0.0 mi, at 9:13 Makes #1 late by 6 min, #2 late by 2 min Shortest"]
   tab.click(shortest)

@@ -1,5 +1,6 @@
 import test_tabs { BrowserTab, css, open_tab, role, wait }
-import ../scenes { open_high_street }
+import ../rules/samples { order }
+import ../scenes { nine, open_day, open_high_street }
 
 with test_tabs
 
@@ -18,6 +19,19 @@ test "the report has the miles and the promises, for the day and for each van" {
   tab.click("See the report")
   tab.click("Start day 2")
   expect tab.is_visible("Ottermouth, day 2") and tab.texts(role(:timer)) == ["9:00"]
+}
+
+// Each order goes one block of High Street from a van's stand, and so takes five minutes.
+test "the report names every promise that was missed" {
+  orders = [
+    order(0, from: (1, 2), to: (2, 2), due: nine + 4),
+    order(1, from: (7, 2), to: (6, 2), due: nine + 3),
+    order(2, from: (10, 2), to: (11, 2), due: nine + 2),
+  ]
+  tab = open_day(orders, [])
+  from_menu(tab, "Skip to the end, accepting every suggestion")
+  expect tab.texts(css(".misses b")) == ["#1", "#2", "#3"]
+  expect tab.texts(css(".misses small"))[2] == "Delivered by Dev at 9:05, 3 min late"
 }
 
 test "orders that are ignored until closing time are missed, and can't then be assigned" {

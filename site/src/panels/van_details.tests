@@ -1,5 +1,7 @@
 import test_tabs { BrowserTab, css, in_row }
-import ../scenes { open_high_street, play }
+import ../rules/insertion { Slots }
+import ../rules/samples { order }
+import ../scenes { nine, open_day, open_high_street, open_tight_round, play }
 
 with test_tabs
 
@@ -36,6 +38,43 @@ test "a drop-off can't be moved ahead of its pickup" {
   expect tab.texts(css(".stops time")) == ["9:02", "9:07", "9:14", "9:19"]
 }
 
+test "a stop can move two places in Cleo's route" {
+  tab = open_tight_round()
+  tab.click(css(".summary"))
+  tab.click(css(".choice > button", showing: "Shortest"))
+  tab.click("Give #3 to Cleo")
+  tab.click(css(".van-cleo .label"))
+  lift_and_move_down(tab, 4)
+  tab.press("down")
+  tab.press("space")
+  expect tab.texts(css(".stops time")) == ["9:00", "9:03", "9:08", "9:15", "9:20", "9:27"]
+  expect tab.is_visible("Cleo has the new route. Makes #3 late by 14 min.")
+}
+
+test "a move that would overload the van is refused" {
+  orders = [0, 1].map(id => order(id, crates: 4, due: nine + 60))
+  tab = open_day(orders, [
+    :assign(0, :ada, Slots { pickup: 0, drop_off: 0 }),
+    :assign(1, :ada, Slots { pickup: 2, drop_off: 2 }),
+  ])
+
+  tab.click(css(".van-ada .label"))
+  lift_and_move_down(tab, 2)
+  tab.press("space")
+  expect tab.is_visible("That would overload the van.") and tab.is_disabled("Undo")
+  expect tab.texts(css(".lane.van-ada .stop")) == ["1", "1", "2", "2"]
+}
+
+test "each parcel is listed aboard just its own van" {
+  tab = open_high_street()
+  tab.click("Accept #3")
+  play(tab, 3)
+  tab.click(css(".van-ada .label"))
+  expect tab.texts(css(".facts dd"))[1..3] == ["1 of 6 crates", "#1"]
+  tab.click(css(".van-cleo .label"))
+  expect tab.texts(css(".facts dd"))[1..3] == ["5 of 8 crates", "#3"]
+}
+
 test "after a breakdown, another van collects a parcel from the roadside" {
   tab = open_busy_ada()
   play(tab, 11)
@@ -65,6 +104,7 @@ test "an order that hasn't been collected can be taken back" {
     tab.press_in(css(".stop.pickup", text: "2"), "enter")
   }
 
+  expect tab.texts(css(".details .visit time")) == ["9:07", "9:14"]
   tab.click("Take it back")
   expect tab.count(css(".order")) == 2 and tab.is_visible("Give #2 to Ada")
 }
