@@ -20,21 +20,36 @@ It's a web page with no server, written in Stet. Stet's pages are experimental, 
 
 ## The rules that it keeps
 
-These are proved, in site/src/rules.
+### Proved
 
 - **A parcel is picked up before it's delivered,** and by the van that delivers it. Every planned drop-off has its parcel aboard, or a pickup earlier in the same route. Every parcel aboard has a drop-off planned.
-- **A parcel is in exactly one place:** its shop, one van, the roadside, or delivered. One field says which, so it can't be in two. No change to the fleet loses a parcel, two vans are never sent for the same one, and a van is only sent to collect it from where it is.
+- **A parcel is in exactly one place:** its shop, one van, the roadside, or delivered. One field says which, so it can't be in two. No change to the fleet loses a parcel, two vans are never sent for the same one, and a van is only sent to collect it from where it is. It changes hands only where its van is standing, and is never delivered before its window opens.
 - **No van exceeds its capacity,** now or on any leg of its route.
-- **A suggested insertion names every stop that it turns from on time to late,** and no others, by the forecast times. It keeps all of the route's stops in their order. Accepting it gives just the times that it showed, and changes no other van's.
+- **A suggested insertion names every stop that it turns from on time to late,** and no others. Its sentence has each one's number and minutes. It adds just its own parcel's pickup and drop-off, and keeps the route's other stops in their order. Accepting it gives just the times that it showed, and changes no other van's.
+- **The forecast comes true.** Until the next decision, no stop's time changes, and each is made at that very minute. The times are those of the quickest open way, and no van turns into a closed block.
+- **"Breaks no promise"** is said exactly when the new drop-off is on time, no on-time stop goes late, and no late stop gets later. "Accept the safe ones for me" takes no other offer.
+- **A fresh suggestion is always accepted,** and so is any other choice for a waiting order. A decision that's refused changes nothing.
+- **A broken van has no parcels and no stops** until the minute of its repair. What it carried is left at the corner where it stops, and no other van is touched.
+- **Closing or reopening a block changes only that block.** Moving a stop moves only that stop, and taking an order back removes only its stops.
+- **Late stops are found in all eight vans,** both those that a decision makes late and those that are at risk. The day's totals count just the promises kept and missed.
 
-A new route is checked every time one is proposed, and is refused if it would break the first three rules. An offer is refused if its times have gone out of date. The proofs show that these checks are enough, and that making a stop or breaking down needs none.
+The proofs stop at values and sentences, and none says what a view draws, or which day or offer it passes to a rule. They take the town's blocks and minutes as the build works them out. Most are about calls that return, so they don't rule out a panic. The two claims in desk.stet also rely on Stet's experimental model of a page.
 
-These are only tested.
+### Checked at run time
 
-- The forecast is right: the vans drive the quickest open way, and deliver at the very minute and mileage that were forecast. A test makes random decisions, drives the day out with and without each insertion, and compares the promises really broken with those that it named.
-- Fair routes and offers are accepted, and the suggestion is the cheapest insertion, compared with trying them all.
-- A breakdown chooses the right corner for its parcels, the totals add up, and a saved day plays back the same.
-- All that the page shows and does, including the words that name a late stop.
+- A new route is checked every time one is proposed, and is refused if it would break the first three rules. The proofs show that this check is enough, and that making a stop or breaking down needs none.
+- An offer is refused if its times have gone out of date, or its van has broken down.
+- A saved day is played back through the same checks, and gives way to a fresh one if it fails any.
+
+### Only tested
+
+- The suggestion is the cheapest insertion, and every working van with room makes an offer, compared with trying them all.
+- All mileages. A test makes random decisions, drives the day out with and without each insertion, and compares the miles, the minutes and the broken promises with the forecast.
+- A fair move of a stop, taking back or closure is accepted, and a closure that would cut off part of the town is refused.
+- Orders arrive when they're placed, the day ends when it should, each van's row of the report adds up, and a saved day plays back the same.
+- "Accept the safe ones for me" and skipping to the end leave no order that they should take.
+- A sentence names no stop that it shouldn't, and names those that get later still.
+- All that the page shows and does.
 
 ## What the brief left open
 
@@ -50,8 +65,8 @@ These are only tested.
 
 ## The code
 
-- site/src/rules has no vars or views. Start with fleet.stet, insertion.stet and day.stet.
-- In site/src, desk.stet holds the day, attention.stet what's being previewed, and clock.stet runs the time.
+- site/src/rules has no vars or views. Start with fleet.stet, insertion.stet and day.stet. laws.stet says how a day may change, and lemmas.stet and quickest.stet hold the longer proofs.
+- In site/src, desk.stet holds the day, attention.stet what's being previewed, and clock.stet runs the time. words.stet writes the sentences.
 - site/src/map draws the plan, and site/src/panels the rest.
 
 It uses Stet's look, icons, data_table, sortable (and its dragging, for orders), zoomable, undo, dialog, toasts, menus, tooltips, shortcuts and combobox. It leaves out extra/panes, since the timeline spans two columns and the panels rearrange on a phone, which a CSS grid does and nested panes don't. It leaves out tabs, since the side panel follows what's selected.
