@@ -49,7 +49,7 @@ The proofs stop at values and sentences, and none says what a view draws, or whi
 - Orders arrive when they're placed, the day ends when it should, each van's row of the report adds up, and a saved day plays back the same.
 - "Accept the safe ones for me" and skipping to the end leave no order that they should take.
 - A sentence names no stop that it shouldn't, and names those that get later still.
-- All that the page shows and does.
+- All that the page shows and does, including that each decision reaches the right rule.
 
 ## What the brief left open
 

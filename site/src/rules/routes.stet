@@ -24,6 +24,7 @@ pub fn has_room(parcels: [Parcel], van: Van, stops: [Stop]) -> Bool {
 
   var load = crates_aboard(parcels, van)
   for leg, stop in stops {
+    // `load` is what the van carries on this leg.
     invariant load == carried(parcels, van) + stops[..leg].sum(it => it.load_change())
 
     if load > van.capacity { return false }
