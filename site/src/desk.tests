@@ -1,4 +1,5 @@
-import test_tabs { css, open_tab, role, wait }
+import json
+import test_tabs { BrowserTab, css, open_tab, role, wait }
 import ./scenes { open_high_street, play }
 
 with test_tabs
@@ -12,4 +13,70 @@ test "a tab that was left open doesn't save over what she has since done in anot
   wait(1100ms)
   tab.reload()
   expect tab.texts(role(:timer)) == ["9:05"] and tab.texts(css(".lane.van-cleo .stop")) == ["3"]
+}
+
+// Every way in which the page comes to save the day.
+type Save = minute | accept | decide | assist | undo | skip | start_again
+
+fn cause(tab: BrowserTab, it: Save) {
+  targets: List<Text> = match it {
+    :minute => ["Play"]
+    :accept => [css(".order:last-child .suggestion .primary")]
+    :decide => [css(".van-ada .label"), "Break down"]
+    :assist => ["Accept the safe ones for me"]
+    :undo => ["Undo"]
+    :skip => ["Day", "Skip to the end, accepting every suggestion"]
+    :start_again => ["Day", "Start this day again"]
+  }
+
+  for target in targets { tab.click(target) }
+  wait(2100ms)
+}
+
+// She has broken Bo's van down, so there's something to undo.
+fn open_after_a_decision() -> BrowserTab {
+  tab = open_high_street()
+  for target in [css(".van-bo .label"), "Break down"] { tab.click(target) }
+  tab
+}
+
+fn stored(tab: BrowserTab) -> Logbook {
+  json.decode<Logbook>(tab.stored(:local, "logbook") else panic("a day is saved"))
+}
+
+test "a tab saves just when it has the latest day, even if it missed the news of another's" {
+  tab = open_after_a_decision()
+  is_overtaken = each(true, false)
+  if is_overtaken {
+    tab.store(:local, "logbook", json.encode(Logbook { ..stored(tab), now: 550 }), is_heard: false)
+  }
+
+  latest = stored(tab)
+  cause(tab, Save.all[each(0..Save.all.size)])
+  expect (stored(tab) == latest) == is_overtaken
+}
+
+test "when two tabs play at once, the saved day never goes back" {
+  (fast, slow) = (open_high_street(), open_tab("/"))
+  fast.click("4×")
+  for tab in [slow, fast] { tab.click("Play") }
+  for _ in 0..30 {
+    earlier = stored(fast).now
+    wait(100ms)
+    expect stored(fast).now >= earlier
+  }
+
+  expect stored(fast).now >= 550
+}
+
+test "the day goes on while storage is full, and is saved once there's room" {
+  tab = open_high_street()
+  tab.set_storage_full(true)
+  tab.click("Accept #3")
+  play(tab, 2)
+  expect tab.is_visible("Your changes couldn't be saved on this device.")
+  tab.set_storage_full(false)
+  play(tab, 1)
+  tab.reload()
+  expect tab.texts(role(:timer)) == ["9:03"] and tab.texts(css(".lane.van-cleo .stop")) == ["3"]
 }
