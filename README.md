@@ -61,7 +61,7 @@ The proofs stop at values and sentences, and none says what a view draws, or whi
 - Vans hold 4, 6 or 8 crates, and have no depot to return to.
 - A day has 80 orders, and the same number always gives the same day. It ends with the last delivery, or at 17:00.
 - Skipping to the end accepts every suggestion unseen, even those that break promises. The report then names each one that was missed.
-- The day is saved in the browser, but Undo's history isn't. Two tabs each play their own copy, and the last to save wins.
+- The day is saved in the browser, but Undo's history isn't. When the day goes on in one tab, any other stops, and offers to carry on from there.
 
 ## The code
 

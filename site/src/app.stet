@@ -5,6 +5,7 @@ import ./map/plan { Plan }
 import ./order_drag { DraggedOrder }
 import ./panels/details { Details }
 import ./panels/inbox { Inbox }
+import ./panels/overtaken { Overtaken }
 import ./panels/timeline { Timeline }
 import ./panels/top_bar { TopBar }
 
@@ -22,6 +23,7 @@ view Page() {
     <Timeline/>
     <DraggedOrder/>
     <commands.Help/>
+    <Overtaken/>
     <tooltips.Tooltips/>
     <toasts.ToastList/>
   </main>

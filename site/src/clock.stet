@@ -16,7 +16,8 @@ pub var speed = Speed.steady
 pub var has_assistant = false
 
 // The clock waits while she weighs a decision, so that what she reads is still true when she acts.
-pub live is_running = @is_playing and attention.weighed is none and not desk.day.is_over()
+pub live is_running =
+  @is_playing and attention.weighed is none and not desk.day.is_over() and not desk.is_overtaken
 
 pub fn play_or_pause() { @is_playing = not @is_playing }
 

@@ -15,6 +15,7 @@ pub type Command =
   | help
   | skip_to_end
   | start_day(Int)
+  | catch_up
 
 const keys: List<shortcuts.Command<Command>> = [
   shortcuts.Command { id: :play, label: "Play or pause", keys: "p" },
@@ -42,6 +43,7 @@ pub fn run(command: Command) {
     :undo => if desk.can_undo { jump_in_time(() => desk.go_back()) }
     :skip_to_end => jump_in_time(() => desk.play_out())
     :start_day(number) => jump_in_time(() => desk.start_day(number))
+    :catch_up => jump_in_time(() => desk.catch_up())
     :dismiss => order_drag.cancel()
     :help => @shows_help = true
   }

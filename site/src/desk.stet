@@ -15,6 +15,11 @@ live saved = storage.slot<Logbook?>("logbook", none)
 var current = resume(@saved.value)
 var history = History<Shift>.new(max_steps: 100)
 
+// What this tab last read or saved. Once another tab has saved something else, this one has been
+// overtaken, and saves nothing until it has caught up.
+var last_seen = @saved.value
+pub live is_overtaken = @saved.value is not none and @saved.value != @last_seen
+
 pub live day = @current.day
 pub live day_number = @current.logbook.day_number
 pub live totals = Tally(@day)
@@ -27,14 +32,27 @@ fn resume(logbook: Logbook?) -> Shift {
   if logbook is some(found) and Shift.replay(found) is some(resumed) { resumed } else { Shift(1) }
 }
 
-fn save() { @saved.set(@current.logbook) }
+fn save() {
+  // A tab that was frozen hasn't heard of the saves that it slept through.
+  @saved.read_again()
+  if @is_overtaken { return }
+  @saved.set(@current.logbook)
+  @last_seen = @saved.value
+}
+
+// Undo's steps are forgotten, since going back to one would erase the other tab's work.
+pub fn catch_up() {
+  @current = resume(@saved.value)
+  @last_seen = @saved.value
+  @history.clear()
+}
 
 pub fn tick() {
   @current.tick()
   save()
 }
 
-// Returns false, and tells her why, if the rules refuse the change.
+// Returns false, and tells her why, if the rules refuse the change or another tab has the day.
 fn change(make: fn(edit Shift) fails Refusal | Unworkable) -> Bool {
   before = copy @current
   make(edit @current) catch e {
@@ -49,7 +67,7 @@ fn change(make: fn(edit Shift) fails Refusal | Unworkable) -> Bool {
 
   @history.record(before)
   save()
-  true
+  not @is_overtaken
 }
 
 pub fn accept(offer: Offer) {

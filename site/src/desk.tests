@@ -46,14 +46,15 @@ fn stored(tab: BrowserTab) -> Logbook {
 
 test "a tab saves just when it has the latest day, even if it missed the news of another's" {
   tab = open_after_a_decision()
-  is_overtaken = each(true, false)
-  if is_overtaken {
+  is_behind = each(true, false)
+  if is_behind {
     tab.store(:local, "logbook", json.encode(Logbook { ..stored(tab), now: 550 }), is_heard: false)
   }
 
   latest = stored(tab)
   cause(tab, Save.all[each(0..Save.all.size)])
-  expect (stored(tab) == latest) == is_overtaken
+  expect (stored(tab) == latest) == is_behind
+  expect tab.is_visible("Carry on from there") == is_behind
 }
 
 test "when two tabs play at once, the saved day never goes back" {
@@ -79,4 +80,16 @@ test "the day goes on while storage is full, and is saved once there's room" {
   play(tab, 1)
   tab.reload()
   expect tab.texts(role(:timer)) == ["9:03"] and tab.texts(css(".lane.van-cleo .stop")) == ["3"]
+}
+
+test "an overtaken tab carries on from the other's day, which Undo then can't erase" {
+  first = open_after_a_decision()
+  second = open_tab("/")
+  second.click("Accept #3")
+  first.click("Carry on from there")
+  expect first.texts(css(".lane.van-cleo .stop")) == ["3", "3"] and first.is_disabled("Undo")
+  expect not second.is_visible("Carry on from there")
+  play(first, 2)
+  second.click("Carry on from there")
+  expect second.texts(role(:timer)) == ["9:02"]
 }
