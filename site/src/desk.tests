@@ -1,6 +1,8 @@
 import json
 import test_tabs { BrowserTab, css, open_tab, role, wait }
-import ./scenes { open_high_street, play }
+import ./rules/insertion { Slots }
+import ./rules/samples { order }
+import ./scenes { open_day, open_high_street, play }
 
 with test_tabs
 
@@ -92,4 +94,15 @@ test "an overtaken tab carries on from the other's day, which Undo then can't er
   play(first, 2)
   second.click("Carry on from there")
   expect second.texts(role(:timer)) == ["9:02"]
+}
+
+const bad_news = "The saved day couldn't be read, so this is a fresh one."
+
+// Bo's van holds four crates, but may have held five in the version that saved this.
+test "a saved day that can't be played back is kept, and she's told" {
+  overload: Decision = :assign(0, :bo, Slots { pickup: 0, drop_off: 0 })
+  tab = open_day([order(0, crates: 5, due: 600)], [overload])
+  original = tab.stored(:local, "logbook")
+  play(tab, 1)
+  expect tab.stored(:local, "logbook.unread") == original and tab.is_visible(bad_news)
 }
