@@ -106,3 +106,19 @@ test "a saved day that can't be played back is kept, and she's told" {
   play(tab, 1)
   expect tab.stored(:local, "logbook.unread") == original and tab.is_visible(bad_news)
 }
+
+test "a damaged save is either resumed, or kept and owned up to" (place: u16, byte: u8) {
+  tab = open_after_a_decision()
+  var bytes: List<u8> = json.encode(stored(tab)).into_bytes()
+  digits = List.filled_by(bytes.size, i => i).filter(i => bytes[i].is_digit())
+  bytes[digits[Int(place) % digits.size]] = "0123456789-x"[Int(byte) % 12]
+  damaged = bytes.utf8_lossy()
+  tab.store(:local, "logbook", damaged)
+  tab.reload()
+  if json.try_decode<Logbook>(damaged) is some(logbook) and Shift.replay(logbook) is not none {
+    expect tab.texts(role(:timer)) == [words.time(logbook.now)] and not tab.is_visible(bad_news)
+  } else {
+    play(tab, 1)
+    expect tab.stored(:local, "logbook.unread") == damaged and tab.is_visible(bad_news)
+  }
+}
