@@ -39,7 +39,7 @@ The proofs stop at values and sentences, and none says what a view draws, or whi
 
 - A new route is checked every time one is proposed, and is refused if it would break the first three rules. The proofs show that this check is enough, and that making a stop or breaking down needs none.
 - An offer is refused if its times have gone out of date, or its van has broken down.
-- A saved day is played back through the same checks, and gives way to a fresh one if it fails any.
+- A saved day is played back through the same checks, and gives way to a fresh one if it fails any. The page then says so, and keeps the text in the browser as "logbook.unread".
 
 ### Only tested
 

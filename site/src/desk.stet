@@ -32,6 +32,17 @@ fn resume(logbook: Logbook?) -> Shift {
   if logbook is some(found) and Shift.replay(found) is some(resumed) { resumed } else { Shift(1) }
 }
 
+// Another version of the page may be able to resume a day that this one can't. So the text goes
+// where the slot itself keeps any that it can't decode.
+fn set_aside_unless_resumed() {
+  text = Storage.get(:local, "logbook") else return
+  if @saved.value == @current.logbook { return }
+  _ = Storage.set(:local, "logbook.unread", text)
+  toasts.show("The saved day couldn't be read, so this is a fresh one.", kind: :error, duration: 0s)
+}
+
+task check_first_save { set_aside_unless_resumed() }
+
 fn save() {
   // A tab that was frozen hasn't heard of the saves that it slept through.
   @saved.read_again()
@@ -45,6 +56,7 @@ pub fn catch_up() {
   @current = resume(@saved.value)
   @last_seen = @saved.value
   @history.clear()
+  set_aside_unless_resumed()
 }
 
 pub fn tick() {
