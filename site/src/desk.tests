@@ -107,12 +107,18 @@ test "a saved day that can't be played back is kept, and she's told" {
   expect tab.stored(:local, "logbook.unread") == original and tab.is_visible(bad_news)
 }
 
-test "a damaged save is either resumed, or kept and owned up to" (place: u16, byte: u8) {
-  tab = open_after_a_decision()
-  var bytes: List<u8> = json.encode(stored(tab)).into_bytes()
-  digits = List.filled_by(bytes.size, i => i).filter(i => bytes[i].is_digit())
-  bytes[digits[Int(place) % digits.size]] = "0123456789-x"[Int(byte) % 12]
-  damaged = bytes.utf8_lossy()
+const numbers_saved: List<Text> = [
+  "day_number", "opened", "now", "id", "from", "to", "crates", "placed", "opens", "due", "at",
+  "pickup", "drop_off",
+]
+
+// Some of these can be played back, some only decoded, and a negative count of crates not even
+// that.
+test "a damaged save is either resumed, or kept and owned up to" {
+  tab = open_high_street()
+  field = "\"{numbers_saved[each(0..numbers_saved.size)]}\":"
+  damaged = json.encode(stored(tab)).replace(field, field + each("1", "-"))
+  expect tab.stored(:local, "logbook") != damaged
   tab.store(:local, "logbook", damaged)
   tab.reload()
   if json.try_decode<Logbook>(damaged) is some(logbook) and Shift.replay(logbook) is not none {
