@@ -128,3 +128,15 @@ test "a damaged save is either resumed, or kept and owned up to" {
     expect tab.stored(:local, "logbook.unread") == damaged and tab.is_visible(bad_news)
   }
 }
+
+test "the highest day that a save can have is followed by day 1" {
+  tab = open_high_street()
+  tab.store(:local, "logbook", json.encode(Logbook { ..stored(tab), day_number: Int.max_value() }))
+  tab.reload()
+  way: List<Text> = each(
+    ["Day", "Go on to the next day"],
+    ["Day", "Skip to the end, accepting every suggestion", "Start day 1"],
+  )
+  for target in way { tab.click(target) }
+  expect tab.is_visible("Ottermouth, day 1")
+}
