@@ -22,6 +22,7 @@ pub live is_overtaken = @saved.value is not none and @saved.value != @last_seen
 
 pub live day = @current.day
 pub live day_number = @current.logbook.day_number
+pub live next_day_number = @day_number.checked_add(1) else 1
 pub live totals = Tally(@day)
 pub live waiting = advice.for_waiting(@day)
 pub live running_late = tally.running_late(@day)

@@ -37,8 +37,8 @@ pub view Report(on.close) {
     <footer>
       <button class="ghost" on.click={on.close()}>"Back to the plan"</button>
       <button on.click={commands.run(:start_day(desk.day_number))}>"Try this day again"</button>
-      <button class="primary" on.click={commands.run(:start_day(desk.day_number + 1))}>
-        "Start day {desk.day_number + 1}"
+      <button class="primary" on.click={commands.run(:start_day(desk.next_day_number))}>
+        "Start day {desk.next_day_number}"
       </button>
     </footer>
   </Dialog>

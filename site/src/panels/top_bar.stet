@@ -43,7 +43,7 @@ view DayMenu() {
       "Skip to the end, accepting every suggestion"
     </MenuItem>
     <MenuItem on.click={commands.run(:start_day(desk.day_number))}>"Start this day again"</MenuItem>
-    <MenuItem on.click={commands.run(:start_day(desk.day_number + 1))}>
+    <MenuItem on.click={commands.run(:start_day(desk.next_day_number))}>
       "Go on to the next day"
     </MenuItem>
   </Menu>
