@@ -1,0 +1,21 @@
+import test_tabs { css }
+import ./rules/decisions { Decision }
+import ./rules/insertion { Slots }
+import ./rules/samples { order }
+import ./scenes { nine, open_day, play }
+
+with test_tabs
+
+// Only Cleo can keep this promise, and only if she sets off at 9:00.
+const urgent = order(0, from: (6, 2), to: (8, 2), due: nine + 9)
+const ada_has_it: Decision = :assign(0, :ada, Slots { pickup: 0, drop_off: 0 })
+
+test "the assistant takes a broken van's order while that's still safe" {
+  tab = open_day([urgent], [ada_has_it])
+  tab.click("Accept the safe ones for me")
+  tab.click(css(".van-ada .label"))
+  tab.click("Break down")
+  play(tab, 1)
+  expect tab.texts(css(".lane.van-cleo .stop")) == ["1", "1"]
+    and tab.count(css(".overdue.stop")) == 0
+}
