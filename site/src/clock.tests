@@ -1,7 +1,7 @@
 import test_tabs { css }
 import ./rules/decisions { Decision }
 import ./rules/insertion { Slots }
-import ./rules/samples { order }
+import ./rules/samples { block, order }
 import ./scenes { nine, open_day, play }
 
 with test_tabs
@@ -18,4 +18,20 @@ test "the assistant takes a broken van's order while that's still safe" {
   play(tab, 1)
   expect tab.texts(css(".lane.van-cleo .stop")) == ["1", "1"]
     and tab.count(css(".overdue.stop")) == 0
+}
+
+test "however a suggestion comes to be safe, the assistant takes it before the clock moves" {
+  in_the_way: Decision = :close(block("High Street", along: 6))
+  way: (List<Decision>, List<Text>, List<Text>) = each(
+    ([], [], []),
+    ([ada_has_it], [], [css(".van-ada .label"), "Break down"]),
+    ([ada_has_it], [], [css(".stop.pickup"), "Take it back", "Close details"]),
+    ([in_the_way], [], [css(".closure"), "Reopen this block"]),
+    ([], ["Accept #1"], ["Undo"]),
+  )
+  (decided, before_switch, after_switch) = way
+  tab = open_day([urgent], decided)
+  for target in before_switch + ["Accept the safe ones for me"] + after_switch { tab.click(target) }
+  play(tab, 9)
+  expect tab.name_of(css(".lane.van-cleo .stop:not(.overdue)")) == "Deliver #1"
 }
