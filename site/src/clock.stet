@@ -39,9 +39,15 @@ task keep_time {
 
   loop {
     await sleep(@speed.beat)
-    desk.tick()
-    if @has_assistant and not desk.day.is_over() { assist() }
+    pass_minute()
   }
+}
+
+fn pass_minute() {
+  // One of her decisions may have left a suggestion that's safe now, and won't be in a minute.
+  if @has_assistant { desk.assist() }
+  desk.tick()
+  if @has_assistant and not desk.day.is_over() { assist() }
 }
 
 fn assist() {
