@@ -66,3 +66,23 @@ test "on a phone, a finger rests on an order to lift it, and an interruption put
   if is_interrupted { tab.cancel_touch() } else { tab.finger_up() }
   expect tab.count(css(".lane.van-cleo .stop")) == if is_interrupted { 0 } else { 2 }
 }
+
+// In a window this narrow the timeline scrolls, and its lanes run on unseen behind the details.
+test "an order that's let go over the details goes to no van" {
+  tab = open_high_street()
+  tab.resize(1000, 700)
+  hold_over(tab, ".lane.van-ada")
+  tab.point_at(css(".lane.van-ada"), 750.0, 10.0)
+  tab.pointer_up()
+  expect tab.count(css(".order")) == 2
+}
+
+// #3 is waiting at the corner where Cleo stands.
+test "a finger that rests on a pin and lifts doesn't give its order to the van beside it" {
+  tab = open_high_street()
+  tab.resize(390, 800)
+  tab.finger_down(css(".pin", text: "3"), 3.0, 3.0)
+  wait(1s)
+  tab.finger_up()
+  expect tab.count(css(".order")) == 2
+}
