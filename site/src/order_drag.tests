@@ -1,5 +1,6 @@
 import test_tabs { BrowserTab, css, wait }
-import ./scenes { open_high_street }
+import ./rules/samples { order }
+import ./scenes { open_day, open_high_street }
 
 with test_tabs
 
@@ -85,4 +86,37 @@ test "a finger that rests on a pin and lifts doesn't give its order to the van b
   wait(1s)
   tab.finger_up()
   expect tab.count(css(".order")) == 2
+}
+
+fn aimed_at(tab: BrowserTab) -> Van? {
+  expect tab.count(css(".dragged")) == 1
+  Van.all.first_where(van => tab.count(css(".dragged .van-{van.name}")) == 1)
+}
+
+test "a lane takes an order on all of it that can be seen, and nowhere else" {
+  tab = open_day([order(0, due: 600)], [])
+  tab.resize(each(1000, 1280), 700)
+  hold_over(tab, ".lane.van-ada")
+  width = tab.bounding_box(css(".timeline")).width
+  for van in Van.all {
+    for x in [5.0, width - 5.0, width + 5.0] {
+      tab.point_at(css(".lane.van-{van.name}"), x, 10.0)
+      expect aimed_at(tab) == if x < width { van } else { none }
+    }
+  }
+}
+
+test "a pin beside a van is aimed at it only once she has carried it there" {
+  tab = open_day([order(0, from: Van.cleo.stand, due: 600)], [])
+  tab.resize(each(1000, 1280), 800)
+  pin = tab.bounding_box(css(".pin"))
+  (x, y) = (pin.x + pin.width / 2.0, pin.y + pin.height - 2.0)
+  tab.point_at(css(".desk"), x, y)
+  tab.pointer_down()
+  for (across, down) in [(0.0, 8.0), (8.0, 0.0), (-8.0, 0.0), (0.0, -4.0), (0.0, 0.0)] {
+    tab.point_at(css(".desk"), x + across, y + down)
+    expect aimed_at(tab) is none
+    tab.point_at(css(".desk"), x, y - 20.0)
+    expect aimed_at(tab) == :cleo
+  }
 }
