@@ -16,8 +16,13 @@ live drag =
 
 pub live is_lifted = @drag.is_lifted
 pub var target: Van? = none
+var pressed_at = Point { x: 0.0, y: 0.0 }
 
-pub fn press(order: Int, event: PointerEvent) { @drag.begin(order, event.handle) }
+pub fn press(order: Int, event: PointerEvent) {
+  if @drag.begin(order, event.handle) {
+    @pressed_at = Point { x: event.client_x, y: event.client_y }
+  }
+}
 
 fn lift(order: Int) {
   attention.look_at(:order(order))
@@ -57,11 +62,16 @@ fn why_not(van: Van) -> Text {
 }
 
 fn van_under(pointer: Point) -> Van? {
-  if not is_inside(pointer, ".plan") {
+  // A lane may be wider than the timeline that shows it.
+  if is_inside(pointer, ".timeline") {
     return Van.all.first_where(van => is_inside(pointer, ".lane.van-{van.name}"))
   }
 
-  var nearest: Van? = none, least = reach
+  if not is_inside(pointer, ".plan") { return none }
+
+  // A pin may begin within a van's reach, so she has to carry it over halfway there.
+  carried = (pointer.x - @pressed_at.x).hypot(pointer.y - @pressed_at.y)
+  var nearest: Van? = none, least = min(reach, carried)
   for van in Van.all {
     box = page.rect(".van.van-{van.name} .body") else continue
     distance = (box.x + box.width / 2.0 - pointer.x).hypot(box.y + box.height / 2.0 - pointer.y)
