@@ -96,6 +96,16 @@ test "after a breakdown, another van collects a parcel from the roadside" {
   expect tab.texts(css(".facts dd")) == ["Delivered by Cleo at 9:22, 8 min late"]
 }
 
+// Dev could still fetch #2 from the roadside in time, and #3 is at risk already.
+test "a breakdown names the promises that it puts at risk, before and after" {
+  tab = open_tight_round()
+  play(tab, 7)
+  tab.click(css(".van-cleo .label"))
+  expect tab.is_visible("Leaves #1 at risk, with no van.")
+  tab.click("Break down")
+  expect tab.is_visible("Cleo's van has broken down. Leaves #1 at risk, with no van.")
+}
+
 test "an order that hasn't been collected can be taken back" {
   tab = open_busy_ada()
   if each(true, false) {
