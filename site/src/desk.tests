@@ -1,7 +1,7 @@
 import json
 import test_tabs { BrowserTab, css, open_tab, role, wait }
 import ./rules/insertion { Slots }
-import ./rules/samples { order }
+import ./rules/samples { block, order }
 import ./scenes { open_day, open_high_street, play }
 
 with test_tabs
@@ -139,4 +139,37 @@ test "the highest day that a save can have is followed by day 1" {
   )
   for target in way { tab.click(target) }
   expect tab.is_visible("Ottermouth, day 1")
+}
+
+// #1 and #2 can each be on time only with Ada, who can't take both. #3 needs Cleo, and High Street.
+// #4 is at risk from the start.
+test "whatever she decides, she's told of just the orders that it leaves at risk with no van" {
+  orders = [
+    order(0, due: 550),
+    order(1, due: 549),
+    order(2, from: (6, 2), to: (8, 2), due: 549),
+    order(3, due: 541),
+  ]
+  way: (Text, Text, List<Text>) = each(
+    (css(".van-ada .label"), "Break down", ["#1", "#2"]),
+    (css(".van-hana .label"), "Break down", []),
+    (css("[data-block='{block("High Street", along: 5)}']"), "Close this block", []),
+    (css("[data-block='{block("High Street", along: 6)}']"), "Close this block", ["#3"]),
+    (css(".order:nth-child(2) .summary"), "Give #2 to Ada", ["#1"]),
+    (css(".order:nth-child(3) .summary"), "Give #3 to Cleo", []),
+  )
+  (subject, button, stranded_by_it) = way
+  tab = open_day(orders, [])
+  tab.click(subject)
+  foretold = tab.texts(css(".stranding"))
+  tab.click(button)
+  if stranded_by_it.is_empty() {
+    expect foretold.is_empty() and not tab.has_text(css(".toast"), "at risk")
+  } else {
+    warning = "Leaves {stranded_by_it.join(", ")} at risk, with no van."
+    expect foretold == [warning] and tab.has_text(css(".toast"), warning)
+  }
+
+  tab.press("escape")
+  expect tab.texts(css(".stranded b")) == stranded_by_it + ["#4"]
 }
