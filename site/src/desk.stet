@@ -84,12 +84,15 @@ fn change(make: fn(edit Shift) fails Refusal | Unworkable) -> Bool {
 }
 
 pub fn accept(offer: Offer) {
+  before = copy @day
   if not change((edit it) => it.accept(offer)) { return }
   news = words.news(decisions.accepting(offer))
-  if offer.is_safe() {
+  lateness = if offer.is_safe() { "" } else { " {words.verdict(offer)}." }
+  harm = lateness + stranding_since(before)
+  if harm.is_empty() {
     toasts.show(news, kind: :success, duration: 2s)
   } else {
-    toasts.show("{news} {words.verdict(offer)}.", kind: :warning)
+    toasts.show(news + harm, kind: :warning)
   }
 }
 
@@ -97,11 +100,18 @@ pub fn decide(decision: Decision) {
   before = copy @day
   if not change((edit it) => it.decide(decision)) { return }
   late = decisions.newly_late(before, @day)
-  if late.is_empty() {
+  lateness = if late.is_empty() { "" } else { " {words.makes_late(late)}." }
+  harm = lateness + stranding_since(before)
+  if harm.is_empty() {
     toasts.show(words.news(decision), duration: 3s)
   } else {
-    toasts.show("{words.news(decision)} {words.makes_late(late)}.", kind: :warning)
+    toasts.show(words.news(decision) + harm, kind: :warning)
   }
+}
+
+fn stranding_since(before: Day) -> Text {
+  orders = tally.newly_stranded(before, @day)
+  if orders.is_empty() { "" } else { " {words.strands(orders)}." }
 }
 
 // This isn't one of her decisions, so it's not a step for Undo.

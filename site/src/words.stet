@@ -79,6 +79,8 @@ spec fn names(text: [u8], it: Visit) -> Bool {
   text.contains("#{it.stop.order.id + 1} late by {it.at - it.stop.order.due} min")
 }
 
+pub fn strands(several: [Order]) -> Text { "Leaves {numbers(several)} at risk, with no van" }
+
 pub fn whereabouts(parcel: Parcel) -> Text {
   match parcel.place {
     :shop => "At the shop"

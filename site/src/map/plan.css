@@ -31,3 +31,5 @@
   font-weight: 600;
   pointer-events: none;
 }
+
+.notice :global(.stranding) { display: block; color: inherit; font-size: 1rem; }

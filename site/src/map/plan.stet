@@ -3,6 +3,7 @@
 import extra/zoomable { Zoomable }
 import ../attention
 import ../clock
+import ../panels/parts { Stranding }
 import ../rules/survey
 import ../rules/vans { Van }
 import ./closures { Closures }
@@ -30,7 +31,9 @@ pub view Plan() {
       </div>
     </Zoomable>
     if attention.weighed is not none and not desk.day.is_over() {
-      <p class="notice">"Preview. The clock waits while you decide."</p>
+      <p class="notice">
+        <Stranding after={attention.shown}/>"Preview. The clock waits while you decide."
+      </p>
     }
   </section>
 }

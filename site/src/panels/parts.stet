@@ -1,8 +1,11 @@
 // Small pieces that several panels share.
 import icons { Icon }
 import ../attention
+import ../desk
+import ../rules/day { Day }
 import ../rules/insertion { Offer }
 import ../rules/orders { Parcel }
+import ../rules/tally
 import ../rules/timetable { Visit }
 import ../rules/vans { Van }
 import ../words
@@ -15,6 +18,13 @@ pub view Verdict(offer: Offer) {
   <span class="verdict" class.safe={offer.is_safe()} class.late={not offer.is_safe()}>
     {words.verdict(offer)}
   </span>
+}
+
+// These orders would be in no van's route, so no list of late stops has them.
+pub view Stranding(after: Day) {
+  live orders = tally.newly_stranded(desk.day, after)
+
+  if not @orders.is_empty() { <b class="stranding late">"{words.strands(@orders)}."</b> }
 }
 
 pub view Journey(parcel: Parcel) {

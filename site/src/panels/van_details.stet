@@ -8,7 +8,7 @@ import ../rules/decisions { Decision }
 import ../rules/orders { Stop }
 import ../rules/vans { Van }
 import ../words
-import ./parts { Heading, VanBadge, VisitLine }
+import ./parts { Heading, Stranding, VanBadge, VisitLine }
 
 pub view VanDetails(van: Van) {
   live cargo = desk.day.fleet.parcels.filter(parcel => parcel.place == :aboard(van))
@@ -35,6 +35,7 @@ pub view VanDetails(van: Van) {
     "A breakdown leaves its parcels at the next corner, for another van to collect. "
     "The repair takes {day.repair_minutes} minutes."
   </p>
+  if decisions.try_out(desk.day, :break_down(van)) is some(after) { <Stranding after={after}/> }
   <button on.click={desk.decide(:break_down(van))}><Icon name={icons.wrench}/>"Break down"</button>
 }
 

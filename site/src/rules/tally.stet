@@ -1,7 +1,7 @@
 // The figures that a day is judged by.
 import ./advice { Advice }
 import ./day { Day }
-import ./orders { Minute, Parcel }
+import ./orders { Minute, Order, Parcel }
 import ./timetable { Visit }
 import ./town { Distance }
 import ./vans { Van }
@@ -77,4 +77,16 @@ spec fn is_hopeless(it: Advice, now: Minute) -> Bool {
   it.parcel.place is not :delivered(_, _)
     and now <= it.parcel.order.due
     and not (it.suggestion is some(offer) and offer.cost.delivered <= offer.parcel.order.due)
+}
+
+// The orders that a decision strands, though they weren't at risk before it.
+pub fn newly_stranded(before: Day, after: Day) -> List<Order> {
+  found = stranded_orders(after)
+  if found.is_empty() { return [] }
+  were_at_risk = running_late(before).map(visit => visit.stop.order) + stranded_orders(before)
+  found.filter(order => not were_at_risk.has(order))
+}
+
+fn stranded_orders(day: Day) -> List<Order> {
+  stranded(advice.for_waiting(day), day.now).map(parcel => parcel.order)
 }

@@ -31,5 +31,14 @@ test "a waiting order is at risk only while its window is open and no van could 
   expect stranded(advice.for_waiting(day), day.now).map(parcel => parcel.order.id) == [1, 2]
 }
 
+test "a breakdown newly strands an order only if that was going to be on time" {
+  (due, count) = each((109, 1), (108, 0))
+  var day = Day(100, [order(0, due: due)])
+  advice.accept_all(edit day)
+  var after = copy day
+  after.break_down(:ada)
+  expect newly_stranded(day, after).size == count
+}
+
 expect outcome(Parcel { order: order(0, due: 105), place: :delivered(:ada, 105) }, 200) == :kept
 expect outcome(Parcel { order: order(0, due: 105), place: :shop }, 106) == :missed
