@@ -80,7 +80,17 @@ pub fn Day.is_waiting(self, parcel: Parcel) -> Bool {
   parcel.pickup() is not none and @fleet.van_for(parcel.order.id) is none
 }
 
-pub fn Day.waiting(self) -> List<Parcel> { @fleet.parcels.filter(parcel => @is_waiting(parcel)) }
+pub fn Day.waiting(self) -> List<Parcel> {
+  // No parcel is forgotten. It's listed unless it has been delivered, or a van has a stop for it.
+  claim every parcel in @fleet.parcels {
+    result.has(parcel)
+      == (parcel.place is not :delivered(_, _) and every van: Van {
+        every stop in @fleet.stops(van) { stop.order.id != parcel.order.id }
+      })
+  }
+
+  @fleet.parcels.filter(parcel => @is_waiting(parcel))
+}
 
 pub fn Day.has_more_orders(self) -> Bool { @fleet.parcels.size < @orders.size }
 
