@@ -11,14 +11,14 @@ import ./rules/shift { Logbook, Shift }
 import ./rules/tally { Tally }
 import ./words
 
-live saved = storage.slot<Logbook?>("logbook", none)
+live saved = storage.slot<Logbook?>("logbook", none, on.outside_change: look_for_other_saves())
 var current = resume(@saved.value)
 var history = History<Shift>.new(max_steps: 100)
 
 // What this tab last read or saved. Once another tab has saved something else, this one has been
 // overtaken, and saves nothing until it has caught up.
-var last_seen = @saved.value
-pub live is_overtaken = @saved.value is not none and @saved.value != @last_seen
+var last_seen = saved_text()
+pub var is_overtaken = false
 
 pub live day = @current.day
 pub live day_number = @current.logbook.day_number
@@ -29,6 +29,12 @@ pub live running_late = tally.running_late(@day)
 pub live stranded = tally.stranded(@waiting, @day.now)
 pub live can_undo = @history.can_undo()
 
+fn saved_text() -> Text? { Storage.get(:local, "logbook") }
+
+fn look_for_other_saves() {
+  if saved_text() is some(text) and text != @last_seen { @is_overtaken = true }
+}
+
 fn resume(logbook: Logbook?) -> Shift {
   if logbook is some(found) and Shift.replay(found) is some(resumed) { resumed } else { Shift(1) }
 }
@@ -36,7 +42,7 @@ fn resume(logbook: Logbook?) -> Shift {
 // Another version of the page may be able to resume a day that this one can't. So the text goes
 // where the slot itself keeps any that it can't decode.
 fn set_aside_unless_resumed() {
-  text = Storage.get(:local, "logbook") else return
+  text = saved_text() else return
   if @saved.value == @current.logbook { return }
   _ = Storage.set(:local, "logbook.unread", text)
   toasts.show("The saved day couldn't be read, so this is a fresh one.", kind: :error, duration: 0s)
@@ -46,16 +52,17 @@ task check_first_save { set_aside_unless_resumed() }
 
 fn save() {
   // A tab that was frozen hasn't heard of the saves that it slept through.
-  @saved.read_again()
+  look_for_other_saves()
   if @is_overtaken { return }
   @saved.set(@current.logbook)
-  @last_seen = @saved.value
+  @last_seen = saved_text()
 }
 
 // Undo's steps are forgotten, since going back to one would erase the other tab's work.
 pub fn catch_up() {
+  @saved.read_again()
   @current = resume(@saved.value)
-  @last_seen = @saved.value
+  (@last_seen, @is_overtaken) = (saved_text(), false)
   @history.clear()
   set_aside_unless_resumed()
 }

@@ -57,6 +57,10 @@ test "a tab saves just when it has the latest day, even if it missed the news of
   cause(tab, Save.all[each(0..Save.all.size)])
   expect (stored(tab) == latest) == is_behind
   expect tab.is_visible("Carry on from there") == is_behind
+  if is_behind {
+    tab.click("Carry on from there")
+    expect tab.texts(role(:timer)) == ["9:10"]
+  }
 }
 
 test "when two tabs play at once, the saved day never goes back" {
