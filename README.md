@@ -9,6 +9,17 @@ It's a web page with no server, written in Stet. Stet's pages are experimental, 
     stet prove          # proves the claims
     stet release        # writes the site to site/dist
 
+## Questions for the owner
+
+The first two can break a promise unseen, so they should be settled before a release.
+
+1. **May skipping to the end make an on-time stop late?** It accepts every suggestion unseen, which does that on 8 of days 1 to 12. The report names the stop, but only afterward. It could stop at such a suggestion instead.
+2. **Should "Breaks no promise" count the other waiting orders?** It's about the van's own stops, so such an offer can take the only van that could meet another order. The preview warns of that, a card's Accept says so only afterward, and the assistant doesn't say. Those offers could need a review instead.
+3. **Should the vans finish their routes after 17:00?** A long route is forecast past then, but the day ends, and those parcels are never delivered. The vans could work on, or the offer could warn of it.
+4. **Should leaving a day ask first?** Starting a day or skipping to the end can be undone only until a reload. Undo itself gives up the time since the last decision, and has no Redo.
+5. **Should a broken van take time to reach the corner?** It's there at once, so another van can collect its parcels up to two minutes before it would have arrived.
+6. **Do "cheapest" and "close a street" mean what's built?** Promises come before miles, and a street closes a block at a time. See "What the brief left open".
+
 ## Using it
 
 - **Drag an order onto a van,** on the plan or in the timeline, or **accept** the suggestion on its card. Click the order to compare every van's offer. Later stops slide to their new times, and any that would be late are named. The clock waits while you decide.
@@ -24,11 +35,11 @@ It's a web page with no server, written in Stet. Stet's pages are experimental, 
 ### Proved
 
 - **A parcel is picked up before it's delivered,** and by the van that delivers it. Every planned drop-off has its parcel aboard, or a pickup earlier in the same route. Every parcel aboard has a drop-off planned.
-- **A parcel is in exactly one place:** its shop, one van, the roadside, or delivered. One field says which, so it can't be in two. No change to the fleet loses a parcel, two vans are never sent for the same one, and a van is only sent to collect it from where it is. It changes hands only where its van is standing, and is never delivered before its window opens.
+- **A parcel is in exactly one place:** its shop, one van, the roadside, or delivered. One field says which, so it can't be in two. No change to the fleet loses a parcel, two vans are never sent for the same one, and a van is only sent to collect it from where it is. One that's undelivered and has no van is always among the waiting orders. It changes hands only where its van is standing, and is never delivered before its window opens.
 - **No van exceeds its capacity,** now or on any leg of its route.
 - **A suggested insertion names every stop that it turns from on time to late,** and no others. Its sentence has each one's number and minutes. It adds just its own parcel's pickup and drop-off, and keeps the route's other stops in their order. Accepting it gives just the times that it showed, and changes no other van's.
-- **The forecast comes true.** Until the next decision, no stop's time changes, and each is made at that very minute. The times are those of the quickest open way, and no van turns into a closed block.
-- **"Breaks no promise"** is said exactly when the new drop-off is on time, no on-time stop goes late, and no late stop gets later. "Accept the safe ones for me" takes no other offer.
+- **The forecast comes true.** Until the next decision, no stop's time changes, and each is made at that very minute, unless the day has ended first. The times are those of the quickest open way, and no van turns into a closed block.
+- **"Breaks no promise"** is said exactly when the new drop-off is on time, no on-time stop goes late, and no late stop gets later. It says nothing of orders that have no van. "Accept the safe ones for me" takes no other offer.
 - **A fresh suggestion is always accepted,** and so is any other choice for a waiting order. A decision that's refused changes nothing.
 - **A broken van has no parcels and no stops** until the minute of its repair. What it carried is left at the corner where it stops, and no other van is touched.
 - **Closing or reopening a block changes only that block.** Moving a stop moves only that stop, and taking an order back removes only its stops.
@@ -48,7 +59,9 @@ The proofs stop at values and sentences, and none says what a view draws, or whi
 - All mileages. A test makes random decisions, drives the day out with and without each insertion, and compares the miles, the minutes and the broken promises with the forecast.
 - A fair move of a stop, taking back or closure is accepted, and a closure that would cut off part of the town is refused.
 - Orders arrive when they're placed, the day ends when it should, each van's row of the report adds up, and a saved day plays back the same.
-- "Accept the safe ones for me" and skipping to the end leave no order that they should take.
+- A tab doesn't save over another's day, unless the two save within a few milliseconds.
+- "Accept the safe ones for me" and skipping to the end leave no order that they should take, and the clock accepts nothing else.
+- A decision names just the orders that it leaves at risk with no van.
 - A sentence names no stop that it shouldn't, and names those that get later still.
 - All that the page shows and does, including that each decision reaches the right rule.
 
