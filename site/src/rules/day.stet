@@ -89,6 +89,11 @@ pub fn Day.waiting(self) -> List<Parcel> {
       })
   }
 
+  // None is listed twice.
+  claim every i in 0..result.size {
+    every j in 0..i { result[i].order.id != result[j].order.id }
+  }
+
   @fleet.parcels.filter(parcel => @is_waiting(parcel))
 }
 
