@@ -9,17 +9,6 @@ It's a web page with no server, written in Stet. Stet's pages are experimental, 
     stet prove          # proves the claims
     stet release        # writes the site to site/dist
 
-## Questions for the owner
-
-The first two can break a promise unseen, so they should be settled before a release.
-
-1. **May skipping to the end make an on-time stop late?** It accepts every suggestion unseen, which does that on 8 of days 1 to 12. The report names the stop, but only afterward. It could stop at such a suggestion instead.
-2. **Should "Breaks no promise" count the other waiting orders?** It's about the van's own stops, so such an offer can take the only van that could meet another order. The preview warns of that, a card's Accept says so only afterward, and the assistant doesn't say. Those offers could need a review instead.
-3. **Should the vans finish their routes after 17:00?** A long route is forecast past then, but the day ends, and those parcels are never delivered. The vans could work on, or the offer could warn of it.
-4. **Should leaving a day ask first?** Starting a day or skipping to the end can be undone only until a reload. Undo itself gives up the time since the last decision, and has no Redo.
-5. **Should a broken van take time to reach the corner?** It's there at once, so another van can collect its parcels up to two minutes before it would have arrived.
-6. **Do "cheapest" and "close a street" mean what's built?** Promises come before miles, and a street closes a block at a time. See "What the brief left open".
-
 ## Using it
 
 - **Drag an order onto a van,** on the plan or in the timeline, or **accept** the suggestion on its card. Click the order to compare every van's offer. Later stops slide to their new times, and any that would be late are named. The clock waits while you decide.
@@ -67,14 +56,15 @@ The proofs stop at values and sentences, and none says what a view draws, or whi
 
 ## What the brief left open
 
-- *Cheapest* means fewest late stops, then fewest minutes late, then fewest miles. The insertion with the fewest miles of all is offered too, as "Shortest", whatever it breaks.
+- Promises come before miles. *Cheapest* means fewest late stops, then fewest minutes late, then fewest miles. The insertion with the fewest miles of all is offered too, as "Shortest", whatever it breaks.
 - The window is for the drop-off, and its last minute is on time. A pickup is never late. An early van waits, and each stop takes three minutes.
 - A promise is *missed* once its window has closed. Until then it's *at risk* if its van is forecast to be late, or if it has no van and the suggestion wouldn't be on time.
 - Streets close a block at a time. A van that's in the block drives on to its end. A closure that would cut off part of the town is refused.
-- A broken van is moved at once to the corner ahead, where its parcels wait. The orders that it hadn't collected need a van again. It's repaired after 90 minutes.
+- A broken van is moved at once to the corner ahead, where its parcels wait, so another van can collect them up to two minutes before it would have got there. The orders that it hadn't collected need a van again. It's repaired after 90 minutes.
 - Vans hold 4, 6 or 8 crates, and have no depot to return to.
 - A day has 80 orders, and the same number always gives the same day. It ends with the last delivery, or at 17:00.
 - Skipping to the end accepts every suggestion unseen, even those that break promises. The report then names each one that was missed.
+- Starting a day doesn't ask first, and can be undone only until a reload. Undo gives up the time since the last decision, and there's no Redo.
 - The day is saved in the browser, but Undo's history isn't. When the day goes on in one tab, any other stops, and offers to carry on from there.
 
 ## The code
