@@ -2,7 +2,7 @@ import json
 import test_tabs { BrowserTab, css, open_tab, role, wait }
 import ./rules/insertion { Slots }
 import ./rules/samples { block, order }
-import ./scenes { open_day, open_high_street, play }
+import ./scenes { open_day, open_high_street, open_real_day, play }
 
 with test_tabs
 
@@ -98,6 +98,12 @@ test "an overtaken tab carries on from the other's day, which Undo then can't er
   play(first, 2)
   second.click("Carry on from there")
   expect second.texts(role(:timer)) == ["9:02"]
+}
+
+test "a day that was saved with accept_safe resumes as it was left" {
+  tab = open_real_day(6, decided: [:accept_safe])
+  expect tab.texts(css(".order .heading b")) == ["#18"]
+  expect tab.texts(css(".suggestion")) == ["Ada +8.2 mi Arrives 6 min late Review"]
 }
 
 const bad_news = "The saved day couldn't be read, so this is a fresh one."

@@ -7,23 +7,27 @@ import ./rules/decisions { Decision }
 import ./rules/insertion { Slots }
 import ./rules/orders { Order }
 import ./rules/samples { order }
-import ./rules/shift { Entry, Logbook }
+import ./rules/shift { Entry, Logbook, Shift }
 
 pub const nine = 540
 
-pub fn open_day(orders: [Order], decided: [Decision]) -> BrowserTab {
-  entries = decided.map(decision => Entry { at: nine, decision })
+fn open_saved(logbook: Logbook) -> BrowserTab {
   tab = open_blank_tab()
-  tab.store(:local, "logbook", json.encode(Logbook {
-    day_number: 1,
-    opened: nine,
-    now: nine,
-    orders,
-    entries,
-  }))
-
+  tab.store(:local, "logbook", json.encode(logbook))
   tab.visit("/")
   tab
+}
+
+pub fn open_day(orders: [Order], decided: [Decision]) -> BrowserTab {
+  entries = decided.map(decision => Entry { at: nine, decision })
+  open_saved(Logbook { day_number: 1, opened: nine, now: nine, orders, entries })
+}
+
+// One of the page's own days, with what was decided at 9:00.
+pub fn open_real_day(number: Int, decided: [Decision] = []) -> BrowserTab {
+  fresh = Shift(number).logbook
+  entries = fresh.entries + decided.map(decision => Entry { at: nine, decision })
+  open_saved(Logbook { ..fresh, entries })
 }
 
 // Ada starts at corner 1, and has #1 to take from corner 2 at 9:02 to corner 6 at 9:13. It's due by

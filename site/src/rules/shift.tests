@@ -45,3 +45,28 @@ test "no saved decision makes the page panic" (decided: [Decision; 3]) {
   orders: List<Order> = [samples.order(0, due: 200), samples.order(1, due: 200)]
   _ = Shift.replay(Logbook { day_number: 1, opened: 100, now: 110, orders, entries })
 }
+
+// How many orders are waiting at 9:00, and the sums of the planned stops' times and distances. Then
+// par's distance and missed promises.
+fn figures(day_number: Int) -> (Int, Int, Int, Int, Int) {
+  (day, to_beat) = (Shift(day_number).day, par(day_number))
+  visits = Van.all.flat_map(van => day.visits(van))
+  (minutes, distance) = (visits.sum(it => it.at), visits.sum(it => it.distance))
+  (day.waiting().size, minutes, distance, to_beat.distance, to_beat.missed)
+}
+
+// These are recorded, since a day has to begin the same, and have the same par, in every version.
+test figures {
+  1  => (3, 10751, 4101, 39760, 4)
+  2  => (3, 11274, 5151, 45327, 7)
+  3  => (3, 11243, 3941, 39566, 1)
+  4  => (3, 10095, 3631, 40337, 7)
+  5  => (3, 10576, 3550, 37438, 1)
+  6  => (3, 11230, 3596, 43594, 8)
+  7  => (3, 11243, 4558, 40472, 3)
+  8  => (3, 12896, 3436, 37409, 5)
+  9  => (3, 11287, 4982, 41842, 6)
+  10 => (4, 9606, 4028, 39202, 4)
+  11 => (3, 10705, 4173, 38841, 2)
+  12 => (3, 10712, 4351, 39510, 7)
+}
