@@ -1,5 +1,5 @@
 import test_tabs { css, role, wait }
-import ./scenes { open_high_street, play }
+import ./scenes { open_high_street, open_real_day, play, skip }
 
 with test_tabs
 
@@ -36,4 +36,18 @@ test "N goes round the waiting orders, and Escape closes the details" {
   expect tab.texts(css(".details h2")) == ["Promises at risk"]
   tab.press("?")
   expect tab.is_visible("Play or pause")
+}
+
+test "a skip stops before a suggestion that makes an on-time stop late, and shows her the choice" {
+  tab = open_real_day(1)
+  skip(tab)
+  expect tab.texts(role(:timer)) == ["9:00"] and tab.texts(css(".details h2")) == ["Order #19"]
+  expect tab.texts(css(".lane.van-dev .stop")).has("17")
+  expect tab.texts(css(".lane.van-bo .stop")).has("18")
+  expect tab.texts(css(".chosen.van-hana .verdict")) == ["Makes #2 late by 1 min"]
+  expect tab.is_visible("Stopped at Hana's offer for #19. Makes #2 late by 1 min.")
+  tab.click("Give #19 to Hana")
+  skip(tab)
+  expect tab.is_visible("Day 1 ended at 14:26")
+  expect tab.texts(css(".totals dd")) == ["397.6", "76", "4"]
 }

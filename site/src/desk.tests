@@ -2,7 +2,7 @@ import json
 import test_tabs { BrowserTab, css, open_tab, role, wait }
 import ./rules/insertion { Slots }
 import ./rules/samples { block, order }
-import ./scenes { open_day, open_high_street, open_real_day, play }
+import ./scenes { open_day, open_high_street, open_real_day, play, skip_item }
 
 with test_tabs
 
@@ -27,7 +27,7 @@ fn cause(tab: BrowserTab, it: Save) {
     :decide => [css(".van-ada .label"), "Break down"]
     :assist => ["Accept the safe ones for me"]
     :undo => ["Undo"]
-    :skip => ["Day", "Skip to the end, accepting every suggestion"]
+    :skip => ["Day", skip_item]
     :start_again => ["Day", "Start this day again"]
   }
 
@@ -145,7 +145,7 @@ test "the highest day that a save can have is followed by day 1" {
   tab.reload()
   way: List<Text> = each(
     ["Day", "Go on to the next day"],
-    ["Day", "Skip to the end, accepting every suggestion", "Start day 1"],
+    ["Day", skip_item, "Start day 1"],
   )
   for target in way { tab.click(target) }
   expect tab.is_visible("Ottermouth, day 1")

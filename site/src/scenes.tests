@@ -10,6 +10,7 @@ import ./rules/samples { order }
 import ./rules/shift { Entry, Logbook, Shift }
 
 pub const nine = 540
+pub const skip_item = "Skip to the end, accepting every suggestion"
 
 fn open_saved(logbook: Logbook) -> BrowserTab {
   tab = open_blank_tab()
@@ -46,6 +47,11 @@ pub fn play(tab: BrowserTab, minutes: Int) {
   tab.click("Play")
   wait(1s * minutes + 100ms)
   tab.click("Pause")
+}
+
+pub fn skip(tab: BrowserTab) {
+  tab.click("Day")
+  tab.click(skip_item)
 }
 
 // Cleo collects #1 and #2 where she stands, and delivers them at corners 10 and 11, at 9:12 and

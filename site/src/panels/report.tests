@@ -1,17 +1,12 @@
 import test_tabs { BrowserTab, css, open_tab, role, wait }
 import ../rules/samples { order }
-import ../scenes { nine, open_day, open_high_street }
+import ../scenes { nine, open_day, open_high_street, skip }
 
 with test_tabs
 
-fn from_menu(tab: BrowserTab, item: Str) {
-  tab.click("Day")
-  tab.click(item)
-}
-
 test "the report has the miles and the promises, for the day and for each van" {
   tab = open_high_street()
-  from_menu(tab, "Skip to the end, accepting every suggestion")
+  skip(tab)
   expect tab.is_visible("Day 1 ended at 9:21") and tab.texts(css(".totals dd")) == ["3.9", "2", "1"]
   expect tab.texts(css("tbody tr"))[..3] == ["Ada 2.6 1 1", "Bo 0.0 0 0", "Cleo 1.2 1 0"]
   expect tab.texts(css(".misses small")) == ["Delivered by Ada at 9:19, 1 min late"]
@@ -29,7 +24,7 @@ test "the report names every promise that was missed" {
     order(2, from: (10, 2), to: (11, 2), due: nine + 2),
   ]
   tab = open_day(orders, [])
-  from_menu(tab, "Skip to the end, accepting every suggestion")
+  skip(tab)
   expect tab.texts(css(".misses b")) == ["#1", "#2", "#3"]
   expect tab.texts(css(".misses small"))[2] == "Delivered by Dev at 9:05, 3 min late"
 }
@@ -50,7 +45,7 @@ test "orders that are ignored until closing time are missed, and can't then be a
 
 test "accepting every suggestion matches par, and starting again can be undone" {
   tab = open_tab("/")
-  from_menu(tab, "Skip to the end, accepting every suggestion")
+  skip(tab)
   expect tab.is_visible("You matched par.")
   totals = tab.texts(css(".totals dd"))
   expect tab.has_text(css(".par"), "misses {totals[2]} and drives {totals[0]} miles")
