@@ -136,6 +136,11 @@ pub fn go_back() {
   save()
 }
 
-pub fn play_out() { _ = change((edit it) => it.play_out()) }
+pub fn play_out() {
+  // Only she may make an on-time stop late.
+  claim before Day.accept(_, offer) { offer.at_risk.is_empty() }
+
+  _ = change((edit it) => it.play_out())
+}
 
 pub fn start_day(number: Int) { _ = change((edit it) => it = Shift(number)) }
