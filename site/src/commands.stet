@@ -1,10 +1,12 @@
 // The commands that the keys, the top bar and the report share.
 import widgets/dialog { Dialog }
 import widgets/shortcuts
+import widgets/toasts
 import ./attention
 import ./clock { Speed }
 import ./desk
 import ./order_drag
+import ./words
 
 pub type Command =
   | play
@@ -41,7 +43,7 @@ pub fn run(command: Command) {
     :speed(speed) => clock.set_speed(speed)
     :next_order => look_at_next_order()
     :undo => if desk.can_undo { jump_in_time(() => desk.go_back()) }
-    :skip_to_end => jump_in_time(() => desk.play_out())
+    :skip_to_end => jump_in_time(() => skip_to_end())
     :start_day(number) => jump_in_time(() => desk.start_day(number))
     :catch_up => jump_in_time(() => desk.catch_up())
     :dismiss => order_drag.cancel()
@@ -54,6 +56,14 @@ fn jump_in_time(jump: fn()) {
   order_drag.cancel()
   clock.pause()
   jump()
+}
+
+fn skip_to_end() {
+  offer = desk.skip() else return
+  attention.look_at(:order(offer.parcel.order.id))
+  Window.focus("details")
+  news = "Stopped at {offer.van.driver}'s offer for {words.number(offer.parcel.order)}."
+  toasts.show("{news} {words.verdict(offer)}.", kind: :warning)
 }
 
 fn look_at_next_order() {

@@ -51,3 +51,42 @@ test "a skip stops before a suggestion that makes an on-time stop late, and show
   expect tab.is_visible("Day 1 ended at 14:26")
   expect tab.texts(css(".totals dd")) == ["397.6", "76", "4"]
 }
+
+test "skipping again without deciding changes nothing, and one Undo takes the skip back" {
+  (number, stops_at, heading) = each((1, "9:00", "Order #19"), (6, "12:04", "Order #62"))
+  tab = open_real_day(number)
+  fresh = tab.stored(:local, "logbook")
+  tab.click("Play")
+  skip(tab)
+  stopped = tab.stored(:local, "logbook")
+  tab.click("Close details")
+  wait(3s)
+  expect tab.texts(role(:timer)) == [stops_at]
+  skip(tab)
+  expect tab.stored(:local, "logbook") == stopped and tab.texts(css(".details h2")) == [heading]
+  expect tab.is_focused(css(".details"))
+  tab.click("Undo")
+  expect tab.stored(:local, "logbook") == fresh and tab.is_disabled("Undo")
+}
+
+test "a skip stops at each such suggestion in turn, and accepting them all matches par" {
+  tab = open_real_day(6)
+  skip(tab)
+  expect tab.texts(role(:timer)) == ["12:04"]
+  expect tab.is_visible("Stopped at Gus's offer for #62. Makes #60 late by 4 min.")
+  tab.click("Give #62 to Gus")
+  skip(tab)
+  expect tab.texts(role(:timer)) == ["12:25"]
+  expect tab.is_visible("Stopped at Hana's offer for #71. Makes #66 late by 17 min.")
+  tab.click("Give #71 to Hana")
+  skip(tab)
+  expect tab.is_visible("Day 6 ended at 14:28") and tab.is_visible("You matched par.")
+  expect tab.texts(css(".totals dd")) == ["435.9", "72", "8"]
+}
+
+test "a skip doesn't stop for an order that's only late itself" {
+  tab = open_real_day(5)
+  skip(tab)
+  expect tab.is_visible("Day 5 ended at 14:17") and tab.texts(css(".misses b")) == ["#71"]
+  expect tab.texts(css(".totals dd")) == ["374.4", "79", "1"]
+}

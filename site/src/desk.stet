@@ -136,11 +136,15 @@ pub fn go_back() {
   save()
 }
 
-pub fn play_out() {
+// Returns the suggestion that it stopped at. If it got nowhere, there's no step for Undo.
+pub fn skip() -> Offer? {
   // Only she may make an on-time stop late.
   claim before Day.accept(_, offer) { offer.at_risk.is_empty() }
 
-  _ = change((edit it) => it.play_out())
+  var later = copy @current
+  obstacle = later.skip()
+  if later != @current and not change((edit it) => it = copy later) { return none }
+  obstacle
 }
 
 pub fn start_day(number: Int) { _ = change((edit it) => it = Shift(number)) }

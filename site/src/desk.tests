@@ -35,10 +35,10 @@ fn cause(tab: BrowserTab, it: Save) {
   wait(2100ms)
 }
 
-// She has broken Bo's van down, so there's something to undo.
+// She has given #2 to Ada, so there's something to undo, and nothing for a skip to stop at.
 fn open_after_a_decision() -> BrowserTab {
   tab = open_high_street()
-  for target in [css(".van-bo .label"), "Break down"] { tab.click(target) }
+  for target in ["Review #2", "Give #2 to Ada"] { tab.click(target) }
   tab
 }
 
@@ -145,7 +145,7 @@ test "the highest day that a save can have is followed by day 1" {
   tab.reload()
   way: List<Text> = each(
     ["Day", "Go on to the next day"],
-    ["Day", skip_item, "Start day 1"],
+    ["Review #2", "Give #2 to Ada", "Day", skip_item, "Start day 1"],
   )
   for target in way { tab.click(target) }
   expect tab.is_visible("Ottermouth, day 1")

@@ -10,7 +10,7 @@ import ./rules/samples { order }
 import ./rules/shift { Entry, Logbook, Shift }
 
 pub const nine = 540
-pub const skip_item = "Skip to the end, accepting every suggestion"
+pub const skip_item = "Skip ahead, accepting suggestions until one would make an on-time stop late"
 
 fn open_saved(logbook: Logbook) -> BrowserTab {
   tab = open_blank_tab()

@@ -7,6 +7,8 @@ with test_tabs
 test "the report has the miles and the promises, for the day and for each van" {
   tab = open_high_street()
   skip(tab)
+  tab.click("Give #2 to Ada")
+  skip(tab)
   expect tab.is_visible("Day 1 ended at 9:21") and tab.texts(css(".totals dd")) == ["3.9", "2", "1"]
   expect tab.texts(css("tbody tr"))[..3] == ["Ada 2.6 1 1", "Bo 0.0 0 0", "Cleo 1.2 1 0"]
   expect tab.texts(css(".misses small")) == ["Delivered by Ada at 9:19, 1 min late"]
@@ -45,6 +47,8 @@ test "orders that are ignored until closing time are missed, and can't then be a
 
 test "accepting every suggestion matches par, and starting again can be undone" {
   tab = open_tab("/")
+  skip(tab)
+  tab.click("Give #19 to Hana")
   skip(tab)
   expect tab.is_visible("You matched par.")
   totals = tab.texts(css(".totals dd"))

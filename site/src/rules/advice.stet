@@ -47,6 +47,9 @@ pub fn for_waiting(day: Day) -> List<Advice> {
   day.waiting().map(parcel => Advice { parcel, suggestion: suggestion(day, parcel) })
 }
 
+// The order in which suggestions are taken for her.
+pub fn earliest_due_first(day: Day) -> List<Parcel> { day.waiting().sorted_by(it => it.order.due) }
+
 // Accepts each suggestion that breaks no promise, and leaves the rest to the dispatcher.
 pub fn accept_safe(edit day: Day) {
   claim before Day.accept(_, offer) { offer.is_safe() }
@@ -59,7 +62,7 @@ pub fn accept_all(edit day: Day) { accept_where(edit day, _ => true) }
 fn accept_where(edit day: Day, is_wanted: fn(Offer) -> Bool) {
   claim Day.accept never failed
 
-  queue = day.waiting().sorted_by(it => it.order.due)
+  queue = earliest_due_first(day)
   prove every i in 0..queue.size {
     every j in 0..i { queue[i].order.id != queue[j].order.id }
   }

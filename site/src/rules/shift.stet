@@ -94,8 +94,27 @@ pub fn Shift.decide(edit self, decision: Decision) {
   @logbook.entries.push(Entry { at: @day.now, decision })
 }
 
+// Runs the day on, and accepts each suggestion as soon as it's made, until one would make an
+// on-time stop late. Returns that one.
+pub fn Shift.skip(edit self) -> Offer? {
+  claim (result is none) == @day.is_over()
+  claim if result is some(offer) { not offer.at_risk.is_empty() }
+
+  while not @day.is_over() {
+    for parcel in advice.earliest_due_first(@day) {
+      offer = advice.suggestion(@day, parcel) else continue
+      if not offer.at_risk.is_empty() { return offer }
+      @accept(offer) catch _ { panic("a fresh offer is never refused") }
+    }
+
+    @tick()
+  }
+
+  none
+}
+
 // Runs the rest of the day, and accepts every suggestion as soon as it's made.
-pub fn Shift.play_out(edit self) {
+fn Shift.play_out(edit self) {
   claim Shift.decide never failed
   claim @day.is_over()
 

@@ -70,3 +70,28 @@ test figures {
   11 => (3, 10705, 4173, 38841, 2)
   12 => (3, 10712, 4351, 39510, 7)
 }
+
+test "a skip goes the way of par, and stops only where an on-time stop would be made late" {
+  var skipped = Shift(each(1..=12))
+  var played = copy skipped
+  played.play_out()
+  while skipped.skip() is some(offer) {
+    stopped = copy skipped
+    expect skipped.skip() == offer
+    expect skipped == stopped
+    skipped.accept(offer)
+    expect not decisions.newly_late(stopped.day, skipped.day).is_empty()
+  }
+
+  expect skipped.day == played.day and Shift.replay(skipped.logbook) == skipped
+
+  // This is how a skip used to be saved.
+  expect Shift.replay(played.logbook) == played
+}
+
+test "a skip doesn't stop for orders that no van can take yet" {
+  var shift = Shift(1)
+  for van in Van.all { shift.decide(:break_down(van)) }
+  _ = shift.skip()
+  expect shift.day.now >= start_time + day.repair_minutes
+}
