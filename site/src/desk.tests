@@ -183,3 +183,26 @@ test "whatever she decides, she's told of just the orders that it leaves at risk
   tab.press("escape")
   expect tab.texts(css(".stranded b")) == stranded_by_it + ["#4"]
 }
+
+test "the notice of an order that's late itself also names those that it leaves at risk" {
+  tab = open_real_day(9)
+  tab.click(css(".summary", showing: "#19"))
+  tab.click(css(".choice.van-ada > button", showing: "Arrives 10 min late"))
+  tab.click("Give #19 to Ada")
+  expect tab.is_visible("Ada takes #19. Arrives 10 min late. Leaves #17, #18 at risk, with no van.")
+}
+
+// Cleo has #1, and Dev could take #2. Both go by the block that closes, and may have no time to
+// spare.
+test "a notice has each kind of harm that was done, whether or not there's the other" {
+  (first_due, lateness) = each((600, ""), (549, " Makes #1 late by 10 min."))
+  (second_due, stranding) = each((600, ""), (551, " Leaves #2 at risk, with no van."))
+  orders = [
+    order(0, from: (6, 2), to: (8, 2), due: first_due),
+    order(1, from: (10, 2), to: (6, 2), due: second_due),
+  ]
+  tab = open_day(orders, [:assign(0, :cleo, Slots { pickup: 0, drop_off: 0 })])
+  tab.click(css("[data-block='{block("High Street", along: 6)}']"))
+  tab.click("Close this block")
+  expect tab.is_visible("High Street is closed.{lateness}{stranding}")
+}
