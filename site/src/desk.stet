@@ -94,7 +94,7 @@ pub fn accept(offer: Offer) {
   before = copy @day
   if not change((edit it) => it.accept(offer)) { return }
   news = words.news(decisions.accepting(offer))
-  lateness = if offer.is_safe() { "" } else { " {words.verdict(offer)}." }
+  lateness = if offer.is_safe_for_route() { "" } else { " {words.verdict(offer)}." }
   harm = lateness + stranding_since(before)
   if harm.is_empty() {
     toasts.show(news, kind: :success, duration: 2s)
@@ -123,10 +123,10 @@ fn stranding_since(before: Day) -> Text {
 
 // This isn't one of her decisions, so it's not a step for Undo.
 pub fn assist() {
-  claim before Day.accept(_, offer) { offer.is_safe() }
+  claim before Day.accept(_, offer) { offer.is_safe_for_route() }
   claim Shift.decide never failed
 
-  if not @waiting.any(it => it.suggestion is some(offer) and offer.is_safe()) { return }
+  if not @waiting.any(it => it.suggestion is some(offer) and offer.is_safe_for_route()) { return }
   @current.decide(:accept_safe) catch _ { panic("a fresh offer is never refused") }
   save()
 }

@@ -117,7 +117,7 @@ pub fn verdict(offer: Offer) -> Text {
     if breaks_promise(offer.before, it) { names(result, it) }
   }
 
-  claim (result == "Breaks no promise") == offer.is_safe()
+  claim (result == "Breaks no promise") == offer.is_safe_for_route()
   claim if offer.drop_off().is_late() {
     result.contains("Arrives {offer.drop_off().at - offer.parcel.order.due} min late")
   }
@@ -126,7 +126,7 @@ pub fn verdict(offer: Offer) -> Text {
     if is_later_still(offer.before, it) { result.contains("#{it.stop.order.id + 1}") }
   }
 
-  if offer.is_safe() { return "Breaks no promise" }
+  if offer.is_safe_for_route() { return "Breaks no promise" }
   var harms = List<Text>()
   if not offer.at_risk.is_empty() { harms.push(makes_late(offer.at_risk)) }
   if offer.drop_off().is_late() {

@@ -82,7 +82,7 @@ view Suggestion(parcel: Parcel, suggested: Offer?) {
         <b>{offer.van.driver}</b>" {words.added_miles(offer.cost.distance)}"
         <Verdict offer={offer}/>
       </div>
-      if offer.is_safe() {
+      if offer.is_safe_for_route() {
         <button
           class="small primary"
           aria-label="Accept {words.number(parcel.order)}"

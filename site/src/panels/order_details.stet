@@ -83,7 +83,7 @@ view Proposal(offer: Offer) {
       }
     </ol>
     <button
-      class={if offer.is_safe() { "primary" } else { "danger" }}
+      class={if offer.is_safe_for_route() { "primary" } else { "danger" }}
       on.click={attention.accept(offer)}
     >
       "Give {words.number(offer.parcel.order)} to {offer.van.driver}"

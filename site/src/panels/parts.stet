@@ -15,7 +15,11 @@ pub view VanBadge(van: Van) {
 }
 
 pub view Verdict(offer: Offer) {
-  <span class="verdict" class.safe={offer.is_safe()} class.late={not offer.is_safe()}>
+  <span
+    class="verdict"
+    class.safe={offer.is_safe_for_route()}
+    class.late={not offer.is_safe_for_route()}
+  >
     {words.verdict(offer)}
   </span>
 }

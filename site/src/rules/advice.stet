@@ -52,9 +52,9 @@ pub fn earliest_due_first(day: Day) -> List<Parcel> { day.waiting().sorted_by(it
 
 // Accepts each suggestion that breaks no promise, and leaves the rest to the dispatcher.
 pub fn accept_safe(edit day: Day) {
-  claim before Day.accept(_, offer) { offer.is_safe() }
+  claim before Day.accept(_, offer) { offer.is_safe_for_route() }
 
-  accept_where(edit day, offer => offer.is_safe())
+  accept_where(edit day, offer => offer.is_safe_for_route())
 }
 
 pub fn accept_all(edit day: Day) { accept_where(edit day, _ => true) }

@@ -61,7 +61,8 @@ pub spec fn Offer.is_for(self, roads: Roads, start: Start, stops: [Stop]) -> Boo
 }
 
 // Whether it keeps the new promise, and makes nothing late or any later than it already is.
-pub fn Offer.is_safe(self) -> Bool {
+// That leaves out the orders that have no van.
+pub fn Offer.is_safe_for_route(self) -> Bool {
   claim if result {
     every visit in @after { not breaks_promise(@before, visit) }
   }

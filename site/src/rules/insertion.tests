@@ -16,7 +16,7 @@ fn best(run: Run, order: Order, goal: Goal = :promises) -> Offer {
 
 test "an order that's on the way adds no miles, and two stops' time" {
   offer = best(bo_with([drop_off(order(0, to: (6, 2)))], 1), order(1))
-  expect offer.slots == Slots { pickup: 0, drop_off: 0 } and offer.is_safe()
+  expect offer.slots == Slots { pickup: 0, drop_off: 0 } and offer.is_safe_for_route()
   expect offer.cost == Cost { late_stops: 0, minutes_late: 0, distance: 0, delivered: 109 }
   expect (offer.before[0].at, offer.after[2].at) == (110, 116)
 }
@@ -25,15 +25,15 @@ test "it drives further to keep a promise, and the shorter way names the one tha
   urgent = drop_off(order(0, to: (6, 2), due: 115))
   careful = best(bo_with([urgent], 1), order(1))
   expect careful.slots == Slots { pickup: 0, drop_off: 1 }
-  expect careful.is_safe() and careful.cost.distance > 0
+  expect careful.is_safe_for_route() and careful.cost.distance > 0
   short = best(bo_with([urgent], 1), order(1), goal: :miles)
   expect short.at_risk.map(visit => (visit.stop, visit.minutes_late())) == [(urgent, 1)]
-  expect not short.is_safe()
+  expect not short.is_safe_for_route()
 }
 
 test "an offer isn't safe if its own order would be late" {
   offer = best(bo_with([], 0), order(0, due: 108))
-  expect offer.at_risk.is_empty() and not offer.is_safe()
+  expect offer.at_risk.is_empty() and not offer.is_safe_for_route()
 }
 
 test "an offer is safe beside a late stop only if it doesn't delay that" {
@@ -41,7 +41,7 @@ test "an offer is safe beside a late stop only if it doesn't delay that" {
   parcel = Parcel { order: order(1), place: :shop }
   (slot, is_safe) = each((0, false), (1, true))
   offer = offer_at(open_roads, run, parcel, Slots { pickup: slot, drop_off: 1 })
-  expect offer?.is_safe() == is_safe
+  expect offer?.is_safe_for_route() == is_safe
 }
 
 test "a full van makes room first, and a small one can't take a large order at all" {
