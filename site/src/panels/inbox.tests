@@ -1,7 +1,7 @@
 import test_tabs { css, role, wait }
 import ../rules/orders { Order }
 import ../rules/samples { order }
-import ../scenes { nine, open_day, open_high_street, play }
+import ../scenes { nine, open_day, open_high_street, open_real_day, play }
 
 with test_tabs
 
@@ -54,4 +54,14 @@ test "an order's card has its shop and its address" {
   tab = open_day([order(0, from: (6, 2), to: (8, 7), due: nine + 60)], [])
   expect tab.texts(css(".order .from")) == ["Corn Market"]
   expect tab.texts(css(".order .to"))[0].ends_with(" Marsh Road")
+}
+
+test "a card names the order that its suggestion would leave at risk, and has to be reviewed" {
+  tab = open_real_day(4)
+  expect tab.texts(css(".suggestion"))[..2] == [
+    "Esme +10.4 mi Breaks no promise Accept",
+    "Esme +6.5 mi Leaves #17 at risk, with no van Review",
+  ]
+  tab.click("Accept #17")
+  expect tab.texts(css(".suggestion"))[0] == "Bo +6.9 mi Breaks no promise Accept"
 }
