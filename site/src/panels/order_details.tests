@@ -1,7 +1,7 @@
 import test_tabs { css, role, wait }
 import ../rules/insertion { Slots }
 import ../rules/samples { order }
-import ../scenes { nine, open_day, open_high_street, open_tight_round }
+import ../scenes { nine, open_day, open_high_street, open_real_day, open_tight_round }
 
 with test_tabs
 
@@ -90,4 +90,23 @@ test "a choice that breaks two promises names both, before and after it's accept
   expect tab.texts(css(".proposal b.late")) == [", 6 min late", ", 2 min late"]
   tab.click("Give #3 to Cleo")
   expect tab.is_visible("Cleo takes #3. Makes #1 late by 6 min, #2 late by 2 min.")
+}
+
+// Nothing is at risk as these days begin.
+test "a choice looks safe just if nothing is then at risk, and names whatever is left with no van" {
+  (number, card) = each((4, "#18"), (6, "#19"), (9, "#19"))
+  tab = open_real_day(number)
+  tab.click(css(".summary", showing: card))
+  for row, verdict in tab.texts(css(".choice .verdict")) {
+    tab.click(css(".choice:nth-child({row + 1}) > button"))
+    safe_marks = tab.count(css(".chosen .verdict.safe, .proposal > .primary"))
+    tab.click(css(".proposal > button"))
+    is_harmless = tab.texts(css(".figures dd"))[2] == "0"
+    expect (verdict == "Breaks no promise") == is_harmless
+    expect safe_marks == if is_harmless { 2 } else { 0 }
+    left = tab.texts(css(".stranded b"))
+    expect verdict.contains("Leaves {left.join(", ")}") == not left.is_empty()
+    tab.click("Undo")
+    tab.click(css(".summary", showing: card))
+  }
 }
