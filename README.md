@@ -15,7 +15,7 @@ It's a web page with no server, written in Stet. Stet's pages are experimental, 
 - **Press Play.** "Accept the safe ones for me" takes the suggestions that break no promise, and pauses for a new order that has none.
 - **Click a street** to see what closing that block would do, and then to close or reopen it.
 - **Click a van** to reorder its stops or break it down. **Click a stop** to find its parcel, or to take back an order that hasn't been collected.
-- A choice can also leave an order at risk with no van. The preview names any such order, as do the line above "Break down" and the notice afterward.
+- A choice can also leave an order at risk with no van. The preview names any such order, as do the line above "Break down" and the notice afterward. An offer that would do this isn't safe. Its card and its row name each such order, and its card has Review in place of Accept.
 - The day ends with a report of miles driven and promises missed, beside *par*: what accepting every suggestion would have scored. The Day menu skips toward it, or starts another day.
 - Undo goes back to the minute of your last decision. `?` lists the keys.
 

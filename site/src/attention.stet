@@ -1,6 +1,7 @@
 // What the dispatcher is looking at, and the decision that she's weighing. None of it is saved.
 import ./desk
 import ./rules/advice
+import ./rules/appraisals { Appraisal, appraise }
 import ./rules/day { Day }
 import ./rules/decisions { Decision }
 import ./rules/insertion { Offer }
@@ -26,13 +27,14 @@ pub live parcel: Parcel? = if @subject is :order(id) {
 
 pub live is_assigning = @parcel is some(it) and desk.day.is_waiting(it) and not desk.day.is_over()
 
-pub live choices: List<Offer> = if @is_assigning and @parcel is some(it) {
-  advice.choices(desk.day, it)
+pub live choices: List<Appraisal> = if @is_assigning and @parcel is some(it) {
+  appraise(desk.day, advice.choices(desk.day, it))
 } else {
   []
 }
 
-pub live offer: Offer? = @choices.get(@pointed_at else @chosen)
+pub live appraisal: Appraisal? = @choices.get(@pointed_at else @chosen)
+pub live offer: Offer? = @appraisal?.offer
 
 // The van whose route stands out.
 pub live van: Van? = match @subject {
@@ -61,8 +63,8 @@ pub fn is_in_background(other: Van) -> Bool { @van is some(featured) and feature
 
 // The position of the van's cheapest offer, if it can take the order.
 pub fn choice_for(wanted: Van) -> Int? {
-  its_own = @choices.filter(it => it.van == wanted)
-  @choices.find(try its_own.min_by(it => it.cost.rank(:promises)))
+  its_own = @choices.filter(it => it.offer.van == wanted)
+  @choices.find(try its_own.min_by(it => it.offer.cost.rank(:promises)))
 }
 
 pub fn look_at(next: Subject) {

@@ -6,6 +6,7 @@ import ./attention
 import ./clock { Speed }
 import ./desk
 import ./order_drag
+import ./rules/appraisals { Appraisal }
 import ./words
 
 pub type Command =
@@ -63,7 +64,7 @@ fn skip_to_end() {
   attention.look_at(:order(offer.parcel.order.id))
   Window.focus("details")
   news = "Stopped at {offer.van.driver}'s offer for {words.number(offer.parcel.order)}."
-  toasts.show("{news} {words.verdict(offer)}.", kind: :warning)
+  toasts.show("{news} {words.verdict(Appraisal(desk.day, offer))}.", kind: :warning)
 }
 
 fn look_at_next_order() {

@@ -3,6 +3,7 @@ import storage
 import extra/undo { History }
 import widgets/toasts
 import ./rules/advice
+import ./rules/appraisals { Appraisal, appraise }
 import ./rules/day { Day, Refusal }
 import ./rules/decisions { Decision }
 import ./rules/fleet { Unworkable }
@@ -25,6 +26,7 @@ pub live day_number = @current.logbook.day_number
 pub live next_day_number = @day_number.checked_add(1) else 1
 pub live totals = Tally(@day)
 pub live waiting = advice.for_waiting(@day)
+pub live suggestions = appraise(@day, @waiting.filter_map(it => it.suggestion))
 pub live running_late = tally.running_late(@day)
 pub live stranded = tally.stranded(@waiting, @day.now)
 pub live can_undo = @history.can_undo()
@@ -94,12 +96,11 @@ pub fn accept(offer: Offer) {
   before = copy @day
   if not change((edit it) => it.accept(offer)) { return }
   news = words.news(decisions.accepting(offer))
-  lateness = if offer.is_safe_for_route() { "" } else { " {words.verdict(offer)}." }
-  harm = lateness + stranding_since(before)
-  if harm.is_empty() {
+  appraisal = Appraisal(before, offer)
+  if appraisal.is_safe() {
     toasts.show(news, kind: :success, duration: 2s)
   } else {
-    toasts.show(news + harm, kind: :warning)
+    toasts.show("{news} {words.verdict(appraisal)}.", kind: :warning)
   }
 }
 
@@ -108,17 +109,13 @@ pub fn decide(decision: Decision) {
   if not change((edit it) => it.decide(decision)) { return }
   late = decisions.newly_late(before, @day)
   lateness = if late.is_empty() { "" } else { " {words.makes_late(late)}." }
-  harm = lateness + stranding_since(before)
+  left = tally.newly_stranded(before, @day)
+  harm = lateness + if left.is_empty() { "" } else { " {words.strands(left)}." }
   if harm.is_empty() {
     toasts.show(words.news(decision), duration: 3s)
   } else {
     toasts.show(words.news(decision) + harm, kind: :warning)
   }
-}
-
-fn stranding_since(before: Day) -> Text {
-  orders = tally.newly_stranded(before, @day)
-  if orders.is_empty() { "" } else { " {words.strands(orders)}." }
 }
 
 // This isn't one of her decisions, so it's not a step for Undo.

@@ -94,12 +94,12 @@ pub view DraggedOrder() {
 
   <div class="dragged" style.--x="{@drag.pointer.x}px" style.--y="{@drag.pointer.y}px">
     <b class="order-tag">{words.number(parcel.order)}</b>
-    match (@target, attention.offer) {
+    match (@target, attention.appraisal) {
       (none, _) => <span>"Drop it on a van"</span>
-      (some(van), some(offer)) if offer.van == van => {
+      (some(van), some(it)) if it.offer.van == van => {
         <VanBadge van={van}/>
         <span>
-          <b>{van.driver}</b>" {words.added_miles(offer.cost.distance)}"<Verdict offer={offer}/>
+          <b>{van.driver}</b>" {words.added_miles(it.offer.cost.distance)}"<Verdict of={it}/>
         </span>
       }
       (some(van), _) => <span class="late">{why_not(van)}</span>

@@ -1,8 +1,8 @@
 // How the page writes times, distances, places and news.
+import ./rules/appraisals { Appraisal }
 import ./rules/day { Day, Refusal }
 import ./rules/decisions { Decision }
 import ./rules/fleet { Unworkable }
-import ./rules/insertion { Offer }
 import ./rules/orders { Minute, Order, Parcel, Stop }
 import ./rules/timetable { Visit, breaks_promise, is_later_still }
 import ./rules/town { Block, Distance, Junction }
@@ -110,23 +110,29 @@ pub fn activity(day: Day, van: Van) -> Text {
   }
 }
 
-// What the offer does to promises: those that it breaks, its own, and those that were already late.
-pub fn verdict(offer: Offer) -> Text {
+// What the offer does to promises: those that it breaks, its own, those that were already late, and
+// those that have no van.
+pub fn verdict(appraisal: Appraisal) -> Text {
   // The brief's rule, in the very words that she reads.
-  claim every it in offer.after {
-    if breaks_promise(offer.before, it) { names(result, it) }
+  claim every it in appraisal.offer.after {
+    if breaks_promise(appraisal.offer.before, it) { names(result, it) }
   }
 
-  claim (result == "Breaks no promise") == offer.is_safe_for_route()
-  claim if offer.drop_off().is_late() {
-    result.contains("Arrives {offer.drop_off().at - offer.parcel.order.due} min late")
+  claim (result == "Breaks no promise") == appraisal.is_safe()
+  claim if appraisal.offer.drop_off().is_late() {
+    result.contains(
+      "Arrives {appraisal.offer.drop_off().at - appraisal.offer.parcel.order.due} min late"
+    )
   }
 
-  claim every it in offer.after {
-    if is_later_still(offer.before, it) { result.contains("#{it.stop.order.id + 1}") }
+  claim every it in appraisal.offer.after {
+    if is_later_still(appraisal.offer.before, it) { result.contains("#{it.stop.order.id + 1}") }
   }
 
-  if offer.is_safe_for_route() { return "Breaks no promise" }
+  claim every it in appraisal.stranded { result.contains("#{it.id + 1}") }
+
+  if appraisal.is_safe() { return "Breaks no promise" }
+  offer = appraisal.offer
   var harms = List<Text>()
   if not offer.at_risk.is_empty() { harms.push(makes_late(offer.at_risk)) }
   if offer.drop_off().is_late() {
@@ -135,6 +141,7 @@ pub fn verdict(offer: Offer) -> Text {
 
   later_still = offer.later_still().map(it => it.stop.order)
   if not later_still.is_empty() { harms.push("Makes {numbers(later_still)} later still") }
+  if not appraisal.stranded.is_empty() { harms.push(strands(appraisal.stranded)) }
   harms.join(". ")
 }
 

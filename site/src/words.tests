@@ -1,19 +1,20 @@
-import ./rules/insertion { Run, Slots }
-import ./rules/roads { Roads }
-import ./rules/samples { drop_off, order }
-import ./rules/timetable { Start }
+import ./rules/decisions
+import ./rules/insertion { Slots }
+import ./rules/samples { order }
 
-const open_roads = Roads()
-
-// Finn would deliver #1 to #4 at 110, 113, 116 and 119. Taking #5 first, by 109, delays each of
-// them by six minutes.
+// Ada has loaded #1 to #4 by minute 100, and would deliver them at 110, 113, 116 and 119. Taking #5
+// first, by 109, delays each of them by six minutes.
 fn verdict_when_due(dues: [Minute; 5]) -> Text {
-  stops = List.filled_by(4, id => drop_off(order(id, to: (6, 2), due: dues[id])))
-  start = Start { junction: town.junction_at((1, 2)), minute: 100 }
-  run = Run { van: :finn, start, load: 4, stops }
-  parcel = Parcel { order: order(4, due: dues[4]), place: :shop }
-  offer = insertion.offer_at(open_roads, run, parcel, Slots { pickup: 0, drop_off: 0 })
-  verdict(offer else panic("the parcel is waiting"))
+  loaded = List.filled_by(4, id => order(id, from: Van.ada.stand, to: (6, 2), due: dues[id]))
+  var day = Day(88, loaded + [order(4, due: dues[4])])
+  for id in 0..4 {
+    decisions.apply(edit day, :assign(id, :ada, Slots { pickup: id, drop_off: 2 * id }))
+  }
+
+  for _ in 0..12 { day.tick() }
+  offer =
+    insertion.offer_at(day.roads, day.run(:ada), day.waiting()[0], Slots { pickup: 0, drop_off: 0 })
+  verdict(Appraisal(day, offer else panic("the parcel is waiting")))
 }
 
 test verdict_when_due {

@@ -69,7 +69,7 @@ pub view VanMarker(van: Van) {
     if attention.choice_for(van) is some(choice) {
       <circle
         class="halo"
-        class.risky={not attention.choices[choice].is_safe_for_route()}
+        class.risky={not attention.choices[choice].is_safe()}
         cy="-2"
         r={if order_drag.target == van { 42 } else { 31 }}
       />

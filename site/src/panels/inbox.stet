@@ -3,7 +3,7 @@ import ../attention
 import ../clock
 import ../desk
 import ../order_drag
-import ../rules/insertion { Offer }
+import ../rules/appraisals { Appraisal }
 import ../rules/orders { Parcel }
 import ../words
 import ./parts { Journey, VanBadge, Verdict }
@@ -48,12 +48,15 @@ view WaitingOrders() {
   }
   <ul class="tiles">
     for it in desk.waiting key it.parcel.order.id {
-      <OrderCard parcel={it.parcel} suggested={it.suggestion}/>
+      <OrderCard
+        parcel={it.parcel}
+        suggested={desk.suggestions.first_where(other => other.offer.parcel == it.parcel)}
+      />
     }
   </ul>
 }
 
-view OrderCard(parcel: Parcel, suggested: Offer?) {
+view OrderCard(parcel: Parcel, suggested: Appraisal?) {
   <li class="order" class.selected={attention.subject == :order(parcel.order.id)}>
     <button
       class="summary plain"
@@ -74,15 +77,16 @@ view OrderCard(parcel: Parcel, suggested: Offer?) {
 }
 
 // The suggestion can change just as she clicks, so only one that's safe can be accepted from here.
-view Suggestion(parcel: Parcel, suggested: Offer?) {
+view Suggestion(parcel: Parcel, suggested: Appraisal?) {
   <div class="suggestion">
-    if suggested is some(offer) {
+    if suggested is some(appraisal) {
+      offer = appraisal.offer
       <VanBadge van={offer.van}/>
       <div class="terms">
         <b>{offer.van.driver}</b>" {words.added_miles(offer.cost.distance)}"
-        <Verdict offer={offer}/>
+        <Verdict of={appraisal}/>
       </div>
-      if offer.is_safe_for_route() {
+      if appraisal.is_safe() {
         <button
           class="small primary"
           aria-label="Accept {words.number(parcel.order)}"

@@ -1,7 +1,7 @@
 // One order: where its parcel is, or else each van's offer for it.
 import ../attention
 import ../desk
-import ../rules/insertion { Offer }
+import ../rules/appraisals { Appraisal }
 import ../rules/orders { Parcel }
 import ../words
 import ./parts { Heading, Journey, VanBadge, Verdict, VisitLine }
@@ -43,27 +43,28 @@ view Choices() {
     <p class="late">"No working van is large enough. It has to wait for a repair."</p>
   }
   <ol class="tiles" aria-label="Choices" on.pointerleave={attention.point_at(none)}>
-    for position, offer in attention.choices key position {
-      <Choice position={position} offer={offer}/>
+    for position, appraisal in attention.choices key position {
+      <Choice position={position} appraisal={appraisal}/>
     }
   </ol>
 }
 
-view Choice(position: Int, offer: Offer) {
+view Choice(position: Int, appraisal: Appraisal) {
+  live offer = appraisal.offer
   live is_chosen = position == attention.chosen
-  live is_shortest = attention.choices.min_by(it => it.cost.distance) == offer
+  live is_shortest = attention.choices.min_by(it => it.offer.cost.distance) == appraisal
 
   <li
-    class="choice van-{offer.van.name}"
+    class="choice van-{@offer.van.name}"
     class.chosen={@is_chosen}
     on.pointerenter={attention.point_at(position)}
   >
     <button class="plain" aria-expanded={@is_chosen} on.click={attention.choose(position)}>
-      <VanBadge van={offer.van}/>
+      <VanBadge van={@offer.van}/>
       <span class="terms">
-        <b>{offer.van.driver}</b>
-        " {words.added_miles(offer.cost.distance)}, at {words.time(offer.cost.delivered)}"
-        <Verdict offer={offer}/>
+        <b>{@offer.van.driver}</b>
+        " {words.added_miles(@offer.cost.distance)}, at {words.time(@offer.cost.delivered)}"
+        <Verdict of={appraisal}/>
       </span>
       if position == 0 {
         <span class="badge primary">"Best"</span>
@@ -71,22 +72,24 @@ view Choice(position: Int, offer: Offer) {
         <span class="badge">"Shortest"</span>
       }
     </button>
-    if @is_chosen { <Proposal offer={offer}/> }
+    if @is_chosen { <Proposal appraisal={appraisal}/> }
   </li>
 }
 
-view Proposal(offer: Offer) {
+view Proposal(appraisal: Appraisal) {
+  live offer = appraisal.offer
+
   <div class="proposal">
-    <ol class="tiles" aria-label="{offer.van.driver}'s stops with this order">
-      for visit in offer.after key visit.stop {
-        <li><VisitLine visit={visit} before={offer.before}/></li>
+    <ol class="tiles" aria-label="{@offer.van.driver}'s stops with this order">
+      for visit in @offer.after key visit.stop {
+        <li><VisitLine visit={visit} before={@offer.before}/></li>
       }
     </ol>
     <button
-      class={if offer.is_safe_for_route() { "primary" } else { "danger" }}
-      on.click={attention.accept(offer)}
+      class={if appraisal.is_safe() { "primary" } else { "danger" }}
+      on.click={attention.accept(@offer)}
     >
-      "Give {words.number(offer.parcel.order)} to {offer.van.driver}"
+      "Give {words.number(@offer.parcel.order)} to {@offer.van.driver}"
     </button>
   </div>
 }

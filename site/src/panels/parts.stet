@@ -2,8 +2,8 @@
 import icons { Icon }
 import ../attention
 import ../desk
+import ../rules/appraisals { Appraisal }
 import ../rules/day { Day }
-import ../rules/insertion { Offer }
 import ../rules/orders { Parcel }
 import ../rules/tally
 import ../rules/timetable { Visit }
@@ -14,13 +14,9 @@ pub view VanBadge(van: Van) {
   <span class="van-badge van-{van.name}" data-initial={van.initial()} aria-hidden="true"></span>
 }
 
-pub view Verdict(offer: Offer) {
-  <span
-    class="verdict"
-    class.safe={offer.is_safe_for_route()}
-    class.late={not offer.is_safe_for_route()}
-  >
-    {words.verdict(offer)}
+pub view Verdict(of: Appraisal) {
+  <span class="verdict" class.safe={of.is_safe()} class.late={not of.is_safe()}>
+    {words.verdict(of)}
   </span>
 }
 

@@ -1,10 +1,13 @@
 // Orders and days for tests.
+import ./advice
 import ./day { Day }
-import ./decisions
+import ./decisions { Decision }
 import ./insertion { Slots }
 import ./orders { Crates, Minute, Order, Stop }
 import ./roads { Roads }
+import ./shift { Shift }
 import ./survey { Cell }
+import ./tally
 import ./town
 import ./vans { Van }
 
@@ -52,4 +55,36 @@ pub fn all_crossing_the_river(spare: Int) -> Day {
   }
 
   day
+}
+
+pub type Step = wait(u8) | give(Van) | accept_all | close(u8) | break_down(Van)
+
+// One of the page's own days, after those of the steps that it allows.
+pub fn shift_after(number: u8, steps: [Step]) -> Shift {
+  var shift = Shift(1 + Int(number))
+  for step in steps {
+    decision: Decision = match step {
+      :wait(minutes) => {
+        for _ in 0..=minutes % 16 { shift.tick() }
+        continue
+      }
+      :give(van) => {
+        offers = advice.offers(shift.day, shift.day.waiting().first() else continue)
+        decisions.accepting(offers.first_where(it => it.van == van) else continue)
+      }
+      :accept_all => :accept_all
+      :close(n) => :close(Int(n) * 29 % town.blocks.size)
+      :break_down(van) => :break_down(van)
+    }
+
+    shift.decide(decision) catch _ { continue }
+  }
+
+  shift
+}
+
+// The ids of the orders that the page counts as at risk, with or without a van.
+pub fn at_risk(day: Day) -> List<Int> {
+  tally.running_late(day).map(visit => visit.stop.order.id)
+    + tally.stranded(advice.for_waiting(day), day.now).map(parcel => parcel.order.id)
 }
