@@ -2,7 +2,7 @@ import test_tabs { css }
 import ./rules/decisions { Decision }
 import ./rules/insertion { Slots }
 import ./rules/samples { block, order }
-import ./scenes { nine, open_day, play }
+import ./scenes { nine, open_day, open_real_day, play }
 
 with test_tabs
 
@@ -34,4 +34,15 @@ test "however a suggestion comes to be safe, the assistant takes it before the c
   for target in before_switch + ["Accept the safe ones for me"] + after_switch { tab.click(target) }
   play(tab, 9)
   expect tab.name_of(css(".lane.van-cleo .stop:not(.overdue)")) == "Deliver #1"
+}
+
+test "the assistant passes over a suggestion that would leave an order at risk, and comes back" {
+  tab = open_real_day(6)
+  tab.click("Accept the safe ones for me")
+  if each(false, true) { tab.reload() }
+  for (van, number) in [("esme", "18"), ("bo", "17"), ("gus", "19")] {
+    expect tab.texts(css(".lane.van-{van} .stop")).has(number)
+  }
+
+  expect tab.texts(css(".figures dd"))[2] == "0"
 }
