@@ -46,3 +46,12 @@ test "the assistant passes over a suggestion that would leave an order at risk, 
 
   expect tab.texts(css(".figures dd"))[2] == "0"
 }
+
+test "the assistant adds nothing to the promises at risk, and leaves nothing that's safe" {
+  tab = open_real_day(each(1..=12))
+  at_risk = css(".details .stranded, .details .van-stop .to")
+  before = tab.texts(at_risk)
+  tab.click("Accept the safe ones for me")
+  expect tab.texts(at_risk).all(it => before.has(it))
+  expect not tab.texts(css(".verdict")).has("Breaks no promise")
+}
