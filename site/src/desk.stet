@@ -121,10 +121,10 @@ pub fn decide(decision: Decision) {
 // This isn't one of her decisions, so it's not a step for Undo.
 pub fn assist() {
   claim before Day.accept(_, offer) { offer.is_safe_for_route() }
-  claim Shift.decide never failed
+  claim Shift.accept never failed
 
-  if not @waiting.any(it => it.suggestion is some(offer) and offer.is_safe_for_route()) { return }
-  @current.decide(:accept_safe) catch _ { panic("a fresh offer is never refused") }
+  if not @suggestions.any(it => it.is_safe()) { return }
+  @current.assist()
   save()
 }
 

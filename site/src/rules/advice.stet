@@ -50,7 +50,8 @@ pub fn for_waiting(day: Day) -> List<Advice> {
 // The order in which suggestions are taken for her.
 pub fn earliest_due_first(day: Day) -> List<Parcel> { day.waiting().sorted_by(it => it.order.due) }
 
-// Accepts each suggestion that breaks no promise, and leaves the rest to the dispatcher.
+// Accepts each suggestion that's safe for its route, in one pass. Each morning and older logbooks
+// are played back through this, so it mustn't change. The assistant uses `Shift.assist`.
 pub fn accept_safe(edit day: Day) {
   claim before Day.accept(_, offer) { offer.is_safe_for_route() }
 

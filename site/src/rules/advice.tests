@@ -56,7 +56,7 @@ test "after any breakdown, the offers are each working van's best, with the best
 }
 
 // Only Ada can get to either door in time, and she can't do both.
-test "the assistant takes the most urgent order first, and leaves one that's then unsafe" {
+test "accept_safe takes the most urgent order first, and leaves one that's then unsafe" {
   var day = Day(100, [order(0, due: 110), order(1, due: 109)])
   expect for_waiting(day).all(it => it.suggestion?.is_safe_for_route() == true)
   accept_safe(edit day)

@@ -1,6 +1,7 @@
 // The dispatcher's shift: a day, and a logbook from which that day can be played again.
 import json { Json }
 import ./advice
+import ./appraisals { Appraisal }
 import ./day { Day, closing_time }
 import ./decisions { Decision }
 import ./demand
@@ -92,6 +93,27 @@ pub fn Shift.decide(edit self, decision: Decision) {
 
   decisions.apply(edit @day, decision)
   @logbook.entries.push(Entry { at: @day.now, decision })
+}
+
+// Goes round the waiting orders, accepting each suggestion that's safe, until none is.
+pub fn Shift.assist(edit self) {
+  claim before Shift.accept(_, offer) {
+    last Appraisal.new returned it and it.offer == offer and it.is_safe()
+  }
+
+  loop {
+    logged = @logbook.entries.size
+    for parcel in advice.earliest_due_first(@day) {
+      offer = advice.suggestion(@day, parcel) else continue
+
+      // The first test is much the quicker.
+      if offer.is_safe_for_route() and Appraisal(@day, offer).is_safe() {
+        @accept(offer) catch _ { panic("a fresh offer is never refused") }
+      }
+    }
+
+    if @logbook.entries.size == logged { return }
+  }
 }
 
 // Runs the day on, and accepts each suggestion as soon as it's made, until one would make an
