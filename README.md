@@ -12,7 +12,7 @@ It's a web page with no server, written in Stet. Stet's pages are experimental, 
 ## Using it
 
 - **Drag an order onto a van,** on the plan or in the timeline, or **accept** the suggestion on its card. Click the order to compare every van's offer. Later stops slide to their new times, and any that would be late are named. The clock waits while you decide.
-- **Press Play.** "Accept the safe ones for me" takes the suggestions that break no promise, and pauses for a new order that has none.
+- **Press Play.** "Accept the safe ones for me" takes the suggestions that break no promise, and pauses for a new order that has none. It also pauses for an order whose suggestion would be safe but for leaving others at risk, and names them all.
 - **Click a street** to see what closing that block would do, and then to close or reopen it.
 - **Click a van** to reorder its stops or break it down. **Click a stop** to find its parcel, or to take back an order that hasn't been collected.
 - A choice can also leave an order at risk with no van. The preview names any such order, as do the line above "Break down" and the notice afterward. An offer that would do this isn't safe. Its card and its row name each such order, and its card has Review in place of Accept.
@@ -63,7 +63,7 @@ The proofs stop at values and sentences, and none says what a view draws, or whi
 - A broken van is moved at once to the corner ahead, where its parcels wait, so another van can collect them up to two minutes before it would have got there. The orders that it hadn't collected need a van again. It's repaired after 90 minutes.
 - Vans hold 4, 6 or 8 crates, and have no depot to return to.
 - A day has 80 orders, and the same number always gives the same day. It ends with the last delivery, or at 17:00.
-- The assistant goes round the waiting orders, earliest due first, and takes each suggestion that's safe. It goes round again until none is.
+- The assistant goes round the waiting orders, earliest due first, and takes each suggestion that's safe. It goes round again until none is. It pauses just once for an order that it passed over for the sake of others, unless the day is started again, the page is reloaded, or Undo goes back to before that minute.
 - A skip accepts each minute's suggestions, earliest due first, and stops before any that would make an on-time stop late. The clock is then paused, that order's choices are open, and a notice names each stop with its minutes. It stops for nothing else, so it does accept an order that's late itself, or that leaves a waiting one at risk. Undo takes a skip back in one step, and one that got nowhere isn't a step.
 - Starting a day doesn't ask first, and can be undone only until a reload. Undo gives up the time since the last decision, and there's no Redo.
 - The day is saved in the browser, but Undo's history isn't. When the day goes on in one tab, any other stops, and offers to carry on from there.

@@ -2,6 +2,7 @@
 import widgets/toasts
 import ./attention
 import ./desk
+import ./rules/orders { Minute, Order }
 import ./words
 
 // `beat` is how long one of the day's minutes lasts.
@@ -15,6 +16,10 @@ pub var is_playing = false
 pub var speed = Speed.steady
 pub var has_assistant = false
 
+// When the assistant paused for each order that it passed over. It does so only once, so that Play
+// can carry on.
+var paused_for = Map<Order, Minute>()
+
 // The clock waits while she weighs a decision, so that what she reads is still true when she acts.
 pub live is_running =
   @is_playing and attention.weighed is none and not desk.day.is_over() and not desk.is_overtaken
@@ -27,9 +32,14 @@ pub fn set_assistant(is_wanted: Bool) {
   @has_assistant = is_wanted
   if is_wanted {
     attention.look_away()
-    desk.assist()
+    assist()
   }
 }
+
+pub fn forget_pauses() { @paused_for.clear() }
+
+// For when the day has gone back, to before they happened.
+pub fn forget_later_pauses() { @paused_for.retain((_, at) => at <= desk.day.now) }
 
 pub fn set_speed(chosen: Speed) { @speed = chosen }
 
@@ -45,15 +55,28 @@ task keep_time {
 
 fn pass_minute() {
   // One of her decisions may have left a suggestion that's safe now, and won't be in a minute.
-  if @has_assistant { desk.assist() }
+  if @has_assistant { assist() }
+  if not @is_playing { return }
   desk.tick()
-  if @has_assistant and not desk.day.is_over() { assist() }
+  if @has_assistant and not desk.day.is_over() {
+    assist()
+    pause_for_hard_orders()
+  }
 }
 
 fn assist() {
   desk.assist()
-  hard =
-    desk.day.waiting().map(parcel => parcel.order).filter(order => order.placed == desk.day.now)
+  passed_over =
+    desk.suggestions.filter(it => it.only_strands() and not @paused_for.has(it.offer.parcel.order))
+  if passed_over.is_empty() { return }
+  for it in passed_over { @paused_for[it.offer.parcel.order] = desk.day.now }
+  toasts.show("Paused. {passed_over.map(words.dilemma).join(" ")}", kind: :warning)
+  pause()
+}
+
+fn pause_for_hard_orders() {
+  unfit = desk.waiting.filter(it => it.suggestion?.is_safe_for_route() != true)
+  hard = unfit.map(it => it.parcel.order).filter(order => order.placed == desk.day.now)
   if hard.is_empty() { return }
   toasts.show("Paused. No van can take {words.numbers(hard)} without a late stop.", kind: :warning)
   pause()

@@ -1,4 +1,4 @@
-import test_tabs { css }
+import test_tabs { css, role, wait }
 import ./rules/decisions { Decision }
 import ./rules/insertion { Slots }
 import ./rules/samples { block, order }
@@ -54,4 +54,56 @@ test "the assistant adds nothing to the promises at risk, and leaves nothing tha
   tab.click("Accept the safe ones for me")
   expect tab.texts(at_risk).all(it => before.has(it))
   expect not tab.texts(css(".verdict")).has("Breaks no promise")
+}
+
+const rivals_named =
+  "Paused. Giving #17 to Ada would leave #18 at risk. Giving #18 to Ada would leave #17 at risk."
+
+test "the assistant pauses once for two orders that need the same van, and names both" {
+  tab = open_real_day(9)
+  cards = tab.texts(css(".suggestion"))
+  expect cards[0].starts_with("Ada")
+    and cards[0].ends_with("mi Leaves #18 at risk, with no van Review")
+  expect cards[1].starts_with("Ada")
+    and cards[1].ends_with("mi Leaves #17 at risk, with no van Review")
+  tab.click("Play")
+  tab.click("Accept the safe ones for me")
+  wait(3s)
+  expect tab.texts(role(:timer)) == ["9:00"] and tab.is_visible(rivals_named)
+  expect tab.texts(css(".suggestion")) == cards
+  play(tab, 3)
+  expect tab.texts(role(:timer)) == ["9:03"]
+
+  // It's a new day, so she's told again, and before a minute has gone.
+  for target in ["Day", "Start this day again", "Play"] { tab.click(target) }
+  wait(3s)
+  expect tab.texts(role(:timer)) == ["9:00"] and tab.is_visible(rivals_named)
+}
+
+// Only Ada can deliver #1 or #2 in time, and nobody can deliver #3.
+test "new orders are paused for by the right reason, and again only if Undo goes back before that" {
+  dues = [nine + 12, nine + 11, nine + 3]
+  tab = open_day(
+    List.filled_by(3, id => Order { ..order(id, due: dues[id]), placed: nine + 2 }),
+    [],
+  )
+  for target in [css(".van-hana .label"), "Break down", "Accept the safe ones for me"] {
+    tab.click(target)
+  }
+
+  rivals =
+    "Paused. Giving #1 to Ada would leave #2 at risk. Giving #2 to Ada would leave #1 at risk."
+  for is_second_time in [false, true] {
+    if is_second_time { tab.click("Undo") }
+    tab.click("Play")
+    wait(4s)
+    expect tab.texts(role(:timer)) == ["9:02"] and tab.is_visible(rivals)
+    expect tab.is_visible("Paused. No van can take #3 without a late stop.")
+    wait(10s)
+    expect not tab.is_visible(rivals)
+  }
+
+  for target in ["Review #1", "Give #1 to Ada", "Undo"] { tab.click(target) }
+  play(tab, 1)
+  expect tab.texts(role(:timer)) == ["9:03"]
 }

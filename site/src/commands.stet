@@ -45,7 +45,10 @@ pub fn run(command: Command) {
     :next_order => look_at_next_order()
     :undo => if desk.can_undo { jump_in_time(() => desk.go_back()) }
     :skip_to_end => jump_in_time(() => skip_to_end())
-    :start_day(number) => jump_in_time(() => desk.start_day(number))
+    :start_day(number) => {
+      jump_in_time(() => desk.start_day(number))
+      clock.forget_pauses()
+    }
     :catch_up => jump_in_time(() => desk.catch_up())
     :dismiss => order_drag.cancel()
     :help => @shows_help = true
@@ -57,6 +60,7 @@ fn jump_in_time(jump: fn()) {
   order_drag.cancel()
   clock.pause()
   jump()
+  clock.forget_later_pauses()
 }
 
 fn skip_to_end() {

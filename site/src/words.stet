@@ -81,6 +81,11 @@ spec fn names(text: [u8], it: Visit) -> Bool {
 
 pub fn strands(several: [Order]) -> Text { "Leaves {numbers(several)} at risk, with no van" }
 
+pub fn dilemma(it: Appraisal) -> Text {
+  giving = "Giving {number(it.offer.parcel.order)} to {it.offer.van.driver}"
+  "{giving} would leave {numbers(it.stranded)} at risk."
+}
+
 pub fn whereabouts(parcel: Parcel) -> Text {
   match parcel.place {
     :shop => "At the shop"

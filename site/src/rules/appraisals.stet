@@ -17,6 +17,9 @@ pub fn Appraisal.new(day: Day, offer: Offer) -> Appraisal {
 
 pub fn Appraisal.is_safe(self) -> Bool { @offer.is_safe_for_route() and @stranded.is_empty() }
 
+// Whether it would be safe, but for the orders that it strands.
+pub fn Appraisal.only_strands(self) -> Bool { @offer.is_safe_for_route() and not @stranded.is_empty() }
+
 // The offers have to be fresh. This finds the orders that `tally.newly_stranded` would, but that's
 // too slow to ask of every card each minute.
 pub fn appraise(day: Day, offers: [Offer]) -> List<Appraisal> {
