@@ -25,10 +25,10 @@ pub fn open_day(orders: [Order], decided: [Decision]) -> BrowserTab {
 }
 
 // One of the page's own days, with what was decided at 9:00.
-pub fn open_real_day(number: Int, decided: [Decision] = []) -> BrowserTab {
+pub fn open_real_day(number: Int, decided: [Decision] = [], now: Int = nine) -> BrowserTab {
   fresh = Shift(number).logbook
   entries = fresh.entries + decided.map(decision => Entry { at: nine, decision })
-  open_saved(Logbook { ..fresh, entries })
+  open_saved(Logbook { ..fresh, now, entries })
 }
 
 // Ada starts at corner 1, and has #1 to take from corner 2 at 9:02 to corner 6 at 9:13. It's due by

@@ -110,3 +110,14 @@ test "a choice looks safe just if nothing is then at risk, and names whatever is
     tab.click(css(".summary", showing: card))
   }
 }
+
+test "an offer whose drop-off is after the day's end says so, and gives no time for it" {
+  tab = open_real_day(1, now: 16 * 60 + 50)
+  tab.click("Review #17")
+  expect tab.texts(css(".order.selected .terms b")) == ["Hana"]
+  expect tab.texts(css(".selected .verdict, .chosen .verdict"))
+    == ["#17 won't be delivered today"; 2]
+  expect not tab.has_text(css(".chosen > button"), "17:16")
+  tab.click("Give #17 to Hana")
+  expect tab.is_visible("Hana takes #17. #17 won't be delivered today.")
+}
