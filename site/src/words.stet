@@ -1,6 +1,6 @@
 // How the page writes times, distances, places and news.
 import ./rules/appraisals { Appraisal }
-import ./rules/day { Day, Refusal }
+import ./rules/day { Day, Refusal, closing_time }
 import ./rules/decisions { Decision }
 import ./rules/fleet { Unworkable }
 import ./rules/orders { Minute, Order, Parcel, Stop }
@@ -135,6 +135,19 @@ pub fn verdict(appraisal: Appraisal) -> Text {
   }
 
   claim every it in appraisal.stranded { result.contains("#{it.id + 1}") }
+
+  // She's told of each parcel that the day would end too soon for, because of this offer.
+  claim if appraisal.offer.cost.delivered >= closing_time {
+    result.contains("#{appraisal.offer.parcel.order.id + 1} won't be delivered today")
+  }
+
+  claim every it in appraisal.offer.after {
+    every was in appraisal.offer.before {
+      if was.stop == it.stop and it.stop.errand == :drop_off and was.at < closing_time <= it.at {
+        result.contains("#{it.stop.order.id + 1}") and result.contains("past the day's end")
+      }
+    }
+  }
 
   if appraisal.is_safe() { return "Breaks no promise" }
   offer = appraisal.offer
