@@ -63,6 +63,7 @@ The proofs stop at values and sentences, and none says what a view draws, or whi
 - A broken van is moved at once to the corner ahead, where its parcels wait, so another van can collect them up to two minutes before it would have got there. The orders that it hadn't collected need a van again. It's repaired after 90 minutes.
 - Vans hold 4, 6 or 8 crates, and have no depot to return to.
 - A day has 80 orders, and the same number always gives the same day. It ends with the last delivery, or at 17:00.
+- A stop at 17:00 or later isn't made, and a van's list of stops marks it. An offer with such a drop-off says that it won't be delivered today, in place of its time and minutes late. Any offer names the other drop-offs that it pushes that late. Neither changes which offer is suggested.
 - The assistant goes round the waiting orders, earliest due first, and takes each suggestion that's safe. It goes round again until none is. It pauses just once for an order that it passed over for the sake of others, unless the day is started again, the page is reloaded, or Undo goes back to before that minute.
 - A skip accepts each minute's suggestions, earliest due first, and stops before any that would make an on-time stop late. The clock is then paused, that order's choices are open, and a notice names each stop with its minutes. It stops for nothing else, so it does accept an order that's late itself, or that leaves a waiting one at risk. Undo takes a skip back in one step, and one that got nowhere isn't a step.
 - Starting a day doesn't ask first, and can be undone only until a reload. Undo gives up the time since the last decision, and there's no Redo.

@@ -19,9 +19,9 @@ fn open_saved(logbook: Logbook) -> BrowserTab {
   tab
 }
 
-pub fn open_day(orders: [Order], decided: [Decision]) -> BrowserTab {
-  entries = decided.map(decision => Entry { at: nine, decision })
-  open_saved(Logbook { day_number: 1, opened: nine, now: nine, orders, entries })
+pub fn open_day(orders: [Order], decided: [Decision], now: Int = nine) -> BrowserTab {
+  entries = decided.map(decision => Entry { at: now, decision })
+  open_saved(Logbook { day_number: 1, opened: now, now, orders, entries })
 }
 
 // One of the page's own days, with what was decided at 9:00.

@@ -100,7 +100,8 @@ pub fn whereabouts(parcel: Parcel) -> Text {
 
 pub fn visit(it: Visit) -> Text {
   promise = if it.stop.errand == :drop_off { ", promised for {window(it.stop.order)}" } else { "" }
-  "{time(it.at)} {errand(it.stop)} at {place(it.stop)}{promise}"
+  warning = if it.is_after_hours() { ", won't be made today" } else { "" }
+  "{time(it.at)} {errand(it.stop)} at {place(it.stop)}{promise}{warning}"
 }
 
 pub fn activity(day: Day, van: Van) -> Text {
@@ -124,7 +125,7 @@ pub fn verdict(appraisal: Appraisal) -> Text {
   }
 
   claim (result == "Breaks no promise") == appraisal.is_safe()
-  claim if appraisal.offer.drop_off().is_late() {
+  claim if appraisal.offer.drop_off().is_late() and appraisal.offer.cost.delivered < closing_time {
     result.contains(
       "Arrives {appraisal.offer.drop_off().at - appraisal.offer.parcel.order.due} min late"
     )
@@ -153,12 +154,19 @@ pub fn verdict(appraisal: Appraisal) -> Text {
   offer = appraisal.offer
   var harms = List<Text>()
   if not offer.at_risk.is_empty() { harms.push(makes_late(offer.at_risk)) }
-  if offer.drop_off().is_late() {
+  if offer.drop_off().is_after_hours() {
+    harms.push("{number(offer.parcel.order)} won't be delivered today")
+  } else if offer.drop_off().is_late() {
     harms.push("Arrives {offer.drop_off().minutes_late()} min late")
   }
 
   later_still = offer.later_still().map(it => it.stop.order)
   if not later_still.is_empty() { harms.push("Makes {numbers(later_still)} later still") }
+  pushed_out = offer.pushed_out().map(it => it.stop.order)
+  if not pushed_out.is_empty() {
+    harms.push("Pushes {numbers(pushed_out)} past the day's end")
+  }
+
   if not appraisal.stranded.is_empty() { harms.push(strands(appraisal.stranded)) }
   harms.join(". ")
 }

@@ -4,9 +4,9 @@ import ./rules/samples { order }
 
 // Ada has loaded #1 to #4 by minute 100, and would deliver them at 110, 113, 116 and 119. Taking #5
 // first, by 109, delays each of them by six minutes.
-fn verdict_when_due(dues: [Minute; 5]) -> Text {
+fn verdict_when_due(dues: [Minute; 5], later_by: Int = 0) -> Text {
   loaded = List.filled_by(4, id => order(id, from: Van.ada.stand, to: (6, 2), due: dues[id]))
-  var day = Day(88, loaded + [order(4, due: dues[4])])
+  var day = Day(88 + later_by, loaded + [order(4, due: dues[4])])
   for id in 0..4 {
     decisions.apply(edit day, :assign(id, :ada, Slots { pickup: id, drop_off: 2 * id }))
   }
@@ -24,6 +24,24 @@ test verdict_when_due {
   [109, 119, 100, 125, 109] => "Makes #1, #3 later still"
   [116, 112, 122, 123, 104] => "Makes #4 late by 2 min. Arrives 5 min late. Makes #2 later still"
 }
+
+// Every order is long overdue. #4 would be delivered 19 minutes after Ada sets off.
+fn verdict_with_minutes_left(minutes: Int) -> Text {
+  whole = verdict_when_due([600; 5], later_by: 17 * 60 - minutes - 100)
+  whole.replace("Makes #1, #2, #3, #4 later still", "…")
+}
+
+test verdict_with_minutes_left {
+  26 => "Arrives 403 min late. …"
+  25 => "Arrives 404 min late. …. Pushes #4 past the day's end"
+  20 => "Arrives 409 min late. …. Pushes #3, #4 past the day's end"
+  19 => "Arrives 410 min late. …. Pushes #2, #3 past the day's end"
+  10 => "Arrives 419 min late. …"
+  9  => "#5 won't be delivered today. …"
+}
+
+expect verdict_when_due([1019; 5], later_by: 895)
+  == "Makes #4 late by 1 min. Pushes #4 past the day's end"
 
 expect whereabouts(Parcel { order: order(0, due: 600), place: :delivered(:bo, 600) })
   == "Delivered by Bo at 10:00, on time"

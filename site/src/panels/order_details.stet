@@ -63,7 +63,8 @@ view Choice(position: Int, appraisal: Appraisal) {
       <VanBadge van={@offer.van}/>
       <span class="terms">
         <b>{@offer.van.driver}</b>
-        " {words.added_miles(@offer.cost.distance)}, at {words.time(@offer.cost.delivered)}"
+        " {words.added_miles(@offer.cost.distance)}"
+        if not @offer.drop_off().is_after_hours() { ", at {words.time(@offer.cost.delivered)}" }
         <Verdict of={appraisal}/>
       </span>
       if position == 0 {

@@ -53,7 +53,9 @@ pub view VisitLine(visit: Visit, before: [Visit]) {
       <span class={if visit.stop.errand == :pickup { "from" } else { "to" }}>
         {words.errand(visit.stop)}
       </span>
-      if visit.is_late() {
+      if visit.is_after_hours() {
+        <b class="late">", won't be made today"</b>
+      } else if visit.is_late() {
         <b class="late">", {visit.minutes_late()} min late"</b>
       } else if visit.stop.errand == :drop_off {
         <span class="muted">", due by {words.time(visit.stop.order.due)}"</span>

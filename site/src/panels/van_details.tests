@@ -1,4 +1,4 @@
-import test_tabs { BrowserTab, css, in_row }
+import test_tabs { BrowserTab, css, in_row, wait }
 import ../rules/insertion { Slots }
 import ../rules/samples { order }
 import ../scenes { nine, open_day, open_high_street, open_tight_round, play }
@@ -130,4 +130,25 @@ test "with every van broken down, orders wait for a repair" {
   expect tab.texts(css(".at-risk dd")) == ["3"]
   play(tab, 90)
   expect tab.is_visible("Review #1") and tab.texts(css(".figures dd")) == ["0.0", "0", "0", "3"]
+}
+
+// Ada collects #1 two minutes after she sets off, and delivers it after nine.
+test "a van's stops are marked just if the day ends before they're made" {
+  (minutes_left, marked, fate) = each(
+    (10, 0, "Delivered by Ada at 16:59, 419 min late"),
+    (9, 1, "Never delivered. In Ada's van"),
+    (3, 1, "Never delivered. In Ada's van"),
+    (2, 2, "Never delivered. At the shop"),
+  )
+  tab = open_day(
+    [order(0, due: 600)],
+    [:assign(0, :ada, Slots { pickup: 0, drop_off: 0 })],
+    now: 17 * 60 - minutes_left,
+  )
+  tab.click(css(".van-ada .label"))
+  expect tab.count(css(".stops b", text: ", won't be made today")) == marked
+  expect tab.count(css(".stop[data-tip$='be made today']")) == marked
+  tab.click("Play")
+  wait(11s)
+  expect tab.texts(css(".misses small")) == [fate]
 }

@@ -15,10 +15,16 @@ pub fn Appraisal.new(day: Day, offer: Offer) -> Appraisal {
   appraise(day, [offer])[0]
 }
 
-pub fn Appraisal.is_safe(self) -> Bool { @offer.is_safe_for_route() and @stranded.is_empty() }
+pub fn Appraisal.is_safe(self) -> Bool { @is_otherwise_safe() and @stranded.is_empty() }
 
 // Whether it would be safe, but for the orders that it strands.
-pub fn Appraisal.only_strands(self) -> Bool { @offer.is_safe_for_route() and not @stranded.is_empty() }
+pub fn Appraisal.only_strands(self) -> Bool { @is_otherwise_safe() and not @stranded.is_empty() }
+
+fn Appraisal.is_otherwise_safe(self) -> Bool {
+  @offer.is_safe_for_route()
+    and not @offer.drop_off().is_after_hours()
+    and @offer.pushed_out().is_empty()
+}
 
 // The offers have to be fresh. This finds the orders that `tally.newly_stranded` would, but that's
 // too slow to ask of every card each minute.

@@ -98,6 +98,13 @@ pub fn Offer.later_still(self) -> List<Visit> {
   @after.filter(visit => were_late.any(it => it.stop == visit.stop and it.at < visit.at))
 }
 
+// The other drop-offs that would have been made today, and with this wouldn't.
+pub fn Offer.pushed_out(self) -> List<Visit> {
+  were_today =
+    @before.filter(visit => visit.stop.errand == :drop_off and not visit.is_after_hours())
+  @after.filter(visit => visit.is_after_hours() and were_today.any(it => it.stop == visit.stop))
+}
+
 // Returns none if the parcel isn't waiting, or the route has no such slots.
 pub fn offer_at(roads: Roads, run: Run, parcel: Parcel, slots: Slots) -> Offer? {
   claim (result is not none)

@@ -1,4 +1,5 @@
 // When a van will make each of its stops, and which promises a change to that would break.
+import ./day { closing_time }
 import ./orders { Minute, Stop }
 import ./roads { Roads }
 import ./town { Distance, Junction }
@@ -19,6 +20,9 @@ pub fn Visit.is_late(self) -> Bool { @stop.errand == :drop_off and @at > @stop.o
 pub fn Visit.minutes_late(self) -> Int {
   if @is_late() { @at - @stop.order.due } else { 0 }
 }
+
+// Such a stop is never made, since the day ends first.
+pub fn Visit.is_after_hours(self) -> Bool { @at >= closing_time }
 
 pub fn forecast(roads: Roads, start: Start, stops: [Stop]) -> List<Visit> {
   claim result.map(visit => visit.stop) == stops
