@@ -120,7 +120,12 @@ pub fn decide(decision: Decision) {
 
 // This isn't one of her decisions, so it's not a step for Undo.
 pub fn assist() {
-  claim before Day.accept(_, offer) { offer.is_safe_for_route() }
+  claim before Shift.accept(_, offer) {
+    last Appraisal.new returned it and it.offer == offer and it.is_safe()
+  }
+
+  claim before Shift.accept(_, offer) { offer.is_safe_for_route() }
+  claim never uses Shift.decide
   claim Shift.accept never failed
 
   if not @suggestions.any(it => it.is_safe()) { return }

@@ -4,7 +4,7 @@ import ./rules/day { Day, Refusal, closing_time }
 import ./rules/decisions { Decision }
 import ./rules/fleet { Unworkable }
 import ./rules/orders { Minute, Order, Parcel, Stop }
-import ./rules/timetable { Visit, breaks_promise, is_later_still }
+import ./rules/timetable { Visit, breaks_promise, is_later_still, is_pushed_out }
 import ./rules/town { Block, Distance, Junction }
 import ./rules/vans { Van }
 
@@ -143,10 +143,8 @@ pub fn verdict(appraisal: Appraisal) -> Text {
   }
 
   claim every it in appraisal.offer.after {
-    every was in appraisal.offer.before {
-      if was.stop == it.stop and it.stop.errand == :drop_off and was.at < closing_time <= it.at {
-        result.contains("#{it.stop.order.id + 1}") and result.contains("past the day's end")
-      }
+    if is_pushed_out(appraisal.offer.before, it) {
+      result.contains("#{it.stop.order.id + 1}") and result.contains("past the day's end")
     }
   }
 

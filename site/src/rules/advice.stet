@@ -48,7 +48,13 @@ pub fn for_waiting(day: Day) -> List<Advice> {
 }
 
 // The order in which suggestions are taken for her.
-pub fn earliest_due_first(day: Day) -> List<Parcel> { day.waiting().sorted_by(it => it.order.due) }
+pub fn earliest_due_first(day: Day) -> List<Parcel> {
+  claim every i in 0..result.size {
+    every j in 0..i { result[i].order.id != result[j].order.id }
+  }
+
+  day.waiting().sorted_by(it => it.order.due)
+}
 
 // Accepts each suggestion that's safe for its route, in one pass. Each morning and older logbooks
 // are played back through this, so it mustn't change. The assistant uses `Shift.assist`.
@@ -64,10 +70,6 @@ fn accept_where(edit day: Day, is_wanted: fn(Offer) -> Bool) {
   claim Day.accept never failed
 
   queue = earliest_due_first(day)
-  prove every i in 0..queue.size {
-    every j in 0..i { queue[i].order.id != queue[j].order.id }
-  }
-
   for done, parcel in queue {
     invariant every i in done..queue.size {
       day.fleet.parcels.has(queue[i]) and day.is_waiting(queue[i])

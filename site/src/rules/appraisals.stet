@@ -15,7 +15,11 @@ pub fn Appraisal.new(day: Day, offer: Offer) -> Appraisal {
   appraise(day, [offer])[0]
 }
 
-pub fn Appraisal.is_safe(self) -> Bool { @is_otherwise_safe() and @stranded.is_empty() }
+pub fn Appraisal.is_safe(self) -> Bool {
+  claim if result { @offer.is_safe_for_route() and @stranded.is_empty() }
+
+  @is_otherwise_safe() and @stranded.is_empty()
+}
 
 // Whether it would be safe, but for the orders that it strands.
 pub fn Appraisal.only_strands(self) -> Bool { @is_otherwise_safe() and not @stranded.is_empty() }

@@ -100,6 +100,9 @@ pub fn Offer.later_still(self) -> List<Visit> {
 
 // The other drop-offs that would have been made today, and with this wouldn't.
 pub fn Offer.pushed_out(self) -> List<Visit> {
+  claim every visit in result { @after.has(visit) }
+  claim every visit in @after { result.has(visit) == timetable.is_pushed_out(@before, visit) }
+
   were_today =
     @before.filter(visit => visit.stop.errand == :drop_off and not visit.is_after_hours())
   @after.filter(visit => visit.is_after_hours() and were_today.any(it => it.stop == visit.stop))

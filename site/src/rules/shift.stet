@@ -97,13 +97,14 @@ pub fn Shift.decide(edit self, decision: Decision) {
 
 // Goes round the waiting orders, accepting each suggestion that's safe, until none is.
 pub fn Shift.assist(edit self) {
-  claim before Shift.accept(_, offer) {
-    last Appraisal.new returned it and it.offer == offer and it.is_safe()
-  }
-
   loop {
     logged = @logbook.entries.size
-    for parcel in advice.earliest_due_first(@day) {
+    queue = advice.earliest_due_first(@day)
+    for done, parcel in queue {
+      invariant every i in done..queue.size {
+        @day.fleet.parcels.has(queue[i]) and @day.is_waiting(queue[i])
+      }
+
       offer = advice.suggestion(@day, parcel) else continue
 
       // The first test is much the quicker.
@@ -119,11 +120,17 @@ pub fn Shift.assist(edit self) {
 // Runs the day on, and accepts each suggestion as soon as it's made, until one would make an
 // on-time stop late. Returns that one.
 pub fn Shift.skip(edit self) -> Offer? {
+  claim Shift.accept never failed
   claim (result is none) == @day.is_over()
   claim if result is some(offer) { not offer.at_risk.is_empty() }
 
   while not @day.is_over() {
-    for parcel in advice.earliest_due_first(@day) {
+    queue = advice.earliest_due_first(@day)
+    for done, parcel in queue {
+      invariant every i in done..queue.size {
+        @day.fleet.parcels.has(queue[i]) and @day.is_waiting(queue[i])
+      }
+
       offer = advice.suggestion(@day, parcel) else continue
       if not offer.at_risk.is_empty() { return offer }
       @accept(offer) catch _ { panic("a fresh offer is never refused") }

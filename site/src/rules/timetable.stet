@@ -104,6 +104,12 @@ pub spec fn is_later_still(before: [Visit], visit: Visit) -> Bool {
   }
 }
 
+pub spec fn is_pushed_out(before: [Visit], visit: Visit) -> Bool {
+  visit.stop.errand == :drop_off and any earlier in before {
+    earlier.stop == visit.stop and earlier.at < closing_time <= visit.at
+  }
+}
+
 // How many minutes later the visit is than it was `before`, or none if its stop is new.
 pub fn shift(before: [Visit], visit: Visit) -> Int? {
   visit.at - (try before.first_where(it => it.stop == visit.stop)).at
