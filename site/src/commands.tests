@@ -90,3 +90,10 @@ test "a skip doesn't stop for an order that's only late itself" {
   expect tab.is_visible("Day 5 ended at 14:17") and tab.texts(css(".misses b")) == ["#71"]
   expect tab.texts(css(".totals dd")) == ["374.4", "79", "1"]
 }
+
+test "the Day menu's words fit on a phone" {
+  tab = open_high_street()
+  tab.resize(360, 800)
+  tab.click("Day")
+  expect not tab.overflows_horizontally(role(:menu))
+}

@@ -23,6 +23,8 @@ h1 { display: flex; align-items: center; gap: 0.4rem; margin: 0; font-size: 1.05
   color: var(--on-highlight);
 }
 
+.wrapped { max-width: 18rem; white-space: normal; }
+
 .figures { display: flex; gap: 1.25rem; margin: 0 auto; }
 .figures div { min-width: 3rem; }
 dd { margin: 0; font-size: 1.2rem; font-weight: 700; line-height: 1.2; }

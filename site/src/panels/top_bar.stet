@@ -40,7 +40,9 @@ view DayMenu() {
   <Menu class="ghost">
     view label() { "Day"<Icon name={icons.chevron_down}/> }
     <MenuItem disabled={desk.day.is_over()} on.click={commands.run(:skip_to_end)}>
-      "Skip ahead, accepting suggestions until one would make an on-time stop late"
+      <span class="wrapped">
+        "Skip ahead, accepting suggestions until one would make an on-time stop late"
+      </span>
     </MenuItem>
     <MenuItem on.click={commands.run(:start_day(desk.day_number))}>"Start this day again"</MenuItem>
     <MenuItem on.click={commands.run(:start_day(desk.next_day_number))}>
