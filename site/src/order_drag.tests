@@ -22,6 +22,14 @@ test "holding an order over a van names the promise at risk, and dropping it the
   expect tab.count(css(".dragged")) == 0 and tab.count(css(".order")) == 1
 }
 
+// Only Ada can deliver either in time.
+test "a held order and its van's halo warn of another order that would be left at risk" {
+  tab = open_day([order(0, due: 550), order(1, due: 549)], [])
+  hold_over(tab, ".lane.van-ada")
+  expect tab.texts(css(".dragged")) == ["#1 Ada +1.5 mi Leaves #2 at risk, with no van"]
+  expect tab.count(css(".van-ada .halo.risky")) == 1
+}
+
 test "a card or a pin can be dropped on a van on the plan" {
   tab = open_high_street()
   tab.drag(each(css(card), css(".pin", text: "2")), css(".van.van-finn"))

@@ -1,9 +1,10 @@
 // What an offer would do to the other waiting orders, and so whether it's safe.
 import ./advice { Advice }
-import ./day { Day }
+import ./day { Day, closing_time }
 import ./insertion { Offer }
 import ./orders { Order, Parcel }
 import ./tally
+import ./timetable { is_pushed_out }
 import ./vans { Van }
 
 // `stranded` has the orders that the offer would newly leave at risk with no van.
@@ -16,7 +17,11 @@ pub fn Appraisal.new(day: Day, offer: Offer) -> Appraisal {
 }
 
 pub fn Appraisal.is_safe(self) -> Bool {
-  claim if result { @offer.is_safe_for_route() and @stranded.is_empty() }
+  claim result
+    == (@offer.is_safe_for_route()
+      and @stranded.is_empty()
+      and @offer.cost.delivered < closing_time
+      and every visit in @offer.after { not is_pushed_out(@offer.before, visit) })
 
   @is_otherwise_safe() and @stranded.is_empty()
 }
