@@ -28,13 +28,15 @@ It's a web page with no server, written in Stet. Stet's pages are experimental, 
 - **No van exceeds its capacity,** now or on any leg of its route.
 - **A suggested insertion names every stop that it turns from on time to late,** and no others. Its sentence has each one's number and minutes. It adds just its own parcel's pickup and drop-off, and keeps the route's other stops in their order. Accepting it gives just the times that it showed, and changes no other van's.
 - **The forecast comes true.** Until the next decision, no stop's time changes, and each is made at that very minute, unless the day has ended first. The times are those of the quickest open way, and no van turns into a closed block.
-- **"Breaks no promise"** is said exactly when the new drop-off is on time, no on-time stop goes late, and no late stop gets later. It says nothing of orders that have no van. "Accept the safe ones for me" takes no other offer.
+- **"Breaks no promise"** is said exactly when the new drop-off is on time, no on-time stop goes late, no late stop gets later, it puts no drop-off at 17:00 or later, and no waiting order was found that it would leave at risk. Finding those orders is only tested. "Accept the safe ones for me" takes no other offer.
+- **Neither a skip nor the assistant accepts a suggestion that makes an on-time stop late.** A skip ends only at such a suggestion, or with the day.
+- **An offer says so if its parcel won't be delivered today,** or if it pushes another drop-off that late. Its sentence has the number of each such order, and of each that it was found to leave at risk.
 - **A fresh suggestion is always accepted,** and so is any other choice for a waiting order. A decision that's refused changes nothing.
 - **A broken van has no parcels and no stops** until the minute of its repair. What it carried is left at the corner where it stops, and no other van is touched.
 - **Closing or reopening a block changes only that block.** Moving a stop moves only that stop, and taking an order back removes only its stops.
 - **Late stops are found in all eight vans,** both those that a decision makes late and those that are at risk. The day's totals count just the promises kept and missed.
 
-The proofs stop at values and sentences, and none says what a view draws, or which day or offer it passes to a rule. They take the town's blocks and minutes as the build works them out. Most are about calls that return, so they don't rule out a panic. The two claims in desk.stet also rely on Stet's experimental model of a page.
+The proofs stop at values and sentences, and none says what a view draws, or which day or offer it passes to a rule. They take the town's blocks and minutes as the build works them out. Most are about calls that return, so they don't rule out a panic. The claims in desk.stet also rely on Stet's experimental model of a page.
 
 ### Checked at run time
 
@@ -49,9 +51,10 @@ The proofs stop at values and sentences, and none says what a view draws, or whi
 - A fair move of a stop, taking back or closure is accepted, and a closure that would cut off part of the town is refused.
 - Orders arrive when they're placed, the day ends when it should, each van's row of the report adds up, and a saved day plays back the same.
 - A tab doesn't save over another's day, unless the two save within a few milliseconds.
-- "Accept the safe ones for me" and skipping to the end leave no order that they should take, and the clock accepts nothing else.
-- A decision names just the orders that it leaves at risk with no van.
-- A sentence names no stop that it shouldn't, and names those that get later still.
+- "Accept the safe ones for me" and a skip leave no order that they should take, and take them in the right order. The clock accepts nothing else, and pauses when it should.
+- A decision's notice names just the orders that it leaves at risk with no van, as well as any lateness. An offer finds the same ones as its preview, and neither a safe offer nor the assistant puts any order newly at risk. Those two are tried after random decisions.
+- Days 1 to 12 begin as they always have and keep their par, and an older version's saves resume as they were left.
+- A sentence names no stop that it shouldn't, and puts each number with the right harm.
 - All that the page shows and does, including that each decision reaches the right rule.
 
 ## What the brief left open
@@ -71,7 +74,7 @@ The proofs stop at values and sentences, and none says what a view draws, or whi
 
 ## The code
 
-- site/src/rules has no vars or views. Start with fleet.stet, insertion.stet and day.stet. laws.stet says how a day may change, and lemmas.stet and quickest.stet hold the longer proofs.
+- site/src/rules has no vars or views. Start with fleet.stet, insertion.stet and day.stet. appraisals.stet decides whether an offer is safe. laws.stet says how a day may change, and lemmas.stet and quickest.stet hold the longer proofs.
 - In site/src, desk.stet holds the day, attention.stet what's being previewed, and clock.stet runs the time. words.stet writes the sentences.
 - site/src/map draws the plan, and site/src/panels the rest.
 
