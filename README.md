@@ -13,6 +13,8 @@ It's a web page with no server, written in Stet. Stet's pages are experimental, 
 
 - **Drag an order onto a van,** on the plan or in the timeline, or **accept** the suggestion on its card. Click the order to compare every van's offer. Later stops slide to their new times, and any that would be late are named. The clock waits while you decide.
 - **Press Play.** "Accept the safe ones for me" takes the suggestions that break no promise, and pauses for a new order that has none. It also pauses for an order whose suggestion would be safe but for leaving others at risk, and names them all.
+- **Press Replan,** or R, for new routes for all the vans together. It previews them, lists each order that's given or moved, and names the harm. Accept all of it, or dismiss it.
+- **Lock an order to its van,** from the order's panel or its line in a replan, and no replan will move it.
 - **Click a street** to see what closing that block would do, and then to close or reopen it.
 - **Click a van** to reorder its stops or break it down. **Click a stop** to find its parcel, or to take back an order that hasn't been collected.
 - A choice can also leave an order at risk with no van. The preview names any such order, as do the line above "Break down" and the notice afterward. An offer that would do this isn't safe. Its card and its row name each such order, and its card has Review in place of Accept.
@@ -56,6 +58,16 @@ The proofs stop at values and sentences, and none says what a view draws, or whi
 - Days 1 to 12 begin as they always have and keep their par, and an older version's saves resume as they were left.
 - A sentence names no stop that it shouldn't, and puts each number with the right harm.
 - All that the page shows and does, including that each decision reaches the right rule.
+
+## Replans and locks
+
+- A replan gives a van to every waiting order that a working van can hold, and names the rest. An uncollected order may change its van or its place. Parcels aboard and locked orders keep their van, and their stops keep their order. No order that had a van is left without one.
+- *Better* means fewer late stops, then fewer minutes late, then fewer miles, over all vans. A replan is never worse than accepting the suggestions earliest due first, nor, with four or fewer waiting, in any order. Moving one more order wouldn't better it, except by under a mile. It may not be the best possible.
+- With no order to place, and no gain or one of under a mile, it offers nothing. The same situation always gives the same replan.
+- It names, with minutes, each on-time stop made late, each waiting order that arrives late, and each late stop made later, earlier or on time. It names each drop-off newly planned for 17:00 or later.
+- Accepting it is one step of Undo, gives just the times that it showed, and is saved as those routes. One that's out of date is never applied.
+- Only an uncollected order that has a van can be locked. A lock is saved, and is a step of Undo. It ends when the parcel is collected, the order is taken back or the van breaks down. Its stops can still be moved by hand.
+- The assistant, skips and par never replan.
 
 ## What the brief left open
 
