@@ -150,7 +150,7 @@ pub fn Day.accept(edit self, offer: Offer) {
   }
 
   if offer.before != before or offer.after != after { fail Refusal.out_of_date }
-  @fleet.replan(offer.van, stops)
+  @fleet.reroute(offer.van, stops)
   proof lemmas.adds_no_other_stop(lemmas.Inserted {
     before: (old @fleet).stops(offer.van),
     after: stops,
@@ -169,7 +169,7 @@ pub fn Day.take_back(edit self, order: Int) {
   }
 
   van = @fleet.van_for(order) else fail Refusal.out_of_date
-  @fleet.replan(van, @fleet.stops(van).filter(stop => stop.order.id != order))
+  @fleet.reroute(van, @fleet.stops(van).filter(stop => stop.order.id != order))
 }
 
 pub fn Day.move_stop(edit self, van: Van, from: Int, to: Int) {
@@ -184,7 +184,7 @@ pub fn Day.move_stop(edit self, van: Van, from: Int, to: Int) {
   if not (0 <= from < stops.size and 0 <= to < stops.size) { fail Refusal.out_of_date }
   moved = stops.remove(from)
   stops.insert(to, moved)
-  @fleet.replan(van, stops)
+  @fleet.reroute(van, stops)
 }
 
 // A van that's already in the block drives on to its end.

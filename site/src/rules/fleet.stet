@@ -66,7 +66,7 @@ pub spec fn Fleet.allows(self, van: Van, stops: [Stop]) -> Bool {
 }
 
 // Gives the van a new route, or refuses it. Planning never moves a parcel.
-pub fn Fleet.replan(edit self, van: Van, stops: [Stop]) {
+pub fn Fleet.reroute(edit self, van: Van, stops: [Stop]) {
   claim succeeds == (old self).allows(van, stops)
   claim @parcels == old @parcels
   claim every other: Van { other == van or @stops(other) == (old self).stops(other) }

@@ -12,48 +12,48 @@ fn with_orders() -> Fleet {
 
 test "a parcel goes from its shop to a van to its door" {
   var fleet = with_orders()
-  fleet.replan(:bo, [pickup(large), drop_off(large)])
+  fleet.reroute(:bo, [pickup(large), drop_off(large)])
   expect fleet.parcels[2].place == :shop and fleet.van_for(2) == :bo and fleet.load(:bo) == 0
   fleet.serve(:bo, 10)
   expect fleet.parcels[2].place == :aboard(:bo) and fleet.load(:bo) == 3
   fleet.serve(:bo, 20)
   expect fleet.parcels[2].place == :delivered(:bo, 20) and fleet.van_for(2) is none
-  expect fleet.replan(:bo, [pickup(large), drop_off(large)]) fails Unworkable.out_of_order
+  expect fleet.reroute(:bo, [pickup(large), drop_off(large)]) fails Unworkable.out_of_order
 }
 
 test "a route needs one pickup and then one drop-off" {
   var fleet = with_orders()
   (up, down) = (pickup(small), drop_off(small))
-  expect fleet.replan(:bo, [down, up]) fails Unworkable.out_of_order
-  expect fleet.replan(:bo, [up]) fails Unworkable.out_of_order
-  expect fleet.replan(:bo, [down]) fails Unworkable.out_of_order
-  expect fleet.replan(:bo, [up, down, up, down]) fails Unworkable.out_of_order
+  expect fleet.reroute(:bo, [down, up]) fails Unworkable.out_of_order
+  expect fleet.reroute(:bo, [up]) fails Unworkable.out_of_order
+  expect fleet.reroute(:bo, [down]) fails Unworkable.out_of_order
+  expect fleet.reroute(:bo, [up, down, up, down]) fails Unworkable.out_of_order
 }
 
 test "Bo's van holds four crates, but not five" {
   var fleet = with_orders()
-  fleet.replan(:bo, [pickup(large), pickup(small), drop_off(large), drop_off(small)])
-  fleet.replan(:bo, [pickup(large), drop_off(large), pickup(middling), drop_off(middling)])
+  fleet.reroute(:bo, [pickup(large), pickup(small), drop_off(large), drop_off(small)])
+  fleet.reroute(:bo, [pickup(large), drop_off(large), pickup(middling), drop_off(middling)])
   fleet.serve(:bo, 10)
   too_full = [pickup(middling), drop_off(large), drop_off(middling)]
-  expect fleet.replan(:bo, too_full) fails Unworkable.overloaded
+  expect fleet.reroute(:bo, too_full) fails Unworkable.overloaded
 }
 
 test "a parcel belongs to one van, which can't forget it once it's aboard" {
   var fleet = with_orders()
-  fleet.replan(:bo, [pickup(small), drop_off(small)])
-  expect fleet.replan(:ada, [pickup(small), drop_off(small)]) fails Unworkable.taken
+  fleet.reroute(:bo, [pickup(small), drop_off(small)])
+  expect fleet.reroute(:ada, [pickup(small), drop_off(small)]) fails Unworkable.taken
   fleet.serve(:bo, 10)
-  expect fleet.replan(:ada, [drop_off(small)]) fails Unworkable.out_of_order
-  expect fleet.replan(:bo, []) fails Unworkable.out_of_order
+  expect fleet.reroute(:ada, [drop_off(small)]) fails Unworkable.out_of_order
+  expect fleet.reroute(:bo, []) fails Unworkable.out_of_order
 }
 
 test "an unloaded parcel has to be collected from the roadside, and not from its shop" {
   var fleet = with_orders()
-  fleet.replan(:bo, [pickup(small), pickup(large), drop_off(small), drop_off(large)])
+  fleet.reroute(:bo, [pickup(small), pickup(large), drop_off(small), drop_off(large)])
   fleet.serve(:bo, 10)
   fleet.unload(:bo, 77)
   expect fleet.parcels.map(parcel => parcel.place) == [:roadside(77), :shop, :shop]
-  expect fleet.replan(:ada, [pickup(small), drop_off(small)]) fails Unworkable.out_of_order
-  fleet.replan(:ada, [Stop { ..pickup(small), junction: 77 }, drop_off(small)])
+  expect fleet.reroute(:ada, [pickup(small), drop_off(small)]) fails Unworkable.out_of_order
+  fleet.reroute(:ada, [Stop { ..pickup(small), junction: 77 }, drop_off(small)])
 }

@@ -73,12 +73,12 @@ test "no insertion that the fleet allows is cheaper" (sketches: [Sketch; 5], goa
           + run.stops[first..last]
           + [drop_off(new)]
           + run.stops[last..]
-        fleet.replan(:bo, route) catch :overloaded { continue }
+        fleet.reroute(:bo, route) catch :overloaded { continue }
         expect score(offer.after, goal) <= score(forecast(open_roads, run.start, route), goal)
       }
     }
 
-    fleet.replan(:bo, offer.after.map(visit => visit.stop))
+    fleet.reroute(:bo, offer.after.map(visit => visit.stop))
   }
 }
 
