@@ -179,6 +179,8 @@ pub fn news(decision: Decision) -> Text {
     :close(block) => "{town.blocks[block].street} is closed."
     :reopen(block) => "{town.blocks[block].street} is open again."
     :break_down(van) => "{van.driver}'s van has broken down."
+    :lock(order, van) => "#{order + 1} is locked to {van.driver}."
+    :unlock(order) => "#{order + 1} is unlocked."
   }
 }
 
@@ -192,6 +194,7 @@ pub table unworkable(reason: Unworkable) -> Str {
   :out_of_order => "A parcel has to be picked up before it's delivered."
   :overloaded   => "That would overload the van."
   :taken        => "Another van has that order."
+  :not_lockable => "An order can be locked only to the van that's going to collect it."
 }
 
 expect time(545) == "9:05" and time(780) == "13:00"

@@ -187,6 +187,16 @@ pub fn Day.move_stop(edit self, van: Van, from: Int, to: Int) {
   @fleet.reroute(van, stops)
 }
 
+pub fn Day.lock(edit self, order: Int, van: Van) {
+  if @fleet.locked.has(order) { fail Refusal.out_of_date }
+  @fleet.lock(order, van)
+}
+
+pub fn Day.unlock(edit self, order: Int) {
+  if not @fleet.locked.has(order) { fail Refusal.out_of_date }
+  @fleet.unlock(order)
+}
+
 // A van that's already in the block drives on to its end.
 pub fn Day.close(edit self, block: Int) {
   claim identical(self, Day { ..old self, roads: if fails { old @roads } else { @roads } })

@@ -157,3 +157,48 @@ test "a stop moves past several others, and taking an order back leaves the rest
   expect day.take_back(0) fails Refusal.out_of_date
   expect day.move_stop(van, 0, 4) fails Refusal.out_of_date
 }
+
+// Ada collects #1 at 102 and #2 at 105. Bo has #3.
+fn with_three_locked() -> Day {
+  var day = Day(100, [order(0), order(1), order(2)])
+  for (id, van) in [(1, Van.ada), (0, Van.ada), (2, Van.bo)] {
+    decisions.apply(edit day, :assign(id, van, insertion.Slots { pickup: 0, drop_off: 0 }))
+    day.lock(id, van)
+  }
+
+  day.move_stop(:ada, 2, 1)
+  day
+}
+
+test "a lock ends when its parcel is collected, and no sooner" {
+  var day = with_three_locked()
+  run_until(edit day, 102)
+  expect day.fleet.locked.sorted() == [0, 1, 2]
+  day.tick()
+  expect day.fleet.parcels[0].place == :aboard(:ada) and day.fleet.locked.sorted() == [1, 2]
+  expect day.lock(0, :ada) fails Unworkable.not_lockable
+}
+
+test "a lock ends when it's unlocked, the order is taken back or the van breaks down" {
+  (decision, left): (decisions.Decision, List<Int>) = each(
+    (:unlock(1), [0, 2]),
+    (:take_back(1), [0, 2]),
+    (:break_down(:ada), [2]),
+    (:break_down(:cleo), [0, 1, 2]),
+    (:move_stop(:ada, 1, 0), [0, 1, 2]),
+  )
+  var day = with_three_locked()
+  decisions.apply(edit day, decision)
+  advice.accept_all(edit day)
+  expect day.fleet.locked.sorted() == left
+}
+
+test "an order can be locked only once, and only to the van that has it" {
+  var day = Day(100, [order(0)])
+  expect day.lock(each(-1, 0, 1), :ada) fails Unworkable.not_lockable
+  day.accept(offer(day, 0, :ada))
+  expect day.lock(0, :bo) fails Unworkable.not_lockable
+  expect day.unlock(0) fails Refusal.out_of_date
+  day.lock(0, :ada)
+  expect day.lock(0, :ada) fails Refusal.out_of_date
+}

@@ -16,6 +16,8 @@ pub type Decision =
   | close(block: Int)
   | reopen(block: Int)
   | break_down(van: Van)
+  | lock(order: Int, van: Van)
+  | unlock(order: Int)
 
 pub Decision is Json
 
@@ -41,6 +43,8 @@ pub fn apply(edit day: Day, decision: Decision) {
     :close(block) => day.close(block)
     :reopen(block) => day.reopen(block)
     :break_down(van) => day.break_down(van)
+    :lock(order, van) => day.lock(order, van)
+    :unlock(order) => day.unlock(order)
   }
 }
 

@@ -5,10 +5,15 @@ import ./routes { carried, crates_aboard, has_room, is_in_order, is_possible, ne
 import ./town { Junction }
 import ./vans { Van }
 
-pub type Unworkable = out_of_order | overloaded | taken
+pub type Unworkable = out_of_order | overloaded | taken | not_lockable
 
 // A parcel's `place` is the only record of where it is. A van's cargo is worked out from that.
-pub type Fleet { pub readonly parcels: List<Parcel>, routes: [List<Stop>; 8] }
+// `locked` has the ids of the orders that she has locked to their vans.
+pub type Fleet {
+  pub readonly parcels: List<Parcel>,
+  routes: [List<Stop>; 8],
+  pub readonly locked: List<Int> = [],
+}
   claim every id, parcel in @parcels { parcel.order.id == id }
   claim every van: Van { is_in_order(@parcels, van, @routes[Int(van)]) }
   claim every van: Van { never_overloads(@parcels, van, @routes[Int(van)]) }
@@ -29,6 +34,10 @@ spec fn is_honest_change(before: [Parcel], after: [Parcel]) -> Bool {
 
 fn are_apart(stops: [Stop], others: [Stop]) -> Bool {
   stops.all(stop => others.all(other => stop.order.id != other.order.id))
+}
+
+fn collects(stops: [Stop], id: Int) -> Bool {
+  stops.any(stop => stop.order.id == id and stop.errand == :pickup)
 }
 
 pub fn Fleet.new() -> Fleet { Fleet { parcels: [], routes: [List<Stop>(); 8] } }
@@ -79,7 +88,16 @@ pub fn Fleet.reroute(edit self, van: Van, stops: [Stop]) {
   }
 
   @routes[Int(van)] = stops
+  @locked.retain(id => @routes.any(route => collects(route, id)))
 }
+
+// An order can be locked only to the van that's going to collect it.
+pub fn Fleet.lock(edit self, id: Int, van: Van) {
+  if not collects(@stops(van), id) { fail Unworkable.not_lockable }
+  @locked.push(id)
+}
+
+pub fn Fleet.unlock(edit self, id: Int) { @locked.retain(other => other != id) }
 
 // The van makes its next stop.
 pub fn Fleet.serve(edit self, van: Van, now: Minute) {
@@ -95,6 +113,8 @@ pub fn Fleet.serve(edit self, van: Van, now: Minute) {
     :pickup => :aboard(van)
     :drop_off => :delivered(van, now)
   }
+
+  @locked.retain(id => id != stop.order.id)
 
   // The stop was possible, so its parcel was where the van expected it.
   spec served = Served { before: old @parcels, after: @parcels, van, stop }
@@ -112,6 +132,7 @@ pub fn Fleet.unload(edit self, van: Van, junction: Junction) {
       == if parcel.place == :aboard(van) { :roadside(junction) } else { parcel.place }
   }
 
+  @locked.retain(id => not collects(@routes[Int(van)], id))
   @routes[Int(van)].clear()
   @parcels = @parcels.map(parcel => {
     if parcel.place == :aboard(van) {
