@@ -8,6 +8,7 @@ import ./rules/day { Day, Refusal }
 import ./rules/decisions { Decision }
 import ./rules/fleet { Unworkable }
 import ./rules/insertion { Offer }
+import ./rules/orders { Order }
 import ./rules/shift { Logbook, Shift }
 import ./rules/tally { Tally }
 import ./words
@@ -30,6 +31,8 @@ pub live suggestions = appraise(@day, @waiting.filter_map(it => it.suggestion))
 pub live running_late = tally.running_late(@day)
 pub live stranded = tally.stranded(@waiting, @day.now)
 pub live can_undo = @history.can_undo()
+
+pub fn is_locked(order: Order) -> Bool { @day.fleet.locked.has(order.id) }
 
 fn saved_text() -> Text? { Storage.get(:local, "logbook") }
 

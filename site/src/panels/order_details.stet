@@ -4,7 +4,7 @@ import ../desk
 import ../rules/appraisals { Appraisal }
 import ../rules/orders { Parcel }
 import ../words
-import ./parts { Heading, Journey, VanBadge, Verdict, VisitLine }
+import ./parts { Heading, Journey, LockButton, VanBadge, Verdict, VisitLine }
 
 pub view OrderDetails(parcel: Parcel) {
   <Heading>"Order {words.number(parcel.order)}"</Heading>
@@ -28,12 +28,14 @@ view Progress(parcel: Parcel) {
     }
   </dl>
 
-  visits = desk.day.visits(@carrier else return)
+  driven_by = @carrier else return
+  visits = desk.day.visits(driven_by)
 
   for visit in visits.filter(it => it.stop.order == parcel.order) key visit.stop {
     <VisitLine visit={visit} before={visits}/>
   }
   if parcel.pickup() is not none and not desk.day.is_over() {
+    <LockButton order={parcel.order} van={driven_by}/>
     <button on.click={desk.decide(:take_back(parcel.order.id))}>"Take it back"</button>
   }
 }

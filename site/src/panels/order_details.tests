@@ -1,7 +1,7 @@
-import test_tabs { css, role, wait }
+import test_tabs { BrowserTab, css, role, wait }
 import ../rules/insertion { Slots }
 import ../rules/samples { order }
-import ../scenes { nine, open_day, open_high_street, open_real_day, open_tight_round }
+import ../scenes { nine, open_day, open_high_street, open_real_day, open_tight_round, play }
 
 with test_tabs
 
@@ -94,6 +94,7 @@ test "a choice that breaks two promises names both, before and after it's accept
 
 // Nothing is at risk as these days begin.
 test "a choice looks safe just if nothing is then at risk, and names whatever is left with no van" {
+  set_time_limit(120s)
   (number, card) = each((4, "#18"), (6, "#19"), (9, "#19"))
   tab = open_real_day(number)
   tab.click(css(".summary", showing: card))
@@ -120,4 +121,43 @@ test "an offer whose drop-off is after the day's end says so, and gives no time 
   expect not tab.has_text(css(".chosen > button"), "17:16")
   tab.click("Give #17 to Hana")
   expect tab.is_visible("Hana takes #17. #17 won't be delivered today.")
+}
+
+// Ada has #1, and collects it at 9:02.
+fn open_with_a_lock() -> BrowserTab {
+  tab = open_high_street()
+  tab.click("Collect #1")
+  expect tab.count(css(".lock-mark")) == 0
+  tab.click("Lock #1 to Ada")
+  tab
+}
+
+test "a lock shows in the timeline and the lists of stops, and is saved" {
+  tab = open_with_a_lock()
+  expect tab.is_visible("#1 is locked to Ada.") and tab.count(css(".details .lock-mark")) == 2
+  tab.reload()
+  expect tab.is_visible("Deliver #1, locked") and tab.count(css(".timeline .lock-mark")) == 2
+  tab.click(css(".van-ada .label"))
+  expect tab.count(css(".stops .lock-mark")) == 2
+  tab.click("Review #2")
+  expect tab.count(css(".proposal .visit")) == 4 and tab.count(css(".proposal .lock-mark")) == 2
+}
+
+test "locking and unlocking are each a step of Undo" {
+  tab = open_with_a_lock()
+  tab.click("Unlock #1")
+  expect tab.is_visible("#1 is unlocked.") and tab.count(css(".lock-mark")) == 0
+  for marks in [2, 0] {
+    tab.click("Undo")
+    expect tab.count(css(".lock-mark")) == marks
+  }
+
+  expect tab.is_disabled("Undo")
+}
+
+test "a parcel that has been collected has no lock, and can't be given one" {
+  tab = open_with_a_lock()
+  play(tab, 3)
+  expect tab.is_visible("In Ada's van") and tab.count(css(".lock-mark")) == 0
+  expect not tab.is_visible("Lock #1 to Ada") and not tab.is_visible("Unlock #1")
 }

@@ -45,3 +45,6 @@ header { display: flex; align-items: center; justify-content: space-between; }
 }
 
 .shift.new { background: var(--highlight); color: var(--on-highlight); }
+
+.lock-mark { display: inline-flex; margin-left: 0.2rem; vertical-align: -0.1rem; }
+.lock-mark :global(svg) { width: 0.8rem; height: 0.8rem; stroke-width: 2.75; }

@@ -4,7 +4,7 @@ import ../attention
 import ../desk
 import ../rules/appraisals { Appraisal }
 import ../rules/day { Day }
-import ../rules/orders { Parcel }
+import ../rules/orders { Order, Parcel }
 import ../rules/tally
 import ../rules/timetable { Visit }
 import ../rules/vans { Van }
@@ -34,6 +34,30 @@ pub view Journey(parcel: Parcel) {
   </span>
 }
 
+pub view LockMark(order: Order) {
+  if not desk.is_locked(order) { return }
+  <span class="lock-mark" role="img" aria-label="Locked"><Icon name={icons.lock}/></span>
+}
+
+// `van` is the one that has the order now.
+pub view LockButton(order: Order, van: Van, ...button) {
+  live is_locked = desk.is_locked(order)
+
+  <button
+    aria-label={
+      if @is_locked { "Unlock {words.number(order)}" } else { "Lock {words.number(order)} to {van.driver}" }
+    }
+    on.click={desk.decide(if @is_locked { :unlock(order.id) } else { :lock(order.id, van) })}
+    ...
+  >
+    if @is_locked {
+      <Icon name={icons.lock_open}/>"Unlock"
+    } else {
+      <Icon name={icons.lock}/>"Lock to {van.driver}"
+    }
+  </button>
+}
+
 pub view Heading(children: view()) {
   <header>
     <h2>children()</h2>
@@ -53,6 +77,7 @@ pub view VisitLine(visit: Visit, before: [Visit]) {
       <span class={if visit.stop.errand == :pickup { "from" } else { "to" }}>
         {words.errand(visit.stop)}
       </span>
+      <LockMark order={visit.stop.order}/>
       if visit.is_after_hours() {
         <b class="late">", won't be made today"</b>
       } else if visit.is_late() {

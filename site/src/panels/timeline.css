@@ -59,6 +59,16 @@
 .stop.overdue { border-color: var(--alarm); background: var(--alarm); }
 .stop.featured { box-shadow: 0 0 0 2.5px var(--highlight); }
 
+.stop :global(.lock-mark) {
+  position: absolute;
+  right: -0.5rem;
+  bottom: -0.3rem;
+  padding: 1px;
+  border-radius: 50%;
+  background: var(--tile);
+  color: var(--foreground);
+}
+
 .stop sup {
   position: absolute;
   top: -0.8rem;

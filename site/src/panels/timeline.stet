@@ -5,7 +5,7 @@ import ../rules/orders { Minute }
 import ../rules/timetable { Visit, handling_minutes }
 import ../rules/vans { Van }
 import ../words
-import ./parts { VanBadge }
+import ./parts { LockMark, VanBadge }
 
 const shortest_span = 90
 
@@ -89,13 +89,14 @@ view Call(visit: Visit, shift: Int?) {
     to={visit.at + handling_minutes}
     role="button"
     tabindex="0"
-    aria-label={words.errand(visit.stop)}
+    aria-label={words.errand(visit.stop) + if desk.is_locked(@order) { ", locked" } else { "" }}
     data-tip={words.visit(visit)}
     on.keydown.enter={attention.look_at(:order(@order.id))}
     on.keydown.space.prevent={attention.look_at(:order(@order.id))}
     on.click={attention.look_at(:order(@order.id))}
   >
     "{@order.id + 1}"
+    <LockMark order={@order}/>
     if shift is some(minutes) and minutes != 0 { <sup>{words.signed(minutes)}</sup> }
   </Stretch>
   if visit.stop.errand == :drop_off and @order.due >= desk.day.now {
