@@ -181,6 +181,7 @@ pub fn news(decision: Decision) -> Text {
     :break_down(van) => "{van.driver}'s van has broken down."
     :lock(order, van) => "#{order + 1} is locked to {van.driver}."
     :unlock(order) => "#{order + 1} is unlocked."
+    :replan(_) => "The vans have their new routes."
   }
 }
 
@@ -195,6 +196,8 @@ pub table unworkable(reason: Unworkable) -> Str {
   :overloaded   => "That would overload the van."
   :taken        => "Another van has that order."
   :not_lockable => "An order can be locked only to the van that's going to collect it."
+  :fixed        => "Locked orders and parcels aboard have to keep their van and their order."
+  :abandoned    => "That would leave an order without the van that it had."
 }
 
 expect time(545) == "9:05" and time(780) == "13:00"

@@ -1,6 +1,6 @@
 // A working day, which goes by a minute at a time.
 import ./driver { Driver }
-import ./fleet { Fleet }
+import ./fleet { Fleet, Routes }
 import ./insertion { Offer, Run }
 import ./laws {
   hands_over_on_the_spot, is_untouched, is_work_of, keeps_time, keeps_to_open_streets,
@@ -185,6 +185,14 @@ pub fn Day.move_stop(edit self, van: Van, from: Int, to: Int) {
   moved = stops.remove(from)
   stops.insert(to, moved)
   @fleet.reroute(van, stops)
+}
+
+pub fn Day.replan(edit self, routes: Routes) {
+  if Van.all.any(van => @is_broken_down(van) and not routes[Int(van)].is_empty()) {
+    fail Refusal.broken_down
+  }
+
+  @fleet.replan(routes)
 }
 
 pub fn Day.lock(edit self, order: Int, van: Van) {

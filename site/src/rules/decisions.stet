@@ -2,7 +2,9 @@
 import json { Json }
 import ./advice
 import ./day { Day, Refusal }
+import ./fleet { Routes }
 import ./insertion { Offer, Slots }
+import ./orders { Errand, Stop }
 import ./timetable { Visit, breaks_promise }
 import ./town { Distance }
 import ./vans { Van }
@@ -18,11 +20,32 @@ pub type Decision =
   | break_down(van: Van)
   | lock(order: Int, van: Van)
   | unlock(order: Int)
+  | replan(routes: List<List<SavedStop>>)
 
 pub Decision is Json
 
+pub data SavedStop is Json { order: Int, errand: Errand }
+
 pub fn accepting(offer: Offer) -> Decision {
   :assign(offer.parcel.order.id, offer.van, offer.slots)
+}
+
+// The routes themselves are saved, so they come back the same even if the search for them changes.
+pub fn replanning(routes: Routes) -> Decision {
+  :replan(routes.map(route => route.map(it => SavedStop { order: it.order.id, errand: it.errand })))
+}
+
+fn restored(day: Day, saved: [List<SavedStop>]) -> Routes? {
+  var routes: Routes = [List<Stop>(); 8]
+  if saved.size != routes.size { return none }
+  for i, route in saved {
+    for stop in route {
+      parcel = try day.fleet.parcels.get(stop.order)
+      routes[i].push(if stop.errand == :pickup { try parcel.pickup() } else { parcel.drop_off() })
+    }
+  }
+
+  routes
 }
 
 pub fn apply(edit day: Day, decision: Decision) {
@@ -45,6 +68,7 @@ pub fn apply(edit day: Day, decision: Decision) {
     :break_down(van) => day.break_down(van)
     :lock(order, van) => day.lock(order, van)
     :unlock(order) => day.unlock(order)
+    :replan(saved) => day.replan(restored(day, saved) else fail Refusal.out_of_date)
   }
 }
 

@@ -5,13 +5,16 @@ import ./routes { carried, crates_aboard, has_room, is_in_order, is_possible, ne
 import ./town { Junction }
 import ./vans { Van }
 
-pub type Unworkable = out_of_order | overloaded | taken | not_lockable
+pub type Unworkable = out_of_order | overloaded | taken | not_lockable | fixed | abandoned
+
+// The stops of each van, in the order of `Van.all`.
+pub type Routes = [List<Stop>; 8]
 
 // A parcel's `place` is the only record of where it is. A van's cargo is worked out from that.
 // `locked` has the ids of the orders that she has locked to their vans.
 pub type Fleet {
   pub readonly parcels: List<Parcel>,
-  routes: [List<Stop>; 8],
+  pub readonly routes: Routes,
   pub readonly locked: List<Int> = [],
 }
   claim every id, parcel in @parcels { parcel.order.id == id }
@@ -89,6 +92,33 @@ pub fn Fleet.reroute(edit self, van: Van, stops: [Stop]) {
 
   @routes[Int(van)] = stops
   @locked.retain(id => @routes.any(route => collects(route, id)))
+}
+
+// Whether a replan has to leave the stop with its van, and in order among others like it.
+pub fn Fleet.is_fixed(self, stop: Stop) -> Bool {
+  @locked.has(stop.order.id) or (@parcels.get(stop.order.id) is some(it) and it.place is :aboard(_))
+}
+
+// Gives every van a new route at once, or refuses them all.
+pub fn Fleet.replan(edit self, routes: Routes) {
+  for van in Van.all {
+    stops = routes[Int(van)]
+    if not is_in_order(@parcels, van, stops) { fail Unworkable.out_of_order }
+    if not has_room(@parcels, van, stops) { fail Unworkable.overloaded }
+    if not every other in 0..8 { other == Int(van) or are_apart(stops, routes[other]) } {
+      fail Unworkable.taken
+    }
+
+    if stops.filter(it => @is_fixed(it)) != @stops(van).filter(it => @is_fixed(it)) {
+      fail Unworkable.fixed
+    }
+
+    if not @stops(van).all(stop => routes.any(route => route.has(stop))) {
+      fail Unworkable.abandoned
+    }
+  }
+
+  @routes = routes
 }
 
 // An order can be locked only to the van that's going to collect it.

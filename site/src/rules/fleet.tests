@@ -57,3 +57,40 @@ test "an unloaded parcel has to be collected from the roadside, and not from its
   expect fleet.reroute(:ada, [pickup(small), drop_off(small)]) fails Unworkable.out_of_order
   fleet.reroute(:ada, [Stop { ..pickup(small), junction: 77 }, drop_off(small)])
 }
+
+fn both(order: Order) -> List<Stop> { [pickup(order), drop_off(order)] }
+
+fn only(ada: [Stop] = [], bo: [Stop] = []) -> Routes {
+  var routes: Routes = [List<Stop>(); 8]
+  (routes[Int(Van.ada)], routes[Int(Van.bo)]) = (ada, bo)
+  routes
+}
+
+test "a replan can swap two vans' orders, and place a third" {
+  var fleet = with_orders()
+  fleet.replan(only(ada: both(small), bo: both(large)))
+  fleet.replan(only(ada: both(large), bo: both(middling) + both(small)))
+  expect [0, 1, 2].map(id => fleet.van_for(id)) == [:bo, :bo, :ada]
+}
+
+// Bo has the small parcel aboard, the middling one locked, and then the large one to collect.
+test "a replan that breaks a rule is refused whole" {
+  var fleet = with_orders()
+  fleet.reroute(:bo, both(small) + both(middling) + both(large))
+  fleet.serve(:bo, 10)
+  fleet.lock(1, :bo)
+  (aboard, locked) = ([drop_off(small)][..], both(middling))
+  (routes, reason): (Routes, Unworkable) = each(
+    (only(ada: aboard, bo: locked + both(large)), :out_of_order),
+    (only(ada: locked, bo: aboard + both(large)), :fixed),
+    (only(bo: locked + aboard + both(large)), :fixed),
+    (only(bo: aboard + locked), :abandoned),
+    (only(ada: both(large), bo: aboard + locked + both(large)), :taken),
+    (only(bo: aboard + [pickup(large)] + locked + [drop_off(large)]), :overloaded),
+  )
+  before = copy fleet
+  expect fleet.replan(routes) fails Unworkable(why) and why == reason
+  expect fleet == before
+  fleet.replan(only(bo: both(large) + aboard + locked))
+  expect fleet.locked == [1]
+}

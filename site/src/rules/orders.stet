@@ -19,6 +19,7 @@ pub data Order is Json {
 }
 
 pub type Errand = pickup | drop_off
+pub Errand is Json
 pub data Stop { order: Order, errand: Errand, junction: Junction }
 
 pub type Place = shop | aboard(Van) | roadside(Junction) | delivered(van: Van, at: Minute)

@@ -118,3 +118,19 @@ test "the assistant takes the earliest due first, and ends its round before it l
   expect shift.logbook.entries[1..].map(it => it.decision)
     is [:assign(17, :esme, _), :assign(16, :bo, _), :assign(18, :gus, _)]
 }
+
+// Hana's #2 and #4 are at the roadside.
+test "a replan's routes are saved, and are checked when they're played back" {
+  var shift = Shift(1)
+  shift.decide(:break_down(:hana))
+  shift.decide(:lock(6, :cleo))
+  var wanted = copy shift.day
+  advice.accept_all(edit wanted)
+  var routes = copy wanted.fleet.routes
+  routes.swap(Int(Van.dev), Int(Van.hana))
+  expect shift.decide(decisions.replanning(routes)) fails day.Refusal.broken_down
+  expect shift.decide(:replan([])) fails day.Refusal.out_of_date
+  shift.decide(decisions.replanning(wanted.fleet.routes))
+  expect shift.day == wanted
+  expect Shift.replay(json.decode<Logbook>(json.encode(shift.logbook))) == shift
+}
