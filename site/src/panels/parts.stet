@@ -45,7 +45,11 @@ pub view LockButton(order: Order, van: Van, ...button) {
 
   <button
     aria-label={
-      if @is_locked { "Unlock {words.number(order)}" } else { "Lock {words.number(order)} to {van.driver}" }
+      if @is_locked {
+        "Unlock {words.number(order)}"
+      } else {
+        "Lock {words.number(order)} to {van.driver}"
+      }
     }
     on.click={desk.decide(if @is_locked { :unlock(order.id) } else { :lock(order.id, van) })}
     ...

@@ -88,3 +88,41 @@ pub fn at_risk(day: Day) -> List<Int> {
   tally.running_late(day).map(visit => visit.stop.order.id)
     + tally.stranded(advice.for_waiting(day), day.now).map(parcel => parcel.order.id)
 }
+
+// One of the page's own days, with what was decided at 9:00.
+pub fn day_after(number: Int, decided: [Decision]) -> Day {
+  var shift = Shift(number)
+  for decision in decided { shift.decide(decision) }
+  shift.day
+}
+
+// Gives each order, by the number that she sees, to that van or else to the suggested one.
+pub fn giving(day_number: Int, gifts: [(Int, Van?)]) -> List<Decision> {
+  var decided = List<Decision>()
+  for (number, van) in gifts {
+    day = day_after(day_number, decided)
+    offers = advice.offers(day, day.fleet.parcels[number - 1])
+    offer = offers.first_where(it => van is none or van == it.van) else panic("it has no offer")
+    decided.push(decisions.accepting(offer))
+  }
+
+  decided
+}
+
+// On day 2 this leaves nothing waiting, and #19 late by 57 minutes.
+pub fn with_19_late() -> List<Decision> { giving(2, [(17, :dev), (19, :gus), (18, :gus)]) }
+
+pub fn breaking_all_but(spared: [Van]) -> List<Decision> {
+  Van.all.filter(van => not spared.has(van)).map(van => Decision.break_down(van))
+}
+
+// Locks each order that can be, if the bit for its id is set.
+pub fn with_locks(take shift: Shift, bits: u32) -> Shift {
+  var locked = shift
+  for id in 0..locked.day.fleet.parcels.size {
+    van = locked.day.fleet.van_for(id) else continue
+    if (bits >> (id % 32)) & 1 == 1 { locked.decide(:lock(id, van)) catch :not_lockable { continue } }
+  }
+
+  locked
+}
