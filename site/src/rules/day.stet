@@ -70,6 +70,8 @@ pub fn Day.visits(self, van: Van) -> List<Visit> {
   forecast(@roads, @start(van), @fleet.stops(van))
 }
 
+pub fn Day.all_visits(self) -> List<Visit> { Van.all.flat_map(van => @visits(van)) }
+
 // Whether the parcel has yet to be collected, and no van has been sent for it.
 pub fn Day.is_waiting(self, parcel: Parcel) -> Bool {
   claim result

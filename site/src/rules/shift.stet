@@ -2,11 +2,12 @@
 import json { Json }
 import ./advice
 import ./appraisals { Appraisal }
-import ./day { Day, closing_time }
+import ./day { Day, Refusal, closing_time }
 import ./decisions { Decision }
 import ./demand
 import ./insertion { Offer }
 import ./orders { Minute, Order }
+import ./replans { Replan }
 import ./tally { Tally }
 import ./town
 import ./vans { Van }
@@ -86,6 +87,14 @@ pub fn Shift.tick(edit self) {
 pub fn Shift.accept(edit self, offer: Offer) {
   @day.accept(offer)
   @logbook.entries.push(Entry { at: @day.now, decision: decisions.accepting(offer) })
+}
+
+// A replan holds only for the very day that it was worked out for.
+pub fn Shift.adopt(edit self, replan: Replan) {
+  if replan.before != @day { fail Refusal.out_of_date }
+  routes = replan.after.fleet.routes
+  @day.replan(routes)
+  @logbook.entries.push(Entry { at: @day.now, decision: decisions.replanning(routes) })
 }
 
 pub fn Shift.decide(edit self, decision: Decision) {
