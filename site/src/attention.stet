@@ -6,9 +6,10 @@ import ./rules/day { Day }
 import ./rules/decisions { Decision }
 import ./rules/insertion { Offer }
 import ./rules/orders { Parcel }
+import ./rules/replans { Replan }
 import ./rules/vans { Van }
 
-pub type Subject = nothing | order(Int) | van(Van) | block(Int)
+pub type Subject = nothing | order(Int) | van(Van) | block(Int) | replan
 
 pub var subject = Subject.nothing
 
@@ -36,25 +37,31 @@ pub live choices: List<Appraisal> = if @is_assigning and @parcel is some(it) {
 pub live appraisal: Appraisal? = @choices.get(@pointed_at else @chosen)
 pub live offer: Offer? = @appraisal?.offer
 
+// It follows the day, so a lock or any other decision replans at once.
+pub live replan: Replan? = if @subject == :replan { replans.propose(desk.day) } else { none }
+
 // The van whose route stands out.
 pub live van: Van? = match @subject {
   :order(id) => if @offer is some(offer) { offer.van } else { desk.day.fleet.van_for(id) }
   :van(it) => it
-  :block(_) | :nothing => none
+  :block(_) | :replan | :nothing => none
 }
 
 pub live weighed: Decision? = match @subject {
   :order(_) => @offer.map(decisions.accepting)
   :van(_) => @trial
   :block(id) => if desk.day.roads.closed.has(id) { :reopen(id) } else { :close(id) }
-  :nothing => none
+  :replan | :nothing => none
 }
 
-// The day as that decision would leave it. The plan and the timeline draw `shown`.
+// A replan that found nothing counts too, since a minute later it might find something.
+pub live is_deciding = @weighed is not none or @subject == :replan
+
+// The day as that decision, or the replan, would leave it. The plan and the timeline draw `shown`.
 pub live preview: Day? = if @weighed is some(decision) {
   decisions.try_out(desk.day, decision)
 } else {
-  none
+  @replan?.after
 }
 
 pub live shown: Day = @preview else desk.day
@@ -85,6 +92,11 @@ pub fn accept(accepted: Offer) {
   // The choices for any other order have changed, so a position in them no longer means the same.
   @chosen = 0
   if @subject == :order(accepted.parcel.order.id) { look_away() }
+}
+
+pub fn adopt(accepted: Replan) {
+  desk.adopt(accepted)
+  look_away()
 }
 
 pub fn go_ahead() {

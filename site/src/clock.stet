@@ -22,7 +22,7 @@ var paused_for = Map<Order, Minute>()
 
 // The clock waits while she weighs a decision, so that what she reads is still true when she acts.
 pub live is_running =
-  @is_playing and attention.weighed is none and not desk.day.is_over() and not desk.is_overtaken
+  @is_playing and not attention.is_deciding and not desk.day.is_over() and not desk.is_overtaken
 
 pub fn play_or_pause() { @is_playing = not @is_playing }
 

@@ -13,6 +13,7 @@ pub type Command =
   | play
   | speed(Speed)
   | next_order
+  | replan
   | undo
   | dismiss
   | help
@@ -26,6 +27,7 @@ const keys: List<shortcuts.Command<Command>> = [
   shortcuts.Command { id: :speed(:brisk), label: "Faster", keys: "2" },
   shortcuts.Command { id: :speed(:racing), label: "Fastest", keys: "3" },
   shortcuts.Command { id: :next_order, label: "Look at the next waiting order", keys: "n" },
+  shortcuts.Command { id: :replan, label: "Replan all the vans", keys: "r" },
   shortcuts.Command { id: :undo, label: "Go back to before your last decision", keys: "mod+z" },
   shortcuts.Command { id: :dismiss, label: "Close the details, or cancel a drag", keys: "escape" },
   shortcuts.Command { id: :help, label: "Show these keys", keys: "?" },
@@ -43,6 +45,7 @@ pub fn run(command: Command) {
     :play => clock.play_or_pause()
     :speed(speed) => clock.set_speed(speed)
     :next_order => look_at_next_order()
+    :replan => look_at_replan()
     :undo => if desk.can_undo { jump_in_time(() => desk.go_back()) }
     :skip_to_end => jump_in_time(() => skip_to_end())
     :start_day(number) => {
@@ -77,6 +80,12 @@ fn look_at_next_order() {
   current = waiting.find_where(id => attention.subject == :order(id))
   next = if current is some(position) { (position + 1) % waiting.size } else { 0 }
   attention.look_at(:order(waiting[next]))
+  Window.focus("details")
+}
+
+fn look_at_replan() {
+  if desk.day.is_over() or order_drag.is_lifted { return }
+  attention.look_at(:replan)
   Window.focus("details")
 }
 

@@ -9,6 +9,7 @@ import ./rules/decisions { Decision }
 import ./rules/fleet { Unworkable }
 import ./rules/insertion { Offer }
 import ./rules/orders { Order }
+import ./rules/replans { Replan }
 import ./rules/shift { Logbook, Shift }
 import ./rules/tally { Tally }
 import ./words
@@ -26,6 +27,7 @@ pub live day = @current.day
 pub live day_number = @current.logbook.day_number
 pub live next_day_number = @day_number.checked_add(1) else 1
 pub live totals = Tally(@day)
+pub live visits = @day.all_visits()
 pub live waiting = advice.for_waiting(@day)
 pub live suggestions = appraise(@day, @waiting.filter_map(it => it.suggestion))
 pub live running_late = tally.running_late(@day)
@@ -104,6 +106,17 @@ pub fn accept(offer: Offer) {
     toasts.show(news, kind: :success, duration: 2s)
   } else {
     toasts.show("{news} {words.verdict(appraisal)}.", kind: :warning)
+  }
+}
+
+pub fn adopt(replan: Replan) {
+  if not change((edit it) => it.adopt(replan)) { return }
+  news = words.news(decisions.replanning(replan.after.fleet.routes))
+  harms = words.harms(replan)
+  if harms.is_empty() {
+    toasts.show(news, kind: :success, duration: 3s)
+  } else {
+    toasts.show("{news} {harms.join(" ")}", kind: :warning, duration: 10s)
   }
 }
 

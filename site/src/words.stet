@@ -4,6 +4,7 @@ import ./rules/day { Day, Refusal, closing_time }
 import ./rules/decisions { Decision }
 import ./rules/fleet { Unworkable }
 import ./rules/orders { Minute, Order, Parcel, Stop }
+import ./rules/replans { Move, Replan }
 import ./rules/timetable { Visit, breaks_promise, is_later_still, is_pushed_out }
 import ./rules/town { Block, Distance, Junction }
 import ./rules/vans { Van }
@@ -71,8 +72,10 @@ pub fn makes_late(visits: [Visit]) -> Text {
     if it.is_late() { names(result, it) }
   }
 
-  "Makes " + visits.map(it => "{number(it.stop.order)} late by {it.minutes_late()} min").join(", ")
+  "Makes " + visits.map(late_by).join(", ")
 }
+
+fn late_by(it: Visit) -> Text { "{number(it.stop.order)} late by {it.minutes_late()} min" }
 
 // Whether the text gives the stop's order, and how late it will be.
 spec fn names(text: [u8], it: Visit) -> Bool {
@@ -167,6 +170,56 @@ pub fn verdict(appraisal: Appraisal) -> Text {
 
   if not appraisal.stranded.is_empty() { harms.push(strands(appraisal.stranded)) }
   harms.join(". ")
+}
+
+pub fn move(it: Move) -> Text {
+  match it.from {
+    none => "{number(it.order)} to {it.to.driver}"
+    some(from) if from == it.to => "{number(it.order)} moves within {from.driver}'s route"
+    some(from) => "{number(it.order)} from {from.driver} to {it.to.driver}"
+  }
+}
+
+// A sentence for each harm that the replan does, or that it can't mend.
+pub fn harms(replan: Replan) -> List<Text> {
+  var found = List<Text>()
+  (made_late, arrivals) = (replan.made_late(), replan.late_arrivals())
+  if not made_late.is_empty() { found.push("{makes_late(made_late)}.") }
+  if not arrivals.is_empty() { found.push("Delivers {arrivals.map(late_by).join(", ")}.") }
+  for (it, minutes) in replan.retimed() {
+    if minutes > 0 { found.push(retimed(it, minutes)) }
+  }
+
+  unmade = replan.after_hours().map(it => it.stop.order).sorted_by(order => order.id)
+  if not unmade.is_empty() { found.push("{numbers(unmade)} won't be delivered today.") }
+  left = replan.after.waiting()
+  if not left.is_empty() { found.push(too_large(left)) }
+  found
+}
+
+// A sentence for each late stop that the replan brings forward.
+pub fn gains(replan: Replan) -> List<Text> {
+  replan.retimed()
+    .filter(((_, minutes)) => minutes < 0)
+    .map(((it, minutes)) => retimed(it, minutes))
+}
+
+fn retimed(it: Visit, minutes: Int) -> Text {
+  change = "{minutes.abs()} min {if minutes < 0 { "earlier" } else { "later" }}"
+  outcome = if it.is_after_hours() {
+    "won't be delivered today"
+  } else if it.is_late() {
+    "is now {it.minutes_late()} min late"
+  } else {
+    "is now on time"
+  }
+
+  "{number(it.stop.order)} is {change}, and {outcome}."
+}
+
+pub fn too_large(left: [Parcel]) -> Text {
+  named = numbers(left.map(parcel => parcel.order))
+  "{named} {if left.size == 1 { "stays" } else { "stay" }} waiting. No working van is large enough."
 }
 
 pub fn news(decision: Decision) -> Text {

@@ -1,6 +1,7 @@
 import ./rules/decisions
 import ./rules/insertion { Slots }
-import ./rules/samples { order }
+import ./rules/replans
+import ./rules/samples { day_after, order }
 
 // Ada has loaded #1 to #4 by minute 100, and would deliver them at 110, 113, 116 and 119. Taking #5
 // first, by 109, delays each of them by six minutes.
@@ -45,3 +46,48 @@ expect verdict_when_due([1019; 5], later_by: 895)
 
 expect whereabouts(Parcel { order: order(0, due: 600), place: :delivered(:bo, 600) })
   == "Delivered by Bo at 10:00, on time"
+
+fn said_of(day: Day) -> List<Text> {
+  replan = replans.propose(day) else panic("there's something better")
+  harms(replan) + gains(replan)
+}
+
+// Only Ada is working, and each order fills her van. She has #1, and would deliver it in 9 minutes,
+// and then #2 in 23. If #2 went first, it would take 5 minutes and #1 would take 19.
+fn replan_at(now: Minute, dues: [Minute; 2]) -> List<Text> {
+  var day = Day(now, [
+    order(0, crates: 6, due: dues[0]),
+    order(1, from: (1, 2), to: (0, 2), crates: 6, due: dues[1]),
+  ])
+  for van in Van.all[1..] { day.break_down(van) }
+  decisions.apply(edit day, :assign(0, :ada, Slots { pickup: 0, drop_off: 0 }))
+  said_of(day)
+}
+
+test replan_at {
+  600, [619, 605]    => []
+  600, [618, 605]    => ["Makes #1 late by 1 min."]
+  600, [609, 622]    => ["Delivers #2 late by 1 min."]
+  600, [605, 605]    => ["#1 is 10 min later, and is now 14 min late."]
+  600, [605, 623]    => []
+  1000, [1019, 1005] => []
+  1001, [1019, 1006] => ["Makes #1 late by 1 min.", "#1 won't be delivered today."]
+  996, [1005, 1018]  => ["Delivers #2 late by 1 min."]
+  997, [1006, 1018]  => ["#2 won't be delivered today."]
+  1011, [600, 1016]  => ["#1 is 10 min later, and won't be delivered today."]
+}
+
+test "a replan names a stop that it makes late in another van than it was in" {
+  expect said_of(day_after(9, [:break_down(:bo)]))
+    == ["Makes #9 late by 13 min.", "Delivers #18 late by 8 min, #17 late by 10 min."]
+}
+
+test "a replan names the late stops that it brings forward, after those that it harms" {
+  expect said_of(day_after(1, [:break_down(:cleo), :break_down(:finn), :accept_all])) == [
+    "Makes #18 late by 33 min.",
+    "#14 is 57 min earlier, and is now on time.",
+    "#8 is 19 min earlier, and is now 42 min late.",
+  ]
+}
+
+expect move(Move { order: order(2), from: :bo, to: :bo }) == "#3 moves within Bo's route"

@@ -30,7 +30,7 @@ pub view Plan() {
         </svg>
       </div>
     </Zoomable>
-    if attention.weighed is not none and not desk.day.is_over() {
+    if attention.is_deciding and not desk.day.is_over() {
       <p class="notice">
         <Stranding after={attention.shown}/>"Preview. The clock waits while you decide."
       </p>

@@ -5,6 +5,7 @@ import ../rules/town
 import ./block_details { BlockDetails }
 import ./order_details { OrderDetails }
 import ./overview { Overview }
+import ./replan_details { ReplanDetails }
 import ./van_details { VanDetails }
 
 pub view Details() {
@@ -20,6 +21,7 @@ pub view Details() {
       :order(_) => if attention.parcel is some(parcel) { <OrderDetails parcel={parcel}/> }
       :van(van) => <VanDetails van={van}/>
       :block(id) => <BlockDetails block={town.blocks[id]}/>
+      :replan => <ReplanDetails/>
       :nothing => <Overview/>
     }
   </aside>

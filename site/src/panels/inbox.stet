@@ -1,6 +1,8 @@
 // The orders that are waiting for a van, each with the page's suggestion.
+import icons { Icon }
 import ../attention
 import ../clock
+import ../commands
 import ../desk
 import ../order_drag
 import ../rules/appraisals { Appraisal }
@@ -37,6 +39,13 @@ view WaitingOrders() {
     />
     "Accept the safe ones for me"
   </label>
+  <button
+    data-tip="Propose new routes for all the vans together (R)"
+    aria-keyshortcuts="R"
+    on.click={commands.run(:replan)}
+  >
+    <Icon name={icons.route}/>"Replan"
+  </button>
   if desk.waiting.is_empty() {
     <p class="empty">
       if desk.day.has_more_orders() {

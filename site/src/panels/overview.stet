@@ -22,6 +22,7 @@ pub view Overview() {
       <b>"Drag an order onto a van"</b>
       ", or accept the suggestion. Click an order to compare every van."
     </li>
+    <li><b>"Replan"</b>" to fit every order at once, moving others if that helps."</li>
     <li><b>"Press Play."</b>" New orders come in until about half past one."</li>
     <li><b>"Make trouble."</b>" Click a street to close it, or a van to break it down."</li>
   </ol>

@@ -37,11 +37,10 @@ pub view Timeline() {
 }
 
 view Lane(van: Van) {
-  live before = desk.day.visits(van)
   live visits = attention.shown.visits(van)
   live loads = attention.shown.run(van).loads()
 
-  <div class="lane van-{van.name}" class.featured={attention.van == van}>
+  <div class="lane van-{van.name}" class.featured={attention.van == van or attention.replan?.changes(van) == true}>
     <Label van={van}/>
     <div class="track">
       if @visits.is_empty() {
@@ -53,7 +52,7 @@ view Lane(van: Van) {
         sets_off = if i == 0 { desk.day.now } else { @visits[i - 1].at + handling_minutes }
         <Stretch class="leg" from={sets_off} to={visit.arrives} style.--load="{@loads[i]}"/>
         <Stretch class="wait" from={visit.arrives} to={visit.at}/>
-        <Call visit={visit} shift={timetable.shift(@before, visit)}/>
+        <Call visit={visit} shift={timetable.shift(desk.visits, visit)}/>
       }
     </div>
   </div>

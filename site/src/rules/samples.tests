@@ -121,7 +121,9 @@ pub fn with_locks(take shift: Shift, bits: u32) -> Shift {
   var locked = shift
   for id in 0..locked.day.fleet.parcels.size {
     van = locked.day.fleet.van_for(id) else continue
-    if (bits >> (id % 32)) & 1 == 1 { locked.decide(:lock(id, van)) catch :not_lockable { continue } }
+    if (bits >> (id % 32)) & 1 == 1 {
+      locked.decide(:lock(id, van)) catch :not_lockable { continue }
+    }
   }
 
   locked
