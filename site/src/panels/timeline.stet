@@ -40,7 +40,10 @@ view Lane(van: Van) {
   live visits = attention.shown.visits(van)
   live loads = attention.shown.run(van).loads()
 
-  <div class="lane van-{van.name}" class.featured={attention.van == van or attention.replan?.changes(van) == true}>
+  <div
+    class="lane van-{van.name}"
+    class.featured={attention.van == van or attention.replan?.changes(van) == true}
+  >
     <Label van={van}/>
     <div class="track">
       if @visits.is_empty() {
