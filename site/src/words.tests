@@ -78,8 +78,10 @@ test replan_at {
 }
 
 test "a replan names a stop that it makes late in another van than it was in" {
-  expect said_of(day_after(9, [:break_down(:bo)]))
-    == ["Makes #9 late by 13 min.", "Delivers #18 late by 8 min, #17 late by 10 min."]
+  replan = replans.propose(day_after(10, [:break_down(:bo)])) else panic("orders are waiting")
+  expect replan.moves().map(move).has("#10 from Finn to Ada")
+  expect harms(replan)
+    == ["Makes #10 late by 16 min.", "Delivers #18 late by 5 min, #17 late by 2 min."]
 }
 
 test "a replan names the late stops that it brings forward, after those that it harms" {

@@ -1,6 +1,7 @@
 // Finds where a waiting parcel fits into a route that's under way, and what that would cost.
 import json { Json }
 import ./orders { Minute, Parcel, Stop }
+import ./pricing { Pricer }
 import ./roads { Roads }
 import ./timetable { Start, Visit, breaks_promise, forecast, is_later_still, is_timed, newly_late }
 import ./town { Distance }
@@ -141,13 +142,9 @@ pub fn cheapest(roads: Roads, run: Run, parcel: Parcel, goal: Goal) -> Offer? {
   }
 
   pickup = try parcel.pickup()
-  before = forecast(roads, run.start, run.stops)
   choices = slots_with_room(run, parcel.order.crates)
-  best = try choices.min_by(slots => {
-    after = forecast(roads, run.start, inserted(run.stops, pickup, parcel.drop_off(), slots))
-    cost_of(before, after, slots).rank(goal)
-  })
-
+  pricer = Pricer(run.start, forecast(roads, run.start, run.stops), pickup, parcel.drop_off())
+  best = try choices.min_by(slots => pricer.cost(roads, slots).rank(goal))
   offer_at(roads, run, parcel, best)
 }
 

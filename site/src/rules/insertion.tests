@@ -87,3 +87,19 @@ fn score(visits: [Visit], goal: Goal) -> (Int, Int, Int) {
   (minutes, miles) = (late.sum(it => it.at - it.stop.order.due), visits.sum(it => it.distance))
   if goal == :miles { (miles, late.size, minutes) } else { (late.size, minutes, miles) }
 }
+
+test "the pricer's cost is the whole timetable's, in any slots" (
+  sketches: [Sketch; 5],
+  new: Sketch,
+) {
+  stops = List.filled_by(5, id => sketches[id].order(id)).flat_map(it => [pickup(it), drop_off(it)])
+  (run, added) = (bo_with(stops, 0), new.order(5))
+  pricer = Pricer(run.start, forecast(open_roads, run.start, stops), pickup(added), drop_off(added))
+  for last in 0..=stops.size {
+    for first in 0..=last {
+      slots = Slots { pickup: first, drop_off: last }
+      expect pricer.cost(open_roads, slots)
+        == offer_at(open_roads, run, Parcel { order: added, place: :shop }, slots)?.cost
+    }
+  }
+}

@@ -12,7 +12,7 @@ import ./vans { Van }
 
 const one_mile: Distance = 100
 
-// With this many waiting or fewer, it tries placing them in every order.
+// It tries every order of placing this many.
 const few = 4
 
 // What each working van would do.
@@ -31,31 +31,24 @@ pub fn better_routes(day: Day) -> Routes? {
       or (it.pickup() is some(stop) and not day.is_waiting(it) and not day.fleet.is_fixed(stop))
   })
 
-  drafts = first_drafts(day.roads, present, to_place).map(it => improved(day.roads, it, movable))
-  best = drafts.min_by(it => score(day.roads, it)) else panic("there's always a first draft")
+  best = improved(day.roads, first_draft(day.roads, present, to_place), movable)
   if to_place.is_empty() and best == present { return none }
   var routes: Routes = [List<Stop>(); 8]
   for run in best { routes[Int(run.van)] = run.stops }
   routes
 }
 
-// What accepting the suggestions would give, in the queue's order, and if it's short in any other.
-fn first_drafts(roads: Roads, present: Draft, queue: [Parcel]) -> List<Draft> {
-  var drafts = List<Draft>()
-  for sequence in if queue.size <= few { every_order_of(queue) } else { [queue] } {
+// What accepting the suggestions would give. They're taken in the queue's order until only a few
+// are left, and those in whichever order turns out best.
+fn first_draft(roads: Roads, present: Draft, queue: [Parcel]) -> Draft {
+  candidates = if queue.size <= few { queue } else { queue[..1] }
+  drafts = candidates.map(next => {
     var draft = copy present
-    for parcel in sequence { place(roads, edit draft, parcel) }
-    if not drafts.has(draft) { drafts.push(draft) }
-  }
-
-  drafts
-}
-
-fn every_order_of(parcels: [Parcel]) -> List<List<Parcel>> {
-  if parcels.size <= 1 { return [parcels] }
-  parcels.flat_map(first => {
-    every_order_of(parcels.filter(it => it != first)).map(rest => [first] + rest)
+    place(roads, edit draft, next)
+    first_draft(roads, draft, queue.filter(it => it != next))
   })
+
+  drafts.min_by(it => score(roads, it)) else present
 }
 
 // Puts the parcel where the page would suggest.

@@ -114,3 +114,14 @@ test "a replan places all that it can, beats the suggestions, and leaves no move
   expect (better_routes(day) is not none)
     == (has_placed or is_real_gain(badness(day), badness(after)))
 }
+
+test "with every order of the day waiting for one van, it still beats the suggestions" {
+  set_time_limit(120s)
+  var day = day_after(1, samples.breaking_all_but([]))
+  while day.has_more_orders() { day.tick() }
+  for van in Van.all.filter(it => it != :cleo) { day.break_down(van) }
+  after = replanned(day)
+  expect day.waiting().size == 80 and after.fleet.stops(:cleo).size == 160
+  advice.accept_all(edit day)
+  expect badness(after) < badness(day)
+}

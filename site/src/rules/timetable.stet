@@ -39,14 +39,19 @@ pub fn forecast(roads: Roads, start: Start, stops: [Stop]) -> List<Visit> {
       junction == start.junction and minute == start.minute
     }
 
-    way = roads.way(junction, stop.junction)
-    arrives = minute + way.minutes
-    at = if stop.errand == :drop_off { max(arrives, stop.order.opens) } else { arrives }
-    visits.push(Visit { stop, arrives, at, distance: way.distance })
-    (junction, minute) = (stop.junction, at + handling_minutes)
+    visit = next_visit(roads, junction, minute, stop)
+    visits.push(visit)
+    (junction, minute) = (stop.junction, visit.at + handling_minutes)
   }
 
   visits
+}
+
+pub fn next_visit(roads: Roads, from: Junction, sets_off: Minute, stop: Stop) -> Visit {
+  way = roads.way(from, stop.junction)
+  arrives = sets_off + way.minutes
+  at = if stop.errand == :drop_off { max(arrives, stop.order.opens) } else { arrives }
+  Visit { stop, arrives, at, distance: way.distance }
 }
 
 // Whether each visit follows from the one before it, by the quickest way.
