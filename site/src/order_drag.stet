@@ -31,7 +31,8 @@ fn lift(order: Int) {
 
 fn aim() {
   @target = van_under(@drag.pointer)
-  attention.point_at(if @target is some(van) { attention.choice_for(van) } else { none })
+  choice = if @target is some(van) { attention.choice_for(van) } else { none }
+  attention.choose(choice else 0)
 }
 
 fn drop() {

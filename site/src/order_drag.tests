@@ -1,6 +1,6 @@
 import test_tabs { BrowserTab, css, wait }
 import ./rules/samples { order }
-import ./scenes { open_day, open_high_street }
+import ./scenes { open_day, open_high_street, open_real_day }
 
 with test_tabs
 
@@ -127,4 +127,14 @@ test "a pin beside a van is aimed at it only once she has carried it there" {
     tab.point_at(css(".desk"), x, y - 20.0)
     expect aimed_at(tab) == :cleo
   }
+}
+
+test "the side panel lists the stops of the van that an order is held over" {
+  tab = open_real_day(1)
+  hold_over(tab, ".lane.van-hana")
+  expect tab.name_of(css(".proposal ol")) == "Hana's stops with this order"
+  expect tab.texts(css(".proposal .to")).sorted() == ["Deliver #17", "Deliver #2", "Deliver #4"]
+  expect tab.bounding_box(css(".choice.van-hana")).y < tab.bounding_box(css(".choice.van-dev")).y
+  tab.point_at(css(".top-bar"), 600.0, 10.0)
+  expect tab.name_of(css(".proposal ol")) == "Dev's stops with this order"
 }

@@ -2,6 +2,9 @@
 .choice:hover { border-color: var(--van); }
 .choice.chosen { border-color: var(--van); box-shadow: 0 0 0 1px var(--van); }
 
+/* She can't scroll while she holds an order, so the van that it's over comes first. */
+:global(.dragging) .choice.chosen { order: -1; }
+
 .choice > button {
   display: flex;
   align-items: center;
