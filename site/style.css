@@ -5,6 +5,7 @@
 :root {
   --font-size: 14px;
   --details-width: clamp(18.5rem, 23vw, 23rem);
+  --lane-height: clamp(1.6rem, 3.4vh, 2.3rem);
   --land: light-dark(#f1ebdd, #1a2027);
   --panel: light-dark(#fbf9f4, #14181d);
   --tile: light-dark(#fff, #1e242b);
@@ -44,7 +45,16 @@ body { margin: 0; font-variant-numeric: tabular-nums; }
 .desk.dragging { cursor: grabbing; user-select: none; }
 .desk.dragging * { pointer-events: none; }
 
-.toasts { --toasts-inset: auto calc(var(--details-width) + 0.5rem) 0.5rem auto; }
+/* Toasts stay above the timeline and the plan's notice, so they never hide a preview there. A
+   replan's may need to be wide to fit. */
+.toasts {
+  --floor: calc(8 * var(--lane-height) + 4.5rem);
+  --toasts-inset: auto calc(var(--details-width) + 2.5rem) var(--floor) auto;
+  width: max-content;
+  max-width: min(46rem, 100vw - var(--details-width) - 3rem);
+  max-height: calc(100dvh - var(--floor));
+  overflow-y: auto;
+}
 
 /* A toast mustn't get in the way of the vans behind it. */
 .toasts, .toast { pointer-events: none; }
@@ -116,5 +126,9 @@ body { margin: 0; font-variant-numeric: tabular-nums; }
     min-height: 100dvh;
   }
 
-  .toasts { --toasts-inset: auto 0.5rem 0.5rem auto; }
+  .toasts {
+    --toasts-inset: 7.5rem 0.5rem auto auto;
+    max-width: calc(100vw - 1rem);
+    max-height: calc(100dvh - 8rem);
+  }
 }

@@ -5,7 +5,7 @@
   overflow-x: auto;
 }
 
-.lane { display: flex; min-width: 48rem; height: clamp(1.6rem, 3.4vh, 2.3rem); }
+.lane { display: flex; min-width: 48rem; height: var(--lane-height); }
 .lane:not(.axis) { border-top: 1px solid color-mix(in srgb, var(--rule) 55%, transparent); }
 .lane.featured { background: color-mix(in srgb, var(--van) 13%, transparent); }
 .axis { height: 1.4rem; color: var(--muted-foreground); font-size: 0.72rem; }

@@ -1,5 +1,5 @@
-import test_tabs { BrowserTab, css }
-import ../scenes { open_high_street, play }
+import test_tabs { BrowserTab, css, wait }
+import ../scenes { open_high_street, open_real_day, play, skip }
 
 with test_tabs
 
@@ -52,4 +52,15 @@ test "the axis, a leg's load, a wait and a window are drawn from the right figur
   expect (promise.width * 15.0 / quarter_hour.width).round() == 40.0
   expect tab.attribute(css(".van-cleo .stop.drop_off"), "data-tip")
     == "9:20 Deliver #3 at 17 High Street, promised for 9:20–10:00"
+}
+
+test "no notice covers the timeline while it shows a preview" {
+  set_time_limit(120s)
+  tab = open_real_day(1)
+  (width, height) = each((1000, 620), (1920, 1080), (390, 1000))
+  tab.resize(width, height)
+  for _ in 0..2 { skip(tab) }
+  wait(500ms)
+  (notices, timeline) = (tab.bounding_boxes(css(".toast")), tab.bounding_box(css(".timeline")))
+  expect notices.size == 2 and notices.all(it => it.y >= 0.0 and not it.overlaps(timeline))
 }
