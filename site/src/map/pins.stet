@@ -2,11 +2,13 @@
 import ../attention
 import ../desk
 import ../order_drag
-import ../rules/orders { Stop }
+import ../rules/orders { Errand, Stop }
 import ../rules/survey { Point }
-import ../rules/town
+import ../rules/town { Junction }
 import ../rules/vans { Van }
 import ../words
+import ./room { Area }
+import ./traffic
 
 data Pin { key stop: Stop, van: Van?, is_late: Bool, tip: Text }
 
@@ -27,17 +29,31 @@ fn waiting_pins() -> List<Pin> {
   })
 }
 
-// Pins that share a junction go side by side. Pickups go below it, to leave the shop in view.
-fn spot(position: Int) -> Point {
-  stop = @pins[position].stop
-  earlier = @pins[..position].count(
-    it => it.stop.junction == stop.junction and it.stop.errand == stop.errand
-  )
-  point = town.junctions[stop.junction]
-  Point {
-    x: point.x + 25.0 * F64(earlier),
-    y: point.y + if stop.errand == :pickup { 27.0 } else { 0.0 },
+// It's still waiting while a preview shows it with a van.
+fn is_waiting(pin: Pin) -> Bool {
+  pin.stop.errand == :pickup and desk.day.fleet.van_for(pin.stop.order.id) is none
+}
+
+live spots = lay_out(@pins)
+pub live areas = @spots.map(area)
+
+fn area(spot: Point) -> Area { room.around(spot, 12.0, 12.0, 12.0) }
+
+// Pins that share a junction go side by side. Pickups go below it, to leave the shop in view. A
+// waiting order goes further along its row if a van is in the way.
+fn lay_out(all: [Pin]) -> List<Point> {
+  var next_in_row = Map<(Junction, Errand), Point>(), found = List<Point>()
+  for pin in all {
+    Stop { junction, errand, .. } = pin.stop
+    corner = town.junctions[junction]
+    first = Point { ..corner, y: corner.y + if errand == :pickup { 27.0 } else { 0.0 } }
+    edit next = next_in_row.get_or_insert((junction, errand), first)
+    while is_waiting(pin) and area(next).covered_by(traffic.van_areas) > 0 { next.x += 12.5 }
+    found.push(next)
+    next.x += 25.0
   }
+
+  found
 }
 
 fn grab(order: Int, event: PointerEvent) {
@@ -48,8 +64,11 @@ fn grab(order: Int, event: PointerEvent) {
   order_drag.press(order, event)
 }
 
-pub view Pins() {
-  for position, pin in @pins { <Marker pin={pin} at={spot(position)}/> }
+// The plan draws the waiting orders over the vans, and the planned stops under them.
+pub view Pins(are_waiting: Bool) {
+  for position, pin in @pins {
+    if is_waiting(pin) == are_waiting { <Marker pin={pin} at={@spots[position]}/> }
+  }
 }
 
 view Marker(pin: Pin, at: Point) {

@@ -9,6 +9,7 @@ import ../rules/vans { Van }
 import ./closures { Closures }
 import ./pins { Pins }
 import ./scenery { Scenery }
+import ./shop_names { ShopNames }
 import ./traffic
 import ../desk
 
@@ -25,8 +26,10 @@ pub view Plan() {
         >
           <Closures/>
           for van in Van.all { <traffic.Route van={van}/> }
-          <Pins/>
+          <Pins are_waiting={false}/>
           for van in Van.all { <traffic.VanMarker van={van}/> }
+          <ShopNames/>
+          <Pins are_waiting={true}/>
         </svg>
       </div>
     </Zoomable>

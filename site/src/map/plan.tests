@@ -1,6 +1,6 @@
-import test_tabs { BrowserTab, css }
+import test_tabs { BoundingBox, BrowserTab, css }
 import ../rules/town
-import ../scenes { open_high_street, play }
+import ../scenes { open_high_street, open_real_day, play }
 import ./shapes
 
 with test_tabs
@@ -36,4 +36,32 @@ test "a choice draws the route that it would make, until she looks away" {
     == shapes.line([7, 7, 6, 5, 4, 3, 4, 5].map(corner))
   tab.click("Close details")
   expect tab.attribute(css(".route.van-cleo"), "d") == ""
+}
+
+// Finn leaves #6, #12 and #15 just where Gus is. Ada and Cleo are at shops.
+test "no van covers a waiting order or a shop's name" {
+  set_time_limit(120s)
+  tab = open_real_day(1, decided: [:break_down(:finn)], now: each(540, 543))
+  vans = tab.bounding_boxes(css(".van"))
+  readable = tab.bounding_boxes(css(".pin.van-none, .shop-name"))
+  expect tab.count(css(".shop-name")) == 12 and tab.texts(css(".pin.van-none")).has("6")
+  for box in readable {
+    // A pixel at each edge is only outline.
+    inside = BoundingBox {
+      x: box.x + 1.0,
+      y: box.y + 1.0,
+      width: box.width - 2.0,
+      height: box.height - 2.0,
+    }
+
+    expect not vans.any(van => van.overlaps(inside))
+  }
+}
+
+test "a waiting order stays clear of the vans while she weighs its offers" {
+  set_time_limit(120s)
+  tab = open_real_day(1, decided: [:break_down(:finn)])
+  tab.click(css(".pin", text: "6"))
+  pickup = tab.bounding_box(css(".pin.featured .pickup"))
+  expect not tab.bounding_boxes(css(".van .body")).any(van => van.overlaps(pickup))
 }

@@ -22,12 +22,3 @@ text { text-anchor: middle; }
 .park-name { fill: light-dark(#557340, #7fae8b); }
 
 .shop path { fill: light-dark(#7a6248, #c4ab8d); stroke: var(--land); stroke-width: 2; }
-.shop text {
-  font-size: 13px;
-  font-weight: 600;
-  fill: light-dark(#5f4a33, #d9c5ac);
-  stroke: var(--land);
-  stroke-width: 4;
-  stroke-linejoin: round;
-  paint-order: stroke;
-}

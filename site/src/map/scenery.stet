@@ -35,11 +35,10 @@ pub view Scenery() {
     for park in landscape.parks {
       <text class="park-name" x={park.middle().x} y={park.middle().y}>{park.name}</text>
     }
-    for junction, name in town.shops key junction {
+    for junction in town.shops.keys() {
       at = town.junctions[junction]
       <g class="shop" transform="translate({at.x} {at.y})">
         <path d="M-7 7V-2L0 -9L7 -2V7Z"/>
-        <text y="-17">{name}</text>
       </g>
     }
   </svg>

@@ -7,6 +7,7 @@ import ../rules/survey { Point }
 import ../rules/tally
 import ../rules/town
 import ../rules/vans { Van }
+import ./room
 import ./shapes
 
 // Each van keeps to a lane of its own, so that routes which share a street can all be seen.
@@ -46,6 +47,12 @@ fn spot(day: Day, van: Van) -> Point {
     Van.all[..Int(van)].count(other => day.driver(other).position(day.now).distance_to(point) < 1.0)
   Point { x: point.x + 16.0 * F64(ahead), y: point.y + 12.0 * F64(ahead) }
 }
+
+// Each includes the crates on the van's roof, or its warning triangle.
+pub live van_areas = Van.all.map(van => {
+  roof = if desk.day.is_broken_down(van) { 41.0 } else { 27.0 }
+  room.around(spot(desk.day, van), 22.0, roof, 15.0)
+})
 
 fn faces_west(day: Day, van: Van) -> Bool {
   driver = day.driver(van)
