@@ -21,6 +21,16 @@
 
 .halves :global(td) { height: auto; padding-block: 0.3rem; }
 
-.misses { max-height: 19rem; margin: 0; padding: 0; overflow-y: auto; list-style: none; }
+.misses { margin: 0; padding: 0; list-style: none; }
+
+/* Its last row in view is cut short and fades, and a line below says that there are more. */
+.misses.long {
+  max-height: 16rem;
+  padding-bottom: 1.5rem;
+  overflow-y: scroll;
+  mask-image: linear-gradient(to top, transparent, #000 1.5rem);
+}
+
+.more { display: flex; align-items: center; gap: 0.3rem; margin: 0.3rem 0 0; font-weight: 600; }
 .misses li { padding: 0.3rem 0; border-bottom: 1px solid var(--rule); line-height: 1.3; }
 .misses small { display: block; color: var(--muted-foreground); }

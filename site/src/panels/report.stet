@@ -1,5 +1,6 @@
 // The end of the day: miles driven and promises missed.
 import fields { Fields }
+import icons { Icon }
 import extra/data_table { column }
 import widgets/dialog { Dialog }
 import ../commands
@@ -12,6 +13,9 @@ import ../words
 import ./parts { VanBadge }
 
 data VanRow is Fields { van: Van, distance: Int, kept: Int, missed: Int }
+
+// A list of more than this many scrolls.
+const misses_in_view = 6
 
 pub view Report(on.close) {
   live par = shift.par(desk.day_number)
@@ -82,18 +86,27 @@ view VanTable() {
 view Misses() {
   live missed: List<Parcel> =
     desk.day.fleet.parcels.filter(it => tally.outcome(it, desk.day.now) == :missed)
+  live is_long = @missed.size > misses_in_view
 
-  <ul class="misses" aria-label="Missed promises" tabindex="0">
-    if @missed.is_empty() {
-      <li class="safe">"Every parcel arrived within its window."</li>
+  <div>
+    <ul class="misses" class.long={@is_long} aria-label="Missed promises" tabindex="0">
+      if @missed.is_empty() {
+        <li class="safe">"Every parcel arrived within its window."</li>
+      }
+      for parcel in @missed key parcel.order.id {
+        <li>
+          <b class="late">{words.number(parcel.order)}</b>" {words.address(parcel.order)}"
+          <small>
+            if parcel.place is not :delivered(_, _) { "Never delivered. " }
+            {words.whereabouts(parcel)}
+          </small>
+        </li>
+      }
+    </ul>
+    if @is_long {
+      <p class="more">
+        <Icon name={icons.chevrons_down}/>"Scroll the list to see all {@missed.size}"
+      </p>
     }
-    for parcel in @missed key parcel.order.id {
-      <li>
-        <b class="late">{words.number(parcel.order)}</b>" {words.address(parcel.order)}"
-        <small>
-          if parcel.place is not :delivered(_, _) { "Never delivered. " }{words.whereabouts(parcel)}
-        </small>
-      </li>
-    }
-  </ul>
+  </div>
 }

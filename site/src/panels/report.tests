@@ -64,3 +64,12 @@ const usual = Tally { distance: 100, kept: 8, missed: 2 }
 
 expect judgment(Tally { distance: 900, kept: 9, missed: 1 }, usual) == "You beat par."
 expect judgment(Tally { ..usual, distance: 101 }, usual) == "Par is still to beat."
+
+test "a list of misses that's too long to see at once says that it scrolls" {
+  count = each(6, 7)
+  tab = open_day(List.filled_by(count, id => order(id, due: nine)), [], now: 17 * 60 - 1)
+  tab.click("Play")
+  wait(1100ms)
+  expect tab.count(css(".misses li")) == count
+  expect tab.is_visible("Scroll the list to see all {count}") == (count == 7)
+}
