@@ -142,6 +142,7 @@ pub fn assist() {
 
   claim before Shift.accept(_, offer) { offer.is_safe_for_route() }
   claim never uses Shift.decide
+  claim never uses Shift.adopt
   claim Shift.accept never failed
 
   if not @suggestions.any(it => it.is_safe()) { return }

@@ -182,6 +182,15 @@ pub fn move(it: Move) -> Text {
 
 // A sentence for each harm that the replan does, or that it can't mend.
 pub fn harms(replan: Replan) -> List<Text> {
+  // It names each stop that it turns from on time to late, whichever van had that before.
+  claim every van: Van {
+    every it in replan.after.visits(van) {
+      if any former: Van { breaks_promise(replan.before.visits(former), it) } {
+        result.first() is some(sentence) and names(sentence, it)
+      }
+    }
+  }
+
   var found = List<Text>()
   (made_late, arrivals) = (replan.made_late(), replan.late_arrivals())
   if not made_late.is_empty() { found.push("{makes_late(made_late)}.") }

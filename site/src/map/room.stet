@@ -12,6 +12,10 @@ pub fn Area.covered_by(self, others: [Area]) -> Int {
   others.sum(other => {
     width = min(@right, other.right) - max(@left, other.left)
     height = min(@bottom, other.bottom) - max(@top, other.top)
-    if width > 0.0 and height > 0.0 { (width * height).to_int() else panic("the plan is finite") } else { 0 }
+    if width > 0.0 and height > 0.0 {
+      (width * height).to_int() else panic("the plan is finite")
+    } else {
+      0
+    }
   })
 }

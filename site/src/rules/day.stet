@@ -70,7 +70,17 @@ pub fn Day.visits(self, van: Van) -> List<Visit> {
   forecast(@roads, @start(van), @fleet.stops(van))
 }
 
-pub fn Day.all_visits(self) -> List<Visit> { Van.all.flat_map(van => @visits(van)) }
+pub fn Day.all_visits(self) -> List<Visit> {
+  claim every van: Van {
+    every visit in @visits(van) { result.has(visit) }
+  }
+
+  claim every visit in result {
+    any van: Van { @visits(van).has(visit) }
+  }
+
+  Van.all.flat_map(van => @visits(van))
+}
 
 // Whether the parcel has yet to be collected, and no van has been sent for it.
 pub fn Day.is_waiting(self, parcel: Parcel) -> Bool {
@@ -190,6 +200,11 @@ pub fn Day.move_stop(edit self, van: Van, from: Int, to: Int) {
 }
 
 pub fn Day.replan(edit self, routes: Routes) {
+  claim identical(self, Day { ..old self, fleet: @fleet })
+  claim if succeeds {
+    @fleet.routes == routes and laws.is_fair_replan(old self, self)
+  }
+
   if Van.all.any(van => @is_broken_down(van) and not routes[Int(van)].is_empty()) {
     fail Refusal.broken_down
   }

@@ -26,6 +26,10 @@ pub type Fleet {
       van == other or are_apart(@routes[Int(van)], @routes[Int(other)])
     }
   }
+  // No lock outlasts its order's pickup.
+  claim every id in @locked {
+    any van: Van { collects(@routes[Int(van)], id) }
+  }
   claim every method { is_honest_change(old @parcels, @parcels) }
 
 // No parcel is lost, no promise is rewritten, and nothing is delivered without being picked up.
@@ -83,6 +87,9 @@ pub fn Fleet.reroute(edit self, van: Van, stops: [Stop]) {
   claim @parcels == old @parcels
   claim every other: Van { other == van or @stops(other) == (old self).stops(other) }
   claim @stops(van) == if fails { (old self).stops(van) } else { stops }
+  claim every id: Int {
+    @locked.has(id) == ((old @locked).has(id) and any it: Van { collects(@stops(it), id) })
+  }
 
   if not is_in_order(@parcels, van, stops) { fail Unworkable.out_of_order }
   if not has_room(@parcels, van, stops) { fail Unworkable.overloaded }
@@ -99,9 +106,25 @@ pub fn Fleet.is_fixed(self, stop: Stop) -> Bool {
   @locked.has(stop.order.id) or (@parcels.get(stop.order.id) is some(it) and it.place is :aboard(_))
 }
 
+// The van keeps its fixed stops, in their order, and each of its others is in some van's route.
+pub spec fn keeps_faith(fleet: Fleet, routes: Routes, van: Van) -> Bool {
+  routes[Int(van)].filter(it => fleet.is_fixed(it))
+      == fleet.stops(van).filter(it => fleet.is_fixed(it))
+    and every stop in fleet.stops(van) {
+      any other: Van { routes[Int(other)].has(stop) }
+    }
+}
+
 // Gives every van a new route at once, or refuses them all.
 pub fn Fleet.replan(edit self, routes: Routes) {
-  for van in Van.all {
+  claim identical(self, if fails { old self } else { Fleet { ..old self, routes } })
+  claim every van: Van {
+    if succeeds { keeps_faith(old self, routes, van) }
+  }
+
+  for done, van in Van.all {
+    invariant every it: Van { Int(it) >= done or keeps_faith(self, routes, it) }
+
     stops = routes[Int(van)]
     if not is_in_order(@parcels, van, stops) { fail Unworkable.out_of_order }
     if not has_room(@parcels, van, stops) { fail Unworkable.overloaded }
@@ -123,17 +146,26 @@ pub fn Fleet.replan(edit self, routes: Routes) {
 
 // An order can be locked only to the van that's going to collect it.
 pub fn Fleet.lock(edit self, id: Int, van: Van) {
+  claim succeeds == collects((old self).stops(van), id)
+  claim identical(self, Fleet { ..old self, locked: @locked })
+  claim @locked == if fails { old @locked } else { old @locked + [id] }
+
   if not collects(@stops(van), id) { fail Unworkable.not_lockable }
   @locked.push(id)
 }
 
-pub fn Fleet.unlock(edit self, id: Int) { @locked.retain(other => other != id) }
+pub fn Fleet.unlock(edit self, id: Int) {
+  claim identical(self, Fleet { ..old self, locked: (old @locked).filter(other => other != id) })
+
+  @locked.retain(other => other != id)
+}
 
 // The van makes its next stop.
 pub fn Fleet.serve(edit self, van: Van, now: Minute) {
   require not @stops(van).is_empty()
   spec next = (old self).stops(van)[0]
   claim @stops(van) == (old self).stops(van)[1..]
+  claim @locked == (old @locked).filter(id => id != next.order.id)
   claim every id, parcel in old @parcels { (@parcels[id] != parcel) == (id == next.order.id) }
   claim @parcels[next.order.id].place
     == if next.errand == :pickup { :aboard(van) } else { :delivered(van, now) }
@@ -157,6 +189,7 @@ pub fn Fleet.serve(edit self, van: Van, now: Minute) {
 // The van puts all that it carries at the roadside, and gives up its route.
 pub fn Fleet.unload(edit self, van: Van, junction: Junction) {
   claim @stops(van).is_empty()
+  claim @locked == (old @locked).filter(id => not collects((old self).stops(van), id))
   claim every id, parcel in old @parcels {
     @parcels[id].place
       == if parcel.place == :aboard(van) { :roadside(junction) } else { parcel.place }

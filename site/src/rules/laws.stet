@@ -5,6 +5,7 @@ import ./orders { Parcel, Place }
 import ./timetable { Visit, handling_minutes, is_timed, time_of }
 import ./town { Junction }
 import ./vans { Van }
+import ./fleet
 
 // No parcel is lost, and one changes hands only where its van is standing.
 pub spec fn hands_over_on_the_spot(before: Day, after: Day) -> Bool {
@@ -96,6 +97,27 @@ pub proof fn forecast_comes_true(before: Day, after: Day, van: Van) {
     prove every i in 0..left.size { left[i].at == was[i + made].at }
     prove every i in 0..left.size { left[i].at >= after.now }
   }
+}
+
+// All that a replan may do. Nothing but the routes changes. A locked order or a collected parcel
+// stays with its van, their stops keep their order, and no order that had a van is left without
+// one.
+pub spec fn is_fair_replan(before: Day, after: Day) -> Bool {
+  (was, now) = (before.fleet, after.fleet)
+  after.now == before.now
+    and identical(after.roads, before.roads)
+    and now.parcels == was.parcels
+    and now.locked == was.locked
+    and every van: Van {
+      after.driver(van) == before.driver(van)
+        and fleet.keeps_faith(was, now.routes, van)
+        and (every stop in was.stops(van) {
+          if was.locked.has(stop.order.id) { now.stops(van).has(stop) }
+        })
+        and every parcel in was.parcels {
+          if parcel.place == :aboard(van) { now.stops(van).has(parcel.drop_off()) }
+        }
+    }
 }
 
 pub spec fn is_untouched(before: Day, after: Day, van: Van) -> Bool {

@@ -1,11 +1,12 @@
-// What an insertion would cost, without building its timetable. A replan asks this of very many slots.
+// What an insertion would cost, without building its timetable. A replan asks this of very many
+// slots.
 import ./insertion { Cost, Slots }
 import ./orders { Stop }
 import ./roads { Roads }
 import ./timetable { Start, Visit, handling_minutes, next_visit }
 
-// For one route and one parcel. Where nothing from a visit onward waits or is on time, `backlog` has
-// how many drop-offs that is, and a delay there makes each of them just that much later.
+// For one route and one parcel. Where nothing from a visit onward waits or is on time, `backlog`
+// has how many drop-offs that is, and a delay there makes each of them just that much later.
 pub type Pricer {
   start: Start,
   before: List<Visit>,
@@ -39,7 +40,14 @@ pub fn Pricer.cost(self, roads: Roads, slots: Slots) -> Cost {
   for i in slots.pickup..@before.size + 2 {
     is_new = i == slots.pickup or i == slots.drop_off + 1
     former = if i <= slots.drop_off { i - 1 } else { i - 2 }
-    stop = if i == slots.pickup { @pickup } else if is_new { @drop_off } else { @before[former].stop }
+    stop = if i == slots.pickup {
+      @pickup
+    } else if is_new {
+      @drop_off
+    } else {
+      @before[former].stop
+    }
+
     visit = next_visit(roads, junction, minute, stop)
     (junction, minute) = (stop.junction, visit.at + handling_minutes)
     count(edit cost, visit, 1)

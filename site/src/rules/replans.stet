@@ -1,15 +1,19 @@
 // New routes for all the vans together, and what they would change.
 import ./day { Day }
+import ./laws
 import ./orders { Order, Stop }
 import ./planner
-import ./timetable { Visit }
+import ./timetable { Visit, breaks_promise }
 import ./vans { Van }
 
 // The day that it was worked out for, and that day as it would be.
 pub type Replan { pub readonly before: Day, pub readonly after: Day }
+  claim laws.is_fair_replan(@before, @after)
 
 // Returns none if it finds nothing better.
 pub fn propose(day: Day) -> Replan? {
+  claim if result is some(replan) { replan.before == day }
+
   var after = copy day
   after.replan(try planner.better_routes(day)) catch _ { panic("the planner keeps to the rules") }
   Replan { before: day, after }
@@ -43,6 +47,12 @@ pub fn Replan.changes(self, van: Van) -> Bool {
 
 // The drop-offs that were on time and would be late, whether or not they change vans.
 pub fn Replan.made_late(self) -> List<Visit> {
+  claim every van: Van {
+    every visit in @after.visits(van) {
+      result.has(visit) == any former: Van { breaks_promise(@before.visits(former), visit) }
+    }
+  }
+
   timetable.newly_late(@before.all_visits(), @after.all_visits())
 }
 

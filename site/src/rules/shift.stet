@@ -6,6 +6,7 @@ import ./day { Day, Refusal, closing_time }
 import ./decisions { Decision }
 import ./demand
 import ./insertion { Offer }
+import ./laws
 import ./orders { Minute, Order }
 import ./replans { Replan }
 import ./tally { Tally }
@@ -91,6 +92,14 @@ pub fn Shift.accept(edit self, offer: Offer) {
 
 // A replan holds only for the very day that it was worked out for.
 pub fn Shift.adopt(edit self, replan: Replan) {
+  claim if succeeds {
+    replan.before == old @day and laws.is_fair_replan(old @day, @day)
+  }
+
+  claim every van: Van {
+    if succeeds { @day.visits(van) == replan.after.visits(van) }
+  }
+
   if replan.before != @day { fail Refusal.out_of_date }
   routes = replan.after.fleet.routes
   @day.replan(routes)
@@ -106,6 +115,8 @@ pub fn Shift.decide(edit self, decision: Decision) {
 
 // Goes round the waiting orders, accepting each suggestion that's safe, until none is.
 pub fn Shift.assist(edit self) {
+  claim never uses Day.replan
+
   loop {
     logged = @logbook.entries.size
     queue = advice.earliest_due_first(@day)
@@ -129,6 +140,7 @@ pub fn Shift.assist(edit self) {
 // Runs the day on, and accepts each suggestion as soon as it's made, until one would make an
 // on-time stop late. Returns that one.
 pub fn Shift.skip(edit self) -> Offer? {
+  claim never uses Day.replan
   claim Shift.accept never failed
   claim (result is none) == @day.is_over()
   claim if result is some(offer) { not offer.at_risk.is_empty() }
@@ -153,6 +165,7 @@ pub fn Shift.skip(edit self) -> Offer? {
 
 // Runs the rest of the day, and accepts every suggestion as soon as it's made.
 fn Shift.play_out(edit self) {
+  claim before Shift.decide(_, decision) { decision == :accept_all }
   claim Shift.decide never failed
   claim @day.is_over()
 
