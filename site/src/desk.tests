@@ -18,13 +18,14 @@ test "a tab that was left open doesn't save over what she has since done in anot
 }
 
 // Every way in which the page comes to save the day.
-type Save = minute | accept | decide | assist | undo | skip | start_again
+type Save = minute | accept | decide | replan | assist | undo | skip | start_again
 
 fn cause(tab: BrowserTab, it: Save) {
   targets: List<Text> = match it {
     :minute => ["Play"]
     :accept => [css(".order:last-child .suggestion .primary")]
     :decide => [css(".van-ada .label"), "Break down"]
+    :replan => [role(:button, "Replan"), "Accept the replan"]
     :assist => ["Accept the safe ones for me"]
     :undo => ["Undo"]
     :skip => ["Day", skip_item]
