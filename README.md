@@ -33,6 +33,9 @@ It's a web page with no server, written in Stet. Stet's pages are experimental, 
 - **"Breaks no promise"** is said exactly when the new drop-off is on time, no on-time stop goes late, no late stop gets later, it puts no drop-off at 17:00 or later, and no waiting order was found that it would leave at risk. Finding those orders is only tested. "Accept the safe ones for me" takes no other offer.
 - **Neither a skip nor the assistant accepts a suggestion that makes an on-time stop late.** A skip ends only at such a suggestion, or with the day.
 - **An offer says so if its parcel won't be delivered today,** or if it pushes another drop-off that late. Its sentence has the number of each such order, and of each that it was found to leave at risk.
+- **A replan names every stop that it turns from on time to late,** with its minutes, whichever vans have it before and after. Accepting it gives just the times that it showed, and it's refused if the day has changed in any way since.
+- **A replan never takes a locked order or a collected parcel from its van,** or changes the order of their stops, and never leaves without a van an order that had one. The search itself isn't proved, so this is checked on every replan. The assistant, a skip and par never replan.
+- **A locked order always has a van that's yet to collect it.** Making a stop ends only that order's lock, and a breakdown only the locks of that van.
 - **A fresh suggestion is always accepted,** and so is any other choice for a waiting order. A decision that's refused changes nothing.
 - **A broken van has no parcels and no stops** until the minute of its repair. What it carried is left at the corner where it stops, and no other van is touched.
 - **Closing or reopening a block changes only that block.** Moving a stop moves only that stop, and taking an order back removes only its stops.
@@ -43,12 +46,15 @@ The proofs stop at values and sentences, and none says what a view draws, or whi
 ### Checked at run time
 
 - A new route is checked every time one is proposed, and is refused if it would break the first three rules. The proofs show that this check is enough, and that making a stop or breaking down needs none.
+- A replan's routes go through that check too, and one for locks, parcels aboard and orders left without a van. If the search ever proposed routes that failed, Replan would show an error and change nothing.
 - An offer is refused if its times have gone out of date, or its van has broken down.
 - A saved day is played back through the same checks, and gives way to a fresh one if it fails any. The page then says so, and keeps the text in the browser as "logbook.unread".
 
 ### Only tested
 
 - The suggestion is the cheapest insertion, and every working van with room makes an offer, compared with trying them all.
+- A replan places every order that it can, is no worse than the suggestions, leaves no single move worth making, and offers nothing just when it should. A slow model checks these after random decisions and locks, and that a fresh replan is accepted.
+- A replan's list of moves, and what it says of waiting orders, late stops and the day's end. A test drives the day out with and without it, and compares the minutes.
 - All mileages. A test makes random decisions, drives the day out with and without each insertion, and compares the miles, the minutes and the broken promises with the forecast.
 - A fair move of a stop, taking back or closure is accepted, and a closure that would cut off part of the town is refused.
 - Orders arrive when they're placed, the day ends when it should, each van's row of the report adds up, and a saved day plays back the same.
@@ -68,6 +74,10 @@ The proofs stop at values and sentences, and none says what a view draws, or whi
 - Accepting it is one step of Undo, gives just the times that it showed, and is saved as those routes. One that's out of date is never applied.
 - Only an uncollected order that has a van can be locked. A lock is saved, and is a step of Undo. It ends when the parcel is collected, the order is taken back or the van breaks down. Its stops can still be moved by hand.
 - The assistant, skips and par never replan.
+- It starts from the suggestions, earliest due first, with the last four in whichever order is best. It then moves one order at a time, and only to save lateness or at least a mile.
+- While its panel is open the clock waits, even if it found nothing. Any decision that she makes meanwhile replans at once. Locked orders have lines there too, so that they can be unlocked.
+- A drop-off at 17:00 or later never arrives, so as in an offer, a waiting order is said not to be delivered today in place of its minutes late.
+- Timed by hand in Chromium, the search took under 0.2 s with 4, 10 or 64 orders waiting, even with one van working and 160 stops to plan. Drawing so many took up to 0.6 s more.
 
 ## What the brief left open
 
@@ -82,11 +92,12 @@ The proofs stop at values and sentences, and none says what a view draws, or whi
 - The assistant goes round the waiting orders, earliest due first, and takes each suggestion that's safe. It goes round again until none is. It pauses just once for an order that it passed over for the sake of others, unless the day is started again, the page is reloaded, or Undo goes back to before that minute.
 - A skip accepts each minute's suggestions, earliest due first, and stops before any that would make an on-time stop late. The clock is then paused, that order's choices are open, and a notice names each stop with its minutes. It stops for nothing else, so it does accept an order that's late itself, or that leaves a waiting one at risk. Undo takes a skip back in one step, and one that got nowhere isn't a step.
 - Starting a day doesn't ask first, and can be undone only until a reload. Undo gives up the time since the last decision, and there's no Redo.
+- An older version of the page can't read a day that has a lock or a replan in it.
 - The day is saved in the browser, but Undo's history isn't. When the day goes on in one tab, any other stops, and offers to carry on from there.
 
 ## The code
 
-- site/src/rules has no vars or views. Start with fleet.stet, insertion.stet and day.stet. appraisals.stet decides whether an offer is safe. laws.stet says how a day may change, and lemmas.stet and quickest.stet hold the longer proofs.
+- site/src/rules has no vars or views. Start with fleet.stet, insertion.stet and day.stet. appraisals.stet decides whether an offer is safe. planner.stet searches for a replan, and replans.stet says what it changes. laws.stet says how a day may change, and lemmas.stet and quickest.stet hold the longer proofs.
 - In site/src, desk.stet holds the day, attention.stet what's being previewed, and clock.stet runs the time. words.stet writes the sentences.
 - site/src/map draws the plan, and site/src/panels the rest.
 
