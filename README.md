@@ -46,7 +46,7 @@ The proofs stop at values and sentences, and none says what a view draws, or whi
 ### Checked at run time
 
 - A new route is checked every time one is proposed, and is refused if it would break the first three rules. The proofs show that this check is enough, and that making a stop or breaking down needs none.
-- A replan's routes go through that check too, and one for locks, parcels aboard and orders left without a van. If the search ever proposed routes that failed, Replan would show an error and change nothing.
+- A replan's routes go through that check too, and one for locks, parcels aboard and orders left without a van. If the search ever proposed routes that failed, the page would panic and apply none of them.
 - An offer is refused if its times have gone out of date, or its van has broken down.
 - A saved day is played back through the same checks, and gives way to a fresh one if it fails any. The page then says so, and keeps the text in the browser as "logbook.unread".
 
@@ -77,7 +77,7 @@ The proofs stop at values and sentences, and none says what a view draws, or whi
 - It starts from the suggestions, earliest due first, with the last four in whichever order is best. It then moves one order at a time, and only to save lateness or at least a mile.
 - While its panel is open the clock waits, even if it found nothing. Any decision that she makes meanwhile replans at once. Locked orders have lines there too, so that they can be unlocked.
 - A drop-off at 17:00 or later never arrives, so as in an offer, a waiting order is said not to be delivered today in place of its minutes late.
-- Timed by hand in Chromium, the search took under 0.2 s with 4, 10 or 64 orders waiting, even with one van working and 160 stops to plan. Drawing so many took up to 0.6 s more.
+- Timed by hand in Chromium, the search took under 0.2 s with 4, 10 or 64 orders waiting, even with one van working and 128 stops to plan. Drawing so many took up to 0.6 s more.
 
 ## What the brief left open
 

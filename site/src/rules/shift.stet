@@ -165,7 +165,7 @@ pub fn Shift.skip(edit self) -> Offer? {
 
 // Runs the rest of the day, and accepts every suggestion as soon as it's made.
 fn Shift.play_out(edit self) {
-  claim before Shift.decide(_, decision) { decision == :accept_all }
+  claim Day.replan never called
   claim Shift.decide never failed
   claim @day.is_over()
 
