@@ -61,7 +61,7 @@
 
 .stop :global(.lock-mark) {
   position: absolute;
-  right: -0.5rem;
+  left: calc(100% - 0.3rem);
   bottom: -0.3rem;
   padding: 1px;
   border-radius: 50%;
