@@ -15,6 +15,7 @@ It's a web page with no server, written in Stet. Stet's pages are experimental, 
 - **Press Play.** "Accept the safe ones for me" takes the suggestions that break no promise, and pauses for a new order that has none. It also pauses for an order whose suggestion would be safe but for leaving others at risk, and names them all.
 - **Press Replan,** or R, for new routes for all the vans together. It previews them, lists each order that's given or moved, and names the harm. Accept all of it, or dismiss it.
 - **Lock an order to its van,** from the order's panel or its line in a replan, and no replan will move it.
+- **Recount an order's crates** from its panel, while its parcel is still at the shop.
 - **Click a street** to see what closing that block would do, and then to close or reopen it.
 - **Click a van** to reorder its stops or break it down. **Click a stop** to find its parcel, or to take back an order that hasn't been collected.
 - A choice can also leave an order at risk with no van. The preview names any such order, as do the line above "Break down" and the notice afterward. An offer that would do this isn't safe. Its card and its row name each such order, and its card has Review in place of Accept.
@@ -79,6 +80,17 @@ The proofs stop at values and sentences, and none says what a view draws, or whi
 - A drop-off at 17:00 or later never arrives, so as in an offer, a waiting order is said not to be delivered today in place of its minutes late.
 - Timed by hand in Chromium, the search took under 0.2 s with 4, 10 or 64 orders waiting, even with one van working and 128 stops to plan. Drawing so many took up to 0.6 s more.
 
+## Recounts
+
+- A count is a whole number from 1 to 8. Anything else is refused, with the reason. The clock waits while she enters it.
+- Any order whose parcel is still at its shop can be recounted, with or without a van, until the day is over. One that's aboard, at the roadside or delivered can't.
+- The count that she sees is the one that the page plans with, also after a reload or an Undo.
+- A recount hands no order to another van, and reorders no stops. It changes no other order's count, van or lock, and no order's number, addresses or window.
+- **If the new count would overload the order's van on any leg, the order is taken back.** The ticket doesn't say what happens then, and no van may exceed its capacity. So the count is recorded, the order waits for a van again, any lock on it ends, and the notice says so. Otherwise it keeps its van, its stops and its lock.
+- Its notice gives the order and the new count, and names any order that's newly at risk with no van.
+- It's saved, and is one step of Undo. Entering the count that the order already has does nothing.
+- Par is for the orders as they were first placed, and starting the day again brings back the first counts.
+
 ## What the brief left open
 
 - Promises come before miles. *Cheapest* means fewest late stops, then fewest minutes late, then fewest miles. The insertion with the fewest miles of all is offered too, as "Shortest", whatever it breaks.
@@ -92,7 +104,7 @@ The proofs stop at values and sentences, and none says what a view draws, or whi
 - The assistant goes round the waiting orders, earliest due first, and takes each suggestion that's safe. It goes round again until none is. It pauses just once for an order that it passed over for the sake of others, unless the day is started again, the page is reloaded, or Undo goes back to before that minute.
 - A skip accepts each minute's suggestions, earliest due first, and stops before any that would make an on-time stop late. The clock is then paused, that order's choices are open, and a notice names each stop with its minutes. It stops for nothing else, so it does accept an order that's late itself, or that leaves a waiting one at risk. Undo takes a skip back in one step, and one that got nowhere isn't a step.
 - Starting a day doesn't ask first, and can be undone only until a reload. Undo gives up the time since the last decision, and there's no Redo.
-- An older version of the page can't read a day that has a lock or a replan in it.
+- An older version of the page can't read a day that has a lock, a replan or a recount in it.
 - The day is saved in the browser, but Undo's history isn't. When the day goes on in one tab, any other stops, and offers to carry on from there.
 
 ## The code
