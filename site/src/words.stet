@@ -244,6 +244,7 @@ pub fn news(decision: Decision) -> Text {
     :lock(order, van) => "#{order + 1} is locked to {van.driver}."
     :unlock(order) => "#{order + 1} is unlocked."
     :replan(_) => "The vans have their new routes."
+    :recount(order, count) => "#{order + 1} now has {crates(count)}."
   }
 }
 
@@ -260,6 +261,7 @@ pub table unworkable(reason: Unworkable) -> Str {
   :not_lockable => "An order can be locked only to the van that's going to collect it."
   :fixed        => "Locked orders and parcels aboard have to keep their van and their order."
   :abandoned    => "That would leave an order without the van that it had."
+  :collected    => "That parcel was counted when it was collected."
 }
 
 expect time(545) == "9:05" and time(780) == "13:00"

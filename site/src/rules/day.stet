@@ -7,7 +7,7 @@ import ./laws {
   waits_for_repair,
 }
 import ./lemmas
-import ./orders { Minute, Order, Parcel, Stop }
+import ./orders { Count, Minute, Order, Parcel, Stop }
 import ./roads { Roads }
 import ./routes { carried }
 import ./timetable { Start, Visit, breaks_promise, forecast, handling_minutes }
@@ -19,7 +19,8 @@ pub const repair_minutes = 90
 
 pub type Refusal = out_of_date | broken_down | cuts_off_town
 
-// `orders` has the whole day's, in the order that they're placed. The fleet has those so far.
+// `orders` has the whole day's, in the order that they're placed. The fleet has those so far, and
+// only it has their recounts.
 pub type Day {
   pub readonly now: Minute,
   pub readonly fleet: Fleet,
@@ -220,6 +221,16 @@ pub fn Day.lock(edit self, order: Int, van: Van) {
 pub fn Day.unlock(edit self, order: Int) {
   if not @fleet.locked.has(order) { fail Refusal.out_of_date }
   @fleet.unlock(order)
+}
+
+// A parcel that has left its shop was counted when it was collected.
+pub fn Day.can_recount(self, order: Int) -> Bool {
+  @fleet.parcels.get(order)?.place == :shop and not @is_over()
+}
+
+pub fn Day.recount(edit self, order: Int, crates: Count) {
+  if @is_over() { fail Refusal.out_of_date }
+  @fleet.recount(order, crates)
 }
 
 // A van that's already in the block drives on to its end.

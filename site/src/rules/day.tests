@@ -202,3 +202,11 @@ test "an order can be locked only once, and only to the van that has it" {
   day.lock(0, :ada)
   expect day.lock(0, :ada) fails Refusal.out_of_date
 }
+
+test "an order can be recounted until the day is over" {
+  var day = Day(100, [order(0)])
+  run_until(edit day, closing_time - 1)
+  expect day.can_recount(0) and day.recount(0, 2) succeeds
+  day.tick()
+  expect not day.can_recount(0) and day.recount(0, 3) fails Refusal.out_of_date
+}

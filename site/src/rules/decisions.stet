@@ -4,7 +4,7 @@ import ./advice
 import ./day { Day, Refusal }
 import ./fleet { Routes }
 import ./insertion { Offer, Slots }
-import ./orders { Errand, Stop }
+import ./orders { Count, Errand, Stop }
 import ./timetable { Visit, breaks_promise }
 import ./town { Distance }
 import ./vans { Van }
@@ -21,6 +21,7 @@ pub type Decision =
   | lock(order: Int, van: Van)
   | unlock(order: Int)
   | replan(routes: List<List<SavedStop>>)
+  | recount(order: Int, crates: Count)
 
 pub Decision is Json
 
@@ -69,6 +70,7 @@ pub fn apply(edit day: Day, decision: Decision) {
     :lock(order, van) => day.lock(order, van)
     :unlock(order) => day.unlock(order)
     :replan(saved) => day.replan(restored(day, saved) else fail Refusal.out_of_date)
+    :recount(order, crates) => day.recount(order, crates)
   }
 }
 

@@ -1,12 +1,19 @@
 // These tests drive the vans, and compare what really happens with what the page had forecast.
-import ./orders { Minute }
+import ./orders { Minute, Order }
 import ./samples
 import ./shift { Shift }
 import ./tally { Tally }
 
 const morning = Shift(1).day
 
-type Step = wait(u8) | give(Van, insertion.Goal) | close(u8) | reopen | break_down(Van) | swap(Van)
+type Step =
+  | wait(u8)
+  | give(Van, insertion.Goal)
+  | close(u8)
+  | reopen
+  | break_down(Van)
+  | swap(Van)
+  | recount(u8, Count)
 
 // The day once every van has finished its route, with nothing more decided.
 fn driven_out(day: Day) -> Day {
@@ -50,6 +57,7 @@ fn take_step(edit day: Day, step: Step) {
     :reopen => :reopen(day.roads.closed.first() else 0)
     :break_down(van) => :break_down(van)
     :swap(van) => :move_stop(van, 0, 1)
+    :recount(n, crates) => :recount(samples.at_its_shop(day, n) else return, crates)
   }
 
   day = try_out(day, decision) else return
@@ -96,4 +104,48 @@ test "a closure names the promises that it breaks in all eight vans, and the mil
   (direct, round) = (Tally(driven_out(before)), Tally(driven_out(after)))
   expect (direct.kept, round.missed) == (8, 8)
   expect added_distance(before, after) == round.distance - direct.distance
+}
+
+// A slow model, which follows the parcels on and off the van. `counts` has each order's crates.
+fn would_overload(day: Day, van: Van, counts: [Int]) -> Bool {
+  var aboard = day.fleet.parcels.filter(it => it.place == :aboard(van)).map(it => it.order.id)
+  for stop in day.fleet.stops(van) {
+    id = stop.order.id
+    if stop.errand == :pickup { aboard.push(id) } else { aboard.retain(other => other != id) }
+    if aboard.sum(it => counts[it]) > van.capacity { return true }
+  }
+
+  false
+}
+
+fn errands(day: Day, van: Van) -> List<(Int, Errand)> {
+  day.fleet.stops(van).map(stop => (stop.order.id, stop.errand))
+}
+
+test "a recount changes one count, and takes its order back just if the van would be overloaded" (
+  number: u8,
+  steps: [samples.Step; 6],
+  locks: u32,
+  crates: Count,
+) {
+  set_time_limit(120s)
+  before = samples.with_locks(samples.shift_after(number, steps), locks).day
+  for id, parcel in before.fleet.parcels {
+    tried = try_out(before, :recount(id, crates))
+    expect (tried is not none) == (parcel.place == :shop)
+    after = tried else continue
+    var parcels = copy before.fleet.parcels
+    parcels[id].order = Order { ..parcel.order, crates }
+    expect after.fleet.parcels == parcels
+    counts = parcels.map(it => Int(it.order.crates))
+    is_taken_back = Van.all.any(van => would_overload(before, van, counts))
+    expect after.fleet.locked == before.fleet.locked.filter(it => not (is_taken_back and it == id))
+    for van in Van.all {
+      expect errands(after, van)
+        == errands(before, van).filter(it => not (is_taken_back and it.0 == id))
+      expect after.fleet.stops(van).all(stop => stop.order == parcels[stop.order.id].order)
+    }
+
+    expect newly_late(before, after).is_empty()
+  }
 }

@@ -1,11 +1,18 @@
 // Where every parcel is, and the stops that each van has left. Only this file can change either.
 import ./lemmas { Served }
-import ./orders { Minute, Order, Parcel, Stop, may_move }
+import ./orders { Count, Minute, Order, Parcel, Stop, may_move }
 import ./routes { carried, crates_aboard, has_room, is_in_order, is_possible, never_overloads }
 import ./town { Junction }
 import ./vans { Van }
 
-pub type Unworkable = out_of_order | overloaded | taken | not_lockable | fixed | abandoned
+pub type Unworkable =
+  | out_of_order
+  | overloaded
+  | taken
+  | not_lockable
+  | fixed
+  | abandoned
+  | collected
 
 // The stops of each van, in the order of `Van.all`.
 pub type Routes = [List<Stop>; 8]
@@ -158,6 +165,22 @@ pub fn Fleet.unlock(edit self, id: Int) {
   claim identical(self, Fleet { ..old self, locked: (old @locked).filter(other => other != id) })
 
   @locked.retain(other => other != id)
+}
+
+// Corrects the count of a parcel that's still at its shop. If its van would then be overloaded, the
+// order is taken back.
+pub fn Fleet.recount(edit self, id: Int, crates: Count) {
+  if @parcels.get(id)?.place != :shop { fail Unworkable.collected }
+  carrier = @van_for(id)
+  @parcels[id].order.crates = crates
+  van = carrier else return
+  stops = @routes[Int(van)].map(stop => stop.recounted(id, crates))
+  if has_room(@parcels, van, stops) {
+    @routes[Int(van)] = stops
+  } else {
+    @routes[Int(van)].retain(stop => stop.order.id != id)
+    @locked.retain(other => other != id)
+  }
 }
 
 // The van makes its next stop.

@@ -94,3 +94,52 @@ test "a replan that breaks a rule is refused whole" {
   fleet.replan(only(bo: both(large) + aboard + locked))
   expect fleet.locked == [1]
 }
+
+// Bo's van holds four. It has the small parcel aboard, until it has delivered the middling one.
+fn with_bo_loading() -> Fleet {
+  var fleet = with_orders()
+  fleet.reroute(:bo, [
+    pickup(small),
+    pickup(middling),
+    drop_off(middling),
+    drop_off(small),
+    pickup(large),
+    drop_off(large),
+  ])
+  fleet.serve(:bo, 10)
+  for id in [1, 2] { fleet.lock(id, :bo) }
+  fleet
+}
+
+test "a recount that just fits keeps the order's van, stops and lock, and is what gets loaded" {
+  var fleet = with_bo_loading()
+  fleet.recount(1, 3)
+  recounted = Order { ..middling, crates: 3 }
+  expect fleet.parcels.map(parcel => parcel.order) == [small, recounted, large]
+  expect fleet.stops(:bo) == both(recounted) + [drop_off(small)] + both(large)
+  expect fleet.locked == [1, 2]
+  fleet.serve(:bo, 20)
+  expect fleet.load(:bo) == 4
+}
+
+// Four crates would fit in the van, but not beside the one that's aboard.
+test "a recount that would overload the van takes back that order, and no other" {
+  var fleet = with_bo_loading()
+  crates: Count = each(4, 8)
+  fleet.recount(1, crates)
+  expect fleet.parcels[1] == Parcel { order: Order { ..middling, crates }, place: :shop }
+  expect fleet.stops(:bo) == [drop_off(small)] + both(large) and fleet.locked == [2]
+}
+
+test "a parcel that's aboard, at the roadside, delivered or unknown can't be recounted" {
+  var fleet = with_bo_loading()
+  match each(0..3) {
+    0 => {}
+    1 => fleet.unload(:bo, 77)
+    else => for minute in 11..14 { fleet.serve(:bo, minute) }
+  }
+
+  before = copy fleet
+  expect fleet.recount(each(0, -1, 3), 2) fails Unworkable.collected
+  expect fleet == before
+}

@@ -7,6 +7,9 @@ import ./vans { Van }
 pub type Minute = Int
 pub type Crates = Int where it >= 1
 
+// The counts that she may give an order.
+pub type Count = Int where 1 <= it <= 8
+
 // The promise is to drop the parcel off from `opens` to `due`, including both.
 pub data Order is Json {
   key id: Int,
@@ -28,6 +31,11 @@ pub data Parcel { order: Order, place: Place }
 // How many crates the stop adds to the van, which is negative for a drop-off.
 pub fn Stop.load_change(self) -> Int {
   if @errand == :pickup { @order.crates } else { -@order.crates }
+}
+
+// The stop as it is once the order with this id has a new count.
+pub fn Stop.recounted(self, id: Int, crates: Count) -> Stop {
+  if @order.id == id { Stop { ..self, order: Order { ..@order, crates } } } else { self }
 }
 
 // The stop that would collect the parcel, or none if it isn't waiting to be collected.

@@ -3,7 +3,7 @@ import ./advice
 import ./day { Day }
 import ./decisions { Decision }
 import ./insertion { Slots }
-import ./orders { Crates, Minute, Order, Stop }
+import ./orders { Count, Crates, Minute, Order, Stop }
 import ./roads { Roads }
 import ./shift { Shift }
 import ./survey { Cell }
@@ -57,7 +57,7 @@ pub fn all_crossing_the_river(spare: Int) -> Day {
   day
 }
 
-pub type Step = wait(u8) | give(Van) | accept_all | close(u8) | break_down(Van)
+pub type Step = wait(u8) | give(Van) | accept_all | close(u8) | break_down(Van) | recount(u8, Count)
 
 // One of the page's own days, after those of the steps that it allows.
 pub fn shift_after(number: u8, steps: [Step]) -> Shift {
@@ -75,12 +75,19 @@ pub fn shift_after(number: u8, steps: [Step]) -> Shift {
       :accept_all => :accept_all
       :close(n) => :close(Int(n) * 29 % town.blocks.size)
       :break_down(van) => :break_down(van)
+      :recount(n, crates) => :recount(at_its_shop(shift.day, n) else continue, crates)
     }
 
     shift.decide(decision) catch _ { continue }
   }
 
   shift
+}
+
+// The id of one of the orders that have yet to be collected.
+pub fn at_its_shop(day: Day, n: u8) -> Int? {
+  found = day.fleet.parcels.filter(parcel => parcel.place == :shop)
+  if found.is_empty() { none } else { found[Int(n) % found.size].order.id }
 }
 
 // The ids of the orders that the page counts as at risk, with or without a van.

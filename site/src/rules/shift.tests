@@ -134,3 +134,17 @@ test "a replan's routes are saved, and are checked when they're played back" {
   expect shift.day == wanted
   expect Shift.replay(json.decode<Logbook>(json.encode(shift.logbook))) == shift
 }
+
+// Esme has #3, and her van holds six.
+test "recounts are saved as decisions, and leave the orders in the logbook as they were placed" {
+  var shift = Shift(1)
+  shift.decide(:recount(2, 7))
+  shift.decide(:recount(16, 2))
+  shift.decide(:accept_all)
+  expect shift.day.fleet.van_for(2) is some(van) and van.capacity == 8
+  for _ in 0..60 { shift.tick() }
+  expect shift.logbook.orders == demand.orders_for(1)
+  saved = json.encode(shift.logbook)
+  expect Shift.replay(json.decode<Logbook>(saved)) == shift
+  expect json.try_decode<Logbook>(saved.replace("[2,7]", each("[2,0]", "[2,9]"))) is none
+}

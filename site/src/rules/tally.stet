@@ -84,7 +84,9 @@ pub fn newly_stranded(before: Day, after: Day) -> List<Order> {
   found = stranded_orders(after)
   if found.is_empty() { return [] }
   were_at_risk = running_late(before).map(visit => visit.stop.order) + stranded_orders(before)
-  found.filter(order => not were_at_risk.has(order))
+
+  // An order that has been recounted is still the same order.
+  found.filter(order => were_at_risk.all(other => other.id != order.id))
 }
 
 fn stranded_orders(day: Day) -> List<Order> {

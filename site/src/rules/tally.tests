@@ -42,3 +42,13 @@ test "a breakdown newly strands an order only if that was going to be on time" {
 
 expect outcome(Parcel { order: order(0, due: 105), place: :delivered(:ada, 105) }, 200) == :kept
 expect outcome(Parcel { order: order(0, due: 105), place: :shop }, 106) == :missed
+
+// Only Ada, whose van holds six, could be in time, and only if it's due at 109.
+test "a recount newly strands an order only if that was going to be on time" {
+  (due, count) = each((109, 1), (108, 0))
+  var day = Day(100, [order(0, due: due)])
+  if each(true, false) { advice.accept_all(edit day) }
+  var after = copy day
+  after.recount(0, 7)
+  expect newly_stranded(day, after).size == count
+}
