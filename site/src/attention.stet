@@ -5,7 +5,7 @@ import ./rules/appraisals { Appraisal, appraise }
 import ./rules/day { Day }
 import ./rules/decisions { Decision }
 import ./rules/insertion { Offer }
-import ./rules/orders { Parcel }
+import ./rules/orders { Count, Order, Parcel }
 import ./rules/replans { Replan }
 import ./rules/vans { Van }
 
@@ -19,6 +19,9 @@ var pointed_at: Int? = none
 
 // The move of a stop that she has lifted and not yet put down.
 var trial: Decision? = none
+
+// Whether she's entering a new count for the order that she's looking at.
+pub var is_recounting = false
 
 pub live parcel: Parcel? = if @subject is :order(id) {
   desk.day.fleet.parcels.get(id)
@@ -55,7 +58,7 @@ pub live weighed: Decision? = match @subject {
 }
 
 // A replan that found nothing counts too, since a minute later it might find something.
-pub live is_deciding = @weighed is not none or @subject == :replan
+pub live is_deciding = @weighed is not none or @subject == :replan or @is_recounting
 
 // The day as that decision, or the replan, would leave it. The plan and the timeline draw `shown`.
 pub live preview: Day? = if @weighed is some(decision) {
@@ -75,7 +78,7 @@ pub fn choice_for(wanted: Van) -> Int? {
 }
 
 pub fn look_at(next: Subject) {
-  (@subject, @chosen, @pointed_at, @trial) = (next, 0, none, none)
+  (@subject, @chosen, @pointed_at, @trial, @is_recounting) = (next, 0, none, none, false)
 }
 
 pub fn look_away() { look_at(:nothing) }
@@ -97,6 +100,17 @@ pub fn accept(accepted: Offer) {
 pub fn adopt(accepted: Replan) {
   desk.adopt(accepted)
   look_away()
+}
+
+pub fn set_recounting(is_wanted: Bool) { @is_recounting = is_wanted }
+
+pub fn recount(order: Order, crates: Count) {
+  @is_recounting = false
+  if crates == order.crates { return }
+  desk.decide(:recount(order.id, crates))
+
+  // The order's choices have changed, so she starts again from the best.
+  look_at(@subject)
 }
 
 pub fn go_ahead() {

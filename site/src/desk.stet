@@ -126,7 +126,8 @@ pub fn decide(decision: Decision) {
   late = decisions.newly_late(before, @day)
   lateness = if late.is_empty() { "" } else { " {words.makes_late(late)}." }
   left = tally.newly_stranded(before, @day)
-  harm = lateness + if left.is_empty() { "" } else { " {words.strands(left)}." }
+  overload = if decision is :recount(id, _) { words.overload(before, @day, id) } else { "" }
+  harm = overload + lateness + if left.is_empty() { "" } else { " {words.strands(left)}." }
   if harm.is_empty() {
     toasts.show(words.news(decision), duration: 3s)
   } else {

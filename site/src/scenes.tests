@@ -49,6 +49,13 @@ pub fn play(tab: BrowserTab, minutes: Int) {
   tab.click("Pause")
 }
 
+// The order's panel has to be open.
+pub fn recount(tab: BrowserTab, entry: Str) {
+  tab.click("Recount")
+  tab.type("Crates", entry)
+  tab.click("Save")
+}
+
 pub fn skip(tab: BrowserTab) {
   tab.click("Day")
   tab.click(skip_item)

@@ -248,6 +248,14 @@ pub fn news(decision: Decision) -> Text {
   }
 }
 
+// What a recount's notice adds if the order had to be taken back, or else nothing.
+pub fn overload(before: Day, after: Day, id: Int) -> Text {
+  van = before.fleet.van_for(id) else return ""
+  if after.fleet.van_for(id) is not none { return "" }
+  lock = if before.fleet.locked.has(id) { "unlocked and " } else { "" }
+  " That would overload {van.driver}'s van, so it's {lock}waiting for a van again."
+}
+
 pub table refusal(reason: Refusal) -> Str {
   :out_of_date   => "The vans have moved on since then. Take another look."
   :broken_down   => "That van has broken down."

@@ -15,3 +15,8 @@
 
 .terms { flex: 1; line-height: 1.3; }
 .proposal { display: grid; gap: 0.6rem; padding: 0.55rem; border-top: 1px dashed var(--rule); }
+
+.addresses { display: flex; align-items: center; justify-content: space-between; gap: 0.5rem; }
+.recount { display: grid; grid-template-columns: minmax(0, 1fr) auto auto; gap: 0.4rem; }
+.recount button { align-self: end; }
+.recount p { grid-column: 1 / -1; font-size: 0.8rem; }

@@ -2,19 +2,58 @@
 import ../attention
 import ../desk
 import ../rules/appraisals { Appraisal }
-import ../rules/orders { Parcel }
+import ../rules/orders { Count, Order, Parcel }
 import ../words
 import ./parts { Heading, Journey, LockButton, VanBadge, Verdict, VisitLine }
 
 pub view OrderDetails(parcel: Parcel) {
   <Heading>"Order {words.number(parcel.order)}"</Heading>
   <div>
-    <Journey parcel={parcel}/>
-    <p class="muted">
+    <div class="addresses">
+      <Journey parcel={parcel}/>
+      if desk.day.can_recount(parcel.order.id) and not attention.is_recounting {
+        <button class="small" on.click={attention.set_recounting(true)}>"Recount"</button>
+      }
+    </div>
+    <p class="count muted">
       "{words.crates(parcel.order.crates)}, promised for {words.window(parcel.order)}"
     </p>
   </div>
+  if attention.is_recounting { <Recount order={parcel.order}/> }
   if attention.is_assigning { <Choices/> } else { <Progress parcel={parcel}/> }
+}
+
+view Recount(order: Order) {
+  var entered = ""
+  var is_refused = false
+
+  fn submit() {
+    if @entered.trim().to_int() is some(number) and Count.of(number) is some(crates) {
+      attention.recount(order, crates)
+    } else {
+      @is_refused = true
+    }
+  }
+
+  <form class="recount" on.submit={submit()}>
+    <label>
+      "Crates"
+      <input
+        inputmode="numeric"
+        autocomplete="off"
+        placeholder="1 to 8"
+        aria-invalid={@is_refused}
+        autofocus
+        value={edit @entered}
+        on.input={@is_refused = false}
+      />
+    </label>
+    <button class="primary">"Save"</button>
+    <button type="button" on.click={attention.set_recounting(false)}>"Cancel"</button>
+    if @is_refused {
+      <p class="late" role="alert">"A count has to be a whole number from 1 to 8."</p>
+    }
+  </form>
 }
 
 view Progress(parcel: Parcel) {

@@ -1,7 +1,9 @@
 import test_tabs { BrowserTab, css, role, wait }
 import ../rules/insertion { Slots }
 import ../rules/samples { order }
-import ../scenes { nine, open_day, open_high_street, open_real_day, open_tight_round, play }
+import ../scenes {
+  nine, open_day, open_high_street, open_real_day, open_tight_round, play, recount,
+}
 
 with test_tabs
 
@@ -160,4 +162,141 @@ test "a parcel that has been collected has no lock, and can't be given one" {
   play(tab, 3)
   expect tab.is_visible("In Ada's van") and tab.count(css(".lock-mark")) == 0
   expect not tab.is_visible("Lock #1 to Ada") and not tab.is_visible("Unlock #1")
+}
+
+fn card(number: Str) -> Text { css(".summary", showing: number) }
+
+fn counts(tab: BrowserTab) -> List<Text> { tab.texts(css(".order .heading .muted")) }
+
+fn suggestions(tab: BrowserTab) -> List<Text> { tab.texts(css(".suggestion .terms")) }
+
+test "a recount changes the card and its suggestion, and is one step of Undo" {
+  tab = open_real_day(1)
+  tab.click(card("#17"))
+  recount(tab, "2")
+  expect tab.is_visible("#17 now has 2 crates.") and tab.has_text(css(".count"), "2 crates, ")
+  expect counts(tab)[0] == "2 crates" and suggestions(tab)[0] == "Gus +6.9 mi Breaks no promise"
+  expect tab.texts(css(".chosen > button")) == ["Gus +6.9 mi, at 9:45 Breaks no promise Best"]
+  tab.click("Undo")
+  expect counts(tab)[0] == "5 crates" and suggestions(tab)[0] == "Dev +7.3 mi Breaks no promise"
+  expect tab.is_disabled("Undo")
+}
+
+test "a recount's notice names the order that it puts at risk, but not if it was already" {
+  tab = open_real_day(1)
+  expect tab.texts(css(".figures dd"))[2] == "0"
+  tab.click(card("#17"))
+  recount(tab, "7")
+  expect suggestions(tab)[0] == "Cleo +5.7 mi Arrives 29 min late"
+  expect tab.texts(css(".figures dd"))[2] == "1"
+  expect tab.is_visible("#17 now has 7 crates. Leaves #17 at risk, with no van.")
+  recount(tab, "8")
+  expect tab.is_visible("#17 now has 8 crates.") and tab.texts(css(".figures dd"))[2] == "1"
+}
+
+test "a recount leaves the van's stops as they are, frees its room for others, and is saved" {
+  tab = open_real_day(1)
+  expect suggestions(tab)[1].starts_with("Bo +6.3 mi")
+  tab.click("Collect #3")
+  recount(tab, "1")
+  expect tab.is_visible("#3 now has 1 crate.")
+  if each(false, true) { tab.reload() }
+  expect suggestions(tab)[1].starts_with("Esme +1.0 mi")
+  tab.click("Collect #3")
+  expect tab.has_text(css(".count"), "1 crate, ")
+  tab.click(css(".van-esme .label"))
+  expect tab.texts(css(".stops time")) == ["9:09", "9:25", "9:42"]
+}
+
+test "a recounted order keeps its lock, is loaded with its new count, and then can't be recounted" {
+  tab = open_real_day(1)
+  for target in ["Collect #7", "Lock #7 to Cleo"] { tab.click(target) }
+  recount(tab, "3")
+  expect tab.is_visible("Unlock #7") and tab.texts(css(".details time")) == ["9:01", "9:17"]
+  play(tab, 5)
+  expect tab.texts(role(:timer)) == ["9:05"] and tab.texts(css(".details h2")) == ["Order #7"]
+  expect tab.name_of(css(".lane.van-cleo .hold")) == "6 of 8 crates"
+  expect not tab.is_visible("Recount")
+}
+
+// Ada's van holds six, and only she can deliver #1 in time.
+test "a count that would overload the van takes the order back, and the notice says so" {
+  tab = open_day([order(0, due: nine + 9)], [:assign(0, :ada, Slots { pickup: 0, drop_off: 0 })])
+  tab.click("Collect #1")
+  (locks, fate) = each((0, "waiting"), (2, "unlocked and waiting"))
+  if locks > 0 { tab.click("Lock #1 to Ada") }
+  recount(tab, "7")
+  taken_back = "That would overload Ada's van, so it's {fate} for a van again."
+  expect tab.is_visible("#1 now has 7 crates. {taken_back} Leaves #1 at risk, with no van.")
+  expect counts(tab) == ["7 crates"] and tab.texts(css(".choice .terms b")) == ["Cleo", "Finn"]
+  tab.click("Undo")
+  expect tab.count(css(".lane.van-ada .stop")) == 2 and tab.count(css(".lock-mark")) == locks
+}
+
+test "anything but a whole number from 1 to 8 is refused, and the same count does nothing" {
+  tab = open_real_day(1)
+  saved = tab.stored(:local, "logbook")
+  for target in [card("#19"), "Recount"] { tab.click(target) }
+  for entry in ["0", "9", "2.5", "", "-1", "two", "3 4", "99999999999999999999"] {
+    tab.type("Crates", "3")
+    expect tab.count(css(".recount .late")) == 0
+    tab.type("Crates", entry)
+    tab.click("Save")
+    expect tab.texts(css(".recount .late")) == ["A count has to be a whole number from 1 to 8."]
+  }
+
+  tab.type("Crates", " 2 ")
+  tab.press_in("Crates", "enter")
+  expect counts(tab)[2] == "2 crates" and tab.count(css(".recount, .toast")) == 0
+  expect tab.is_disabled("Undo") and tab.stored(:local, "logbook") == saved
+}
+
+test "a parcel that's aboard, at the roadside or delivered has no recount" {
+  tab = open_real_day(1)
+  tab.click("Deliver #5")
+  expect tab.is_visible("In Ada's van") and not tab.is_visible("Recount")
+  if each(true, false) {
+    for target in [css(".van-ada .label"), "Break down", card("#5")] { tab.click(target) }
+    expect tab.has_text(css(".details .from"), "Roadside")
+  } else {
+    play(tab, 40)
+    expect tab.has_text(css(".facts"), "Delivered by Ada")
+  }
+
+  expect tab.texts(css(".details h2")) == ["Order #5"] and not tab.is_visible("Recount")
+}
+
+test "there's no recount once the day is over" {
+  tab = open_real_day(1, now: 17 * 60)
+  tab.click("Back to the plan")
+  tab.click(css(".pin", showing: "17"))
+  expect tab.is_visible("At the shop") and not tab.is_visible("Recount")
+}
+
+// #3 has a van, so its panel alone doesn't stop the clock.
+test "the clock waits while she enters a count, and goes on however she leaves off" {
+  tab = open_real_day(1)
+  for target in ["Play", "Collect #3", "Recount"] { tab.click(target) }
+  expect tab.is_focused("Crates")
+
+  // Outside the field, this key would choose the fastest speed.
+  tab.press_in("Crates", "3")
+  wait(5s)
+  expect tab.texts(role(:timer)) == ["9:00"] and tab.value("Crates") == "3"
+  match each(0..4) {
+    0 => tab.click("Save")
+    1 => tab.click("Cancel")
+    2 => tab.press_in("Crates", "escape")
+    else => tab.click("Collect #7")
+  }
+
+  wait(2100ms)
+  expect tab.texts(role(:timer)) == ["9:02"] and tab.count(css(".recount")) == 0
+}
+
+test "a recount starts the comparison again, from the new best" {
+  tab = open_real_day(1)
+  for target in [card("#17"), css(".choice:last-child > button")] { tab.click(target) }
+  recount(tab, "7")
+  expect tab.texts(css(".proposal > button")) == ["Give #17 to Cleo"]
 }
