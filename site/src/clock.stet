@@ -18,7 +18,10 @@ pub var has_assistant = false
 
 // When the assistant paused for each order that it passed over. It does so only once, so that Play
 // can carry on.
-var paused_for = Map<Order, Minute>()
+var paused_for = Map<(Int, Int), Minute>()
+
+// A recount doesn't make it another order. Undo can go back to another day, which has the same ids.
+fn identity(order: Order) -> (Int, Int) { (desk.day_number, order.id) }
 
 // The clock waits while she weighs a decision, so that what she reads is still true when she acts.
 pub live is_running =
@@ -66,10 +69,11 @@ fn pass_minute() {
 
 fn assist() {
   desk.assist()
-  passed_over =
-    desk.suggestions.filter(it => it.only_strands() and not @paused_for.has(it.offer.parcel.order))
+  passed_over = desk.suggestions.filter(
+    it => it.only_strands() and not @paused_for.has(identity(it.offer.parcel.order))
+  )
   if passed_over.is_empty() { return }
-  for it in passed_over { @paused_for[it.offer.parcel.order] = desk.day.now }
+  for it in passed_over { @paused_for[identity(it.offer.parcel.order)] = desk.day.now }
   toasts.show("Paused. {passed_over.map(words.dilemma).join(" ")}", kind: :warning)
   pause()
 }

@@ -2,7 +2,7 @@ import test_tabs { css, role, wait }
 import ./rules/decisions { Decision }
 import ./rules/insertion { Slots }
 import ./rules/samples { block, order }
-import ./scenes { nine, open_day, open_real_day, play }
+import ./scenes { nine, open_day, open_real_day, play, recount }
 
 with test_tabs
 
@@ -84,7 +84,7 @@ test "the assistant pauses once for two orders that need the same van, and names
 test "new orders are paused for by the right reason, and again only if Undo goes back before that" {
   dues = [nine + 12, nine + 11, nine + 3]
   tab = open_day(
-    List.filled_by(3, id => Order { ..order(id, due: dues[id]), placed: nine + 2 }),
+    List.filled_by(3, id => orders.Order { ..order(id, due: dues[id]), placed: nine + 2 }),
     [],
   )
   for target in [css(".van-hana .label"), "Break down", "Accept the safe ones for me"] {
@@ -106,4 +106,41 @@ test "new orders are paused for by the right reason, and again only if Undo goes
   for target in ["Review #1", "Give #1 to Ada", "Undo"] { tab.click(target) }
   play(tab, 1)
   expect tab.texts(role(:timer)) == ["9:03"]
+}
+
+// Only Ada can be in time for either, and she can't be for both.
+test "the assistant doesn't pause again for an order because it has been recounted" {
+  tab = open_day([order(0, due: nine + 10), order(1, due: nine + 10)], [])
+  tab.click("Accept the safe ones for me")
+  expect tab.has_text(css(".toast"), "Giving #1 to Ada would leave #2 at risk.")
+  tab.click("Review #1")
+  recount(tab, "5")
+  tab.click("Close details")
+  expect tab.is_visible("Leaves #2 at risk, with no van")
+  tab.click("Play")
+  wait(1100ms)
+  expect tab.texts(role(:timer)) == ["9:01"]
+}
+
+test "the assistant goes by the new count" {
+  tab = open_real_day(1)
+  tab.click(css(".summary", showing: "#17"))
+  recount(tab, "2")
+  tab.click("Accept the safe ones for me")
+  expect tab.texts(css(".lane.van-gus .stop")).has("17")
+}
+
+// Day 9's rivals are #17 and #18 too.
+test "a pause on one day doesn't stand for the same order number on another" {
+  earlier = List.filled_by(16, id => order(id, due: nine - 1))
+  rivals = [order(16, due: nine + 10), order(17, due: nine + 10)]
+  tab = open_day(earlier + rivals, [], day_number: 8)
+  for target in ["Day", "Go on to the next day", "Accept the safe ones for me"] {
+    tab.click(target)
+  }
+
+  expect tab.is_visible(rivals_named)
+  for target in ["Undo", "Play"] { tab.click(target) }
+  wait(1100ms)
+  expect tab.is_visible("Ottermouth, day 8") and tab.texts(role(:timer)) == ["9:00"]
 }

@@ -2,7 +2,7 @@ import json
 import test_tabs { BrowserTab, css, open_tab, role, wait }
 import ./rules/insertion { Slots }
 import ./rules/samples { block, order }
-import ./scenes { open_day, open_high_street, open_real_day, play, skip_item }
+import ./scenes { open_day, open_high_street, open_real_day, play, recount, skip_item }
 
 with test_tabs
 
@@ -18,13 +18,17 @@ test "a tab that was left open doesn't save over what she has since done in anot
 }
 
 // Every way in which the page comes to save the day.
-type Save = minute | accept | decide | replan | assist | undo | skip | start_again
+type Save = minute | accept | decide | recount | replan | assist | undo | skip | start_again
 
 fn cause(tab: BrowserTab, it: Save) {
   targets: List<Text> = match it {
     :minute => ["Play"]
     :accept => [css(".order:last-child .suggestion .primary")]
     :decide => [css(".van-ada .label"), "Break down"]
+    :recount => {
+      tab.click("Collect #1")
+      return recount(tab, "2")
+    }
     :replan => [role(:button, "Replan"), "Accept the replan"]
     :assist => ["Accept the safe ones for me"]
     :undo => ["Undo"]

@@ -19,9 +19,9 @@ fn open_saved(logbook: Logbook) -> BrowserTab {
   tab
 }
 
-pub fn open_day(orders: [Order], decided: [Decision], now: Int = nine) -> BrowserTab {
+pub fn open_day(orders: [Order], decided: [Decision], now: Int = nine, day_number: Int = 1) -> BrowserTab {
   entries = decided.map(decision => Entry { at: now, decision })
-  open_saved(Logbook { day_number: 1, opened: now, now, orders, entries })
+  open_saved(Logbook { day_number, opened: now, now, orders, entries })
 }
 
 // One of the page's own days, with what was decided at 9:00.

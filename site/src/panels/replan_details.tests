@@ -1,7 +1,7 @@
 import test_tabs { BrowserTab, css, role, wait }
 import ../rules/decisions { Decision }
 import ../rules/samples
-import ../scenes { open_real_day }
+import ../scenes { open_real_day, recount }
 
 with test_tabs
 
@@ -99,6 +99,18 @@ test "a replan and then its notice name the on-time stop that it makes late" {
   expect effects(tab) == ["+21.5 mi", "Makes #2 late by 1 min."]
   tab.click("Accept the replan")
   expect tab.is_visible("The vans have their new routes. Makes #2 late by 1 min.")
+}
+
+test "a replan goes by the new count, and names both kinds of lateness" {
+  tab = open_real_day(1)
+  tab.click(css(".summary", showing: "#18"))
+  recount(tab, "7")
+  tab.click(role(:button, "Replan"))
+  expect lines(tab) == ["#17 to Dev", "#18 to Finn", "#19 to Hana"]
+  harms: List<Text> = ["Makes #2 late by 1 min.", "Delivers #18 late by 16 min."]
+  expect effects(tab) == ["+21.9 mi"] + harms
+  tab.click("Accept the replan")
+  expect tab.is_visible("The vans have their new routes. {harms.join(" ")}")
 }
 
 test "orders that no working van can hold are named, and stay waiting" {

@@ -1,6 +1,6 @@
 import test_tabs { BrowserTab, css, open_tab, role, wait }
 import ../rules/samples { order }
-import ../scenes { nine, open_day, open_high_street, skip }
+import ../scenes { nine, open_day, open_high_street, recount, skip }
 
 with test_tabs
 
@@ -58,6 +58,23 @@ test "accepting every suggestion matches par, and starting again can be undone" 
   tab.click("Undo")
   tab.reload()
   expect tab.texts(css(".totals dd")) == totals
+}
+
+test "a skip goes by the new count, but par and another try go by the first" {
+  set_time_limit(120s)
+  tab = open_tab("/")
+  tab.click(css(".summary", showing: "#17"))
+  recount(tab, "7")
+  skip(tab)
+  while tab.count(css(".proposal")) > 0 {
+    tab.click(css(".proposal > button"))
+    skip(tab)
+  }
+
+  expect tab.has_text(css(".misses li", showing: "#17"), "Delivered by Cleo")
+  expect tab.has_text(css(".par"), "misses 4 and drives 397.6 miles")
+  tab.click("Try this day again")
+  expect tab.texts(css(".order .heading"))[0] == "#17 5 crates 9:30–9:45"
 }
 
 const usual = Tally { distance: 100, kept: 8, missed: 2 }
