@@ -19,7 +19,12 @@ fn open_saved(logbook: Logbook) -> BrowserTab {
   tab
 }
 
-pub fn open_day(orders: [Order], decided: [Decision], now: Int = nine, day_number: Int = 1) -> BrowserTab {
+pub fn open_day(
+  orders: [Order],
+  decided: [Decision],
+  now: Int = nine,
+  day_number: Int = 1,
+) -> BrowserTab {
   entries = decided.map(decision => Entry { at: now, decision })
   open_saved(Logbook { day_number, opened: now, now, orders, entries })
 }

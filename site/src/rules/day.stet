@@ -40,7 +40,8 @@ pub type Day {
   claim every method {
     if fails { identical(self, old self) }
   }
-  claim every method { hands_over_on_the_spot(old self, self) }
+  // A recount moves no parcel, and has its own rule for what it does to an order.
+  claim every method except [recount] { hands_over_on_the_spot(old self, self) }
   claim every method {
     every van: Van { keeps_to_open_streets(old self, self, van) }
   }
@@ -229,6 +230,10 @@ pub fn Day.can_recount(self, order: Int) -> Bool {
 }
 
 pub fn Day.recount(edit self, order: Int, crates: Count) {
+  claim succeeds == (old self).can_recount(order)
+  claim identical(self, Day { ..old self, fleet: @fleet })
+  claim if succeeds { fleet.is_fair_recount(old @fleet, @fleet, order, crates) }
+
   if @is_over() { fail Refusal.out_of_date }
   @fleet.recount(order, crates)
 }

@@ -1,5 +1,5 @@
 // Where every parcel is, and the stops that each van has left. Only this file can change either.
-import ./lemmas { Served }
+import ./lemmas { Recounted, Served }
 import ./orders { Count, Minute, Order, Parcel, Stop, may_move }
 import ./routes { carried, crates_aboard, has_room, is_in_order, is_possible, never_overloads }
 import ./town { Junction }
@@ -37,7 +37,8 @@ pub type Fleet {
   claim every id in @locked {
     any van: Van { collects(@routes[Int(van)], id) }
   }
-  claim every method { is_honest_change(old @parcels, @parcels) }
+  // A recount has its own rule, which lets it change one count.
+  claim every method except [recount] { is_honest_change(old @parcels, @parcels) }
 
 // No parcel is lost, no promise is rewritten, and nothing is delivered without being picked up.
 spec fn is_honest_change(before: [Parcel], after: [Parcel]) -> Bool {
@@ -167,19 +168,55 @@ pub fn Fleet.unlock(edit self, id: Int) {
   @locked.retain(other => other != id)
 }
 
+// All that a recount may do. One order has its new count, and no parcel moves. That order keeps its
+// stops and its lock if its van still has room on every leg, and otherwise loses them.
+pub spec fn is_fair_recount(before: Fleet, after: Fleet, id: Int, crates: Count) -> Bool {
+  after.parcels.size == before.parcels.size
+    and (every i, was in before.parcels {
+      after.parcels[i]
+        == if i == id { Parcel { ..was, order: Order { ..was.order, crates } } } else { was }
+    })
+    and (every van: Van {
+      kept = before.stops(van).map(stop => stop.recounted(id, crates))
+      after.stops(van)
+        == if never_overloads(after.parcels, van, kept) {
+          kept
+        } else {
+          before.stops(van).filter(stop => stop.order.id != id)
+        }
+    })
+    and every other: Int {
+      after.locked.has(other)
+        == (before.locked.has(other) and (other != id or after.van_for(id) is not none))
+    }
+}
+
 // Corrects the count of a parcel that's still at its shop. If its van would then be overloaded, the
 // order is taken back.
 pub fn Fleet.recount(edit self, id: Int, crates: Count) {
+  claim succeeds == ((old @parcels).get(id)?.place == :shop)
+  claim if fails { identical(self, old self) } else { is_fair_recount(old self, self, id, crates) }
+
+  // No van is given an order, and no other order loses its van.
+  claim every other: Int {
+    @van_for(other) == (old self).van_for(other) or (other == id and @van_for(id) is none)
+  }
+
   if @parcels.get(id)?.place != :shop { fail Unworkable.collected }
   carrier = @van_for(id)
   @parcels[id].order.crates = crates
   van = carrier else return
   stops = @routes[Int(van)].map(stop => stop.recounted(id, crates))
+  spec was = (old self).stops(van)
   if has_room(@parcels, van, stops) {
     @routes[Int(van)] = stops
+    spec recounted = Recounted { before: old @parcels, after: @parcels, id, crates }
+    proof lemmas.recounted_stays_in_order(recounted, van, was, @routes[Int(van)])
   } else {
     @routes[Int(van)].retain(stop => stop.order.id != id)
     @locked.retain(other => other != id)
+    proof lemmas.others_stay_in_order(old @parcels, van, was, id, @routes[Int(van)])
+    proof lemmas.others_have_room(old @parcels, van, was, id, @routes[Int(van)])
   }
 }
 
@@ -255,4 +292,9 @@ pub proof fn no_parcel_goes_astray(fleet: Fleet, van: Van) {
   }
 
   prove fleet.stops(van).is_empty() or is_possible(fleet.parcels, van, fleet.stops(van), 0)
+}
+
+// Every stop is planned with the count that its order has now, which is the one that she sees.
+pub proof fn plans_with_the_latest_count(fleet: Fleet, van: Van) {
+  claim every stop in fleet.stops(van) { stop.order == fleet.parcels[stop.order.id].order }
 }

@@ -1,5 +1,6 @@
 // How a day may change, by a decision or as a minute goes by. Day claims the first three laws of
-// all its methods, and `keeps_time` of `tick`. None of this is built.
+// all its methods, except that `recount` has its own rule in place of the first. It claims
+// `keeps_time` of `tick`. None of this is built.
 import ./day { Day }
 import ./orders { Parcel, Place }
 import ./timetable { Visit, handling_minutes, is_timed, time_of }

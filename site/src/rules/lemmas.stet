@@ -1,8 +1,8 @@
-// Why a van's route is still sound after it has made a stop, or taken an order. None of this is
-// built.
+// Why a van's route is still sound after it has made a stop or taken an order, or an order has been
+// recounted. None of this is built.
 import ./day { Day }
 import ./insertion { Offer, Slots }
-import ./orders { Parcel, Stop }
+import ./orders { Count, Order, Parcel, Stop }
 import ./routes { carried, is_in_order, is_possible, never_overloads }
 import ./vans { Van }
 
@@ -133,3 +133,96 @@ proof fn load_on_leg(inserted: Inserted, leg: Int) {
 }
 
 spec fn gained(stops: [Stop]) -> Int { stops.sum(stop => stop.load_change()) }
+
+// The parcels before and after one that's at its shop is recounted.
+pub spec data Recounted { before: [Parcel], after: [Parcel], id: Int, crates: Count }
+
+spec fn changes_one_count(recounted: Recounted) -> Bool {
+  Recounted { before, after, id, crates } = recounted
+  after.size == before.size
+    and 0 <= id < before.size
+    and (every i, parcel in before { parcel.order.id == i and (i == id or after[i] == parcel) })
+    and before[id].place == :shop
+    and after[id] == Parcel { order: Order { ..before[id].order, crates }, place: :shop }
+}
+
+pub proof fn recounted_stays_in_order(recounted: Recounted, van: Van, stops: [Stop], kept: [Stop]) {
+  require changes_one_count(recounted) and is_in_order(recounted.before, van, stops)
+  require kept == stops.map(stop => stop.recounted(recounted.id, recounted.crates))
+  claim is_in_order(recounted.after, van, kept)
+
+  prove every i in 0..kept.size { is_possible(recounted.after, van, kept, i) } by {
+    prove is_possible(recounted.before, van, stops, i)
+  }
+}
+
+// The route with one order taken back.
+spec fn others(stops: [Stop], id: Int) -> [Stop] { stops.filter(stop => stop.order.id != id) }
+
+// How many of the first `n` stops are left.
+spec fn left(stops: [Stop], id: Int, n: Int) -> Int {
+  if n <= 0 or n > stops.size { return 0 }
+  left(stops, id, n - 1) + if stops[n - 1].order.id != id { 1 } else { 0 }
+}
+
+// The stops that are left close up, and keep their order.
+proof fn close_up(stops: [Stop], id: Int, n: Int) {
+  require 0 <= n <= stops.size
+  spec rest = others(stops[..n], id)
+  claim rest.size == left(stops, id, n)
+  claim every i in 0..n {
+    stops[i].order.id == id or (0 <= left(stops, id, i) < rest.size and rest[left(stops, id, i)] == stops[i])
+  }
+  claim every i in 0..n {
+    every j in 0..i { stops[j].order.id == id or left(stops, id, j) < left(stops, id, i) }
+  }
+  claim every k in 0..rest.size {
+    any i in 0..n { stops[i].order.id != id and left(stops, id, i) == k }
+  }
+
+  if n > 0 { close_up(stops, id, n - 1) }
+}
+
+pub proof fn others_stay_in_order(parcels: [Parcel], van: Van, stops: [Stop], id: Int, rest: [Stop]) {
+  require every i, parcel in parcels { parcel.order.id == i }
+  require parcels.get(id)?.place == :shop and is_in_order(parcels, van, stops)
+  require rest == others(stops, id)
+  claim is_in_order(parcels, van, rest)
+
+  close_up(stops, id, stops.size)
+  prove every i in 0..stops.size {
+    stops[i].order.id == id or is_possible(parcels, van, rest, left(stops, id, i))
+  } by {
+    prove is_possible(parcels, van, stops, i)
+  }
+}
+
+pub proof fn others_have_room(parcels: [Parcel], van: Van, stops: [Stop], id: Int, rest: [Stop]) {
+  require every i, parcel in parcels { parcel.order.id == i }
+  require parcels.get(id)?.place == :shop and is_in_order(parcels, van, stops)
+  require never_overloads(parcels, van, stops) and rest == others(stops, id)
+  claim never_overloads(parcels, van, rest)
+
+  close_up(stops, id, stops.size)
+  prove every n in 0..=stops.size { gained(rest[..left(stops, id, n)]) <= gained(stops[..n]) } by {
+    load_without(parcels, van, stops, id, n)
+  }
+}
+
+// Only the legs between the order's two stops carried any more.
+proof fn load_without(parcels: [Parcel], van: Van, stops: [Stop], id: Int, n: Int) {
+  require every i, parcel in parcels { parcel.order.id == i }
+  require parcels.get(id)?.place == :shop and is_in_order(parcels, van, stops)
+  require 0 <= n <= stops.size
+  spec is_aboard = (any i in 0..n { parcels[id].pickup() == stops[i] })
+    and not any i in 0..n { parcels[id].drop_off() == stops[i] }
+  claim others(stops[..n], id).is_prefix_of(others(stops, id))
+  claim others(stops[..n], id).size == left(stops, id, n)
+  claim gained(stops[..n])
+    == gained(others(stops[..n], id)) + if is_aboard { parcels[id].order.crates } else { 0 }
+
+  if n > 0 {
+    load_without(parcels, van, stops, id, n - 1)
+    prove is_possible(parcels, van, stops, n - 1)
+  }
+}

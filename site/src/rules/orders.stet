@@ -35,6 +35,9 @@ pub fn Stop.load_change(self) -> Int {
 
 // The stop as it is once the order with this id has a new count.
 pub fn Stop.recounted(self, id: Int, crates: Count) -> Stop {
+  claim result.order.crates == if @order.id == id { crates } else { @order.crates }
+  claim Stop { ..result, order: Order { ..result.order, crates: @order.crates } } == self
+
   if @order.id == id { Stop { ..self, order: Order { ..@order, crates } } } else { self }
 }
 
