@@ -151,9 +151,7 @@ pub proof fn recounted_stays_in_order(recounted: Recounted, van: Van, stops: [St
   require kept == stops.map(stop => stop.recounted(recounted.id, recounted.crates))
   claim is_in_order(recounted.after, van, kept)
 
-  prove every i in 0..kept.size { is_possible(recounted.after, van, kept, i) } by {
-    prove is_possible(recounted.before, van, stops, i)
-  }
+  prove every i in 0..kept.size { is_possible(recounted.after, van, kept, i) }
 }
 
 // The route with one order taken back.
