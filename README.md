@@ -37,6 +37,8 @@ It's a web page with no server, written in Stet. Stet's pages are experimental, 
 - **A replan names every stop that it turns from on time to late,** with its minutes, whichever vans have it before and after. Accepting it gives just the times that it showed, and it's refused if the day has changed in any way since.
 - **A replan never takes a locked order or a collected parcel from its van,** or changes the order of their stops, and never leaves without a van an order that had one. The search itself isn't proved, so this is checked on every replan. The assistant, a skip and par never replan.
 - **A locked order always has a van that's yet to collect it.** Making a stop ends only that order's lock, and a breakdown only the locks of that van.
+- **A recount changes one order's count,** and no other order's count, van or lock. It changes no number, address or window, and moves no parcel. It gives no van an order, and reorders no stops. The order keeps its stops and its lock exactly when its van still has room on every leg. It's accepted exactly when the parcel is at its shop and the day isn't over, and nothing else that happens in a day changes a count.
+- **Every planned stop has its order's latest count.** That the page shows that count, and gets it back after a reload or an Undo, is only tested.
 - **A fresh suggestion is always accepted,** and so is any other choice for a waiting order. A decision that's refused changes nothing.
 - **A broken van has no parcels and no stops** until the minute of its repair. What it carried is left at the corner where it stops, and no other van is touched.
 - **Closing or reopening a block changes only that block.** Moving a stop moves only that stop, and taking an order back removes only its stops.
@@ -62,6 +64,7 @@ The proofs stop at values and sentences, and none says what a view draws, or whi
 - A tab doesn't save over another's day, unless the two save within a few milliseconds.
 - "Accept the safe ones for me" and a skip leave no order that they should take, and take them in the right order. The clock accepts nothing else, and pauses when it should.
 - A decision's notice names just the orders that it leaves at risk with no van, as well as any lateness. An offer finds the same ones as its preview, and neither a safe offer nor the assistant puts any order newly at risk. Those two are tried after random decisions.
+- A recount's entry field and its notice, that the clock waits for it, and that par and another try go by the first counts.
 - Days 1 to 12 begin as they always have and keep their par, and an older version's saves resume as they were left.
 - A sentence names no stop that it shouldn't, and puts each number with the right harm.
 - All that the page shows and does, including that each decision reaches the right rule.
@@ -73,7 +76,7 @@ The proofs stop at values and sentences, and none says what a view draws, or whi
 - With no order to place, and no gain or one of under a mile, it offers nothing. The same situation always gives the same replan.
 - It names, with minutes, each on-time stop made late, each waiting order that arrives late, and each late stop made later, earlier or on time. It names each drop-off newly planned for 17:00 or later.
 - Accepting it is one step of Undo, gives just the times that it showed, and is saved as those routes. One that's out of date is never applied.
-- Only an uncollected order that has a van can be locked. A lock is saved, and is a step of Undo. It ends when the parcel is collected, the order is taken back or the van breaks down. Its stops can still be moved by hand.
+- Only an uncollected order that has a van can be locked. A lock is saved, and is a step of Undo. It ends when the parcel is collected, the order is taken back, by her or by a recount, or the van breaks down. Its stops can still be moved by hand.
 - The assistant, skips and par never replan.
 - It starts from the suggestions, earliest due first, with the last four in whichever order is best. It then moves one order at a time, and only to save lateness or at least a mile.
 - While its panel is open the clock waits, even if it found nothing. Any decision that she makes meanwhile replans at once. Locked orders have lines there too, so that they can be unlocked.
