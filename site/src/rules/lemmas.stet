@@ -166,14 +166,20 @@ spec fn left(stops: [Stop], id: Int, n: Int) -> Int {
 // The stops that are left close up, and keep their order.
 proof fn close_up(stops: [Stop], id: Int, n: Int) {
   require 0 <= n <= stops.size
+
   spec rest = others(stops[..n], id)
   claim rest.size == left(stops, id, n)
   claim every i in 0..n {
-    stops[i].order.id == id or (0 <= left(stops, id, i) < rest.size and rest[left(stops, id, i)] == stops[i])
+    stops[i].order.id == id
+      or (0 <= left(stops, id, i) < rest.size and rest[left(stops, id, i)] == stops[i])
   }
+
   claim every i in 0..n {
-    every j in 0..i { stops[j].order.id == id or left(stops, id, j) < left(stops, id, i) }
+    every j in 0..i {
+      stops[j].order.id == id or left(stops, id, j) < left(stops, id, i)
+    }
   }
+
   claim every k in 0..rest.size {
     any i in 0..n { stops[i].order.id != id and left(stops, id, i) == k }
   }
@@ -181,7 +187,13 @@ proof fn close_up(stops: [Stop], id: Int, n: Int) {
   if n > 0 { close_up(stops, id, n - 1) }
 }
 
-pub proof fn others_stay_in_order(parcels: [Parcel], van: Van, stops: [Stop], id: Int, rest: [Stop]) {
+pub proof fn others_stay_in_order(
+  parcels: [Parcel],
+  van: Van,
+  stops: [Stop],
+  id: Int,
+  rest: [Stop],
+) {
   require every i, parcel in parcels { parcel.order.id == i }
   require parcels.get(id)?.place == :shop and is_in_order(parcels, van, stops)
   require rest == others(stops, id)
@@ -212,6 +224,7 @@ proof fn load_without(parcels: [Parcel], van: Van, stops: [Stop], id: Int, n: In
   require every i, parcel in parcels { parcel.order.id == i }
   require parcels.get(id)?.place == :shop and is_in_order(parcels, van, stops)
   require 0 <= n <= stops.size
+
   spec is_aboard = (any i in 0..n { parcels[id].pickup() == stops[i] })
     and not any i in 0..n { parcels[id].drop_off() == stops[i] }
   claim others(stops[..n], id).is_prefix_of(others(stops, id))
