@@ -27,24 +27,26 @@ It's a web page with no server, written in Stet. Stet's pages are experimental, 
 ### Proved
 
 - **A parcel is picked up before it's delivered,** and by the van that delivers it. Every planned drop-off has its parcel aboard, or a pickup earlier in the same route. Every parcel aboard has a drop-off planned.
-- **A parcel is in exactly one place:** its shop, one van, the roadside, or delivered. One field says which, so it can't be in two. No change to the fleet loses a parcel, two vans are never sent for the same one, and a van is only sent to collect it from where it is. One that's undelivered and has no van is always among the waiting orders. It changes hands only where its van is standing, and is never delivered before its window opens.
+- **A parcel is in exactly one place:** its shop, one van, the roadside, or delivered. No parcel is ever lost, two vans are never sent for the same one, and a van is only sent to collect it from where it is. One that's undelivered and has no van is always among the waiting orders. It changes hands only where its van is standing, and is never delivered before its window opens.
 - **No van exceeds its capacity,** now or on any leg of its route.
-- **A suggested insertion names every stop that it turns from on time to late,** and no others. Its sentence has each one's number and minutes. It adds just its own parcel's pickup and drop-off, and keeps the route's other stops in their order. Accepting it gives just the times that it showed, and changes no other van's.
+- **A suggestion, or any other offer, names every stop that it turns from on time to late,** with its number and minutes. It adds just its own parcel's pickup and drop-off, and keeps the route's other stops in their order. Accepting it gives just the times that it showed, and changes no other van's.
 - **The forecast comes true.** Until the next decision, no stop's time changes, and each is made at that very minute, unless the day has ended first. The times are those of the quickest open way, and no van turns into a closed block.
-- **"Breaks no promise"** is said exactly when the new drop-off is on time, no on-time stop goes late, no late stop gets later, it puts no drop-off at 17:00 or later, and no waiting order was found that it would leave at risk. Finding those orders is only tested. "Accept the safe ones for me" takes no other offer.
-- **Neither a skip nor the assistant accepts a suggestion that makes an on-time stop late.** A skip ends only at such a suggestion, or with the day.
-- **An offer says so if its parcel won't be delivered today,** or if it pushes another drop-off that late. Its sentence has the number of each such order, and of each that it was found to leave at risk.
+- **"Breaks no promise"** is said of an offer exactly when its own drop-off is on time, no on-time stop goes late, no late stop gets later, no drop-off is pushed to 17:00 or later, and no waiting order was found that it would leave at risk. Finding those orders is only tested. Such an offer is called *safe*.
+- **A skip never accepts a suggestion that makes an on-time stop late.** It ends only at such a suggestion, or with the day.
+- **The assistant, "Accept the safe ones for me", accepts only safe offers.** That's proved of each offer that it picks. That it gives out orders in no other way is only tested.
+- **An offer says so if its parcel won't be delivered today,** or if it pushes another drop-off past the day's end.
 - **A replan names every stop that it turns from on time to late,** with its minutes, whichever vans have it before and after. Accepting it gives just the times that it showed, and it's refused if the day has changed in any way since.
-- **A replan never takes a locked order or a collected parcel from its van,** or changes the order of their stops, and never leaves without a van an order that had one. The search itself isn't proved, so this is checked on every replan. The assistant, a skip and par never replan.
-- **A locked order always has a van that's yet to collect it.** Making a stop ends only that order's lock, and a breakdown only the locks of that van.
-- **A recount changes one order's count,** and no other order's count, van or lock. It changes no number, address or window, and moves no parcel. It gives no van an order, and reorders no stops. The order keeps its stops and its lock exactly when its van still has room on every leg. It's accepted exactly when the parcel is at its shop and the day isn't over, and nothing else that happens in a day changes a count.
+- **A replan never takes a locked order or a collected parcel from its van,** and every order that had a van still has one. The search itself isn't proved, so this is checked on every replan. That it doesn't reorder the stops of locked orders and collected parcels is only tested. The assistant, a skip and par never replan.
+- **A locked order always has a van that's yet to collect it.** A replan ends no lock, and a recount no other order's. That a lock lasts as the clock runs, and through her other decisions, is only tested.
+- **A recount changes one order's count,** and no other order's count, van or lock. It changes no order's number, addresses or window, moves no parcel, gives no van an order, and reorders no stops. The order keeps its stops and its lock if its van still has room on every leg, and otherwise is taken back. A recount is allowed exactly when the parcel is at its shop and the day isn't over. Nothing else that happens in a day changes a count.
 - **Every planned stop has its order's latest count.** That the page shows that count, and gets it back after a reload or an Undo, is only tested.
-- **A fresh suggestion is always accepted,** and so is any other choice for a waiting order. A decision that's refused changes nothing.
+- **An offer is never refused while it's up to date,** whether or not it's the suggested one. A decision that's refused changes nothing.
 - **A broken van has no parcels and no stops** until the minute of its repair. What it carried is left at the corner where it stops, and no other van is touched.
-- **Closing or reopening a block changes only that block.** Moving a stop moves only that stop, and taking an order back removes only its stops.
-- **Late stops are found in all eight vans,** both those that a decision makes late and those that are at risk. The day's totals count just the promises kept and missed.
+- **Closing or reopening a block leaves the other blocks, and every van's list of stops, as they were.** Moving a stop keeps the others in their order, and taking an order back removes only its stops. Any of these may change the times of other stops.
+- **No van's late stops are overlooked,** either among those that a decision makes late or those that are at risk.
+- **The day's counts of promises kept and missed are right.**
 
-The proofs stop at values and sentences, and none says what a view draws, or which day or offer it passes to a rule. They take the town's blocks and minutes as the build works them out. Most are about calls that return, so they don't rule out a panic. The claims in desk.stet also rely on Stet's experimental model of a page.
+None of these proofs is about the screen. That a figure or a warning is drawn, and that each button acts on the right order or van, is only tested. The proofs take the town's blocks and driving times as given, and most don't rule out a panic. Those about what a skip and the assistant accept also rely on Stet's experimental model of a page.
 
 ### Checked at run time
 
@@ -66,7 +68,7 @@ The proofs stop at values and sentences, and none says what a view draws, or whi
 - A decision's notice names just the orders that it leaves at risk with no van, as well as any lateness. An offer finds the same ones as its preview, and neither a safe offer nor the assistant puts any order newly at risk. Those two are tried after random decisions.
 - A recount's entry field and its notice, that the clock waits for it, and that par and another try go by the first counts.
 - Days 1 to 12 begin as they always have and keep their par, and an older version's saves resume as they were left.
-- A sentence names no stop that it shouldn't, and puts each number with the right harm.
+- An offer's sentence names each order that it makes later still, pushes past the day's end or leaves at risk. A sentence names no stop that it shouldn't, and puts each number with the right harm.
 - All that the page shows and does, including that each decision reaches the right rule.
 
 ## Replans and locks
