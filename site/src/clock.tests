@@ -1,4 +1,4 @@
-import test_tabs { css, role, wait }
+import test_tabs { BrowserTab, css, role, wait }
 import ./rules/decisions { Decision }
 import ./rules/insertion { Slots }
 import ./rules/samples { block, order }
@@ -143,4 +143,47 @@ test "a pause on one day doesn't stand for the same order number on another" {
   for target in ["Undo", "Play"] { tab.click(target) }
   wait(1100ms)
   expect tab.is_visible("Ottermouth, day 8") and tab.texts(role(:timer)) == ["9:00"]
+}
+
+fn cannot_take(numbers: Str) -> Text { "Paused. No van can take {numbers} without a late stop." }
+
+fn pauses_shown(tab: BrowserTab) -> List<Text> {
+  tab.texts(css(".toast")).filter(it => it.starts_with("Paused."))
+}
+
+// Lets the notices go, presses Play, and gives the time and the pauses after that many beats.
+fn carry_on(tab: BrowserTab, beats: Int) -> (Text, List<Text>) {
+  wait(6s)
+  tab.click("Play")
+  wait(1s * beats + 100ms)
+  (tab.texts(role(:timer))[0], pauses_shown(tab))
+}
+
+test "the assistant pauses once for an order that was waiting when the day began" {
+  tab = open_real_day(1)
+  for target in ["Play", "Accept the safe ones for me"] { tab.click(target) }
+  expect tab.texts(css(".lane.van-dev .stop")).has("17")
+  expect tab.texts(css(".lane.van-bo .stop")).has("18")
+  wait(2s)
+  expect tab.texts(role(:timer)) == ["9:00"] and pauses_shown(tab) == [cannot_take("#19")]
+  expect carry_on(tab, 10) == ("9:10", [])
+  expect tab.texts(css(".order .heading b")).has("#19")
+}
+
+test "the assistant's next pause names only the order that it hasn't named yet" {
+  tab = open_real_day(2)
+  tab.click("Accept the safe ones for me")
+  expect pauses_shown(tab) == [cannot_take("#19")]
+  expect carry_on(tab, 7) == ("9:05", [cannot_take("#20")])
+}
+
+test "the assistant pauses for the orders that a breakdown leaves waiting" {
+  tab = open_real_day(1)
+  for target in ["Accept the safe ones for me", "Review #19", "Give #19 to Hana"] {
+    tab.click(target)
+  }
+
+  for target in [css(".van-ada .label"), "Break down"] { tab.click(target) }
+  expect carry_on(tab, 3) == ("9:00", [cannot_take("#1, #5, #10")])
+  expect carry_on(tab, 1) == ("9:01", [])
 }
