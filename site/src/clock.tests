@@ -187,3 +187,156 @@ test "the assistant pauses for the orders that a breakdown leaves waiting" {
   expect carry_on(tab, 3) == ("9:00", [cannot_take("#1, #5, #10")])
   expect carry_on(tab, 1) == ("9:01", [])
 }
+
+type Step =
+  | beat
+  | switch
+  | give(Bool)
+  | take_back
+  | overload
+  | break_down(Bool)
+  | close_or_reopen
+  | replan
+  | undo
+
+// Only Cleo can be in time for #1, and only Ada for #2, which she has. Nobody can be for #3 or #4.
+// #5 is like #2, so the assistant may pass over both.
+fn open_hard_morning() -> BrowserTab {
+  orders = [
+    urgent,
+    order(1, crates: 2, due: nine + 12),
+    order(2, from: (9, 5), due: nine + 3),
+    orders.Order { ..order(3, from: (5, 7), due: nine + 4), placed: nine + 1 },
+    orders.Order { ..order(4, from: (3, 2), to: (0, 2), due: nine + 16), placed: nine + 2 },
+  ]
+  open_day(orders, [:assign(1, :ada, Slots { pickup: 0, drop_off: 0 })])
+}
+
+fn click_if_there(tab: BrowserTab, selector: Str) {
+  if tab.count(css(selector)) > 0 { tab.click(css(selector)) }
+}
+
+// Opens the last order that a van has yet to collect, if there's one.
+fn open_uncollected(tab: BrowserTab) -> Bool {
+  number = tab.texts(css(".stop.pickup")).last() else return false
+  tab.click("Collect #{number}")
+  true
+}
+
+fn take_step(tab: BrowserTab, step: Step) {
+  match step {
+    :beat => {
+      tab.click("Play")
+      wait(1100ms)
+      if tab.is_visible("Pause") { tab.click("Pause") }
+    }
+    :switch => tab.click("Accept the safe ones for me")
+    :give(is_second) => {
+      for _ in 0..if is_second { 2 } else { 1 } { tab.press("n") }
+      click_if_there(tab, ".proposal > button")
+    }
+    :take_back => if open_uncollected(tab) { tab.click("Take it back") }
+    :overload => if open_uncollected(tab) and tab.is_visible("Recount") { recount(tab, "8") }
+    :break_down(is_ada) => {
+      tab.click(css(".van-{if is_ada { "ada" } else { "cleo" }} .label"))
+      if tab.is_visible("Break down") { tab.click("Break down") }
+    }
+    :close_or_reopen => {
+      tab.fire_event(css("[data-block='{block("High Street", along: 6)}']"), "click")
+      tab.click(css(".details > button"))
+    }
+    :replan => {
+      tab.press("r")
+      click_if_there(tab, ".details footer > :first-child")
+    }
+    :undo => tab.press("ctrl+z")
+  }
+
+  tab.press("escape")
+}
+
+fn waiting(tab: BrowserTab) -> List<Text> { tab.texts(css(".order .heading b")) }
+
+// The waiting orders whose cards say that they'd be late, would delay a stop, or fit no van.
+fn hard_orders(tab: BrowserTab) -> List<Text> {
+  verdicts = tab.texts(css(".order .verdict, .suggestion > .late"))
+  var found = List<Text>()
+  for i, number in waiting(tab) {
+    if verdicts[i] != "Breaks no promise" and not verdicts[i].starts_with("Leaves") {
+      found.push(number)
+    }
+  }
+
+  found
+}
+
+// A model of the rule, from what she sees. A spell is known by its order and the step that began
+// it.
+fn expect_a_pause_for_each_spell(steps: [Step]) {
+  tab = open_hard_morning()
+  var began = Map.of(waiting(tab), number => (number, -1))
+  var undoable = List<Map<Text, Int>>(), named_at = Map<(Text, Int), Text>()
+  for turn, step in steps {
+    (time_before, saved_before) = (tab.texts(role(:timer))[0], tab.stored(:local, "logbook"))
+    owed_before = hard_orders(tab).filter(number => not named_at.has((number, began[number])))
+    take_step(tab, step)
+    time = tab.texts(role(:timer))[0]
+    if step == :undo {
+      began = undoable.pop() else began
+      named_at.retain((_, at) => at <= time)
+    } else {
+      if step is not :beat | :switch and tab.stored(:local, "logbook") != saved_before {
+        undoable.push(began)
+      }
+
+      began = Map.of(waiting(tab), number => (number, began.get(number) else turn))
+    }
+
+    is_working = step is :beat | :switch and tab.is_checked("Accept the safe ones for me")
+    if is_working and time != time_before { expect owed_before.is_empty() }
+    owed =
+      hard_orders(tab).filter(number => is_working and not named_at.has((number, began[number])))
+    expect pauses_shown(tab).filter(it => it.contains("No van can take"))
+      == if owed.is_empty() { [] } else { [cannot_take(owed.join(", "))] }
+    for number in owed { named_at[(number, began[number])] = time }
+    wait(11s)
+  }
+}
+
+test "whatever she does, the clock passes no hard order unnamed, and none is named twice a spell" (
+  turns: [(Step, Bool); 8],
+) {
+  set_time_limit(120s)
+  var steps: List<Step> = [:switch]
+  for (step, then_plays) in turns {
+    steps.push(step)
+    if then_plays { steps.push(:beat) }
+  }
+
+  expect_a_pause_for_each_spell(steps + [:beat, :beat])
+}
+
+test "an order that waits again is named again, but not one that Undo brings back" {
+  way: List<Step> = each(
+    [:give(true), :take_back],
+    [:give(true), :undo],
+    [:give(true), :beat, :take_back, :beat, :undo, :undo],
+    [:break_down(true), :beat, :undo, :break_down(true)],
+    [:switch, :replan, :break_down(true), :switch],
+    [:overload],
+  )
+  expect_a_pause_for_each_spell([Step.switch] + way + [:beat, :beat, :beat])
+}
+
+test "a reload or a new start makes the assistant name an order again" {
+  tab = open_real_day(2)
+  tab.click("Accept the safe ones for me")
+  if each(true, false) {
+    tab.reload()
+    tab.click("Accept the safe ones for me")
+    expect pauses_shown(tab) == [cannot_take("#19")]
+  } else {
+    for target in ["Day", "Start this day again"] { tab.click(target) }
+    expect carry_on(tab, 2) == ("9:00", [cannot_take("#19")])
+  }
+}
