@@ -12,7 +12,7 @@ It's a web page with no server, written in Stet. Stet's pages are experimental, 
 ## Using it
 
 - **Drag an order onto a van,** on the plan or in the timeline, or **accept** the suggestion on its card. Click the order to compare every van's offer. Later stops slide to their new times, and any that would be late are named. The clock waits while you decide.
-- **Press Play.** "Accept the safe ones for me" takes the suggestions that break no promise, and pauses for a new order that has none. It also pauses for an order whose suggestion would be safe but for leaving others at risk, and names them all.
+- **Press Play.** "Accept the safe ones for me" takes the suggestions that break no promise, and pauses for any waiting order that no van can take without a late stop. It also pauses for an order whose suggestion would be safe but for leaving others at risk, and names them all.
 - **Press Replan,** or R, for new routes for all the vans together. It previews them, lists each order that's given or moved, and names the harm. Accept all of it, or dismiss it.
 - **Lock an order to its van,** from the order's panel or its line in a replan, and no replan will move it.
 - **Recount an order's crates** from its panel, while its parcel is still at the shop.
@@ -64,12 +64,19 @@ None of these proofs is about the screen. That a figure or a warning is drawn, a
 - A fair move of a stop, taking back or closure is accepted, and a closure that would cut off part of the town is refused.
 - Orders arrive when they're placed, the day ends when it should, each van's row of the report adds up, and a saved day plays back the same.
 - A tab doesn't save over another's day, unless the two save within a few milliseconds.
-- "Accept the safe ones for me" and a skip leave no order that they should take, and take them in the right order. The clock accepts nothing else, and pauses when it should.
+- "Accept the safe ones for me" and a skip leave no order that they should take, and take them in the right order. The clock accepts nothing else, and pauses when it should. A model of the spells checks the assistant's pauses after random decisions and Undos.
 - A decision's notice names just the orders that it leaves at risk with no van, as well as any lateness. An offer finds the same ones as its preview, and neither a safe offer nor the assistant puts any order newly at risk. Those two are tried after random decisions.
 - A recount's entry field and its notice, that the clock waits for it, and that par and another try go by the first counts.
 - Days 1 to 12 begin as they always have and keep their par, and an older version's saves resume as they were left.
 - An offer's sentence names each order that it makes later still, pushes past the day's end or leaves at risk. A sentence names no stop that it shouldn't, and puts each number with the right harm.
 - All that the page shows and does, including that each decision reaches the right rule.
+
+## When the clock waits
+
+- With the assistant on, the clock never moves on past a waiting order that it couldn't take and hasn't named. It looks as it's turned on, and just before and after each minute. A skip isn't the assistant's doing, and stops only by its own rule.
+- For an order that no van can take without a late stop, it pauses once in each *spell* that the order waits, whenever it was placed and however it came to be waiting. A spell ends when the order gets a van. Undo can go back into an earlier spell, which doesn't make it a new one.
+- It pauses just once for an order that it passed over for the sake of others. That's a separate pause, so it names the order again if no van can take it later.
+- It forgets a pause when the day is started again, the page is reloaded, or Undo goes back to before that minute or that spell.
 
 ## Replans and locks
 
@@ -106,7 +113,7 @@ None of these proofs is about the screen. That a figure or a warning is drawn, a
 - Vans hold 4, 6 or 8 crates, and have no depot to return to.
 - A day has 80 orders, and the same number always gives the same day. It ends with the last delivery, or at 17:00.
 - A stop at 17:00 or later isn't made, and a van's list of stops marks it. An offer with such a drop-off says that it won't be delivered today, in place of its time and minutes late. Any offer names the other drop-offs that it pushes that late. Neither changes which offer is suggested.
-- The assistant goes round the waiting orders, earliest due first, and takes each suggestion that's safe. It goes round again until none is. It pauses just once for an order that it passed over for the sake of others, unless the day is started again, the page is reloaded, or Undo goes back to before that minute.
+- The assistant goes round the waiting orders, earliest due first, and takes each suggestion that's safe. It goes round again until none is.
 - A skip accepts each minute's suggestions, earliest due first, and stops before any that would make an on-time stop late. The clock is then paused, that order's choices are open, and a notice names each stop with its minutes. It stops for nothing else, so it does accept an order that's late itself, or that leaves a waiting one at risk. Undo takes a skip back in one step, and one that got nowhere isn't a step.
 - Starting a day doesn't ask first, and can be undone only until a reload. Undo gives up the time since the last decision, and there's no Redo.
 - An older version of the page can't read a day that has a lock, a replan or a recount in it.

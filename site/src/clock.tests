@@ -1,3 +1,4 @@
+import random
 import test_tabs { BrowserTab, css, role, wait }
 import ./rules/decisions { Decision }
 import ./rules/insertion { Slots }
@@ -9,6 +10,21 @@ with test_tabs
 // Only Cleo can keep this promise, and only if she sets off at 9:00.
 const urgent = order(0, from: (6, 2), to: (8, 2), due: nine + 9)
 const ada_has_it: Decision = :assign(0, :ada, Slots { pickup: 0, drop_off: 0 })
+
+fn cannot_take(numbers: Str) -> Text { "Paused. No van can take {numbers} without a late stop." }
+
+// The newest comes first.
+fn pauses_shown(tab: BrowserTab) -> List<Text> {
+  tab.texts(css(".toast")).filter(it => it.starts_with("Paused.")).map(it => it.replace(" ×", ""))
+}
+
+// Lets the notices go, presses Play, and gives the time and the pauses after that many beats.
+fn carry_on(tab: BrowserTab, beats: Int) -> (Text, List<Text>) {
+  wait(6s)
+  tab.click("Play")
+  wait(1s * beats + 100ms)
+  (tab.texts(role(:timer))[0], pauses_shown(tab))
+}
 
 test "the assistant takes a broken van's order while that's still safe" {
   tab = open_day([urgent], [ada_has_it])
@@ -71,8 +87,9 @@ test "the assistant pauses once for two orders that need the same van, and names
   wait(3s)
   expect tab.texts(role(:timer)) == ["9:00"] and tab.is_visible(rivals_named)
   expect tab.texts(css(".suggestion")) == cards
-  play(tab, 3)
-  expect tab.texts(role(:timer)) == ["9:03"]
+
+  // By 9:03 it's too late for #17, which is another reason to pause.
+  expect carry_on(tab, 3) == ("9:03", [cannot_take("#17")])
 
   // It's a new day, so she's told again, and before a minute has gone.
   for target in ["Day", "Start this day again", "Play"] { tab.click(target) }
@@ -104,8 +121,7 @@ test "new orders are paused for by the right reason, and again only if Undo goes
   }
 
   for target in ["Review #1", "Give #1 to Ada", "Undo"] { tab.click(target) }
-  play(tab, 1)
-  expect tab.texts(role(:timer)) == ["9:03"]
+  expect carry_on(tab, 1) == ("9:03", [cannot_take("#2")])
 }
 
 // Only Ada can be in time for either, and she can't be for both.
@@ -140,23 +156,10 @@ test "a pause on one day doesn't stand for the same order number on another" {
   }
 
   expect tab.is_visible(rivals_named)
-  for target in ["Undo", "Play"] { tab.click(target) }
-  wait(1100ms)
-  expect tab.is_visible("Ottermouth, day 8") and tab.texts(role(:timer)) == ["9:00"]
-}
-
-fn cannot_take(numbers: Str) -> Text { "Paused. No van can take {numbers} without a late stop." }
-
-fn pauses_shown(tab: BrowserTab) -> List<Text> {
-  tab.texts(css(".toast")).filter(it => it.starts_with("Paused."))
-}
-
-// Lets the notices go, presses Play, and gives the time and the pauses after that many beats.
-fn carry_on(tab: BrowserTab, beats: Int) -> (Text, List<Text>) {
-  wait(6s)
-  tab.click("Play")
-  wait(1s * beats + 100ms)
-  (tab.texts(role(:timer))[0], pauses_shown(tab))
+  tab.click("Undo")
+  lapsed = cannot_take(words.numbers(earlier))
+  expect carry_on(tab, 1) == ("9:00", [lapsed, rivals_named])
+    and tab.is_visible("Ottermouth, day 8")
 }
 
 test "the assistant pauses once for an order that was waiting when the day began" {
@@ -303,14 +306,19 @@ fn expect_a_pause_for_each_spell(steps: [Step]) {
   }
 }
 
-test "whatever she does, the clock passes no hard order unnamed, and none is named twice a spell" (
-  turns: [(Step, Bool); 8],
-) {
+const step_kinds: List<Step> = [
+  :switch, :give(false), :give(true), :take_back, :overload, :break_down(false), :break_down(true),
+  :close_or_reopen, :replan, :undo, :undo,
+]
+
+// A run takes seconds, so it's drawn from a few seeds.
+test "whatever she does, the clock passes no hard order unnamed, and none is named twice a spell" {
   set_time_limit(120s)
+  var rng = random.new(each(1..=8))
   var steps: List<Step> = [:switch]
-  for (step, then_plays) in turns {
-    steps.push(step)
-    if then_plays { steps.push(:beat) }
+  for _ in 0..12 {
+    steps.push(step_kinds[rng.below(step_kinds.size)])
+    if rng.below(2) == 0 { steps.push(:beat) }
   }
 
   expect_a_pause_for_each_spell(steps + [:beat, :beat])

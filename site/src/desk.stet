@@ -10,7 +10,7 @@ import ./rules/fleet { Unworkable }
 import ./rules/insertion { Offer }
 import ./rules/orders { Order }
 import ./rules/replans { Replan }
-import ./rules/shift { Logbook, Shift }
+import ./rules/shift { Logbook, Shift, Spell }
 import ./rules/tally { Tally }
 import ./words
 
@@ -35,6 +35,10 @@ pub live stranded = tally.stranded(@waiting, @day.now)
 pub live can_undo = @history.can_undo()
 
 pub fn is_locked(order: Order) -> Bool { @day.fleet.locked.has(order.id) }
+
+pub fn spell(order: Order) -> Spell { @current.spell(order.id) }
+
+pub fn has_begun(it: Spell) -> Bool { @current.has_begun(it) }
 
 fn saved_text() -> Text? { Storage.get(:local, "logbook") }
 

@@ -29,7 +29,7 @@ view WaitingOrders() {
   <h2>"Waiting for a van" <span class="badge">{desk.waiting.size}</span></h2>
   <label
     class="assistant"
-    data-tip="Accepts each suggestion that breaks no promise. Pauses for a new order that has none, and for one that would leave another at risk."
+    data-tip="Accepts each suggestion that breaks no promise. Pauses for an order that has none, and for one that would leave another at risk."
   >
     <input
       type="checkbox"
