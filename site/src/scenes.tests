@@ -2,7 +2,7 @@
 // where a block takes two minutes. A stop takes three. Its corners are numbered from 0, and its
 // blocks are 0.55, 0.52, 0.50, 0.52, 0.54, 0.56, 0.58, 0.60, 0.63, 0.63 and 0.62 miles long.
 import json
-import test_tabs { BrowserTab, open_blank_tab, wait }
+import test_tabs { BrowserTab, css, open_blank_tab, wait }
 import ./rules/decisions { Decision }
 import ./rules/insertion { Slots }
 import ./rules/orders { Order }
@@ -59,6 +59,14 @@ pub fn recount(tab: BrowserTab, entry: Str) {
   tab.click("Recount")
   tab.type("Crates", entry)
   tab.click("Save")
+}
+
+// Whether all of the target is in the side panel's part of a window this tall, with no scrolling.
+// The test fails if something covers it.
+pub fn shows(tab: BrowserTab, target: Str, height: Int) -> Bool {
+  (box, panel) = (tab.bounding_box(target), tab.bounding_box(css(".details")))
+  tab.hover(target)
+  max(panel.y, 0.0) <= box.y and box.y + box.height <= min(panel.y + panel.height, F64(height))
 }
 
 pub fn skip(tab: BrowserTab) {

@@ -1,7 +1,7 @@
 import test_tabs { BrowserTab, css }
 import ../rules/insertion { Slots }
 import ../rules/samples { block, order }
-import ../scenes { nine, open_day, open_high_street }
+import ../scenes { nine, open_day, open_high_street, open_real_day, shows }
 
 with test_tabs
 
@@ -54,4 +54,18 @@ test "the last bridge has to stay open" {
   find(tab, "swing")
   expect tab.is_visible("It has to stay open, or part of the town would be cut off.")
   expect not tab.is_visible("Close this block")
+}
+
+test "on any screen, a block's panel names the order at risk above its button, with no green" {
+  (width, height) = each((390, 664), (375, 553), (844, 390), (1440, 900))
+  (number, street, left) = each((1, "Town Bridge", "#17"), (2, "Swing Bridge", "#18"))
+  tab = open_real_day(number)
+  tab.resize(width, height)
+  find(tab, street)
+  warning = css(".details .late", text: "Leaves {left} at risk, with no van.")
+  expect tab.count(warning) == 1 and tab.count(css(".details .safe")) == 0
+  expect shows(tab, warning, height)
+  box = tab.bounding_box(warning)
+  below = tab.bounding_boxes(css(".details .van-stop, .details > button"))
+  expect below.all(it => it.y >= box.y + box.height) and (below.size > 1) == (number == 2)
 }
