@@ -18,7 +18,7 @@ It's a web page with no server, written in Stet. Stet's pages are experimental, 
 - **Recount an order's crates** from its panel, while its parcel is still at the shop.
 - **Click a street** to see what closing that block would do, and then to close or reopen it.
 - **Click a van** to reorder its stops or break it down. **Click a stop** to find its parcel, or to take back an order that hasn't been collected.
-- A choice can also leave an order at risk with no van. The preview names any such order, as do the line above "Break down" and the notice afterward. An offer that would do this isn't safe. Its card and its row name each such order, and its card has Review in place of Accept.
+- A choice can also leave an order at risk with no van. The panel where you decide names any such order, as does the notice afterward. A block's panel names it above its stops and its button, and then says nothing in green. A van's names it above its stops while you move one, and above "Break down". An offer that would do this isn't safe. Its card and its row name each such order, and its card has Review in place of Accept.
 - The day ends with a report of miles driven and promises missed, beside *par*: what accepting every suggestion would have scored. The Day menu skips toward it, or starts another day.
 - Undo goes back to the minute of your last decision. `?` lists the keys.
 
@@ -65,6 +65,7 @@ None of these proofs is about the screen. That a figure or a warning is drawn, a
 - Orders arrive when they're placed, the day ends when it should, each van's row of the report adds up, and a saved day plays back the same.
 - A tab doesn't save over another's day, unless the two save within a few milliseconds.
 - "Accept the safe ones for me" and a skip leave no order that they should take, and take them in the right order. The clock accepts nothing else, and pauses when it should. A model of the spells checks the assistant's pauses after random decisions and Undos.
+- A previewed decision's warning is in its panel, and on the screen, at the size of a phone and of a desktop.
 - A decision's notice names just the orders that it leaves at risk with no van, as well as any lateness. An offer finds the same ones as its preview, and neither a safe offer nor the assistant puts any order newly at risk. Those two are tried after random decisions.
 - A recount's entry field and its notice, that the clock waits for it, and that par and another try go by the first counts.
 - Days 1 to 12 begin as they always have and keep their par, and an older version's saves resume as they were left.

@@ -7,6 +7,7 @@ import ./rules/decisions { Decision }
 import ./rules/insertion { Offer }
 import ./rules/orders { Count, Order, Parcel }
 import ./rules/replans { Replan }
+import ./rules/tally
 import ./rules/vans { Van }
 
 pub type Subject = nothing | order(Int) | van(Van) | block(Int) | replan
@@ -68,6 +69,14 @@ pub live preview: Day? = if @weighed is some(decision) {
 }
 
 pub live shown: Day = @preview else desk.day
+
+// The orders that it would newly leave at risk, with no van. A phone may not have the plan in view,
+// so the panel where she decides has to name them.
+pub live stranded: List<Order> = if @preview is some(after) {
+  tally.newly_stranded(desk.day, after)
+} else {
+  []
+}
 
 pub fn is_in_background(other: Van) -> Bool { @van is some(featured) and featured != other }
 

@@ -208,6 +208,9 @@ test "a notice has each kind of harm that was done, whether or not there's the o
   ]
   tab = open_day(orders, [:assign(0, :cleo, Slots { pickup: 0, drop_off: 0 })])
   tab.click(css("[data-block='{block("High Street", along: 6)}']"))
+  harm = lateness + stranding
+  foretold = if harm.is_empty() { " Makes no on-time stop late." } else { harm }
+  expect tab.texts(css(".effect"))[0].ends_with("mi.{foretold}")
   tab.click("Close this block")
   expect tab.is_visible("High Street is closed.{lateness}{stranding}")
 }

@@ -22,7 +22,10 @@ pub view BlockDetails(block: Block) {
       if @is_closed { "If it reopens" } else { "If it closes" }
     </h3>
     <Effects after={after}/>
-    <button class={if @is_closed { "primary" } else { "danger" }} on.click={attention.go_ahead()}>
+    <button
+      class={if @is_closed and attention.stranded.is_empty() { "primary" } else { "danger" }}
+      on.click={attention.go_ahead()}
+    >
       <Icon name={icons.construction}/>
       if @is_closed { "Reopen this block" } else { "Close this block" }
     </button>
@@ -36,10 +39,12 @@ view Effects(after: Day) {
 
   <p class="effect">
     <b>"{words.added_miles(decisions.added_distance(desk.day, after))}. "</b>
-    if @late.is_empty() {
+    if @late.is_empty() and attention.stranded.is_empty() {
       <span class="safe">"Makes no on-time stop late."</span>
-    } else {
-      <span class="late">"{words.makes_late(@late)}."</span>
+    }
+    if not @late.is_empty() { <span class="late">"{words.makes_late(@late)}."</span>" " }
+    if not attention.stranded.is_empty() {
+      <b class="late">"{words.strands(attention.stranded)}."</b>
     }
   </p>
   <ul class="tiles" aria-label="Stops that would shift">

@@ -14,7 +14,8 @@ fn find(tab: BrowserTab, street: Str) {
 test "closing a block first names the promise that it risks, and reopening it saves that" {
   tab = open_high_street()
   tab.click(css("[data-block='{block("High Street", along: 4)}']"))
-  expect tab.texts(css(".effect")) == ["+1.1 mi. Makes #1 late by 1 min."]
+  expect tab.texts(css(".effect"))
+    == ["+1.1 mi. Makes #1 late by 1 min. Leaves #2 at risk, with no van."]
   expect tab.count(css(".barrier")) == 0
   tab.click("Close this block")
   expect tab.count(css(".barrier")) == 1 and tab.texts(css(".van-stop time")) == ["9:19"]

@@ -3,9 +3,7 @@ import icons { Icon }
 import ../attention
 import ../desk
 import ../rules/appraisals { Appraisal }
-import ../rules/day { Day }
 import ../rules/orders { Order, Parcel }
-import ../rules/tally
 import ../rules/timetable { Visit }
 import ../rules/vans { Van }
 import ../words
@@ -21,10 +19,8 @@ pub view Verdict(of: Appraisal) {
 }
 
 // These orders would be in no van's route, so no list of late stops has them.
-pub view Stranding(after: Day) {
-  live orders = tally.newly_stranded(desk.day, after)
-
-  if not @orders.is_empty() { <b class="stranding late">"{words.strands(@orders)}."</b> }
+pub view Stranding(orders: [Order]) {
+  if not orders.is_empty() { <b class="stranding late">"{words.strands(orders)}."</b> }
 }
 
 pub view Journey(parcel: Parcel) {

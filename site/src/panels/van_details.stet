@@ -6,6 +6,7 @@ import ../desk
 import ../rules/day
 import ../rules/decisions { Decision }
 import ../rules/orders { Stop }
+import ../rules/tally
 import ../rules/vans { Van }
 import ../words
 import ./parts { Heading, Stranding, VanBadge, VisitLine }
@@ -35,7 +36,9 @@ pub view VanDetails(van: Van) {
     "A breakdown leaves its parcels at the next corner, for another van to collect. "
     "The repair takes {day.repair_minutes} minutes."
   </p>
-  if decisions.try_out(desk.day, :break_down(van)) is some(after) { <Stranding after={after}/> }
+  if decisions.try_out(desk.day, :break_down(van)) is some(after) {
+    <Stranding orders={tally.newly_stranded(desk.day, after)}/>
+  }
   <button on.click={desk.decide(:break_down(van))}><Icon name={icons.wrench}/>"Break down"</button>
 }
 
@@ -51,11 +54,14 @@ view Stops(van: Van) {
     attention.try_out(@board.planned.map(move => moving(van, move)))
   }
 
-  <p class="hint">
+  // A warning takes the hint's place, so that the list doesn't move under the pointer.
+  <p class="hint" class.pinned={not attention.stranded.is_empty()}>
     if @stops.is_empty() {
       "It has none. Drag an order onto it."
     } else if attention.weighed is not none and attention.preview is none {
       <span class="late">"The van can't make its stops in that order."</span>
+    } else if not attention.stranded.is_empty() {
+      <b class="late">"{words.strands(attention.stranded)}."</b>
     } else {
       "Drag a stop to change the order."
     }
