@@ -348,3 +348,17 @@ test "a reload or a new start makes the assistant name an order again" {
     expect carry_on(tab, 2) == ("9:00", [cannot_take("#19")])
   }
 }
+
+test "the day waits while the page is hidden or the keys are listed, and then carries on" {
+  tab = open_real_day(1)
+  (is_hidden, is_paused) = (each(true, false), each(false, true))
+  tab.click("Play")
+  wait(2100ms)
+  if is_paused { tab.click("Pause") }
+  if is_hidden { tab.hide() } else { tab.click("Keys") }
+  wait(2m)
+  if is_hidden { tab.show() } else { tab.click("Close") }
+  expect tab.texts(role(:timer)) == ["9:02"] and tab.texts(css(".figures dd"))[3] == "0"
+  wait(1s)
+  expect tab.texts(role(:timer)) == [if is_paused { "9:02" } else { "9:03" }]
+}
