@@ -1,3 +1,4 @@
+import json
 import random
 import test_tabs { BrowserTab, css, role, wait }
 import ./rules/decisions { Decision }
@@ -361,4 +362,46 @@ test "the day waits while the page is hidden or the keys are listed, and then ca
   expect tab.texts(role(:timer)) == ["9:02"] and tab.texts(css(".figures dd"))[3] == "0"
   wait(1s)
   expect tab.texts(role(:timer)) == [if is_paused { "9:02" } else { "9:03" }]
+}
+
+type Distraction = hide_or_show | open_or_close_keys | change_speed | play_or_pause
+
+fn saved_minute(tab: BrowserTab) -> Int {
+  json.decode<shift.Logbook>(tab.stored(:local, "logbook") else panic("a day is saved")).now
+}
+
+// A stretch out of sight passes no minute, and any other passes just as many as its beats.
+test "minutes pass exactly while the day is playing and in sight, in whatever order that changes" {
+  set_time_limit(120s)
+  var rng = random.new(each(1..=4))
+  tab = open_day([order(0, due: 900)], [])
+  tab.click("Play")
+  var is_hidden = false, shows_keys = false, plays = true, pace = Speed.steady
+  for _ in 0..16 {
+    match Distraction.all[rng.below(Distraction.all.size)] {
+      :hide_or_show => {
+        is_hidden = not is_hidden
+        if is_hidden { tab.hide() } else { tab.show() }
+      }
+      _ if is_hidden => {}
+      :open_or_close_keys => {
+        shows_keys = not shows_keys
+        tab.press(if shows_keys { "?" } else { "escape" })
+      }
+      _ if shows_keys => {}
+      :change_speed => {
+        pace = Speed.all[rng.below(Speed.all.size)]
+        tab.click(pace.label)
+      }
+      :play_or_pause => {
+        plays = not plays
+        tab.press("p")
+      }
+    }
+
+    before = saved_minute(tab)
+    wait(pace.beat * 2)
+    expect saved_minute(tab) - before
+      == if plays and not is_hidden and not shows_keys { 2 } else { 0 }
+  }
 }
