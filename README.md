@@ -65,6 +65,7 @@ None of these proofs is about the screen. That a figure or a warning is drawn, a
 - Orders arrive when they're placed, the day ends when it should, each van's row of the report adds up, and a saved day plays back the same.
 - A tab doesn't save over another's day, unless the two save within a few milliseconds.
 - "Accept the safe ones for me" and a skip leave no order that they should take, and take them in the right order. The clock accepts nothing else, and pauses when it should. A model of the spells checks the assistant's pauses after random decisions and Undos.
+- No minute passes while the page is hidden or the keys are listed, in random runs of hiding, pausing and changing speed.
 - A previewed decision's warning is in its panel, and on the screen, at the size of a phone and of a desktop.
 - A decision's notice names just the orders that it leaves at risk with no van, as well as any lateness. An offer finds the same ones as its preview, and neither a safe offer nor the assistant puts any order newly at risk. Those two are tried after random decisions.
 - A recount's entry field and its notice, that the clock waits for it, and that par and another try go by the first counts.
@@ -74,6 +75,7 @@ None of these proofs is about the screen. That a figure or a warning is drawn, a
 
 ## When the clock waits
 
+- No minute passes while the page is hidden, or the list of keys is open. If the day was playing, it then carries on from the same minute, with no catching up.
 - With the assistant on, the clock never moves on past a waiting order that it couldn't take and hasn't named. It looks as it's turned on, and just before and after each minute. A skip isn't the assistant's doing, and stops only by its own rule.
 - For an order that no van can take without a late stop, it pauses once in each *spell* that the order waits, whenever it was placed and however it came to be waiting. A spell ends when the order gets a van. Undo can go back into an earlier spell, which doesn't make it a new one.
 - It pauses just once for an order that it passed over for the sake of others. That's a separate pause, so it names the order again if no van can take it later.

@@ -24,6 +24,9 @@ var trial: Decision? = none
 // Whether she's entering a new count for the order that she's looking at.
 pub var is_recounting = false
 
+// Whether the list of keys is open, over everything else.
+pub var shows_help = false
+
 pub live parcel: Parcel? = if @subject is :order(id) {
   desk.day.fleet.parcels.get(id)
 } else {
@@ -110,6 +113,8 @@ pub fn adopt(accepted: Replan) {
   desk.adopt(accepted)
   look_away()
 }
+
+pub fn set_help(is_wanted: Bool) { @shows_help = is_wanted }
 
 pub fn set_recounting(is_wanted: Bool) { @is_recounting = is_wanted }
 

@@ -1,4 +1,5 @@
 // Runs the day's clock, and the assistant who works as it runs.
+import tab as browser_tab
 import widgets/toasts
 import ./attention
 import ./desk
@@ -25,9 +26,14 @@ var paused_in = Map<Spell, Minute>()
 // A recount doesn't make it another order. Undo can go back to another day, which has the same ids.
 fn identity(order: Order) -> (Int, Int) { (desk.day_number, order.id) }
 
+live is_in_sight = browser_tab.visible and not attention.shows_help
+
 // The clock waits while she weighs a decision, so that what she reads is still true when she acts.
-pub live is_running =
-  @is_playing and not attention.is_deciding and not desk.day.is_over() and not desk.is_overtaken
+pub live is_running = @is_playing
+  and @is_in_sight
+  and not attention.is_deciding
+  and not desk.day.is_over()
+  and not desk.is_overtaken
 
 pub fn play_or_pause() { @is_playing = not @is_playing }
 

@@ -34,7 +34,6 @@ const keys: List<shortcuts.Command<Command>> = [
 ]
 
 var listener = shortcuts.Listener()
-var shows_help = false
 
 pub fn press(event: KeyEvent) {
   if @listener.press(event, keys) is some(command) { run(command) }
@@ -54,7 +53,7 @@ pub fn run(command: Command) {
     }
     :catch_up => jump_in_time(() => desk.catch_up())
     :dismiss => order_drag.cancel()
-    :help => @shows_help = true
+    :help => attention.set_help(true)
   }
 }
 
@@ -90,10 +89,10 @@ fn look_at_replan() {
 }
 
 pub view Help() {
-  if not @shows_help { return }
-  <Dialog aria-label="Keys" on.close={@shows_help = false}>
+  if not attention.shows_help { return }
+  <Dialog aria-label="Keys" on.close={attention.set_help(false)}>
     <h2>"Keys"</h2>
     <shortcuts.Sheet commands={keys}/>
-    <footer><button on.click={@shows_help = false}>"Close"</button></footer>
+    <footer><button on.click={attention.set_help(false)}>"Close"</button></footer>
   </Dialog>
 }
