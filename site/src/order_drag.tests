@@ -138,3 +138,30 @@ test "the side panel lists the stops of the van that an order is held over" {
   tab.point_at(css(".top-bar"), 600.0, 10.0)
   expect tab.name_of(css(".proposal ol")) == "Dev's stops with this order"
 }
+
+fn lift_19(tab: BrowserTab) {
+  tab.point_at(css(".summary", showing: "#19"), 20.0, 10.0)
+  tab.pointer_down()
+}
+
+// A point on the desk, by fractions of the width and height of a van's body.
+fn spot(tab: BrowserTab, van: Van, across: F64, down: F64) -> (F64, F64) {
+  (whole, body) = (tab.bounding_box(css(".desk")), tab.bounding_box(css(".van-{van.name} .body")))
+  (body.x - whole.x + across * body.width, body.y - whole.y + down * body.height)
+}
+
+fn move_to(tab: BrowserTab, at: (F64, F64)) { tab.point_at(css(".desk"), at.0, at.1) }
+
+test "where two vans overlap, an order goes to the one that's seen there" {
+  tab = open_real_day(1, now: 550)
+  tab.resize(1440, 900)
+  (van, news) = each(
+    (Van.finn, "Finn takes #19. Arrives 34 min late."),
+    (Van.ada, "Ada takes #19. Arrives 20 min late."),
+  )
+  lift_19(tab)
+  move_to(tab, spot(tab, van, 0.12, 0.3))
+  expect aimed_at(tab) == van
+  tab.pointer_up()
+  expect tab.is_visible(news)
+}
