@@ -165,3 +165,20 @@ test "where two vans overlap, an order goes to the one that's seen there" {
   tab.pointer_up()
   expect tab.is_visible(news)
 }
+
+fn zoom_in(tab: BrowserTab, presses: Int) {
+  for _ in 0..presses { tab.click("Zoom in") }
+  wait(1s)
+}
+
+// Finn faces west. The last is just beyond his bumper.
+test "on a zoomed plan, a van takes a drop on its front, middle, back or crates, or beside it" {
+  tab = open_real_day(1)
+  tab.resize(1440, 900)
+  zoom_in(tab, 2)
+  (across, down) = each((0.08, 0.7), (0.5, 0.5), (0.95, 0.5), (0.5, -0.42), (-0.1, 0.7))
+  lift_19(tab)
+  move_to(tab, spot(tab, :finn, across, down))
+  tab.pointer_up()
+  expect tab.is_visible("Finn takes #19. Arrives 34 min late.")
+}
