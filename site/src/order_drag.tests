@@ -1,4 +1,5 @@
 import test_tabs { BrowserTab, css, wait }
+import ./rules/decisions { Decision }
 import ./rules/samples { order }
 import ./scenes { open_day, open_high_street, open_real_day }
 
@@ -181,4 +182,36 @@ test "on a zoomed plan, a van takes a drop on its front, middle, back or crates,
   move_to(tab, spot(tab, :finn, across, down))
   tab.pointer_up()
   expect tab.is_visible("Finn takes #19. Arrives 34 min late.")
+}
+
+// Finn is just under Gus at 9:00, and over Ada at 9:10. A broken van has a triangle on its roof.
+test "an order is aimed at the van that a click there would open, at any zoom and size" {
+  set_time_limit(120s)
+  (width, height, presses, now, decided) = each(
+    (1440, 900, 0, 550, List<Decision>()),
+    (1440, 900, 2, 540, []),
+    (2560, 1440, 1, 540, [:break_down(:finn)]),
+    (390, 900, 0, 550, []),
+    (390, 900, 2, 540, []),
+  )
+  tab = open_real_day(1, decided: decided, now: now)
+  tab.resize(width, height)
+  zoom_in(tab, presses)
+  var seen = List<((F64, F64), Van)>()
+  for across in [-0.3, 0.05, 0.3, 0.5, 0.7, 0.95] {
+    for down in [-0.8, -0.45, -0.15, 0.2, 0.7, 1.1] {
+      at = spot(tab, :finn, across, down)
+      move_to(tab, at)
+      if tab.count(css(".van:hover")) == 0 { continue }
+      tip = tab.attribute(css(".van:hover"), "data-tip")
+      seen.push((at, Van.all.first_where(van => tip == "{van.driver}'s van") else panic("a van")))
+    }
+  }
+
+  expect Set.of(seen.map(it => it.1)).size >= 2
+  lift_19(tab)
+  for (at, van) in seen {
+    move_to(tab, at)
+    expect tab.has_text(css(".dragged"), van.driver)
+  }
 }
