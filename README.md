@@ -66,6 +66,7 @@ None of these proofs is about the screen. That a figure or a warning is drawn, a
 - A tab doesn't save over another's day, unless the two save within a few milliseconds.
 - "Accept the safe ones for me" and a skip leave no order that they should take, and take them in the right order. The clock accepts nothing else, and pauses when it should. A model of the spells checks the assistant's pauses after random decisions and Undos.
 - No minute passes while the page is hidden or the keys are listed, in random runs of hiding, pausing and changing speed.
+- A dragged order is aimed at the van that a click would open, over a grid of points at several zooms and sizes.
 - A previewed decision's warning is in its panel, and on the screen, at the size of a phone and of a desktop.
 - A decision's notice names just the orders that it leaves at risk with no van, as well as any lateness. An offer finds the same ones as its preview, and neither a safe offer nor the assistant puts any order newly at risk. Those two are tried after random decisions.
 - A recount's entry field and its notice, that the clock waits for it, and that par and another try go by the first counts.
@@ -80,6 +81,11 @@ None of these proofs is about the screen. That a figure or a warning is drawn, a
 - For an order that no van can take without a late stop, it pauses once in each *spell* that the order waits, whenever it was placed and however it came to be waiting. A spell ends when the order gets a van. Undo can go back into an earlier spell, which doesn't make it a new one.
 - It pauses just once for an order that it passed over for the sake of others. That's a separate pause, so it names the order again if no van can take it later.
 - It forgets a pause when the day is started again, the page is reloaded, or Undo goes back to before that minute or that spell.
+
+## Dropping an order
+
+- An order that's let go on a van goes to that van or is refused, and never goes to another. That's the van that's seen under the pointer, so the front one where they overlap, and the label beside the pointer names it.
+- All of a van that can be seen takes a drop, at any zoom and size of window. A drop that's on no van goes to the nearest one whose middle is within 34 pixels, or whose ring it's in.
 
 ## Replans and locks
 

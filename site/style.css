@@ -41,9 +41,10 @@ body { margin: 0; font-variant-numeric: tabular-nums; }
   background: var(--panel);
 }
 
-/* During a drag, nothing that the pointer passes over lights up or shows a tooltip. */
+/* During a drag, nothing that the pointer passes over lights up or shows a tooltip. A clear sheet
+   does that, since a van can still be found under it, and can't with `pointer-events: none`. */
 .desk.dragging { cursor: grabbing; user-select: none; }
-.desk.dragging * { pointer-events: none; }
+.desk.dragging::after { content: ""; position: fixed; inset: 0; z-index: 9; }
 
 /* Toasts stay above the timeline and the plan's notice, so they never hide a preview there. A
    replan's may need to be wide to fit. */

@@ -1,4 +1,5 @@
 // Dragging a waiting order onto a van, either on the plan or in the timeline.
+import browser
 import page { Rect }
 import extra/sortable/dragging { Point }
 import widgets/toasts
@@ -8,8 +9,10 @@ import ./panels/parts { VanBadge, Verdict }
 import ./rules/vans { Van }
 import ./words
 
-// How near to a van's middle, in pixels, counts as on it.
+// How near to a van's middle counts as beside it: this many pixels, or else its halo, whose radius
+// is this share of the van's length.
 const reach = 34.0
+const halo_share = 0.75
 
 live drag =
   dragging.drag<Int>(on.lift: lift(value), on.follow: aim(), on.drop: drop(), on.cancel: put_back())
@@ -63,20 +66,32 @@ fn why_not(van: Van) -> Text {
 }
 
 fn van_under(pointer: Point) -> Van? {
+  if van_seen_at(pointer) is some(van) { return van }
+
   // A lane may be wider than the timeline that shows it.
   if is_inside(pointer, ".timeline") {
     return Van.all.first_where(van => is_inside(pointer, ".lane.van-{van.name}"))
   }
 
-  if not is_inside(pointer, ".plan") { return none }
+  if is_inside(pointer, ".plan") { van_beside(pointer) } else { none }
+}
 
+// The browser knows what's drawn there, front to back. A waiting order's pin may hide a van.
+fn van_seen_at(pointer: Point) -> Van? {
+  drawn = document.elements_from_point(pointer.x, pointer.y)
+  front = try drawn.filter_map(it => it.closest(".van, .pin")).first()
+  Van.all.first_where(van => front.matches(".van.van-{van.name}"))
+}
+
+fn van_beside(pointer: Point) -> Van? {
   // A pin may begin within a van's reach, so she has to carry it over halfway there.
-  carried = (pointer.x - @pressed_at.x).hypot(pointer.y - @pressed_at.y)
-  var nearest: Van? = none, least = min(reach, carried)
+  var nearest: Van? = none, least = (pointer.x - @pressed_at.x).hypot(pointer.y - @pressed_at.y)
   for van in Van.all {
     box = page.rect(".van.van-{van.name} .body") else continue
     distance = (box.x + box.width / 2.0 - pointer.x).hypot(box.y + box.height / 2.0 - pointer.y)
-    if distance < least { (nearest, least) = (van, distance) }
+    if distance < min(least, max(reach, halo_share * box.width)) {
+      (nearest, least) = (van, distance)
+    }
   }
 
   nearest

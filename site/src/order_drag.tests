@@ -1,4 +1,4 @@
-import test_tabs { BrowserTab, css, wait }
+import test_tabs { BrowserTab, css, role, wait }
 import ./rules/decisions { Decision }
 import ./rules/samples { order }
 import ./scenes { open_day, open_high_street, open_real_day }
@@ -190,7 +190,7 @@ test "an order is aimed at the van that a click there would open, at any zoom an
   (width, height, presses, now, decided) = each(
     (1440, 900, 0, 550, List<Decision>()),
     (1440, 900, 2, 540, []),
-    (2560, 1440, 1, 540, [:break_down(:finn)]),
+    (2560, 1440, 1, 540, [:break_down(:finn), :break_down(:gus)]),
     (390, 900, 0, 550, []),
     (390, 900, 2, 540, []),
   )
@@ -214,4 +214,13 @@ test "an order is aimed at the van that a click there would open, at any zoom an
     move_to(tab, at)
     expect tab.has_text(css(".dragged"), van.driver)
   }
+}
+
+test "a van that an order is held over shows no tooltip" {
+  tab = open_real_day(1)
+  is_dragging = each(true, false)
+  if is_dragging { lift_19(tab) }
+  move_to(tab, spot(tab, :finn, 0.5, 0.5))
+  wait(2s)
+  expect tab.is_visible(role(:tooltip)) == not is_dragging
 }
