@@ -224,3 +224,18 @@ test "a van that an order is held over shows no tooltip" {
   wait(2s)
   expect tab.is_visible(role(:tooltip)) == not is_dragging
 }
+
+// The pointer is on Gus, until the page scrolls and brings Finn under it.
+test "an order goes to the van that has come under a pointer that's still" {
+  tab = open_real_day(1)
+  tab.resize(900, 800)
+  lift_19(tab)
+  (gus, finn) = (spot(tab, :gus, 0.5, 0.5), spot(tab, :finn, 0.5, 0.5))
+  move_to(tab, gus)
+  expect aimed_at(tab) == :gus
+  tab.scroll_by(css(".van-gus .body"), 0.0, finn.1 - gus.1)
+  wait(500ms)
+  expect aimed_at(tab) == :finn
+  tab.pointer_up()
+  expect tab.is_visible("Finn takes #19. Arrives 34 min late.")
+}
