@@ -239,3 +239,29 @@ test "an order goes to the van that has come under a pointer that's still" {
   tab.pointer_up()
   expect tab.is_visible("Finn takes #19. Arrives 34 min late.")
 }
+
+type Upset = scroll | zoom | resize | list_keys
+
+test "whatever happens under a still pointer, an order goes to the van that a click then opens" {
+  set_time_limit(120s)
+  tab = open_real_day(1, now: 550)
+  tab.resize(900, 800)
+  lift_19(tab)
+  at = spot(tab, :finn, 0.12, 0.3)
+  move_to(tab, at)
+  match Upset.all[each(0..Upset.all.size)] {
+    :scroll => tab.scroll_by(css(".van-finn .body"), 0.0, 60.0)
+    :zoom => tab.fire_event(role(:button, "Zoom in"), "click")
+    :resize => tab.resize(920, 790)
+    :list_keys => tab.press("?")
+  }
+
+  wait(1s)
+  named = aimed_at(tab)
+  tab.pointer_up()
+  takers = Van.all.filter(van => tab.texts(css(".lane.van-{van.name} .stop")).has("19"))
+  tab.pointer_down()
+  tab.pointer_up()
+  opened = Van.all.filter(van => tab.texts(css(".details h2")) == ["{van.driver}'s van"])
+  expect takers == opened and named == opened.first()
+}
