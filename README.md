@@ -84,7 +84,7 @@ None of these proofs is about the screen. That a figure or a warning is drawn, a
 
 ## Dropping an order
 
-- An order that's let go on a van goes to that van or is refused, and never goes to another. That's the van that's seen under the pointer, so the front one where they overlap, and the label beside the pointer names it.
+- An order that's let go on a van goes to that van or is refused, and never goes to another. That's the van that's seen under the pointer, so the front one where they overlap, and the label beside the pointer names it, even if the plan moves under a pointer that's still. `?` does nothing during a drag, since the list would hide the vans.
 - All of a van that can be seen takes a drop, at any zoom and size of window. A drop that's on no van goes to the nearest one whose middle is within 34 pixels, or whose ring it's in.
 
 ## Replans and locks

@@ -53,7 +53,7 @@ pub fn run(command: Command) {
     }
     :catch_up => jump_in_time(() => desk.catch_up())
     :dismiss => order_drag.cancel()
-    :help => attention.set_help(true)
+    :help => if not order_drag.is_lifted { attention.set_help(true) }
   }
 }
 

@@ -38,6 +38,16 @@ fn aim() {
   attention.choose(choice else 0)
 }
 
+// The vans may still be gliding, or the page may scroll, under a pointer that's still.
+task keep_aiming {
+  run while @is_lifted
+
+  loop {
+    _ = await Window.next_frame()
+    aim()
+  }
+}
+
 fn drop() {
   if @target is some(van) and attention.is_assigning {
     if attention.offer is some(offer) and offer.van == van {
