@@ -128,6 +128,12 @@ None of these proofs is about the screen. That a figure or a warning is drawn, a
 - An older version of the page can't read a day that has a lock, a replan or a recount in it.
 - The day is saved in the browser, but Undo's history isn't. When the day goes on in one tab, any other stops, and offers to carry on from there.
 
+## Limits
+
+- Each waiting order's risk is judged as if it were the only one waiting. So where several need the same van, a warning can name fewer promises than the decision costs.
+- A stop that's let go away from its list, even on another van's lane, still moves within its own list.
+- On a short screen, a replan's harm may need scrolling to, since its buttons stay in view.
+
 ## The code
 
 - site/src/rules has no vars or views. Start with fleet.stet, insertion.stet and day.stet. appraisals.stet decides whether an offer is safe. planner.stet searches for a replan, and replans.stet says what it changes. laws.stet says how a day may change, and lemmas.stet and quickest.stet hold the longer proofs.
