@@ -18,7 +18,7 @@ It's a web page with no server, written in Stet. Stet's pages are experimental, 
 - **Recount an order's crates** from its panel, while its parcel is still at the shop.
 - **Click a street** to see what closing that block would do, and then to close or reopen it.
 - **Click a van** to reorder its stops or break it down. **Click a stop** to find its parcel, or to take back an order that hasn't been collected.
-- A choice can also leave an order at risk with no van. The panel where you decide names any such order, as does the notice afterward. A block's panel names it above its stops and its button, and then says nothing in green. A van's names it above its stops while you move one, and above "Break down". An offer that would do this isn't safe. Its card and its row name each such order, and its card has Review in place of Accept.
+- A choice can also leave an order at risk with no van. A preview names any such order in the panel where you decide, and the notice names it afterward. A block's panel names it above its stops and its button, and then says nothing in green. A van's names it above its stops while you move one, and above "Break down". An offer that would do this isn't safe. Its card and its row name each such order, and its card has Review in place of Accept.
 - The day ends with a report of miles driven and promises missed, beside *par*: what accepting every suggestion would have scored. The Day menu skips toward it, or starts another day.
 - Undo goes back to the minute of your last decision. `?` lists the keys.
 
@@ -85,7 +85,7 @@ None of these proofs is about the screen. That a figure or a warning is drawn, a
 ## Dropping an order
 
 - An order that's let go on a van goes to that van or is refused, and never goes to another. That's the van that's seen under the pointer, so the front one where they overlap, and the label beside the pointer names it, even if the plan moves under a pointer that's still. `?` does nothing during a drag, since the list would hide the vans.
-- All of a van that can be seen takes a drop, at any zoom and size of window. A drop that's on no van goes to the nearest one whose middle is within 34 pixels, or whose ring it's in.
+- All of a van that can be seen takes a drop, at any zoom and size of window. A drop that's on no van goes to the nearest one whose middle is within 34 pixels, or three quarters of the van's length if that's more.
 
 ## Replans and locks
 
