@@ -131,7 +131,10 @@ pub fn Shift.spell(self, order: Int) -> Spell {
 
 pub fn Shift.has_begun(self, spell: Spell) -> Bool {
   latest = @spell(spell.order)
-  if latest == spell { return @day.waiting().any(parcel => parcel.order.id == spell.order) }
+  if latest == spell {
+    return @day.waiting().any(parcel => parcel.order.id == spell.order)
+  }
+
   latest.day_number == spell.day_number and latest.times_given > spell.times_given
 }
 
