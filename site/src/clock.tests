@@ -405,3 +405,29 @@ test "minutes pass exactly while the day is playing and in sight, in whatever or
       == if plays and not is_hidden and not shows_keys { 2 } else { 0 }
   }
 }
+
+test "an order that was passed over isn't paused for again in its next spell, until it can't fit" {
+  tab = open_real_day(9)
+  tab.click("Accept the safe ones for me")
+  expect pauses_shown(tab) == [cannot_take("#19"), rivals_named]
+  for target in ["Review #17", "Give #17 to Ada", "Collect #17", "Take it back", "Close details"] {
+    tab.click(target)
+  }
+
+  expect carry_on(tab, 5) == ("9:03", [cannot_take("#17")])
+}
+
+test "the assistant pauses for an order that no working van is large enough for" {
+  tab = open_real_day(1)
+  tab.click(css(".summary", showing: "#17"))
+  recount(tab, "7")
+  for target in [css(".van-cleo .label"), "Break down", css(".van-finn .label"), "Break down"] {
+    tab.click(target)
+  }
+
+  for target in [role(:button, "Replan"), "Accept the replan", "Accept the safe ones for me"] {
+    tab.click(target)
+  }
+
+  expect pauses_shown(tab) == [cannot_take("#17")] and waiting(tab) == ["#17"]
+}

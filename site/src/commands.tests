@@ -97,3 +97,14 @@ test "the Day menu's words fit on a phone" {
   tab.click("Day")
   expect not tab.overflows_horizontally(role(:menu))
 }
+
+test "the keys 1, 2 and 3 choose the clock's speed" {
+  tab = open_real_day(1)
+  for (key, time) in [("2", "9:04"), ("3", "9:24"), ("1", "9:25")] {
+    tab.press(key)
+    tab.click("Play")
+    wait(1010ms)
+    tab.click("Pause")
+    expect tab.texts(role(:timer)) == [time]
+  }
+}

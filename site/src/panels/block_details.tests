@@ -1,4 +1,4 @@
-import test_tabs { BrowserTab, css }
+import test_tabs { BrowserTab, css, role }
 import ../rules/insertion { Slots }
 import ../rules/samples { block, order }
 import ../scenes { nine, open_day, open_high_street, open_real_day, shows }
@@ -69,4 +69,16 @@ test "on any screen, a block's panel names the order at risk above its button, w
   box = tab.bounding_box(warning)
   below = tab.bounding_boxes(css(".details .van-stop, .details > button"))
   expect below.all(it => it.y >= box.y + box.height) and (below.size > 1) == (number == 2)
+}
+
+test "reopening a block can leave an order at risk, which its panel and its notice both say" {
+  tab = open_real_day(2)
+  tab.type("Find a street", "Tanners Wharf")
+  tab.click(role(:option, "Tanners Wharf After Southgate"))
+  tab.click("Close this block")
+  expect tab.is_visible("Tanners Wharf is closed. Makes #7 late by 1 min.")
+  tab.click(css(".closure"))
+  expect tab.texts(css(".effect")) == ["−2.4 mi. Leaves #19 at risk, with no van."]
+  tab.click("Reopen this block")
+  expect tab.is_visible("Tanners Wharf is open again. Leaves #19 at risk, with no van.")
 }

@@ -1,4 +1,4 @@
-import test_tabs { css, role, wait }
+import test_tabs { css, open_tab, role, wait }
 import ../rules/orders { Order }
 import ../rules/samples { order }
 import ../scenes { nine, open_day, open_high_street, open_real_day, play }
@@ -64,4 +64,16 @@ test "a card names the order that its suggestion would leave at risk, and has to
   ]
   tab.click("Accept #17")
   expect tab.texts(css(".suggestion"))[0] == "Bo +6.9 mi Breaks no promise Accept"
+}
+
+// README.md walks a newcomer through these steps.
+test "two safe suggestions are accepted, and the third has to be reviewed" {
+  tab = open_tab("/")
+  tab.click("Accept #17")
+  expect tab.is_visible("Dev takes #17.")
+  tab.click("Accept #18")
+  expect tab.is_visible("Bo takes #18.")
+  expect tab.texts(css(".suggestion")) == ["Hana +7.9 mi Makes #2 late by 1 min Review"]
+  for target in ["Review #19", "Give #19 to Hana"] { tab.click(target) }
+  expect tab.is_visible("Hana takes #19. Makes #2 late by 1 min.")
 }

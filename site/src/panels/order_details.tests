@@ -300,3 +300,10 @@ test "a recount starts the comparison again, from the new best" {
   recount(tab, "7")
   expect tab.texts(css(".proposal > button")) == ["Give #17 to Cleo"]
 }
+
+test "an order that's taken back is waiting again, and the notice says so" {
+  tab = open_real_day(1)
+  for target in ["Collect #3", "Take it back"] { tab.click(target) }
+  expect tab.is_visible("#3 is waiting for a van again.")
+  expect tab.texts(css(".order .heading b")) == ["#3", "#17", "#18", "#19"]
+}

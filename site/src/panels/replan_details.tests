@@ -147,3 +147,33 @@ test "there's no replan once the day is over" {
   expect tab.texts(css(".details h2")) == ["Promises at risk"]
     and not tab.is_visible(role(:button, "Replan"))
 }
+
+fn break_down(tab: BrowserTab, van: Van) {
+  for target in [css(".van-{van.name} .label"), "Break down"] { tab.click(target) }
+}
+
+test "a second replan and its notice name the late stops that it makes later still" {
+  tab = open_real_day(1)
+  break_down(tab, :ada)
+  for target in [role(:button, "Replan"), "Accept the replan"] { tab.click(target) }
+  break_down(tab, :hana)
+  tab.click(role(:button, "Replan"))
+  harms: List<Text> = [
+    "Makes #17 late by 29 min.",
+    "#10 is 1 min later, and is now 22 min late.",
+    "#5 is 15 min later, and is now 45 min late.",
+  ]
+  expect effects(tab) == ["+17.1 mi"] + harms
+  tab.click("Accept the replan")
+  expect tab.is_visible("The vans have their new routes. {harms.join(" ")}")
+}
+
+test "a replan's last harm is the one order that a recount has made too large for any working van" {
+  tab = open_real_day(1)
+  tab.click(css(".summary", showing: "#17"))
+  recount(tab, "7")
+  for van in [Van.cleo, :finn] { break_down(tab, van) }
+  tab.click(role(:button, "Replan"))
+  expect tab.texts(css(".effects .late")).last()
+    == "#17 stays waiting. No working van is large enough."
+}
