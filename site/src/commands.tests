@@ -108,3 +108,12 @@ test "the keys 1, 2 and 3 choose the clock's speed" {
     expect tab.texts(role(:timer)) == [time]
   }
 }
+
+test "a jump in time closes the details" {
+  tab = open_high_street()
+  for target in ["Accept #3", css(".van-ada .label")] { tab.click(target) }
+  expect tab.texts(css(".details h2")) == ["Ada's van"]
+  way: List<Text> = each(["Undo"], ["Day", "Start this day again"])
+  for target in way { tab.click(target) }
+  expect tab.texts(css(".details h2")) == ["Promises at risk"]
+}

@@ -184,6 +184,17 @@ test "on a zoomed plan, a van takes a drop on its front, middle, back or crates,
   expect tab.is_visible("Finn takes #19. Arrives 34 min late.")
 }
 
+test "on a zoomed plan, a van's reach is three quarters of its length, which its halo shows" {
+  tab = open_real_day(1)
+  tab.resize(1440, 900)
+  zoom_in(tab, 2)
+  lift_19(tab)
+  move_to(tab, spot(tab, :finn, 0.5 + 0.765, 0.5))
+  expect aimed_at(tab) is none and tab.attribute(css(".van-finn .halo"), "r") == "31"
+  move_to(tab, spot(tab, :finn, 0.5 + 0.742, 0.5))
+  expect aimed_at(tab) == :finn and tab.attribute(css(".van-finn .halo"), "r") == "42"
+}
+
 // Finn is just under Gus at 9:00, and over Ada at 9:10. A broken van has a triangle on its roof.
 test "an order is aimed at the van that a click there would open, at any zoom and size" {
   set_time_limit(120s)

@@ -13,6 +13,31 @@ test "a saved logbook plays back to the same day" {
   expect replayed == shift
 }
 
+// These are recorded, since the days that are already saved have to resume in every version.
+test "each decision is saved in the words that it always was" {
+  (decision, saved): (Decision, Str) = each(
+    (
+      :assign(2, :bo, insertion.Slots { pickup: 0, drop_off: 1 }),
+      `{"assign":[2,"bo",{"pickup":0,"drop_off":1}]}`,
+    ),
+    (:accept_safe, `"accept_safe"`),
+    (:accept_all, `"accept_all"`),
+    (:take_back(2), `{"take_back":2}`),
+    (:move_stop(:bo, 1, 2), `{"move_stop":["bo",1,2]}`),
+    (:close(4), `{"close":4}`),
+    (:reopen(4), `{"reopen":4}`),
+    (:break_down(:bo), `{"break_down":"bo"}`),
+    (:lock(2, :bo), `{"lock":[2,"bo"]}`),
+    (:unlock(2), `{"unlock":2}`),
+    (
+      :replan([[decisions.SavedStop { order: 2, errand: :pickup }]]),
+      `{"replan":[[{"order":2,"errand":"pickup"}]]}`,
+    ),
+    (:recount(2, 7), `{"recount":[2,7]}`),
+  )
+  expect json.encode(decision) == saved and json.decode<Decision>(saved) == decision
+}
+
 test "a logbook that breaks the rules isn't played back" {
   sound = Logbook {
     day_number: 1,
