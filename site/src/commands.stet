@@ -2,6 +2,7 @@
 import widgets/dialog { Dialog }
 import widgets/shortcuts
 import widgets/toasts
+import ./assistant
 import ./attention
 import ./clock { Speed }
 import ./desk
@@ -49,7 +50,7 @@ pub fn run(command: Command) {
     :skip_to_end => jump_in_time(() => skip_to_end())
     :start_day(number) => {
       jump_in_time(() => desk.start_day(number))
-      clock.forget_pauses()
+      assistant.forget_pauses()
     }
     :catch_up => jump_in_time(() => desk.catch_up())
     :dismiss => order_drag.cancel()
@@ -62,7 +63,7 @@ fn jump_in_time(jump: fn()) {
   order_drag.cancel()
   clock.pause()
   jump()
-  clock.forget_later_pauses()
+  assistant.forget_later_pauses()
 }
 
 fn skip_to_end() {

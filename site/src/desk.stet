@@ -10,12 +10,12 @@ import ./rules/fleet { Unworkable }
 import ./rules/insertion { Offer }
 import ./rules/orders { Order }
 import ./rules/replans { Replan }
-import ./rules/shift { Logbook, Shift, Spell }
+import ./rules/shift { Logbook, Shift }
 import ./rules/tally { Tally }
 import ./words
 
 live saved = storage.slot<Logbook?>("logbook", none, on.outside_change: look_for_other_saves())
-var current = resume(@saved.value)
+pub var current = resume(@saved.value)
 var history = History<Shift>.new(max_steps: 100)
 
 // What this tab last read or saved. Once another tab has saved something else, this one has been
@@ -35,10 +35,6 @@ pub live stranded = tally.stranded(@waiting, @day.now)
 pub live can_undo = @history.can_undo()
 
 pub fn is_locked(order: Order) -> Bool { @day.fleet.locked.has(order.id) }
-
-pub fn spell(order: Order) -> Spell { @current.spell(order.id) }
-
-pub fn has_begun(it: Spell) -> Bool { @current.has_begun(it) }
 
 fn saved_text() -> Text? { Storage.get(:local, "logbook") }
 
@@ -78,10 +74,13 @@ pub fn catch_up() {
   set_aside_unless_resumed()
 }
 
-pub fn tick() {
-  @current.tick()
+// For what isn't one of her decisions, and so isn't a step for Undo.
+pub fn change_without_undo(make: fn(edit Shift)) {
+  make(edit @current)
   save()
 }
+
+pub fn tick() { change_without_undo((edit it) => it.tick()) }
 
 // Returns false, and tells her why, if the rules refuse the change or another tab has the day.
 fn change(make: fn(edit Shift) fails Refusal | Unworkable) -> Bool {
@@ -137,22 +136,6 @@ pub fn decide(decision: Decision) {
   } else {
     toasts.show(words.news(decision) + harm, kind: :warning)
   }
-}
-
-// This isn't one of her decisions, so it's not a step for Undo.
-pub fn assist() {
-  claim before Shift.accept(_, offer) {
-    last Appraisal.new returned it and it.offer == offer and it.is_safe()
-  }
-
-  claim before Shift.accept(_, offer) { offer.is_safe_for_route() }
-  claim never uses Shift.decide
-  claim never uses Shift.adopt
-  claim Shift.accept never failed
-
-  if not @suggestions.any(it => it.is_safe()) { return }
-  @current.assist()
-  save()
 }
 
 pub fn go_back() {

@@ -1,7 +1,7 @@
 // The orders that are waiting for a van, each with the page's suggestion.
 import icons { Icon }
+import ../assistant
 import ../attention
-import ../clock
 import ../commands
 import ../desk
 import ../order_drag
@@ -34,8 +34,8 @@ view WaitingOrders() {
     <input
       type="checkbox"
       role="switch"
-      checked={clock.has_assistant}
-      on.change={clock.set_assistant(checked)}
+      checked={assistant.is_on}
+      on.change={assistant.switch(checked)}
     />
     "Accept the safe ones for me"
   </label>

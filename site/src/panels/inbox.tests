@@ -1,5 +1,4 @@
-import test_tabs { css, open_tab, role, wait }
-import ../rules/orders { Order }
+import test_tabs { css, open_tab }
 import ../rules/samples { order }
 import ../scenes { nine, open_day, open_high_street, open_real_day, play }
 
@@ -21,33 +20,6 @@ test "an accepted order leaves the list, and the figures follow the day" {
   expect tab.texts(css(".figures dd")) == ["3.9", "1", "1", "0"]
   play(tab, 7)
   expect tab.texts(css(".figures dd")) == ["3.9", "2", "0", "1"]
-}
-
-test "the assistant accepts safe suggestions, and pauses for a new order that has none" {
-  easy = Order { ..order(0, due: nine + 60), placed: nine + 2 }
-  hard = Order { ..order(1, due: nine + 6), placed: nine + 4 }
-  tab = open_day([easy, hard], [])
-  tab.click("Accept the safe ones for me")
-  tab.click("Play")
-  wait(6s)
-  expect tab.texts(role(:timer)) == ["9:04"]
-  expect tab.is_visible("Paused. No van can take #2 without a late stop.")
-  expect tab.texts(css(".lane.van-ada .stop")) == ["1", "1"] and tab.is_visible("Review #2")
-}
-
-test "the assistant leaves an order that would break a promise, and doesn't pause for it again" {
-  tab = open_high_street()
-  tab.click("Accept the safe ones for me")
-  expect tab.texts(css(".order .heading b")) == ["#2"]
-  if each(true, false) {
-    tab.reload()
-  } else {
-    play(tab, 1)
-    expect tab.texts(role(:timer)) == ["9:01"]
-  }
-
-  expect tab.texts(css(".order .heading b")) == ["#2"]
-  expect tab.texts(css(".lane.van-ada .stop")) == ["1", "1"]
 }
 
 test "an order's card has its shop and its address" {

@@ -57,7 +57,7 @@ pub fn earliest_due_first(day: Day) -> List<Parcel> {
 }
 
 // Accepts each suggestion that's safe for its route, in one pass. Each morning and older logbooks
-// are played back through this, so it mustn't change. The assistant uses `Shift.assist`.
+// are played back through this, so it mustn't change. The assistant doesn't use it.
 pub fn accept_safe(edit day: Day) {
   claim before Day.accept(_, offer) { offer.is_safe_for_route() }
 

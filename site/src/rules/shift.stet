@@ -1,7 +1,6 @@
 // The dispatcher's shift: a day, and a logbook from which that day can be played again.
 import json { Json }
 import ./advice
-import ./appraisals { Appraisal }
 import ./day { Day, Refusal, closing_time }
 import ./decisions { Decision }
 import ./demand
@@ -111,55 +110,6 @@ pub fn Shift.decide(edit self, decision: Decision) {
 
   decisions.apply(edit @day, decision)
   @logbook.entries.push(Entry { at: @day.now, decision })
-}
-
-// An order waits for a spell, until it's given a van, and for another each time that it loses one.
-pub data Spell { day_number: Int, order: Int, times_given: Int }
-
-// The spell that the order is waiting in, or else its next. It's read from the logbook, so going
-// back to an earlier shift goes back to the same spell.
-pub fn Shift.spell(self, order: Int) -> Spell {
-  // The decisions that accept many suggestions at once are only made before she takes over.
-  times_given = @logbook.entries.count(entry => match entry.decision {
-    :assign(given, _, _) => given == order
-    :replan(routes) => routes.any(route => route.any(stop => stop.order == order))
-    else => false
-  })
-
-  Spell { day_number: @logbook.day_number, order, times_given }
-}
-
-pub fn Shift.has_begun(self, spell: Spell) -> Bool {
-  latest = @spell(spell.order)
-  if latest == spell {
-    return @day.waiting().any(parcel => parcel.order.id == spell.order)
-  }
-
-  latest.day_number == spell.day_number and latest.times_given > spell.times_given
-}
-
-// Goes round the waiting orders, accepting each suggestion that's safe, until none is.
-pub fn Shift.assist(edit self) {
-  claim never uses Day.replan
-
-  loop {
-    logged = @logbook.entries.size
-    queue = advice.earliest_due_first(@day)
-    for done, parcel in queue {
-      invariant every i in done..queue.size {
-        @day.fleet.parcels.has(queue[i]) and @day.is_waiting(queue[i])
-      }
-
-      offer = advice.suggestion(@day, parcel) else continue
-
-      // The first test is much the quicker.
-      if offer.is_safe_for_route() and Appraisal(@day, offer).is_safe() {
-        @accept(offer) catch _ { panic("a fresh offer is never refused") }
-      }
-    }
-
-    if @logbook.entries.size == logged { return }
-  }
 }
 
 // Runs the day on, and accepts each suggestion as soon as it's made, until one would make an
