@@ -5,7 +5,7 @@ import ./rules/appraisals { Appraisal, appraise }
 import ./rules/day { Day }
 import ./rules/decisions { Decision }
 import ./rules/insertion { Offer }
-import ./rules/orders { Count, Order, Parcel }
+import ./rules/orders { Order, Parcel, RecountedCrates }
 import ./rules/replans { Replan }
 import ./rules/tally
 import ./rules/vans { Van }
@@ -75,7 +75,7 @@ pub live shown: Day = @preview else desk.day
 
 // The orders that it would newly leave at risk, with no van. A phone may not have the plan in view,
 // so the panel where she decides has to name them.
-pub live stranded: List<Order> = if @preview is some(after) {
+pub live newly_stranded: List<Order> = if @preview is some(after) {
   tally.newly_stranded(desk.day, after)
 } else {
   []
@@ -118,7 +118,7 @@ pub fn set_help(is_wanted: Bool) { @shows_help = is_wanted }
 
 pub fn set_recounting(is_wanted: Bool) { @is_recounting = is_wanted }
 
-pub fn recount(order: Order, crates: Count) {
+pub fn recount(order: Order, crates: RecountedCrates) {
   @is_recounting = false
   if crates == order.crates { return }
   desk.decide(:recount(order.id, crates))

@@ -18,7 +18,7 @@ pub type Command =
   | undo
   | dismiss
   | help
-  | skip_to_end
+  | skip_ahead
   | start_day(Int)
   | catch_up
 
@@ -47,7 +47,7 @@ pub fn run(command: Command) {
     :next_order => look_at_next_order()
     :replan => look_at_replan()
     :undo => if desk.can_undo { jump_in_time(() => desk.go_back()) }
-    :skip_to_end => jump_in_time(() => skip_to_end())
+    :skip_ahead => jump_in_time(() => skip_ahead())
     :start_day(number) => {
       jump_in_time(() => desk.start_day(number))
       assistant.forget_pauses()
@@ -66,7 +66,7 @@ fn jump_in_time(jump: fn()) {
   assistant.forget_later_pauses()
 }
 
-fn skip_to_end() {
+fn skip_ahead() {
   offer = desk.skip() else return
   attention.look_at(:order(offer.parcel.order.id))
   Window.focus("details")

@@ -146,7 +146,7 @@ pub fn go_back() {
 // Returns the suggestion that it stopped at. If it got nowhere, there's no step for Undo.
 pub fn skip() -> Offer? {
   // Only she may make an on-time stop late.
-  claim before Day.accept(_, offer) { offer.at_risk.is_empty() }
+  claim before Day.accept(_, offer) { offer.newly_late.is_empty() }
 
   var later = copy @current
   obstacle = later.skip()

@@ -105,8 +105,8 @@ test "an overtaken tab carries on from the other's day, which Undo then can't er
   expect second.texts(role(:timer)) == ["9:02"]
 }
 
-test "a day that was saved with accept_safe resumes as it was left" {
-  tab = open_real_day(6, decided: [:accept_safe])
+test "a day that an older version's assistant worked on resumes as it was left" {
+  tab = open_real_day(6, decided: [:dispatch_morning])
   expect tab.texts(css(".order .heading b")) == ["#18"]
   expect tab.texts(css(".suggestion")) == ["Ada +8.2 mi Arrives 6 min late Review"]
 }

@@ -86,7 +86,7 @@ pub fn strands(several: [Order]) -> Text { "Leaves {numbers(several)} at risk, w
 
 pub fn dilemma(it: Appraisal) -> Text {
   giving = "Giving {number(it.offer.parcel.order)} to {it.offer.van.driver}"
-  "{giving} would leave {numbers(it.stranded)} at risk."
+  "{giving} would leave {numbers(it.newly_stranded)} at risk."
 }
 
 pub fn whereabouts(parcel: Parcel) -> Text {
@@ -138,7 +138,7 @@ pub fn verdict(appraisal: Appraisal) -> Text {
     if is_later_still(appraisal.offer.before, it) { result.contains("#{it.stop.order.id + 1}") }
   }
 
-  claim every it in appraisal.stranded { result.contains("#{it.id + 1}") }
+  claim every it in appraisal.newly_stranded { result.contains("#{it.id + 1}") }
 
   // She's told of each parcel that the day would end too soon for, because of this offer.
   claim if appraisal.offer.cost.delivered >= closing_time {
@@ -154,7 +154,7 @@ pub fn verdict(appraisal: Appraisal) -> Text {
   if appraisal.is_safe() { return "Breaks no promise" }
   offer = appraisal.offer
   var harms = List<Text>()
-  if not offer.at_risk.is_empty() { harms.push(makes_late(offer.at_risk)) }
+  if not offer.newly_late.is_empty() { harms.push(makes_late(offer.newly_late)) }
   if offer.drop_off().is_after_hours() {
     harms.push("{number(offer.parcel.order)} won't be delivered today")
   } else if offer.drop_off().is_late() {
@@ -168,7 +168,7 @@ pub fn verdict(appraisal: Appraisal) -> Text {
     harms.push("Pushes {numbers(pushed_out)} past the day's end")
   }
 
-  if not appraisal.stranded.is_empty() { harms.push(strands(appraisal.stranded)) }
+  if not appraisal.newly_stranded.is_empty() { harms.push(strands(appraisal.newly_stranded)) }
   harms.join(". ")
 }
 
@@ -192,8 +192,8 @@ pub fn harms(replan: Replan) -> List<Text> {
   }
 
   var found = List<Text>()
-  (made_late, arrivals) = (replan.made_late(), replan.late_arrivals())
-  if not made_late.is_empty() { found.push("{makes_late(made_late)}.") }
+  (newly_late, arrivals) = (replan.newly_late(), replan.late_arrivals())
+  if not newly_late.is_empty() { found.push("{makes_late(newly_late)}.") }
   if not arrivals.is_empty() { found.push("Delivers {arrivals.map(late_by).join(", ")}.") }
   for (it, minutes) in replan.retimed() {
     if minutes > 0 { found.push(retimed(it, minutes)) }
@@ -234,7 +234,7 @@ pub fn too_large(left: [Parcel]) -> Text {
 pub fn news(decision: Decision) -> Text {
   match decision {
     :assign(order, van, _) => "{van.driver} takes #{order + 1}."
-    :accept_safe => "The safe suggestions are accepted."
+    :dispatch_morning => "The safe suggestions are accepted."
     :accept_all => "Every suggestion is accepted."
     :take_back(order) => "#{order + 1} is waiting for a van again."
     :move_stop(van, _, _) => "{van.driver} has the new route."

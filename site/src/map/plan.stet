@@ -35,7 +35,7 @@ pub view Plan() {
     </Zoomable>
     if attention.is_deciding and not desk.day.is_over() {
       <p class="notice">
-        <Stranding orders={attention.stranded}/>"Preview. The clock waits while you decide."
+        <Stranding orders={attention.newly_stranded}/>"Preview. The clock waits while you decide."
       </p>
     }
   </section>

@@ -23,7 +23,7 @@ pub view BlockDetails(block: Block) {
     </h3>
     <Effects after={after}/>
     <button
-      class={if @is_closed and attention.stranded.is_empty() { "primary" } else { "danger" }}
+      class={if @is_closed and attention.newly_stranded.is_empty() { "primary" } else { "danger" }}
       on.click={attention.go_ahead()}
     >
       <Icon name={icons.construction}/>
@@ -39,12 +39,12 @@ view Effects(after: Day) {
 
   <p class="effect">
     <b>"{words.added_miles(decisions.added_distance(desk.day, after))}. "</b>
-    if @late.is_empty() and attention.stranded.is_empty() {
+    if @late.is_empty() and attention.newly_stranded.is_empty() {
       <span class="safe">"Makes no on-time stop late."</span>
     }
     if not @late.is_empty() { <span class="late">"{words.makes_late(@late)}."</span>" " }
-    if not attention.stranded.is_empty() {
-      <b class="late">"{words.strands(attention.stranded)}."</b>
+    if not attention.newly_stranded.is_empty() {
+      <b class="late">"{words.strands(attention.newly_stranded)}."</b>
     }
   </p>
   <ul class="tiles" aria-label="Stops that would shift">

@@ -2,7 +2,7 @@
 import ../attention
 import ../desk
 import ../rules/appraisals { Appraisal }
-import ../rules/orders { Count, Order, Parcel }
+import ../rules/orders { Order, Parcel, RecountedCrates }
 import ../words
 import ./parts { Heading, Journey, LockButton, VanBadge, Verdict, VisitLine }
 
@@ -28,7 +28,7 @@ view Recount(order: Order) {
   var is_refused = false
 
   fn submit() {
-    if @entered.trim().to_int() is some(number) and Count.of(number) is some(crates) {
+    if @entered.trim().to_int() is some(number) and RecountedCrates.of(number) is some(crates) {
       attention.recount(order, crates)
     } else {
       @is_refused = true

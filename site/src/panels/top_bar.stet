@@ -39,7 +39,7 @@ pub view TopBar() {
 view DayMenu() {
   <Menu class="ghost">
     view label() { "Day"<Icon name={icons.chevron_down}/> }
-    <MenuItem disabled={desk.day.is_over()} on.click={commands.run(:skip_to_end)}>
+    <MenuItem disabled={desk.day.is_over()} on.click={commands.run(:skip_ahead)}>
       <span class="wrapped">
         "Skip ahead, accepting suggestions until one would make an on-time stop late"
       </span>

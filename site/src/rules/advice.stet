@@ -56,9 +56,10 @@ pub fn earliest_due_first(day: Day) -> List<Parcel> {
   day.waiting().sorted_by(it => it.order.due)
 }
 
-// Accepts each suggestion that's safe for its route, in one pass. Each morning and older logbooks
-// are played back through this, so it mustn't change. The assistant doesn't use it.
-pub fn accept_safe(edit day: Day) {
+// Gives the vans their work before she takes over, by accepting each suggestion that's safe for its
+// route, in one pass. Every logbook is played back through this, so it mustn't change. An older
+// version's may have it later in the day too.
+pub fn dispatch_morning(edit day: Day) {
   claim before Day.accept(_, offer) { offer.is_safe_for_route() }
 
   accept_where(edit day, offer => offer.is_safe_for_route())

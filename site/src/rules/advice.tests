@@ -56,10 +56,10 @@ test "after any breakdown, the offers are each working van's best, with the best
 }
 
 // Only Ada can get to either door in time, and she can't do both.
-test "accept_safe takes the most urgent order first, and leaves one that's then unsafe" {
+test "the morning's dispatch takes the most urgent order first, and leaves one that's then unsafe" {
   var day = Day(100, [order(0, due: 110), order(1, due: 109)])
   expect for_waiting(day).all(it => it.suggestion?.is_safe_for_route() == true)
-  accept_safe(edit day)
+  dispatch_morning(edit day)
   expect day.waiting().map(parcel => parcel.order.id) == [0]
   accept_all(edit day)
   expect day.waiting().is_empty()

@@ -7,8 +7,9 @@ import ./tally
 import ./timetable { is_pushed_out }
 import ./vans { Van }
 
-// `stranded` has the orders that the offer would newly leave at risk with no van.
-pub type Appraisal { pub readonly offer: Offer, pub readonly stranded: List<Order> }
+// `newly_stranded` has the orders that the offer would leave at risk with no van, and weren't
+// before.
+pub type Appraisal { pub readonly offer: Offer, pub readonly newly_stranded: List<Order> }
 
 pub fn Appraisal.new(day: Day, offer: Offer) -> Appraisal {
   claim result.offer == offer
@@ -19,15 +20,17 @@ pub fn Appraisal.new(day: Day, offer: Offer) -> Appraisal {
 pub fn Appraisal.is_safe(self) -> Bool {
   claim result
     == (@offer.is_safe_for_route()
-      and @stranded.is_empty()
+      and @newly_stranded.is_empty()
       and @offer.cost.delivered < closing_time
       and every visit in @offer.after { not is_pushed_out(@offer.before, visit) })
 
-  @is_otherwise_safe() and @stranded.is_empty()
+  @is_otherwise_safe() and @newly_stranded.is_empty()
 }
 
 // Whether it would be safe, but for the orders that it strands.
-pub fn Appraisal.only_strands(self) -> Bool { @is_otherwise_safe() and not @stranded.is_empty() }
+pub fn Appraisal.only_strands(self) -> Bool {
+  @is_otherwise_safe() and not @newly_stranded.is_empty()
+}
 
 fn Appraisal.is_otherwise_safe(self) -> Bool {
   @offer.is_safe_for_route()
@@ -41,7 +44,7 @@ pub fn appraise(day: Day, offers: [Offer]) -> List<Appraisal> {
   claim result.map(it => it.offer) == offers
 
   prospects = day.waiting().filter_map(parcel => prospect(day, parcel))
-  offers.map(offer => Appraisal { offer, stranded: stranded_by(day, offer, prospects) })
+  offers.map(offer => Appraisal { offer, newly_stranded: newly_stranded_by(day, offer, prospects) })
 }
 
 // A waiting parcel that's neither missed nor at risk, and the vans whose routes it would safely
@@ -55,7 +58,7 @@ fn prospect(day: Day, parcel: Parcel) -> Prospect? {
   Prospect { parcel, vans: offers.filter(it => it.is_safe_for_route()).map(it => it.van) }
 }
 
-fn stranded_by(day: Day, offer: Offer, prospects: [Prospect]) -> List<Order> {
+fn newly_stranded_by(day: Day, offer: Offer, prospects: [Prospect]) -> List<Order> {
   // An offer changes just one route, so it can't strand a parcel that safely fits another.
   exposed =
     prospects.filter(it => it.vans.all(van => van == offer.van) and it.parcel != offer.parcel)

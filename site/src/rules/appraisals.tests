@@ -10,7 +10,7 @@ test "an appraisal agrees with the preview, and a safe offer puts nothing newly 
   for parcel in day.waiting() {
     for it in appraise(day, advice.choices(day, parcel)) {
       after = decisions.try_out(day, decisions.accepting(it.offer)) else panic("it's fresh")
-      expect it.stranded == tally.newly_stranded(day, after)
+      expect it.newly_stranded == tally.newly_stranded(day, after)
       if it.is_safe() {
         were_at_risk = at_risk(day)
         expect at_risk(after).all(id => were_at_risk.has(id))

@@ -7,7 +7,7 @@ import ./laws {
   waits_for_repair,
 }
 import ./lemmas
-import ./orders { Count, Minute, Order, Parcel, Stop }
+import ./orders { Minute, Order, Parcel, RecountedCrates, Stop }
 import ./roads { Roads }
 import ./routes { carried }
 import ./timetable { Start, Visit, breaks_promise, forecast, handling_minutes }
@@ -143,7 +143,7 @@ pub fn Day.accept(edit self, offer: Offer) {
   claim if succeeds { @visits(offer.van) == offer.after }
   claim if succeeds {
     every visit in @visits(offer.van) {
-      offer.at_risk.has(visit) == breaks_promise((old self).visits(offer.van), visit)
+      offer.newly_late.has(visit) == breaks_promise((old self).visits(offer.van), visit)
     }
   }
 
@@ -229,7 +229,7 @@ pub fn Day.can_recount(self, order: Int) -> Bool {
   @fleet.parcels.get(order)?.place == :shop and not @is_over()
 }
 
-pub fn Day.recount(edit self, order: Int, crates: Count) {
+pub fn Day.recount(edit self, order: Int, crates: RecountedCrates) {
   claim succeeds == (old self).can_recount(order)
   claim identical(self, Day { ..old self, fleet: @fleet })
   claim if succeeds { fleet.is_fair_recount(old @fleet, @fleet, order, crates) }

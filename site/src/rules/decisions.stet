@@ -4,14 +4,14 @@ import ./advice
 import ./day { Day, Refusal }
 import ./fleet { Routes }
 import ./insertion { Offer, Slots }
-import ./orders { Count, Errand, Stop }
+import ./orders { Errand, RecountedCrates, Stop }
 import ./timetable { Visit, breaks_promise }
 import ./town { Distance }
 import ./vans { Van }
 
 pub type Decision =
   | assign(order: Int, van: Van, slots: Slots)
-  | accept_safe
+  | dispatch_morning
   | accept_all
   | take_back(order: Int)
   | move_stop(van: Van, from: Int, to: Int)
@@ -21,9 +21,10 @@ pub type Decision =
   | lock(order: Int, van: Van)
   | unlock(order: Int)
   | replan(routes: List<List<SavedStop>>)
-  | recount(order: Int, crates: Count)
+  | recount(order: Int, crates: RecountedCrates)
 
-pub Decision is Json
+// The days that are already saved have this case under its first name.
+pub Decision is Json { dispatch_morning as "accept_safe" }
 
 pub data SavedStop is Json { order: Int, errand: Errand }
 
@@ -50,7 +51,7 @@ fn restored(day: Day, saved: [List<SavedStop>]) -> Routes? {
 }
 
 pub fn apply(edit day: Day, decision: Decision) {
-  claim if decision is :accept_safe | :accept_all { succeeds }
+  claim if decision is :dispatch_morning | :accept_all { succeeds }
   claim if fails { identical(day, old day) }
 
   match decision {
@@ -60,7 +61,7 @@ pub fn apply(edit day: Day, decision: Decision) {
         insertion.offer_at(day.roads, day.run(van), parcel, slots) else fail Refusal.out_of_date
       day.accept(offer)
     }
-    :accept_safe => advice.accept_safe(edit day)
+    :dispatch_morning => advice.dispatch_morning(edit day)
     :accept_all => advice.accept_all(edit day)
     :take_back(order) => day.take_back(order)
     :move_stop(van, from, to) => day.move_stop(van, from, to)

@@ -13,7 +13,7 @@ type Step =
   | reopen
   | break_down(Van)
   | swap(Van)
-  | recount(u8, Count)
+  | recount(u8, RecountedCrates)
 
 // The day once every van has finished its route, with nothing more decided.
 fn driven_out(day: Day) -> Day {
@@ -42,7 +42,7 @@ fn give_and_check(edit day: Day, van: Van, goal: insertion.Goal) {
   for id, other in day.fleet.parcels {
     was_kept = delivery_time(without, id) is some(at) and at <= other.order.due
     is_kept = delivery_time(with_it, id) is some(at) and at <= other.order.due
-    expect (was_kept and not is_kept) == offer.at_risk.any(visit => visit.stop.order.id == id)
+    expect (was_kept and not is_kept) == offer.newly_late.any(visit => visit.stop.order.id == id)
   }
 }
 
@@ -88,7 +88,7 @@ test "after any decisions, the vans do just what was forecast" (steps: [Step; 10
 test "accepting the safe suggestions never makes a stop late, all day" {
   var day = Shift(each(1, 2)).day
   while day.has_more_orders() {
-    apply(edit day, :accept_safe)
+    apply(edit day, :dispatch_morning)
     expect Van.all.all(van => not day.visits(van).any(visit => visit.is_late()))
     day.tick()
   }
@@ -126,7 +126,7 @@ test "a recount changes one count, and takes its order back just if the van woul
   number: u8,
   steps: [samples.Step; 6],
   locks: u32,
-  crates: Count,
+  crates: RecountedCrates,
 ) {
   set_time_limit(120s)
   before = samples.with_locks(samples.shift_after(number, steps), locks).day

@@ -1,6 +1,6 @@
 // Where every parcel is, and the stops that each van has left. Only this file can change either.
 import ./lemmas { Recounted, Served }
-import ./orders { Count, Minute, Order, Parcel, Stop, may_move }
+import ./orders { Minute, Order, Parcel, RecountedCrates, Stop, may_move }
 import ./routes { carried, crates_aboard, has_room, is_in_order, is_possible, never_overloads }
 import ./town { Junction }
 import ./vans { Van }
@@ -170,7 +170,7 @@ pub fn Fleet.unlock(edit self, id: Int) {
 
 // All that a recount may do. One order has its new count, and no parcel moves. That order keeps its
 // stops and its lock if its van still has room on every leg, and otherwise loses them.
-pub spec fn is_fair_recount(before: Fleet, after: Fleet, id: Int, crates: Count) -> Bool {
+pub spec fn is_fair_recount(before: Fleet, after: Fleet, id: Int, crates: RecountedCrates) -> Bool {
   after.parcels.size == before.parcels.size
     and (every i, was in before.parcels {
       after.parcels[i]
@@ -193,7 +193,7 @@ pub spec fn is_fair_recount(before: Fleet, after: Fleet, id: Int, crates: Count)
 
 // Corrects the count of a parcel that's still at its shop. If its van would then be overloaded, the
 // order is taken back.
-pub fn Fleet.recount(edit self, id: Int, crates: Count) {
+pub fn Fleet.recount(edit self, id: Int, crates: RecountedCrates) {
   claim succeeds == ((old @parcels).get(id)?.place == :shop)
   claim if fails { identical(self, old self) } else { is_fair_recount(old self, self, id, crates) }
 

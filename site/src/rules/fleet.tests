@@ -125,7 +125,7 @@ test "a recount that just fits keeps the order's van, stops and lock, and is wha
 // Four crates would fit in the van, but not beside the one that's aboard.
 test "a recount that would overload the van takes back that order, and no other" {
   var fleet = with_bo_loading()
-  crates: Count = each(4, 8)
+  crates: RecountedCrates = each(4, 8)
   fleet.recount(1, crates)
   expect fleet.parcels[1] == Parcel { order: Order { ..middling, crates }, place: :shop }
   expect fleet.stops(:bo) == [drop_off(small)] + both(large) and fleet.locked == [2]

@@ -3,7 +3,7 @@ import json { Json }
 import ./orders { Minute, Parcel, Stop }
 import ./pricing { Pricer }
 import ./roads { Roads }
-import ./timetable { Start, Visit, breaks_promise, forecast, is_later_still, is_timed, newly_late }
+import ./timetable { Start, Visit, breaks_promise, forecast, is_later_still, is_timed }
 import ./town { Distance }
 import ./vans { Van }
 
@@ -34,12 +34,12 @@ pub type Offer {
   pub readonly slots: Slots,
   pub readonly before: List<Visit>,
   pub readonly after: List<Visit>,
-  pub readonly at_risk: List<Visit>,
+  pub readonly newly_late: List<Visit>,
   pub readonly cost: Cost,
 }
   // It names every stop that it turns from on time to late, and no others.
-  claim every visit in @after { @at_risk.has(visit) == breaks_promise(@before, visit) }
-  claim every visit in @at_risk { @after.has(visit) }
+  claim every visit in @after { @newly_late.has(visit) == breaks_promise(@before, visit) }
+  claim every visit in @newly_late { @after.has(visit) }
   // It can't avoid naming a stop by leaving it out of the route.
   claim @after.size == @before.size + 2
   claim every i, visit in @before { @after[moved(i, @slots)].stop == visit.stop }
@@ -81,7 +81,7 @@ pub fn Offer.is_safe_for_route(self) -> Bool {
     }
   }
 
-  @at_risk.is_empty() and not @drop_off().is_late() and @later_still().is_empty()
+  @newly_late.is_empty() and not @drop_off().is_late() and @later_still().is_empty()
 }
 
 pub fn Offer.drop_off(self) -> Visit {
@@ -124,9 +124,9 @@ pub fn offer_at(roads: Roads, run: Run, parcel: Parcel, slots: Slots) -> Offer? 
   if not 0 <= slots.pickup <= slots.drop_off <= run.stops.size { return none }
   before = forecast(roads, run.start, run.stops)
   after = forecast(roads, run.start, inserted(run.stops, pickup, parcel.drop_off(), slots))
-  at_risk = newly_late(before, after)
+  newly_late = timetable.newly_late(before, after)
   cost = cost_of(before, after, slots)
-  Offer { van: run.van, parcel, slots, before, after, at_risk, cost }
+  Offer { van: run.van, parcel, slots, before, after, newly_late, cost }
 }
 
 // Returns none if the parcel isn't waiting, or is too large for the van.

@@ -27,13 +27,13 @@ test "it drives further to keep a promise, and the shorter way names the one tha
   expect careful.slots == Slots { pickup: 0, drop_off: 1 }
   expect careful.is_safe_for_route() and careful.cost.distance > 0
   short = best(bo_with([urgent], 1), order(1), goal: :miles)
-  expect short.at_risk.map(visit => (visit.stop, visit.minutes_late())) == [(urgent, 1)]
+  expect short.newly_late.map(visit => (visit.stop, visit.minutes_late())) == [(urgent, 1)]
   expect not short.is_safe_for_route()
 }
 
 test "an offer isn't safe if its own order would be late" {
   offer = best(bo_with([], 0), order(0, due: 108))
-  expect offer.at_risk.is_empty() and not offer.is_safe_for_route()
+  expect offer.newly_late.is_empty() and not offer.is_safe_for_route()
 }
 
 test "an offer is safe beside a late stop only if it doesn't delay that" {

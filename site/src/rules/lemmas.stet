@@ -2,7 +2,7 @@
 // recounted. None of this is built.
 import ./day { Day }
 import ./insertion { Offer, Slots }
-import ./orders { Count, Order, Parcel, Stop }
+import ./orders { Order, Parcel, RecountedCrates, Stop }
 import ./routes { carried, is_in_order, is_possible, never_overloads }
 import ./vans { Van }
 
@@ -135,7 +135,7 @@ proof fn load_on_leg(inserted: Inserted, leg: Int) {
 spec fn gained(stops: [Stop]) -> Int { stops.sum(stop => stop.load_change()) }
 
 // The parcels before and after one that's at its shop is recounted.
-pub spec data Recounted { before: [Parcel], after: [Parcel], id: Int, crates: Count }
+pub spec data Recounted { before: [Parcel], after: [Parcel], id: Int, crates: RecountedCrates }
 
 spec fn changes_one_count(recounted: Recounted) -> Bool {
   Recounted { before, after, id, crates } = recounted

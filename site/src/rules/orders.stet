@@ -7,8 +7,8 @@ import ./vans { Van }
 pub type Minute = Int
 pub type Crates = Int where it >= 1
 
-// The counts that she may give an order.
-pub type Count = Int where 1 <= it <= 8
+// What she may recount an order to. `Crates` can't have this limit, since it was saved without one.
+pub type RecountedCrates = Int where 1 <= it <= 8
 
 // The promise is to drop the parcel off from `opens` to `due`, including both.
 pub data Order is Json {
@@ -34,7 +34,7 @@ pub fn Stop.load_change(self) -> Int {
 }
 
 // The stop as it is once the order with this id has a new count.
-pub fn Stop.recounted(self, id: Int, crates: Count) -> Stop {
+pub fn Stop.recounted(self, id: Int, crates: RecountedCrates) -> Stop {
   claim result.order.crates == if @order.id == id { crates } else { @order.crates }
   claim Stop { ..result, order: Order { ..result.order, crates: @order.crates } } == self
 

@@ -46,7 +46,7 @@ pub fn Replan.changes(self, van: Van) -> Bool {
 }
 
 // The drop-offs that were on time and would be late, whether or not they change vans.
-pub fn Replan.made_late(self) -> List<Visit> {
+pub fn Replan.newly_late(self) -> List<Visit> {
   claim every van: Van {
     every visit in @after.visits(van) {
       result.has(visit) == any former: Van { breaks_promise(@before.visits(former), visit) }

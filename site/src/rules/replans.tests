@@ -79,7 +79,7 @@ test "a replan names just what happens when the day is driven out, and survives 
     at = with_it.get(id) else continue
     (was, due) = (without.get(id), parcel.order.due)
     is_new = replan.before.is_waiting(replan.before.fleet.parcels[id])
-    expect lateness(replan.made_late()).has((id, at - due))
+    expect lateness(replan.newly_late()).has((id, at - due))
       == (was is some(then) and then <= due < at)
     expect lateness(replan.late_arrivals()).has((id, at - due)) == (is_new and due < at)
     if was is some(then) {

@@ -3,7 +3,7 @@ import ./advice
 import ./day { Day }
 import ./decisions { Decision }
 import ./insertion { Slots }
-import ./orders { Count, Crates, Minute, Order, Stop }
+import ./orders { Crates, Minute, Order, RecountedCrates, Stop }
 import ./roads { Roads }
 import ./shift { Shift }
 import ./survey { Cell }
@@ -57,7 +57,13 @@ pub fn all_crossing_the_river(spare: Int) -> Day {
   day
 }
 
-pub type Step = wait(u8) | give(Van) | accept_all | close(u8) | break_down(Van) | recount(u8, Count)
+pub type Step =
+  | wait(u8)
+  | give(Van)
+  | accept_all
+  | close(u8)
+  | break_down(Van)
+  | recount(u8, RecountedCrates)
 
 // One of the page's own days, after those of the steps that it allows.
 pub fn shift_after(number: u8, steps: [Step]) -> Shift {

@@ -35,7 +35,7 @@ pub type Shift { pub readonly day: Day, pub readonly logbook: Logbook }
 // The shift begins with the morning's routes already under way.
 pub fn Shift.new(day_number: Int) -> Shift {
   opened = demand.first_orders
-  entries: List<Entry> = [Entry { at: opened, decision: :accept_safe }]
+  entries: List<Entry> = [Entry { at: opened, decision: :dispatch_morning }]
   logbook = Logbook {
     day_number,
     opened,
@@ -106,7 +106,7 @@ pub fn Shift.adopt(edit self, replan: Replan) {
 }
 
 pub fn Shift.decide(edit self, decision: Decision) {
-  claim if decision is :accept_safe | :accept_all { succeeds }
+  claim if decision is :dispatch_morning | :accept_all { succeeds }
 
   decisions.apply(edit @day, decision)
   @logbook.entries.push(Entry { at: @day.now, decision })
@@ -118,7 +118,7 @@ pub fn Shift.skip(edit self) -> Offer? {
   claim never uses Day.replan
   claim Shift.accept never failed
   claim (result is none) == @day.is_over()
-  claim if result is some(offer) { not offer.at_risk.is_empty() }
+  claim if result is some(offer) { not offer.newly_late.is_empty() }
 
   while not @day.is_over() {
     queue = advice.earliest_due_first(@day)
@@ -128,7 +128,7 @@ pub fn Shift.skip(edit self) -> Offer? {
       }
 
       offer = advice.suggestion(@day, parcel) else continue
-      if not offer.at_risk.is_empty() { return offer }
+      if not offer.newly_late.is_empty() { return offer }
       @accept(offer) catch _ { panic("a fresh offer is never refused") }
     }
 

@@ -20,7 +20,7 @@ test "each decision is saved in the words that it always was" {
       :assign(2, :bo, insertion.Slots { pickup: 0, drop_off: 1 }),
       `{"assign":[2,"bo",{"pickup":0,"drop_off":1}]}`,
     ),
-    (:accept_safe, `"accept_safe"`),
+    (:dispatch_morning, `"accept_safe"`),
     (:accept_all, `"accept_all"`),
     (:take_back(2), `{"take_back":2}`),
     (:move_stop(:bo, 1, 2), `{"move_stop":["bo",1,2]}`),
@@ -61,7 +61,7 @@ test "a logbook that breaks the rules isn't played back" {
     expect Shift.replay(Logbook { ..sound, orders: [unsound] }) is none
   }
 
-  backward = [103, 102].map(at => Entry { at, decision: :accept_safe })
+  backward = [103, 102].map(at => Entry { at, decision: :dispatch_morning })
   expect Shift.replay(Logbook { ..sound, entries: backward }) is none
 }
 

@@ -58,8 +58,8 @@ spec fn is_heading_late(visit: Visit, now: Minute) -> Bool {
   visit.stop.errand == :drop_off and now <= visit.stop.order.due < visit.at
 }
 
-// The waiting parcels that even the suggestion would deliver late, or that no van can take, though
-// their windows haven't closed yet.
+// The parcels that are at risk with no van. Even the suggestion would deliver them late, or no van
+// can take them, though their windows haven't closed yet.
 pub fn stranded(waiting: [Advice], now: Minute) -> List<Parcel> {
   claim every it in waiting {
     if is_hopeless(it, now) { result.has(it.parcel) }
