@@ -4,10 +4,10 @@ import ./rules/advice
 import ./rules/appraisals { Appraisal, appraise }
 import ./rules/day { Day }
 import ./rules/decisions { Decision }
+import ./rules/harm { Harm }
 import ./rules/insertion { Offer }
 import ./rules/orders { Order, Parcel, RecountedCrates }
 import ./rules/replans { Replan }
-import ./rules/tally
 import ./rules/vans { Van }
 
 pub type Subject = nothing | order(Int) | van(Van) | block(Int) | replan
@@ -73,13 +73,8 @@ pub live preview: Day? = if @weighed is some(decision) {
 
 pub live shown: Day = @preview else desk.day
 
-// The orders that it would newly leave at risk, with no van. A phone may not have the plan in view,
-// so the panel where she decides has to name them.
-pub live newly_stranded: List<Order> = if @preview is some(after) {
-  tally.newly_stranded(desk.day, after)
-} else {
-  []
-}
+// A phone may not have the plan in view, so the panel where she decides has to warn of this too.
+pub live harm: Harm = if @preview is some(after) { Harm(desk.day, after) } else { Harm {} }
 
 pub fn is_in_background(other: Van) -> Bool { @van is some(featured) and featured != other }
 

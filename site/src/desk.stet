@@ -7,6 +7,7 @@ import ./rules/appraisals { Appraisal, appraise }
 import ./rules/day { Day, Refusal }
 import ./rules/decisions { Decision }
 import ./rules/fleet { Unworkable }
+import ./rules/harm { Harm }
 import ./rules/insertion { Offer }
 import ./rules/orders { Order }
 import ./rules/replans { Replan }
@@ -103,38 +104,34 @@ fn change(make: fn(edit Shift) fails Refusal | Unworkable) -> Bool {
 pub fn accept(offer: Offer) {
   before = copy @day
   if not change((edit it) => it.accept(offer)) { return }
-  news = words.news(decisions.accepting(offer))
-  appraisal = Appraisal(before, offer)
+  (decision, appraisal) = (decisions.accepting(offer), Appraisal(before, offer))
   if appraisal.is_safe() {
-    toasts.show(news, kind: :success, duration: 2s)
+    toasts.show(words.notice(decision, []), kind: :success, duration: 2s)
   } else {
-    toasts.show("{news} {words.verdict(appraisal)}.", kind: :warning)
+    toasts.show(words.notice(decision, ["{words.verdict(appraisal)}."]), kind: :warning)
   }
 }
 
 pub fn adopt(replan: Replan) {
   if not change((edit it) => it.adopt(replan)) { return }
-  news = words.news(decisions.replanning(replan.after.fleet.routes))
-  harms = words.harms(replan)
-  if harms.is_empty() {
-    toasts.show(news, kind: :success, duration: 3s)
+  warnings = words.harms(replan)
+  notice = words.notice(decisions.replanning(replan.after.fleet.routes), warnings)
+  if warnings.is_empty() {
+    toasts.show(notice, kind: :success, duration: 3s)
   } else {
-    toasts.show("{news} {harms.join(" ")}", kind: :warning, duration: 10s)
+    toasts.show(notice, kind: :warning, duration: 10s)
   }
 }
 
 pub fn decide(decision: Decision) {
   before = copy @day
   if not change((edit it) => it.decide(decision)) { return }
-  late = decisions.newly_late(before, @day)
-  lateness = if late.is_empty() { "" } else { " {words.makes_late(late)}." }
-  left = tally.newly_stranded(before, @day)
-  overload = if decision is :recount(id, _) { words.overload(before, @day, id) } else { "" }
-  harm = overload + lateness + if left.is_empty() { "" } else { " {words.strands(left)}." }
-  if harm.is_empty() {
-    toasts.show(words.news(decision), duration: 3s)
+  warnings = words.warnings(Harm(before, @day))
+  notice = words.notice(decision, warnings)
+  if warnings.is_empty() {
+    toasts.show(notice, duration: 3s)
   } else {
-    toasts.show(words.news(decision) + harm, kind: :warning)
+    toasts.show(notice, kind: :warning)
   }
 }
 

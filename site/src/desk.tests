@@ -177,12 +177,15 @@ test "whatever she decides, she's told of just the orders that it leaves at risk
   tab = open_day(orders, [])
   tab.click(subject)
   foretold = tab.texts(css(".stranding"))
+
+  // A block's warning is both on the plan and in its panel.
+  places = if button == "Close this block" { 2 } else { 1 }
   tab.click(button)
   if stranded_by_it.is_empty() {
     expect foretold.is_empty() and not tab.has_text(css(".toast"), "at risk")
   } else {
     warning = "Leaves {stranded_by_it.join(", ")} at risk, with no van."
-    expect foretold == [warning] and tab.has_text(css(".toast"), warning)
+    expect foretold == List.filled(places, warning) and tab.has_text(css(".toast"), warning)
   }
 
   tab.press("escape")

@@ -3,6 +3,7 @@ import ./rules/appraisals { Appraisal }
 import ./rules/day { Day, Refusal, closing_time }
 import ./rules/decisions { Decision }
 import ./rules/fleet { Unworkable }
+import ./rules/harm { Harm }
 import ./rules/orders { Minute, Order, Parcel, Stop }
 import ./rules/replans { Move, Replan }
 import ./rules/timetable { Visit, breaks_promise, is_later_still, is_pushed_out }
@@ -25,7 +26,9 @@ pub fn signed(minutes: Int) -> Text {
   if minutes < 0 { "−{-minutes}" } else { "+{minutes}" }
 }
 
-pub fn number(order: Order) -> Text { "#{order.id + 1}" }
+pub fn number(order: Order) -> Text { number_for(order.id) }
+
+fn number_for(id: Int) -> Text { "#{id + 1}" }
 
 pub fn numbers(several: [Order]) -> Text { several.map(number).join(", ") }
 
@@ -231,29 +234,38 @@ pub fn too_large(left: [Parcel]) -> Text {
   "{named} {if left.size == 1 { "stays" } else { "stay" }} waiting. No working van is large enough."
 }
 
-pub fn news(decision: Decision) -> Text {
+// The news of a decision, and then a sentence for each harm that it did.
+pub fn notice(decision: Decision, warnings: [Text]) -> Text {
+  ([news(decision)] + warnings).join(" ")
+}
+
+fn news(decision: Decision) -> Text {
   match decision {
-    :assign(order, van, _) => "{van.driver} takes #{order + 1}."
+    :assign(order, van, _) => "{van.driver} takes {number_for(order)}."
     :dispatch_morning => "The safe suggestions are accepted."
     :accept_all => "Every suggestion is accepted."
-    :take_back(order) => "#{order + 1} is waiting for a van again."
+    :take_back(order) => "{number_for(order)} is waiting for a van again."
     :move_stop(van, _, _) => "{van.driver} has the new route."
     :close(block) => "{town.blocks[block].street} is closed."
     :reopen(block) => "{town.blocks[block].street} is open again."
     :break_down(van) => "{van.driver}'s van has broken down."
-    :lock(order, van) => "#{order + 1} is locked to {van.driver}."
-    :unlock(order) => "#{order + 1} is unlocked."
+    :lock(order, van) => "{number_for(order)} is locked to {van.driver}."
+    :unlock(order) => "{number_for(order)} is unlocked."
     :replan(_) => "The vans have their new routes."
-    :recount(order, count) => "#{order + 1} now has {crates(count)}."
+    :recount(order, count) => "{number_for(order)} now has {crates(count)}."
   }
 }
 
-// What a recount's notice adds if the order had to be taken back, or else nothing.
-pub fn overload(before: Day, after: Day, id: Int) -> Text {
-  van = before.fleet.van_for(id) else return ""
-  if after.fleet.van_for(id) is not none { return "" }
-  lock = if before.fleet.locked.has(id) { "unlocked and " } else { "" }
-  " That would overload {van.driver}'s van, so it's {lock}waiting for a van again."
+pub fn warnings(harm: Harm) -> List<Text> {
+  var found = List<Text>()
+  if harm.overload is some(it) {
+    fate = if it.was_locked { "unlocked and waiting" } else { "waiting" }
+    found.push("That would overload {it.van.driver}'s van, so it's {fate} for a van again.")
+  }
+
+  if not harm.newly_late.is_empty() { found.push("{makes_late(harm.newly_late)}.") }
+  if not harm.newly_stranded.is_empty() { found.push("{strands(harm.newly_stranded)}.") }
+  found
 }
 
 pub table refusal(reason: Refusal) -> Str {

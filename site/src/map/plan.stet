@@ -35,7 +35,8 @@ pub view Plan() {
     </Zoomable>
     if attention.is_deciding and not desk.day.is_over() {
       <p class="notice">
-        <Stranding orders={attention.newly_stranded}/>"Preview. The clock waits while you decide."
+        <Stranding orders={attention.harm.newly_stranded}/>
+        "Preview. The clock waits while you decide."
       </p>
     }
   </section>

@@ -9,7 +9,7 @@ import ../rules/timetable
 import ../rules/town { Block }
 import ../rules/vans { Van }
 import ../words
-import ./parts { Heading, VanBadge, VisitLine }
+import ./parts { Heading, Stranding, VanBadge, VisitLine }
 
 pub view BlockDetails(block: Block) {
   live is_closed = desk.day.roads.closed.has(block.id)
@@ -23,7 +23,9 @@ pub view BlockDetails(block: Block) {
     </h3>
     <Effects after={after}/>
     <button
-      class={if @is_closed and attention.newly_stranded.is_empty() { "primary" } else { "danger" }}
+      class={
+        if @is_closed and attention.harm.newly_stranded.is_empty() { "primary" } else { "danger" }
+      }
       on.click={attention.go_ahead()}
     >
       <Icon name={icons.construction}/>
@@ -35,17 +37,15 @@ pub view BlockDetails(block: Block) {
 }
 
 view Effects(after: Day) {
-  live late = decisions.newly_late(desk.day, after)
+  live harm = attention.harm
 
   <p class="effect">
     <b>"{words.added_miles(decisions.added_distance(desk.day, after))}. "</b>
-    if @late.is_empty() and attention.newly_stranded.is_empty() {
-      <span class="safe">"Makes no on-time stop late."</span>
+    if @harm.is_empty() { <span class="safe">"Makes no on-time stop late."</span> }
+    if not @harm.newly_late.is_empty() {
+      <span class="late">"{words.makes_late(@harm.newly_late)}."</span>" "
     }
-    if not @late.is_empty() { <span class="late">"{words.makes_late(@late)}."</span>" " }
-    if not attention.newly_stranded.is_empty() {
-      <b class="late">"{words.strands(attention.newly_stranded)}."</b>
-    }
+    <Stranding orders={@harm.newly_stranded}/>
   </p>
   <ul class="tiles" aria-label="Stops that would shift">
     for van in Van.all {

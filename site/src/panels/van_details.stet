@@ -55,13 +55,13 @@ view Stops(van: Van) {
   }
 
   // A warning takes the hint's place, so that the list doesn't move under the pointer.
-  <p class="hint" class.pinned={not attention.newly_stranded.is_empty()}>
+  <p class="hint" class.pinned={not attention.harm.newly_stranded.is_empty()}>
     if @stops.is_empty() {
       "It has none. Drag an order onto it."
     } else if attention.weighed is not none and attention.preview is none {
       <span class="late">"The van can't make its stops in that order."</span>
-    } else if not attention.newly_stranded.is_empty() {
-      <b class="late">"{words.strands(attention.newly_stranded)}."</b>
+    } else if not attention.harm.newly_stranded.is_empty() {
+      <Stranding orders={attention.harm.newly_stranded}/>
     } else {
       "Drag a stop to change the order."
     }

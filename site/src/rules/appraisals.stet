@@ -7,8 +7,7 @@ import ./tally
 import ./timetable { is_pushed_out }
 import ./vans { Van }
 
-// `newly_stranded` has the orders that the offer would leave at risk with no van, and weren't
-// before.
+// `newly_stranded` has the other orders that the offer would put at risk, with no van.
 pub type Appraisal { pub readonly offer: Offer, pub readonly newly_stranded: List<Order> }
 
 pub fn Appraisal.new(day: Day, offer: Offer) -> Appraisal {
