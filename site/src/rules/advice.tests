@@ -37,7 +37,7 @@ fn best_score(day: Day, parcel: Parcel, van: Van, goal: Goal) -> (Int, Int, Int)
 }
 
 test "after any breakdown, the offers are each working van's best, with the best of all first" {
-  (broken, goal) = (Van.all[each(0..8)], each(Goal.promises, Goal.miles))
+  (broken, goal) = (Van.all[each(0..Van.all.size)], each(Goal.promises, Goal.miles))
   var day = neglected_morning(each(1..=3))
   day.break_down(broken)
   expect not day.waiting().is_empty()

@@ -143,7 +143,7 @@ test "an order can be taken back until it has been picked up" {
 
 test "a stop moves past several others, and taking an order back leaves the rest in order" {
   var day = Day(100, [order(0), order(1), order(2)])
-  van = Van.all[each(0..8)]
+  van = Van.all[each(0..Van.all.size)]
   for id in 0..3 {
     last = insertion.Slots { pickup: 2 * id, drop_off: 2 * id }
     decisions.apply(edit day, :assign(id, van, last))

@@ -4,7 +4,7 @@ import ./advice
 import ./day { Day, Refusal }
 import ./fleet { Routes }
 import ./insertion { Offer, Slots }
-import ./orders { Errand, RecountedCrates, Stop }
+import ./orders { Errand, RecountedCrates }
 import ./timetable { Visit, breaks_promise }
 import ./town { Distance }
 import ./vans { Van }
@@ -38,7 +38,7 @@ pub fn replanning(routes: Routes) -> Decision {
 }
 
 fn restored(day: Day, saved: [List<SavedStop>]) -> Routes? {
-  var routes: Routes = [List<Stop>(); 8]
+  var routes = fleet.empty_routes()
   if saved.size != routes.size { return none }
   for i, route in saved {
     for stop in route {

@@ -3,7 +3,7 @@ import ./lemmas { Recounted, Served }
 import ./orders { Minute, Order, Parcel, RecountedCrates, Stop, may_move }
 import ./routes { carried, crates_aboard, has_room, is_in_order, is_possible, never_overloads }
 import ./town { Junction }
-import ./vans { Van }
+import ./vans { Van, van_count }
 
 pub type Unworkable =
   | out_of_order
@@ -15,7 +15,9 @@ pub type Unworkable =
   | collected
 
 // The stops of each van, in the order of `Van.all`.
-pub type Routes = [List<Stop>; 8]
+pub type Routes = [List<Stop>; van_count]
+
+pub fn empty_routes() -> Routes { [List<Stop>(); van_count] }
 
 // A parcel's `place` is the only record of where it is. A van's cargo is worked out from that.
 // `locked` has the ids of the orders that she has locked to their vans.
@@ -55,7 +57,7 @@ fn collects(stops: [Stop], id: Int) -> Bool {
   stops.any(stop => stop.order.id == id and stop.errand == :pickup)
 }
 
-pub fn Fleet.new() -> Fleet { Fleet { parcels: [], routes: [List<Stop>(); 8] } }
+pub fn Fleet.new() -> Fleet { Fleet { parcels: [], routes: empty_routes() } }
 
 pub fn Fleet.stops(self, van: Van) -> [Stop] { @routes[Int(van)] }
 
@@ -89,6 +91,15 @@ pub spec fn Fleet.allows(self, van: Van, stops: [Stop]) -> Bool {
     and every other: Van { other == van or are_apart(stops, @stops(other)) }
 }
 
+// Refuses stops that the van couldn't make while the others drive theirs in `routes`.
+fn check_route(parcels: [Parcel], van: Van, stops: [Stop], routes: Routes) {
+  if not is_in_order(parcels, van, stops) { fail Unworkable.out_of_order }
+  if not has_room(parcels, van, stops) { fail Unworkable.overloaded }
+  if not every other in 0..van_count { other == Int(van) or are_apart(stops, routes[other]) } {
+    fail Unworkable.taken
+  }
+}
+
 // Gives the van a new route, or refuses it. Planning never moves a parcel.
 pub fn Fleet.reroute(edit self, van: Van, stops: [Stop]) {
   claim succeeds == (old self).allows(van, stops)
@@ -99,12 +110,7 @@ pub fn Fleet.reroute(edit self, van: Van, stops: [Stop]) {
     @locked.has(id) == ((old @locked).has(id) and any it: Van { collects(@stops(it), id) })
   }
 
-  if not is_in_order(@parcels, van, stops) { fail Unworkable.out_of_order }
-  if not has_room(@parcels, van, stops) { fail Unworkable.overloaded }
-  if not every other in 0..8 { other == Int(van) or are_apart(stops, @routes[other]) } {
-    fail Unworkable.taken
-  }
-
+  check_route(@parcels, van, stops, @routes)
   @routes[Int(van)] = stops
   @locked.retain(id => @routes.any(route => collects(route, id)))
 }
@@ -134,12 +140,7 @@ pub fn Fleet.replan(edit self, routes: Routes) {
     invariant every it: Van { Int(it) >= done or keeps_faith(self, routes, it) }
 
     stops = routes[Int(van)]
-    if not is_in_order(@parcels, van, stops) { fail Unworkable.out_of_order }
-    if not has_room(@parcels, van, stops) { fail Unworkable.overloaded }
-    if not every other in 0..8 { other == Int(van) or are_apart(stops, routes[other]) } {
-      fail Unworkable.taken
-    }
-
+    check_route(@parcels, van, stops, routes)
     if stops.filter(it => @is_fixed(it)) != @stops(van).filter(it => @is_fixed(it)) {
       fail Unworkable.fixed
     }

@@ -61,7 +61,7 @@ test "an unloaded parcel has to be collected from the roadside, and not from its
 fn both(order: Order) -> List<Stop> { [pickup(order), drop_off(order)] }
 
 fn only(ada: [Stop] = [], bo: [Stop] = []) -> Routes {
-  var routes: Routes = [List<Stop>(); 8]
+  var routes = empty_routes()
   (routes[Int(Van.ada)], routes[Int(Van.bo)]) = (ada, bo)
   routes
 }

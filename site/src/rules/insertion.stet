@@ -64,10 +64,6 @@ pub spec fn Offer.is_for(self, roads: Roads, start: Start, stops: [Stop]) -> Boo
 // Whether it keeps the new promise, and makes nothing late or any later than it already is.
 // That leaves out the orders that have no van, which an Appraisal adds.
 pub fn Offer.is_safe_for_route(self) -> Bool {
-  claim if result {
-    every visit in @after { not breaks_promise(@before, visit) }
-  }
-
   claim result
     == (not @drop_off().is_late() and every visit in @after {
       not breaks_promise(@before, visit) and not is_later_still(@before, visit)

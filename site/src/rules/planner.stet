@@ -4,7 +4,7 @@ import ./advice
 import ./day { Day }
 import ./fleet { Routes }
 import ./insertion { Run }
-import ./orders { Parcel, Stop }
+import ./orders { Parcel }
 import ./roads { Roads }
 import ./timetable { forecast }
 import ./town { Distance }
@@ -33,7 +33,7 @@ pub fn better_routes(day: Day) -> Routes? {
 
   best = improved(day.roads, first_draft(day.roads, present, to_place), movable)
   if to_place.is_empty() and best == present { return none }
-  var routes: Routes = [List<Stop>(); 8]
+  var routes = fleet.empty_routes()
   for run in best { routes[Int(run.van)] = run.stops }
   routes
 }

@@ -50,8 +50,7 @@ pub fn running_late(day: Day) -> List<Visit> {
     any van: Van { day.visits(van).has(visit) }
   }
 
-  visits = Van.all.flat_map(van => day.visits(van))
-  visits.filter(visit => visit.is_late() and day.now <= visit.stop.order.due)
+  day.all_visits().filter(visit => visit.is_late() and day.now <= visit.stop.order.due)
 }
 
 spec fn is_heading_late(visit: Visit, now: Minute) -> Bool {

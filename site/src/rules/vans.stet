@@ -14,6 +14,8 @@ pub table Van | driver: Str | capacity: Int | stand: Cell {
   hana        | "Hana"      | 6             | (9, 5)
 }
 
+pub const van_count = Van.all.size
+
 pub Van is Json
 pub Van is Fields
 
