@@ -56,6 +56,27 @@ pub fn earliest_due_first(day: Day) -> List<Parcel> {
   day.waiting().sorted_by(it => it.order.due)
 }
 
+// One pass through the waiting orders, earliest due first. `left` has their ids, in reverse. Each
+// caller does its own accepting, since the proofs of what it accepts are about that very call.
+pub type Round { left: List<Int> }
+
+pub fn Round.new(day: Day) -> Round {
+  Round { left: earliest_due_first(day).map(parcel => parcel.order.id).reversed() }
+}
+
+// The suggestion for the next order that's still waiting and has one. It's for the day as it is
+// now, so it allows for those that have been accepted meanwhile.
+pub fn Round.next(edit self, day: Day) -> Offer? {
+  claim if result is some(offer) { day.is_fresh(offer) }
+
+  while @left.pop() is some(id) {
+    parcel = day.fleet.parcels[id]
+    if day.is_waiting(parcel) and suggestion(day, parcel) is some(offer) { return offer }
+  }
+
+  none
+}
+
 // Gives the vans their work before she takes over, by accepting each suggestion that's safe for its
 // route, in one pass. Every logbook is played back through this, so it mustn't change. An older
 // version's may have it later in the day too.
@@ -70,13 +91,8 @@ pub fn accept_all(edit day: Day) { accept_where(edit day, _ => true) }
 fn accept_where(edit day: Day, is_wanted: fn(Offer) -> Bool) {
   claim Day.accept never failed
 
-  queue = earliest_due_first(day)
-  for done, parcel in queue {
-    invariant every i in done..queue.size {
-      day.fleet.parcels.has(queue[i]) and day.is_waiting(queue[i])
-    }
-
-    offer = suggestion(day, parcel) else continue
+  var round = Round(day)
+  while round.next(day) is some(offer) {
     if is_wanted(offer) {
       day.accept(offer) catch _ { panic("a fresh offer is never refused") }
     }

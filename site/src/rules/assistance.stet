@@ -1,5 +1,5 @@
 // The assistant's rules: which suggestions it takes, which orders it pauses for, and how often.
-import ./advice { Advice }
+import ./advice { Advice, Round }
 import ./appraisals { Appraisal }
 import ./day { Day }
 import ./orders { Minute, Order }
@@ -11,14 +11,8 @@ pub fn take_safe_suggestions(edit shift: Shift) {
 
   loop {
     logged = shift.logbook.entries.size
-    queue = advice.earliest_due_first(shift.day)
-    for done, parcel in queue {
-      invariant every i in done..queue.size {
-        shift.day.fleet.parcels.has(queue[i]) and shift.day.is_waiting(queue[i])
-      }
-
-      offer = advice.suggestion(shift.day, parcel) else continue
-
+    var round = Round(shift.day)
+    while round.next(shift.day) is some(offer) {
       // The first test is much the quicker.
       if offer.is_safe_for_route() and Appraisal(shift.day, offer).is_safe() {
         shift.accept(offer) catch _ { panic("a fresh offer is never refused") }

@@ -1,6 +1,6 @@
 // The dispatcher's shift: a day, and a logbook from which that day can be played again.
 import json { Json }
-import ./advice
+import ./advice { Round }
 import ./day { Day, Refusal, closing_time }
 import ./decisions { Decision }
 import ./demand
@@ -121,13 +121,8 @@ pub fn Shift.skip(edit self) -> Offer? {
   claim if result is some(offer) { not offer.newly_late.is_empty() }
 
   while not @day.is_over() {
-    queue = advice.earliest_due_first(@day)
-    for done, parcel in queue {
-      invariant every i in done..queue.size {
-        @day.fleet.parcels.has(queue[i]) and @day.is_waiting(queue[i])
-      }
-
-      offer = advice.suggestion(@day, parcel) else continue
+    var round = Round(@day)
+    while round.next(@day) is some(offer) {
       if not offer.newly_late.is_empty() { return offer }
       @accept(offer) catch _ { panic("a fresh offer is never refused") }
     }
