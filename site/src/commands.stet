@@ -53,14 +53,19 @@ pub fn run(command: Command) {
       assistant.forget_pauses()
     }
     :catch_up => jump_in_time(() => desk.catch_up())
-    :dismiss => order_drag.cancel()
+    :dismiss => dismiss()
     :help => if not order_drag.is_lifted { attention.set_help(true) }
   }
 }
 
+fn dismiss() {
+  order_drag.cancel()
+  attention.look_away()
+}
+
 // Whatever she was looking at or holding may not exist at the other time.
 fn jump_in_time(jump: fn()) {
-  order_drag.cancel()
+  dismiss()
   clock.pause()
   jump()
   assistant.forget_later_pauses()

@@ -9,13 +9,13 @@ import ./panels/parts { VanBadge, Verdict }
 import ./rules/vans { Van }
 import ./words
 
-// How near to a van's middle counts as beside it: this many pixels, or else its halo, whose radius
-// is this share of the van's length.
+// How near to a van's middle counts as beside it: this many pixels, or this share of the van's
+// length if that's more. The plan takes the size of a van's halo from the share.
 const reach = 34.0
-const halo_share = 0.75
+pub const halo_share = 0.75
 
 live drag =
-  dragging.drag<Int>(on.lift: lift(value), on.follow: aim(), on.drop: drop(), on.cancel: put_back())
+  dragging.drag<Int>(on.lift: lift(value), on.follow: aim(), on.drop: drop(), on.cancel: finish())
 
 pub live is_lifted = @drag.is_lifted
 pub var target: Van? = none
@@ -57,15 +57,16 @@ fn drop() {
     }
   }
 
-  put_back()
+  finish()
 }
 
 pub fn cancel() {
   @drag.stop()
-  put_back()
+  @target = none
 }
 
-fn put_back() {
+// Lifting the order opened its details, so the end of the drag closes them.
+fn finish() {
   @target = none
   attention.look_away()
 }

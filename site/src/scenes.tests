@@ -1,6 +1,9 @@
-// Small days for page tests, whose answers can be worked out by hand. They're all on High Street,
-// where a block takes two minutes. A stop takes three. Its corners are numbered from 0, and its
-// blocks are 0.55, 0.52, 0.50, 0.52, 0.54, 0.56, 0.58, 0.60, 0.63, 0.63 and 0.62 miles long.
+// What the page tests share: days to open, and ways to work the page and read it.
+//
+// `open_real_day` opens one of the page's own days. The others are small ones whose answers can be
+// worked out by hand, mostly on High Street, where a block takes two minutes. A stop takes three.
+// Its corners are numbered from 0, and its blocks are 0.55, 0.52, 0.50, 0.52, 0.54, 0.56, 0.58,
+// 0.60, 0.63, 0.63 and 0.62 miles long.
 import json
 import test_tabs { BrowserTab, css, open_blank_tab, wait }
 import ./rules/decisions { Decision }

@@ -10,6 +10,13 @@ import ../rules/vans { Van }
 import ./room
 import ./shapes
 
+// The length of the body that `Bodywork` draws.
+const van_length = 42.0
+
+// A halo shows how near to a van an order can be dropped, and swells while it's aimed at that van.
+const halo_radius = (order_drag.halo_share * van_length).floor()
+const aimed_halo_radius = 42.0
+
 // Each van keeps to a lane of its own, so that routes which share a street can all be seen.
 fn lane(van: Van) -> F64 { (F64(Int(van)) - 3.5) * 1.4 }
 
@@ -78,7 +85,7 @@ pub view VanMarker(van: Van) {
         class="halo"
         class.risky={not attention.choices[choice].is_safe()}
         cy="-2"
-        r={if order_drag.target == van { 42 } else { 31 }}
+        r={if order_drag.target == van { aimed_halo_radius } else { halo_radius }}
       />
     }
     <Bodywork van={van}/>

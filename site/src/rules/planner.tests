@@ -57,7 +57,7 @@ test "an order that no working van can hold stays waiting" {
   expect better_routes(day_after(1, samples.breaking_all_but([]))) is none
 }
 
-// The rest is a slow model, written from the ticket's words.
+// The rest is a slow model, written from the rules for replans in README.md.
 fn badness(day: Day) -> (Int, Int, Int) {
   visits = Van.all.flat_map(van => day.visits(van))
   late = visits.filter(it => it.stop.errand == :drop_off and it.at > it.stop.order.due)
