@@ -3,7 +3,10 @@ import test_tabs { BrowserTab, css, role, wait }
 import ./rules/decisions { Decision }
 import ./rules/insertion { Slots }
 import ./rules/samples { block, order }
-import ./scenes { nine, open_day, open_high_street, open_real_day, play, recount }
+import ./rules/vans { Van }
+import ./scenes {
+  break_down, card, figure, nine, open_day, open_high_street, open_real_day, play, recount, waiting,
+}
 
 with test_tabs
 
@@ -41,7 +44,7 @@ test "the assistant accepts safe suggestions, and pauses for a waiting order tha
 test "the assistant leaves an order that would break a promise, and doesn't pause for it again" {
   tab = open_high_street()
   tab.click("Accept the safe ones for me")
-  expect tab.texts(css(".order .heading b")) == ["#2"]
+  expect waiting(tab) == ["#2"]
   if each(true, false) {
     tab.reload()
   } else {
@@ -49,15 +52,14 @@ test "the assistant leaves an order that would break a promise, and doesn't paus
     expect tab.texts(role(:timer)) == ["9:01"]
   }
 
-  expect tab.texts(css(".order .heading b")) == ["#2"]
+  expect waiting(tab) == ["#2"]
   expect tab.texts(css(".lane.van-ada .stop")) == ["1", "1"]
 }
 
 test "the assistant takes a broken van's order while that's still safe" {
   tab = open_day([urgent], [ada_has_it])
   tab.click("Accept the safe ones for me")
-  tab.click(css(".van-ada .label"))
-  tab.click("Break down")
+  break_down(tab, :ada)
   play(tab, 1)
   expect tab.texts(css(".lane.van-cleo .stop")) == ["1", "1"]
     and tab.count(css(".overdue.stop")) == 0
@@ -87,7 +89,7 @@ test "the assistant passes over a suggestion that would leave an order at risk, 
     expect tab.texts(css(".lane.van-{van} .stop")).has(number)
   }
 
-  expect tab.texts(css(".figures dd"))[2] == "0"
+  expect figure(tab, "At risk") == "0"
 }
 
 test "the assistant adds nothing to the promises at risk, and leaves nothing that's safe" {
@@ -167,7 +169,7 @@ test "the assistant doesn't pause again for an order because it has been recount
 
 test "the assistant goes by the new count" {
   tab = open_real_day(1)
-  tab.click(css(".summary", showing: "#17"))
+  tab.click(card("#17"))
   recount(tab, "2")
   tab.click("Accept the safe ones for me")
   expect tab.texts(css(".lane.van-gus .stop")).has("17")
@@ -197,7 +199,7 @@ test "the assistant pauses once for an order that was waiting when the day began
   wait(2s)
   expect tab.texts(role(:timer)) == ["9:00"] and pauses_shown(tab) == [cannot_take("#19")]
   expect carry_on(tab, 10) == ("9:10", [])
-  expect tab.texts(css(".order .heading b")).has("#19")
+  expect waiting(tab).has("#19")
 }
 
 test "the assistant's next pause names only the order that it hasn't named yet" {
@@ -213,7 +215,7 @@ test "the assistant pauses for the orders that a breakdown leaves waiting" {
     tab.click(target)
   }
 
-  for target in [css(".van-ada .label"), "Break down"] { tab.click(target) }
+  break_down(tab, :ada)
   expect carry_on(tab, 3) == ("9:00", [cannot_take("#1, #5, #10")])
   expect carry_on(tab, 1) == ("9:01", [])
 }
@@ -284,8 +286,6 @@ fn take_step(tab: BrowserTab, step: Step) {
 
   tab.press("escape")
 }
-
-fn waiting(tab: BrowserTab) -> List<Text> { tab.texts(css(".order .heading b")) }
 
 // The waiting orders whose cards say that they'd be late, would delay a stop, or fit no van.
 fn hard_orders(tab: BrowserTab) -> List<Text> {
@@ -389,12 +389,9 @@ test "an order that was passed over isn't paused for again in its next spell, un
 
 test "the assistant pauses for an order that no working van is large enough for" {
   tab = open_real_day(1)
-  tab.click(css(".summary", showing: "#17"))
+  tab.click(card("#17"))
   recount(tab, "7")
-  for target in [css(".van-cleo .label"), "Break down", css(".van-finn .label"), "Break down"] {
-    tab.click(target)
-  }
-
+  for van in [Van.cleo, :finn] { break_down(tab, van) }
   for target in [role(:button, "Replan"), "Accept the replan", "Accept the safe ones for me"] {
     tab.click(target)
   }

@@ -1,9 +1,7 @@
-import json
 import random
-import test_tabs { BrowserTab, css, role, wait }
+import test_tabs { role, wait }
 import ./rules/samples { order }
-import ./rules/shift
-import ./scenes { open_day, open_real_day }
+import ./scenes { figure, open_day, open_real_day, stored }
 
 with test_tabs
 
@@ -16,16 +14,12 @@ test "the day waits while the page is hidden or the keys are listed, and then ca
   if is_hidden { tab.hide() } else { tab.click("Keys") }
   wait(2m)
   if is_hidden { tab.show() } else { tab.click("Close") }
-  expect tab.texts(role(:timer)) == ["9:02"] and tab.texts(css(".figures dd"))[3] == "0"
+  expect tab.texts(role(:timer)) == ["9:02"] and figure(tab, "Missed") == "0"
   wait(1s)
   expect tab.texts(role(:timer)) == [if is_paused { "9:02" } else { "9:03" }]
 }
 
 type Distraction = hide_or_show | open_or_close_keys | change_speed | play_or_pause
-
-fn saved_minute(tab: BrowserTab) -> Int {
-  json.decode<shift.Logbook>(tab.stored(:local, "logbook") else panic("a day is saved")).now
-}
 
 // A stretch out of sight passes no minute, and any other passes just as many as its beats.
 test "minutes pass exactly while the day is playing and in sight, in whatever order that changes" {
@@ -56,9 +50,9 @@ test "minutes pass exactly while the day is playing and in sight, in whatever or
       }
     }
 
-    before = saved_minute(tab)
+    before = stored(tab).now
     wait(pace.beat * 2)
-    expect saved_minute(tab) - before
+    expect stored(tab).now - before
       == if plays and not is_hidden and not shows_keys { 2 } else { 0 }
   }
 }

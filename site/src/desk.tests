@@ -2,7 +2,9 @@ import json
 import test_tabs { BrowserTab, css, open_tab, role, wait }
 import ./rules/insertion { Slots }
 import ./rules/samples { block, order }
-import ./scenes { open_day, open_high_street, open_real_day, play, recount, skip_item }
+import ./scenes {
+  card, open_day, open_high_street, open_real_day, play, recount, skip_item, stored, waiting,
+}
 
 with test_tabs
 
@@ -45,10 +47,6 @@ fn open_after_a_decision() -> BrowserTab {
   tab = open_high_street()
   for target in ["Review #2", "Give #2 to Ada"] { tab.click(target) }
   tab
-}
-
-fn stored(tab: BrowserTab) -> Logbook {
-  json.decode<Logbook>(tab.stored(:local, "logbook") else panic("a day is saved"))
 }
 
 test "a tab saves just when it has the latest day, even if it missed the news of another's" {
@@ -107,7 +105,7 @@ test "an overtaken tab carries on from the other's day, which Undo then can't er
 
 test "a day that an older version's assistant worked on resumes as it was left" {
   tab = open_real_day(6, decided: [:dispatch_morning])
-  expect tab.texts(css(".order .heading b")) == ["#18"]
+  expect waiting(tab) == ["#18"]
   expect tab.texts(css(".suggestion")) == ["Ada +8.2 mi Arrives 6 min late Review"]
 }
 
@@ -194,7 +192,7 @@ test "whatever she decides, she's told of just the orders that it leaves at risk
 
 test "the notice of an order that's late itself also names those that it leaves at risk" {
   tab = open_real_day(9)
-  tab.click(css(".summary", showing: "#19"))
+  tab.click(card("#19"))
   tab.click(css(".choice.van-ada > button", showing: "Arrives 10 min late"))
   tab.click("Give #19 to Ada")
   expect tab.is_visible("Ada takes #19. Arrives 10 min late. Leaves #17, #18 at risk, with no van.")

@@ -1,14 +1,14 @@
 import test_tabs { BrowserTab, css, role, wait }
 import ./rules/decisions { Decision }
 import ./rules/samples { order }
-import ./scenes { open_day, open_high_street, open_real_day }
+import ./scenes { break_down, card, open_day, open_high_street, open_real_day }
 
 with test_tabs
 
-const card = ".order:first-child .summary"
+const first_card = ".order:first-child .summary"
 
 fn hold_over(tab: BrowserTab, lane: Str) {
-  tab.hover(css(card))
+  tab.hover(css(first_card))
   tab.pointer_down()
   tab.point_at(css(lane), 300.0, 10.0)
 }
@@ -33,7 +33,7 @@ test "a held order and its van's halo warn of another order that would be left a
 
 test "a card or a pin can be dropped on a van on the plan" {
   tab = open_high_street()
-  tab.drag(each(css(card), css(".pin", text: "2")), css(".van.van-finn"))
+  tab.drag(each(css(first_card), css(".pin", text: "2")), css(".van.van-finn"))
   expect tab.texts(css(".lane.van-finn .stop")) == ["2", "2"]
 }
 
@@ -46,8 +46,7 @@ test "a van that's too small refuses the order" {
 
 test "a broken van refuses the order" {
   tab = open_high_street()
-  tab.click(css(".van-cleo .label"))
-  tab.click("Break down")
+  break_down(tab, :cleo)
   hold_over(tab, ".lane.van-cleo")
   expect tab.texts(css(".dragged")) == ["#2 Cleo's van has broken down."]
   tab.pointer_up()
@@ -67,7 +66,7 @@ test "on a phone, a finger rests on an order to lift it, and an interruption put
   tab = open_high_street()
   tab.resize(390, 800)
   expect not tab.overflows_horizontally(css("html"))
-  tab.finger_down(css(card), 40.0, 20.0)
+  tab.finger_down(css(first_card), 40.0, 20.0)
   wait(1s)
   (whole, van) = (tab.bounding_box(css(".desk")), tab.bounding_box(css(".van.van-cleo")))
   tab.finger_move(css(".desk"), van.x - whole.x + 5.0, van.y - whole.y + 5.0)
@@ -141,7 +140,7 @@ test "the side panel lists the stops of the van that an order is held over" {
 }
 
 fn lift_19(tab: BrowserTab) {
-  tab.point_at(css(".summary", showing: "#19"), 20.0, 10.0)
+  tab.point_at(card("#19"), 20.0, 10.0)
   tab.pointer_down()
 }
 

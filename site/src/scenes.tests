@@ -11,6 +11,7 @@ import ./rules/insertion { Slots }
 import ./rules/orders { Order }
 import ./rules/samples { order }
 import ./rules/shift { Entry, Logbook, Shift }
+import ./rules/vans { Van }
 
 pub const nine = 540
 pub const skip_item = "Skip ahead, accepting suggestions until one would make an on-time stop late"
@@ -49,6 +50,28 @@ pub fn open_high_street() -> BrowserTab {
     order(2, from: (7, 2), to: (9, 2), crates: 5, opens: nine + 20, due: nine + 60),
   ]
   open_day(orders, [:assign(0, :ada, Slots { pickup: 0, drop_off: 0 })])
+}
+
+// The day that the page has saved.
+pub fn stored(tab: BrowserTab) -> Logbook {
+  json.decode<Logbook>(tab.stored(:local, "logbook") else panic("a day is saved"))
+}
+
+// The numbers of the waiting orders.
+pub fn waiting(tab: BrowserTab) -> List<Text> { tab.texts(css(".order .heading b")) }
+
+// The part of a waiting order's card that she clicks or drags.
+pub fn card(number: Str) -> Text { css(".summary", showing: number) }
+
+// One of the top bar's figures, such as "At risk".
+pub fn figure(tab: BrowserTab, label: Str) -> Text {
+  position = tab.texts(css(".figures dt")).find(label) else panic("no figure has that label")
+  tab.texts(css(".figures dd"))[position]
+}
+
+pub fn break_down(tab: BrowserTab, van: Van) {
+  tab.click(css(".van-{van.name} .label"))
+  tab.click("Break down")
 }
 
 pub fn play(tab: BrowserTab, minutes: Int) {

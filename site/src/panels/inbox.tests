@@ -1,6 +1,6 @@
 import test_tabs { css, open_tab }
 import ../rules/samples { order }
-import ../scenes { nine, open_day, open_high_street, open_real_day, play }
+import ../scenes { nine, open_day, open_high_street, open_real_day, play, waiting }
 
 with test_tabs
 
@@ -15,7 +15,7 @@ test "each waiting order has its cheapest insertion, which names the stop that i
 test "an accepted order leaves the list, and the figures follow the day" {
   tab = open_high_street()
   tab.click("Accept #3")
-  expect tab.is_visible("Cleo takes #3.") and tab.texts(css(".order .heading b")) == ["#2"]
+  expect tab.is_visible("Cleo takes #3.") and waiting(tab) == ["#2"]
   play(tab, 14)
   expect tab.texts(css(".figures dd")) == ["3.9", "1", "1", "0"]
   play(tab, 7)

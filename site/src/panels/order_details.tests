@@ -2,7 +2,8 @@ import test_tabs { BrowserTab, css, role, wait }
 import ../rules/insertion { Slots }
 import ../rules/samples { order }
 import ../scenes {
-  nine, open_day, open_high_street, open_real_day, open_tight_round, play, recount,
+  card, figure, nine, open_day, open_high_street, open_real_day, open_tight_round, play, recount,
+  waiting,
 }
 
 with test_tabs
@@ -97,20 +98,20 @@ test "a choice that breaks two promises names both, before and after it's accept
 // Nothing is at risk as these days begin.
 test "a choice looks safe just if nothing is then at risk, and names whatever is left with no van" {
   set_time_limit(120s)
-  (number, card) = each((4, "#18"), (6, "#19"), (9, "#19"))
+  (number, weighed) = each((4, "#18"), (6, "#19"), (9, "#19"))
   tab = open_real_day(number)
-  tab.click(css(".summary", showing: card))
+  tab.click(card(weighed))
   for row, verdict in tab.texts(css(".choice .verdict")) {
     tab.click(css(".choice:nth-child({row + 1}) > button"))
     safe_marks = tab.count(css(".chosen .verdict.safe, .proposal > .primary"))
     tab.click(css(".proposal > button"))
-    is_harmless = tab.texts(css(".figures dd"))[2] == "0"
+    is_harmless = figure(tab, "At risk") == "0"
     expect (verdict == "Breaks no promise") == is_harmless
     expect safe_marks == if is_harmless { 2 } else { 0 }
     left = tab.texts(css(".stranded b"))
     expect verdict.contains("Leaves {left.join(", ")}") == not left.is_empty()
     tab.click("Undo")
-    tab.click(css(".summary", showing: card))
+    tab.click(card(weighed))
   }
 }
 
@@ -164,8 +165,6 @@ test "a parcel that has been collected has no lock, and can't be given one" {
   expect not tab.is_visible("Lock #1 to Ada") and not tab.is_visible("Unlock #1")
 }
 
-fn card(number: Str) -> Text { css(".summary", showing: number) }
-
 fn counts(tab: BrowserTab) -> List<Text> { tab.texts(css(".order .heading .muted")) }
 
 fn suggestions(tab: BrowserTab) -> List<Text> { tab.texts(css(".suggestion .terms")) }
@@ -184,14 +183,14 @@ test "a recount changes the card and its suggestion, and is one step of Undo" {
 
 test "a recount's notice names the order that it puts at risk, but not if it was already" {
   tab = open_real_day(1)
-  expect tab.texts(css(".figures dd"))[2] == "0"
+  expect figure(tab, "At risk") == "0"
   tab.click(card("#17"))
   recount(tab, "7")
   expect suggestions(tab)[0] == "Cleo +5.7 mi Arrives 29 min late"
-  expect tab.texts(css(".figures dd"))[2] == "1"
+  expect figure(tab, "At risk") == "1"
   expect tab.is_visible("#17 now has 7 crates. Leaves #17 at risk, with no van.")
   recount(tab, "8")
-  expect tab.is_visible("#17 now has 8 crates.") and tab.texts(css(".figures dd"))[2] == "1"
+  expect tab.is_visible("#17 now has 8 crates.") and figure(tab, "At risk") == "1"
 }
 
 test "a recount leaves the van's stops as they are, frees its room for others, and is saved" {
@@ -305,5 +304,5 @@ test "an order that's taken back is waiting again, and the notice says so" {
   tab = open_real_day(1)
   for target in ["Collect #3", "Take it back"] { tab.click(target) }
   expect tab.is_visible("#3 is waiting for a van again.")
-  expect tab.texts(css(".order .heading b")) == ["#3", "#17", "#18", "#19"]
+  expect waiting(tab) == ["#3", "#17", "#18", "#19"]
 }

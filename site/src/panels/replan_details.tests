@@ -1,7 +1,7 @@
 import test_tabs { BrowserTab, css, role, wait }
 import ../rules/decisions { Decision }
 import ../rules/samples
-import ../scenes { open_real_day, recount }
+import ../scenes { break_down, card, open_real_day, recount, waiting }
 
 with test_tabs
 
@@ -14,8 +14,6 @@ fn open_replan(day: Int, decided: [Decision] = []) -> BrowserTab {
 fn effects(tab: BrowserTab) -> List<Text> { tab.texts(css(".effects p")) }
 
 fn lines(tab: BrowserTab) -> List<Text> { tab.texts(css(".details .line")) }
-
-fn waiting(tab: BrowserTab) -> List<Text> { tab.texts(css(".order .heading b")) }
 
 test "a replan is only a preview, for which the clock waits, and she can dismiss it" {
   tab = open_real_day(6)
@@ -103,7 +101,7 @@ test "a replan and then its notice name the on-time stop that it makes late" {
 
 test "a replan goes by the new count, and names both kinds of lateness" {
   tab = open_real_day(1)
-  tab.click(css(".summary", showing: "#18"))
+  tab.click(card("#18"))
   recount(tab, "7")
   tab.click(role(:button, "Replan"))
   expect lines(tab) == ["#17 to Dev", "#18 to Finn", "#19 to Hana"]
@@ -148,10 +146,6 @@ test "there's no replan once the day is over" {
     and not tab.is_visible(role(:button, "Replan"))
 }
 
-fn break_down(tab: BrowserTab, van: Van) {
-  for target in [css(".van-{van.name} .label"), "Break down"] { tab.click(target) }
-}
-
 test "a second replan and its notice name the late stops that it makes later still" {
   tab = open_real_day(1)
   break_down(tab, :ada)
@@ -170,7 +164,7 @@ test "a second replan and its notice name the late stops that it makes later sti
 
 test "a replan's last harm is the one order that a recount has made too large for any working van" {
   tab = open_real_day(1)
-  tab.click(css(".summary", showing: "#17"))
+  tab.click(card("#17"))
   recount(tab, "7")
   for van in [Van.cleo, :finn] { break_down(tab, van) }
   tab.click(role(:button, "Replan"))

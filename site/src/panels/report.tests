@@ -1,6 +1,6 @@
-import test_tabs { BrowserTab, css, open_tab, role, wait }
+import test_tabs { css, open_tab, role, wait }
 import ../rules/samples { order }
-import ../scenes { nine, open_day, open_high_street, recount, skip }
+import ../scenes { card, nine, open_day, open_high_street, recount, skip }
 
 with test_tabs
 
@@ -63,7 +63,7 @@ test "accepting every suggestion matches par, and starting again can be undone" 
 test "a skip goes by the new count, but par and another try go by the first" {
   set_time_limit(120s)
   tab = open_tab("/")
-  tab.click(css(".summary", showing: "#17"))
+  tab.click(card("#17"))
   recount(tab, "7")
   skip(tab)
   while tab.count(css(".proposal")) > 0 {

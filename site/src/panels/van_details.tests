@@ -1,7 +1,7 @@
 import test_tabs { BrowserTab, css, in_row, wait }
 import ../rules/insertion { Slots }
 import ../rules/samples { order }
-import ../scenes { nine, open_day, open_high_street, open_tight_round, play }
+import ../scenes { break_down, nine, open_day, open_high_street, open_tight_round, play }
 
 with test_tabs
 
@@ -121,11 +121,7 @@ test "an order that hasn't been collected can be taken back" {
 
 test "with every van broken down, orders wait for a repair" {
   tab = open_high_street()
-  for van in Van.all {
-    tab.click(css(".van-{van.name} .label"))
-    tab.click("Break down")
-  }
-
+  for van in Van.all { break_down(tab, van) }
   expect tab.texts(css(".suggestion")) == ["No working van is large enough."; 3]
   expect tab.texts(css(".at-risk dd")) == ["3"]
   play(tab, 90)
