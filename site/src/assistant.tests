@@ -1,8 +1,7 @@
 import random
 import test_tabs { BrowserTab, css, role, wait }
 import ./rules/decisions { Decision }
-import ./rules/insertion { Slots }
-import ./rules/samples { block, order }
+import ./rules/samples { at_front, block, order }
 import ./rules/vans { Van }
 import ./scenes {
   break_down, card, figure, nine, open_day, open_high_street, open_real_day, play, recount, waiting,
@@ -12,7 +11,7 @@ with test_tabs
 
 // Only Cleo can keep this promise, and only if she sets off at 9:00.
 const urgent = order(0, from: (6, 2), to: (8, 2), due: nine + 9)
-const ada_has_it: Decision = :assign(0, :ada, Slots { pickup: 0, drop_off: 0 })
+const ada_has_it: Decision = :assign(0, :ada, at_front)
 
 fn cannot_take(numbers: Str) -> Text { "Paused. No van can take {numbers} without a late stop." }
 
@@ -241,7 +240,7 @@ fn open_hard_morning() -> BrowserTab {
     Order { ..order(3, from: (5, 7), due: nine + 4), placed: nine + 1 },
     Order { ..order(4, from: (3, 2), to: (0, 2), due: nine + 16), placed: nine + 2 },
   ]
-  open_day(orders, [:assign(1, :ada, Slots { pickup: 0, drop_off: 0 })])
+  open_day(orders, [:assign(1, :ada, at_front)])
 }
 
 fn click_if_there(tab: BrowserTab, selector: Str) {

@@ -1,7 +1,6 @@
 import json
 import test_tabs { BrowserTab, css, open_tab, role, wait }
-import ./rules/insertion { Slots }
-import ./rules/samples { block, order }
+import ./rules/samples { at_front, block, order }
 import ./scenes {
   card, open_day, open_high_street, open_real_day, play, recount, skip_item, stored, waiting,
 }
@@ -113,7 +112,7 @@ const bad_news = "The saved day couldn't be read, so this is a fresh one."
 
 // Bo's van holds four crates, but may have held five in the version that saved this.
 test "a saved day that can't be played back is kept, and she's told" {
-  overload: Decision = :assign(0, :bo, Slots { pickup: 0, drop_off: 0 })
+  overload: Decision = :assign(0, :bo, at_front)
   tab = open_day([order(0, crates: 5, due: 600)], [overload])
   original = tab.stored(:local, "logbook")
   play(tab, 1)
@@ -207,7 +206,7 @@ test "a notice has each kind of harm that was done, whether or not there's the o
     order(0, from: (6, 2), to: (8, 2), due: first_due),
     order(1, from: (10, 2), to: (6, 2), due: second_due),
   ]
-  tab = open_day(orders, [:assign(0, :cleo, Slots { pickup: 0, drop_off: 0 })])
+  tab = open_day(orders, [:assign(0, :cleo, at_front)])
   tab.click(css("[data-block='{block("High Street", along: 6)}']"))
   harm = lateness + stranding
   foretold = if harm.is_empty() { " Makes no on-time stop late." } else { harm }

@@ -9,7 +9,7 @@ import test_tabs { BrowserTab, css, open_blank_tab, wait }
 import ./rules/decisions { Decision }
 import ./rules/insertion { Slots }
 import ./rules/orders { Order }
-import ./rules/samples { order }
+import ./rules/samples { at_front, order }
 import ./rules/shift { Entry, Logbook, Shift }
 import ./rules/vans { Van }
 
@@ -49,7 +49,7 @@ pub fn open_high_street() -> BrowserTab {
     order(1, from: (3, 2), to: (5, 2), crates: 5, opens: nine, due: nine + 14),
     order(2, from: (7, 2), to: (9, 2), crates: 5, opens: nine + 20, due: nine + 60),
   ]
-  open_day(orders, [:assign(0, :ada, Slots { pickup: 0, drop_off: 0 })])
+  open_day(orders, [:assign(0, :ada, at_front)])
 }
 
 // The day that the page has saved.
@@ -110,7 +110,7 @@ pub fn open_tight_round() -> BrowserTab {
     order(2, from: (8, 2), to: (9, 2), due: nine + 13),
   ]
   open_day(orders, [
-    :assign(0, :cleo, Slots { pickup: 0, drop_off: 0 }),
+    :assign(0, :cleo, at_front),
     :assign(1, :cleo, Slots { pickup: 1, drop_off: 2 }),
   ])
 }

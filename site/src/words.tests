@@ -1,7 +1,7 @@
 import ./rules/decisions
 import ./rules/insertion { Slots }
 import ./rules/replans
-import ./rules/samples { day_after, order }
+import ./rules/samples { at_front, day_after, order }
 
 // Ada has loaded #1 to #4 by minute 100, and would deliver them at 110, 113, 116 and 119. Taking #5
 // first, by 109, delays each of them by six minutes.
@@ -13,8 +13,7 @@ fn verdict_when_due(dues: [Minute; 5], later_by: Int = 0) -> Text {
   }
 
   for _ in 0..12 { day.tick() }
-  offer =
-    insertion.offer_at(day.roads, day.run(:ada), day.waiting()[0], Slots { pickup: 0, drop_off: 0 })
+  offer = insertion.offer_at(day.roads, day.run(:ada), day.waiting()[0], at_front)
   verdict(Appraisal(day, offer else panic("the parcel is waiting")))
 }
 
@@ -60,7 +59,7 @@ fn replan_at(now: Minute, dues: [Minute; 2]) -> List<Text> {
     order(1, from: (1, 2), to: (0, 2), crates: 6, due: dues[1]),
   ])
   for van in Van.all[1..] { day.break_down(van) }
-  decisions.apply(edit day, :assign(0, :ada, Slots { pickup: 0, drop_off: 0 }))
+  decisions.apply(edit day, :assign(0, :ada, at_front))
   said_of(day)
 }
 

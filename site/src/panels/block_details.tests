@@ -1,6 +1,5 @@
 import test_tabs { BrowserTab, css, role }
-import ../rules/insertion { Slots }
-import ../rules/samples { block, order }
+import ../rules/samples { at_front, block, order }
 import ../scenes { nine, open_day, open_high_street, open_real_day, shows }
 
 with test_tabs
@@ -32,8 +31,7 @@ test "a closure names the late stops of several vans, which are then all at risk
     order(0, to: (6, 2), due: nine + 14),
     order(1, from: (7, 2), to: (3, 2), due: nine + 13),
   ]
-  first = Slots { pickup: 0, drop_off: 0 }
-  tab = open_day(orders, [:assign(0, :ada, first), :assign(1, :cleo, first)])
+  tab = open_day(orders, [:assign(0, :ada, at_front), :assign(1, :cleo, at_front)])
   tab.click(css("[data-block='{block("High Street", along: 4)}']"))
   expect tab.texts(css(".effect .late")) == ["Makes #1 late by 5 min, #2 late by 4 min."]
   expect tab.texts(css(".van-stop .shift")) == ["+6", "+6"]

@@ -1,7 +1,7 @@
 import test_tabs { BrowserTab, css }
 import ../rules/insertion { Slots }
 import ../rules/orders { Order }
-import ../rules/samples { block, breaking_all_but, order }
+import ../rules/samples { at_front, block, breaking_all_but, order }
 import ../scenes { nine, open_day, open_real_day, play, shows }
 
 with test_tabs
@@ -14,7 +14,7 @@ fn open_full_van() -> BrowserTab {
     order(1, from: (1, 2), to: (6, 2), crates: 3, due: 900),
   ]
   var decided = breaking_all_but([:ada])
-  decided.push(:assign(0, :ada, Slots { pickup: 0, drop_off: 0 }))
+  decided.push(:assign(0, :ada, at_front))
   decided.push(:assign(1, :ada, Slots { pickup: 1, drop_off: 2 }))
   for id in 2..6 {
     orders.push(order(id, from: (6, 2), to: (7, 2), due: 900))

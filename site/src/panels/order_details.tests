@@ -1,6 +1,5 @@
 import test_tabs { BrowserTab, css, role, wait }
-import ../rules/insertion { Slots }
-import ../rules/samples { order }
+import ../rules/samples { at_front, order }
 import ../scenes {
   card, figure, nine, open_day, open_high_street, open_real_day, open_tight_round, play, recount,
   waiting,
@@ -60,7 +59,7 @@ test "the shortest insertion is offered beside the best, with the promise that i
     order(0, to: (6, 2), due: nine + 18),
     order(1, from: (3, 2), to: (5, 2), due: nine + 60),
   ]
-  tab = open_day(orders, [:assign(0, :ada, Slots { pickup: 0, drop_off: 0 })])
+  tab = open_day(orders, [:assign(0, :ada, at_front)])
   tab.click(css(".summary"))
   expect tab.texts(css(".choice > button"))[..2] == [
     "Ada +0.6 mi, at 9:21 Breaks no promise Best",
@@ -78,7 +77,7 @@ test "a choice owns up to delaying a stop that's late already" {
     order(0, to: (6, 2), due: nine + 5),
     order(1, from: (3, 2), to: (5, 2), crates: 5, due: nine + 14),
   ]
-  tab = open_day(orders, [:assign(0, :ada, Slots { pickup: 0, drop_off: 0 })])
+  tab = open_day(orders, [:assign(0, :ada, at_front)])
   expect tab.texts(css(".suggestion")) == ["Ada +0.0 mi Makes #1 later still Review"]
 }
 
@@ -220,7 +219,7 @@ test "a recounted order keeps its lock, is loaded with its new count, and then c
 
 // Ada's van holds six, and only she can deliver #1 in time.
 test "a count that would overload the van takes the order back, and the notice says so" {
-  tab = open_day([order(0, due: nine + 9)], [:assign(0, :ada, Slots { pickup: 0, drop_off: 0 })])
+  tab = open_day([order(0, due: nine + 9)], [:assign(0, :ada, at_front)])
   tab.click("Collect #1")
   (locks, fate) = each((0, "waiting"), (2, "unlocked and waiting"))
   if locks > 0 { tab.click("Lock #1 to Ada") }

@@ -1,6 +1,6 @@
 import test_tabs { BrowserTab, css, in_row, wait }
 import ../rules/insertion { Slots }
-import ../rules/samples { order }
+import ../rules/samples { at_front, order }
 import ../scenes { break_down, nine, open_day, open_high_street, open_tight_round, play }
 
 with test_tabs
@@ -54,7 +54,7 @@ test "a stop can move two places in Cleo's route" {
 test "a move that would overload the van is refused" {
   orders = [0, 1].map(id => order(id, crates: 4, due: nine + 60))
   tab = open_day(orders, [
-    :assign(0, :ada, Slots { pickup: 0, drop_off: 0 }),
+    :assign(0, :ada, at_front),
     :assign(1, :ada, Slots { pickup: 2, drop_off: 2 }),
   ])
 
@@ -136,11 +136,7 @@ test "a van's stops are marked just if the day ends before they're made" {
     (3, 1, "Never delivered. In Ada's van"),
     (2, 2, "Never delivered. At the shop"),
   )
-  tab = open_day(
-    [order(0, due: 600)],
-    [:assign(0, :ada, Slots { pickup: 0, drop_off: 0 })],
-    now: 17 * 60 - minutes_left,
-  )
+  tab = open_day([order(0, due: 600)], [:assign(0, :ada, at_front)], now: 17 * 60 - minutes_left)
   tab.click(css(".van-ada .label"))
   expect tab.count(css(".stops b", text: ", won't be made today")) == marked
   expect tab.count(css(".stop[data-tip$='be made today']")) == marked

@@ -1,3 +1,4 @@
+import ./badness { Badness }
 import ./decisions
 import ./insertion { Slots }
 import ./samples { order }
@@ -14,26 +15,18 @@ fn neglected_morning(day_number: Int) -> Day {
   day
 }
 
-// What a dispatcher would count up from the whole timeline, in the order that the goal weighs it.
-fn score(day: Day, goal: Goal) -> (Int, Int, Int) {
-  visits = Van.all.flat_map(van => day.visits(van))
-  late = visits.filter(it => it.stop.errand == :drop_off and it.at > it.stop.order.due)
-  (minutes, miles) = (late.sum(it => it.at - it.stop.order.due), visits.sum(it => it.distance))
-  if goal == :miles { (miles, late.size, minutes) } else { (late.size, minutes, miles) }
-}
-
 // Tries every place in the van's route, and leaves it to the day to refuse those that can't be
 // done.
-fn best_score(day: Day, parcel: Parcel, van: Van, goal: Goal) -> (Int, Int, Int)? {
-  var scores = List<(Int, Int, Int)>()
+fn least_badness(day: Day, parcel: Parcel, van: Van, goal: Goal) -> Badness? {
+  var found = List<Badness>()
   for drop_off in 0..=day.fleet.stops(van).size {
     for pickup in 0..=drop_off {
       tried = decisions.try_out(day, :assign(parcel.order.id, van, Slots { pickup, drop_off }))
-      scores.push(score(tried else continue, goal))
+      found.push(badness.of_day(tried else continue, goal: goal))
     }
   }
 
-  scores.min()
+  found.min()
 }
 
 test "after any breakdown, the offers are each working van's best, with the best of all first" {
@@ -45,10 +38,10 @@ test "after any breakdown, the offers are each working van's best, with the best
     offered = offers(day, parcel, goal: goal).map(offer => {
       var after = copy day
       after.accept(offer)
-      score(after, goal)
+      badness.of_day(after, goal: goal)
     })
 
-    expect offered == Van.all.filter_map(van => best_score(day, parcel, van, goal)).sorted()
+    expect offered == Van.all.filter_map(van => least_badness(day, parcel, van, goal)).sorted()
     if goal == :promises {
       expect suggestion(day, parcel) == offers(day, parcel, goal: goal)[0]
     }

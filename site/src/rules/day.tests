@@ -1,7 +1,7 @@
 import ./advice
 import ./decisions
 import ./fleet { Unworkable }
-import ./samples { block, order }
+import ./samples { at_front, block, order }
 
 fn offer(day: Day, id: Int, van: Van) -> Offer {
   offers = advice.offers(day, day.fleet.parcels[id])
@@ -85,8 +85,8 @@ test "a broken van takes no order until it's repaired, and can then collect its 
   run_until(edit day, 103)
   day.break_down(:ada)
   run_until(edit day, 192)
-  (parcel, first) = (day.waiting()[0], insertion.Slots { pickup: 0, drop_off: 0 })
-  early = insertion.offer_at(day.roads, day.run(:ada), parcel, first) else panic("it's waiting")
+  parcel = day.waiting()[0]
+  early = insertion.offer_at(day.roads, day.run(:ada), parcel, at_front) else panic("it's waiting")
   expect day.accept(early) fails Refusal.broken_down
   day.tick()
   day.accept(offer(day, 0, :ada))
@@ -162,7 +162,7 @@ test "a stop moves past several others, and taking an order back leaves the rest
 fn with_three_locked() -> Day {
   var day = Day(100, [order(0), order(1), order(2)])
   for (id, van) in [(1, Van.ada), (0, Van.ada), (2, Van.bo)] {
-    decisions.apply(edit day, :assign(id, van, insertion.Slots { pickup: 0, drop_off: 0 }))
+    decisions.apply(edit day, :assign(id, van, at_front))
     day.lock(id, van)
   }
 

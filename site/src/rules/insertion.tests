@@ -1,6 +1,7 @@
+import ./badness
 import ./fleet { Fleet }
 import ./orders { Order }
-import ./samples { drop_off, order, pickup }
+import ./samples { at_front, drop_off, order, pickup }
 import ./town
 
 const open_roads = Roads()
@@ -16,7 +17,7 @@ fn best(run: Run, order: Order, goal: Goal = :promises) -> Offer {
 
 test "an order that's on the way adds no miles, and two stops' time" {
   offer = best(bo_with([drop_off(order(0, to: (6, 2)))], 1), order(1))
-  expect offer.slots == Slots { pickup: 0, drop_off: 0 } and offer.is_safe_for_route()
+  expect offer.slots == at_front and offer.is_safe_for_route()
   expect offer.cost == Cost { late_stops: 0, minutes_late: 0, distance: 0, delivered: 109 }
   expect (offer.before[0].at, offer.after[2].at) == (110, 116)
 }
@@ -74,18 +75,13 @@ test "no insertion that the fleet allows is cheaper" (sketches: [Sketch; 5], goa
           + [drop_off(new)]
           + run.stops[last..]
         fleet.reroute(:bo, route) catch :overloaded { continue }
-        expect score(offer.after, goal) <= score(forecast(open_roads, run.start, route), goal)
+        expect badness.of_visits(offer.after, goal)
+          <= badness.of_visits(forecast(open_roads, run.start, route), goal)
       }
     }
 
     fleet.reroute(:bo, offer.after.map(visit => visit.stop))
   }
-}
-
-fn score(visits: [Visit], goal: Goal) -> (Int, Int, Int) {
-  late = visits.filter(it => it.stop.errand == :drop_off and it.at > it.stop.order.due)
-  (minutes, miles) = (late.sum(it => it.at - it.stop.order.due), visits.sum(it => it.distance))
-  if goal == :miles { (miles, late.size, minutes) } else { (late.size, minutes, miles) }
 }
 
 test "the pricer's cost is the whole timetable's, in any slots" (

@@ -1,5 +1,6 @@
+import ./badness { Badness }
 import ./decisions
-import ./samples { day_after, order }
+import ./samples { at_front, day_after, order }
 
 fn replanned(day: Day) -> Day {
   var after = copy day
@@ -45,7 +46,7 @@ test "with nothing waiting, an order moves only if that's better" {
 test "a gain of under a mile is worth a change only if it saves a minute of lateness" {
   (corner, due, is_moved) = each((9, 200, false), (10, 200, true), (9, 110, true))
   var day = Day(100, [order(0, from: (corner, 2), to: (11, 2), due: due)])
-  decisions.apply(edit day, :assign(0, :cleo, insertion.Slots { pickup: 0, drop_off: 0 }))
+  decisions.apply(edit day, :assign(0, :cleo, at_front))
   expect (better_routes(day) is not none) == is_moved
   expect replanned(day).fleet.van_for(0) == if is_moved { Van.dev } else { Van.cleo }
 }
@@ -58,27 +59,21 @@ test "an order that no working van can hold stays waiting" {
 }
 
 // The rest is a slow model, written from the rules for replans in README.md.
-fn badness(day: Day) -> (Int, Int, Int) {
-  visits = Van.all.flat_map(van => day.visits(van))
-  late = visits.filter(it => it.stop.errand == :drop_off and it.at > it.stop.order.due)
-  (late.size, late.sum(it => it.at - it.stop.order.due), visits.sum(it => it.distance))
-}
-
-fn is_real_gain(from: (Int, Int, Int), to: (Int, Int, Int)) -> Bool {
+fn is_real_gain(from: Badness, to: Badness) -> Bool {
   if (to.0, to.1) == (from.0, from.1) { from.2 - to.2 >= 100 } else { to < from }
 }
 
 // The best that accepting the suggestions can do, in any order.
-fn best_by_suggestions(day: Day) -> (Int, Int, Int) {
+fn best_by_suggestions(day: Day) -> Badness {
   ends = advice.for_waiting(day).filter_map(it => {
     best_by_suggestions(try decisions.try_out(day, decisions.accepting(try it.suggestion)))
   })
 
-  ends.min() else badness(day)
+  ends.min() else badness.of_day(day)
 }
 
 fn can_move_one_more(day: Day) -> Bool {
-  present = badness(day)
+  present = badness.of_day(day)
   for id in 0..day.fleet.parcels.size {
     if day.fleet.locked.has(id) { continue }
     without = decisions.try_out(day, :take_back(id)) else continue
@@ -87,7 +82,7 @@ fn can_move_one_more(day: Day) -> Bool {
         for pickup in 0..=drop_off {
           slots = insertion.Slots { pickup, drop_off }
           moved = decisions.try_out(without, :assign(id, van, slots)) else continue
-          if is_real_gain(present, badness(moved)) { return true }
+          if is_real_gain(present, badness.of_day(moved)) { return true }
         }
       }
     }
@@ -107,12 +102,12 @@ test "a replan places all that it can, beats the suggestions, and leaves no move
   expect advice.for_waiting(after).all(it => it.suggestion is none)
   var by_due_time = copy day
   advice.accept_all(edit by_due_time)
-  expect badness(after) <= badness(by_due_time)
-  if day.waiting().size <= 4 { expect badness(after) <= best_by_suggestions(day) }
+  expect badness.of_day(after) <= badness.of_day(by_due_time)
+  if day.waiting().size <= 4 { expect badness.of_day(after) <= best_by_suggestions(day) }
   expect not can_move_one_more(after)
   has_placed = after.waiting().size < day.waiting().size
   expect (better_routes(day) is not none)
-    == (has_placed or is_real_gain(badness(day), badness(after)))
+    == (has_placed or is_real_gain(badness.of_day(day), badness.of_day(after)))
 }
 
 test "with every order of the day waiting for one van, it still beats the suggestions" {
@@ -123,5 +118,5 @@ test "with every order of the day waiting for one van, it still beats the sugges
   after = replanned(day)
   expect day.waiting().size == 80 and after.fleet.stops(:cleo).size == 160
   advice.accept_all(edit day)
-  expect badness(after) < badness(day)
+  expect badness.of_day(after) < badness.of_day(day)
 }

@@ -1,7 +1,7 @@
 import json
 import ./decisions
 import ./insertion { Slots }
-import ./samples { day_after, order }
+import ./samples { at_front, day_after, order }
 import ./shift { Logbook, Shift }
 
 fn proposed(day: Day) -> Replan { propose(day) else panic("there's something better") }
@@ -23,7 +23,7 @@ test "it lists each order that's given or moved, and none that's only delayed" {
 test "an order that only changes its place is listed, but not the locked one that it passes" {
   var day = Day(100, [order(0, from: (5, 2), to: (6, 2)), order(1)])
   for van in Van.all[1..] { day.break_down(van) }
-  decisions.apply(edit day, :assign(0, :ada, Slots { pickup: 0, drop_off: 0 }))
+  decisions.apply(edit day, :assign(0, :ada, at_front))
   decisions.apply(edit day, :assign(1, :ada, Slots { pickup: 2, drop_off: 2 }))
   day.lock(0, :ada)
   expect numbered(proposed(day).moves()) == [(2, :ada, :ada)]

@@ -1,4 +1,4 @@
-// Orders and days for tests.
+// Orders, days and random steps for tests.
 import ./advice
 import ./day { Day }
 import ./decisions { Decision }
@@ -10,6 +10,9 @@ import ./survey { Cell }
 import ./tally
 import ./town
 import ./vans { Van }
+
+// Both new stops go ahead of any that the van has.
+pub const at_front = Slots { pickup: 0, drop_off: 0 }
 
 // By default it goes east along High Street, and has all day.
 pub fn order(
@@ -50,9 +53,7 @@ pub fn all_crossing_the_river(spare: Int) -> Day {
   })
 
   var day = Day(100, orders)
-  for van in Van.all {
-    decisions.apply(edit day, :assign(Int(van), van, Slots { pickup: 0, drop_off: 0 }))
-  }
+  for van in Van.all { decisions.apply(edit day, :assign(Int(van), van, at_front)) }
 
   day
 }

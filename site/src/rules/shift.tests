@@ -1,4 +1,4 @@
-import ./samples
+import ./samples { at_front }
 
 test "a saved logbook plays back to the same day" {
   var shift = Shift(2)
@@ -48,10 +48,7 @@ test "a logbook that breaks the rules isn't played back" {
   }
 
   expect Shift.replay(sound) is not none
-  overload = Entry {
-    at: 100,
-    decision: :assign(0, :bo, insertion.Slots { pickup: 0, drop_off: 0 }),
-  }
+  overload = Entry { at: 100, decision: :assign(0, :bo, at_front) }
 
   expect Shift.replay(Logbook { ..sound, entries: [overload] }) is none
   expect Shift.replay(Logbook { ..sound, now: 99 }) is none
