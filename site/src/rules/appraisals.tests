@@ -3,7 +3,7 @@ import ./samples { Step, at_risk, shift_after }
 
 test "an appraisal agrees with the preview, and a safe offer puts nothing newly at risk" (
   number: u8,
-  steps: [Step; 8],
+  steps: [Step; 11],
 ) {
   set_time_limit(120s)
   day = shift_after(number, steps).day

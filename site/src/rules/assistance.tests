@@ -2,7 +2,7 @@ import ./samples
 
 test "the assistant puts nothing newly at risk, and leaves no safe suggestion" (
   number: u8,
-  steps: [samples.Step; 8],
+  steps: [samples.Step; 11],
 ) {
   set_time_limit(120s)
   var shift = samples.shift_after(number, steps)

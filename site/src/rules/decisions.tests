@@ -4,16 +4,7 @@ import ./samples
 import ./shift { Shift }
 import ./tally { Tally }
 
-const morning = Shift(1).day
-
-type Step =
-  | wait(u8)
-  | give(Van, insertion.Goal)
-  | close(u8)
-  | reopen
-  | break_down(Van)
-  | swap(Van)
-  | recount(u8, RecountedCrates)
+const morning = Shift(1)
 
 // The day once every van has finished its route, with nothing more decided.
 fn driven_out(day: Day) -> Day {
@@ -32,13 +23,10 @@ fn delivery_time(day: Day, order: Int) -> Minute? {
   if day.fleet.parcels[order].place is :delivered(_, at) { at } else { none }
 }
 
-fn give_and_check(edit day: Day, van: Van, goal: insertion.Goal) {
-  parcel = copy (day.waiting().first() else return)
-  offers = advice.offers(day, parcel, goal: goal)
-  offer = offers.first_where(it => it.van == van) else return
-  without = driven_out(day)
-  day.accept(offer)
-  with_it = driven_out(day)
+fn expect_it_names_the_promises_that_it_breaks(day: Day, offer: Offer) {
+  var after = copy day
+  after.accept(offer)
+  (without, with_it) = (driven_out(day), driven_out(after))
   for id, other in day.fleet.parcels {
     was_kept = delivery_time(without, id) is some(at) and at <= other.order.due
     is_kept = delivery_time(with_it, id) is some(at) and at <= other.order.due
@@ -46,27 +34,18 @@ fn give_and_check(edit day: Day, van: Van, goal: insertion.Goal) {
   }
 }
 
-fn take_step(edit day: Day, step: Step) {
-  decision: Decision = match step {
-    :wait(minutes) => {
-      for _ in 0..=minutes % 16 { day.tick() }
-      return
+test "after any decisions, the vans do just what was forecast" (steps: [samples.Step; 12]) {
+  set_time_limit(120s)
+  var shift = copy morning
+  for step in steps {
+    if step is :give(van, goal) and samples.next_offer(shift.day, van, goal) is some(offer) {
+      expect_it_names_the_promises_that_it_breaks(shift.day, offer)
     }
-    :give(van, goal) => return give_and_check(edit day, van, goal)
-    :close(n) => :close(Int(n) * 29 % town.blocks.size)
-    :reopen => :reopen(day.roads.closed.first() else 0)
-    :break_down(van) => :break_down(van)
-    :swap(van) => :move_stop(van, 0, 1)
-    :recount(n, crates) => :recount(samples.at_its_shop(day, n) else return, crates)
+
+    samples.take_step(edit shift, step)
   }
 
-  day = try_out(day, decision) else return
-}
-
-test "after any decisions, the vans do just what was forecast" (steps: [Step; 10]) {
-  set_time_limit(120s)
-  var day = copy morning
-  for step in steps { take_step(edit day, step) }
+  day = shift.day
   ended = driven_out(day)
   for van in Van.all {
     visits = day.visits(van)
@@ -124,7 +103,7 @@ fn errands(day: Day, van: Van) -> List<(Int, Errand)> {
 
 test "a recount changes one count, and takes its order back just if the van would be overloaded" (
   number: u8,
-  steps: [samples.Step; 6],
+  steps: [samples.Step; 8],
   locks: u32,
   crates: RecountedCrates,
 ) {

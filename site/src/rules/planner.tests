@@ -93,7 +93,7 @@ fn can_move_one_more(day: Day) -> Bool {
 
 test "a replan places all that it can, beats the suggestions, and leaves no move worth making" (
   number: u8,
-  steps: [samples.Step; 6],
+  steps: [samples.Step; 8],
   locks: u32,
 ) {
   set_time_limit(120s)

@@ -65,7 +65,7 @@ fn lateness(visits: [Visit]) -> List<(Int, Int)> {
 
 test "a replan names just what happens when the day is driven out, and survives a reload" (
   number: u8,
-  steps: [samples.Step; 8],
+  steps: [samples.Step; 11],
   locks: u32,
 ) {
   set_time_limit(120s)

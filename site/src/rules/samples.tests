@@ -2,7 +2,7 @@
 import ./advice
 import ./day { Day }
 import ./decisions { Decision }
-import ./insertion { Slots }
+import ./insertion { Goal, Offer, Slots }
 import ./orders { Crates, Minute, Order, RecountedCrates, Stop }
 import ./roads { Roads }
 import ./shift { Shift }
@@ -60,39 +60,47 @@ pub fn all_crossing_the_river(spare: Int) -> Day {
 
 pub type Step =
   | wait(u8)
-  | give(Van)
+  | give(Van, Goal)
   | accept_all
   | close(u8)
+  | reopen
   | break_down(Van)
+  | swap(Van)
   | recount(u8, RecountedCrates)
 
-// One of the page's own days, after those of the steps that it allows.
-pub fn shift_after(number: u8, steps: [Step]) -> Shift {
-  var shift = Shift(1 + Int(number))
-  for step in steps {
-    decision: Decision = match step {
-      :wait(minutes) => {
-        for _ in 0..=minutes % 16 { shift.tick() }
-        continue
-      }
-      :give(van) => {
-        offers = advice.offers(shift.day, shift.day.waiting().first() else continue)
-        decisions.accepting(offers.first_where(it => it.van == van) else continue)
-      }
-      :accept_all => :accept_all
-      :close(n) => :close(Int(n) * 29 % town.blocks.size)
-      :break_down(van) => :break_down(van)
-      :recount(n, crates) => :recount(at_its_shop(shift.day, n) else continue, crates)
+// A step that the shift refuses does nothing.
+pub fn take_step(edit shift: Shift, step: Step) {
+  decision: Decision = match step {
+    :wait(minutes) => {
+      for _ in 0..=minutes % 16 { shift.tick() }
+      return
     }
-
-    shift.decide(decision) catch _ { continue }
+    :give(van, goal) => decisions.accepting(next_offer(shift.day, van, goal) else return)
+    :accept_all => :accept_all
+    :close(n) => :close(Int(n) * 29 % town.blocks.size)
+    :reopen => :reopen(shift.day.roads.closed.first() else return)
+    :break_down(van) => :break_down(van)
+    :swap(van) => :move_stop(van, 0, 1)
+    :recount(n, crates) => :recount(at_its_shop(shift.day, n) else return, crates)
   }
 
+  shift.decide(decision) catch _ { return }
+}
+
+// One of the page's own days, after those steps.
+pub fn shift_after(number: u8, steps: [Step]) -> Shift {
+  var shift = Shift(1 + Int(number))
+  for step in steps { take_step(edit shift, step) }
   shift
 }
 
+// The van's offer for the first waiting order.
+pub fn next_offer(day: Day, van: Van, goal: Goal) -> Offer? {
+  advice.offers(day, try day.waiting().first(), goal: goal).first_where(it => it.van == van)
+}
+
 // The id of one of the orders that have yet to be collected.
-pub fn at_its_shop(day: Day, n: u8) -> Int? {
+fn at_its_shop(day: Day, n: u8) -> Int? {
   found = day.fleet.parcels.filter(parcel => parcel.place == :shop)
   if found.is_empty() { none } else { found[Int(n) % found.size].order.id }
 }
